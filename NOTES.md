@@ -1,0 +1,21 @@
+# Notes
+
+## Open questions
+- **Does "wholly contained" include a zone that fits inside a group of zones?** Taken as yes. A zone
+  can nearly match a group from either side, so the smallest group that covers each zone is checked
+  too. Other groups aren't tried: a pass doesn't mean that no sum of many zones, less many others,
+  is small.
+- **Is a zone flagged if its own count is small?** Taken as yes. It's what is left when nothing is
+  subtracted, or when all the zones beside it are subtracted from one that holds them.
+- **What if people live outside one of the sets?** They can't count once in it, so the input is
+  refused. A point with a count of 0 may lie anywhere.
+- **Who invents the "invented" counts?** Either the board, in the same file format, or `invent`.
+
+## Rules that must always hold
+1. Every remainder that is above zero and below the threshold is flagged, and no other is.
+2. A zone is subtracted only if all of it fits, however thin the part that sticks out, and always if
+   it does.
+3. Each point counts once in each boundary set, even on a border or a corner.
+4. A remainder is the number of people who really live in the part that's left over.
+5. Only zones of one set that share a length of border are merged. A corner isn't enough.
+6. When the report says that the checks pass after its merges, they do.

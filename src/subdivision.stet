@@ -1,0 +1,162 @@
+// Turns one set's polygons into borders that meet only at their ends, and refuses polygons that
+// overlap. It sweeps the corners in Point's order, so a border that runs due north counts as
+// leaning a little to the east, and "above" is always on the left of its line.
+import ./plane { Point, Segment }
+
+// A zone's position in its set.
+pub type Zone = Size
+
+// The last corner joins the first, and the ring may run either way.
+pub data Ring { corners: List<Point>, is_hole: Bool = false }
+
+// `line.from` comes before `line.to`. None stands for land that no zone of the set covers.
+pub data Border { line: Segment, below: Zone?, above: Zone? }
+
+pub type Subdivision {
+  pub readonly zone_count: Size,
+  pub readonly corners: List<Point>,   // In order, and each only once.
+  pub readonly borders: List<Border>,  // By where they start, and then from the bottom up.
+}
+
+pub type Flaw =
+  | overlap(Zone, Zone, near: Point)
+  | tangled(Zone, near: Point)  // It crosses or covers itself, or has a hole outside itself.
+  | flat_ring(Zone)
+  | no_area(Zone)
+
+// A side of a ring. `rise` is 1 if going over it upward enters the zone, and -1 if that leaves it.
+data Edge { line: Segment, zone: Zone, rise: Int }
+
+fn edges_of(zones: [List<Ring>]) -> List<Edge> {
+  var edges = List<Edge>()
+  for zone, rings in zones {
+    for ring in rings {
+      winding = plane.winding_of(ring.corners)
+      if winding is :straight { fail Flaw.flat_ring(zone) }
+      rise = if (winding is :left) != ring.is_hole { 1 } else { -1 }
+      for at, from in ring.corners {
+        to = ring.corners[(at + 1) % ring.corners.size]
+        if from < to { edges.push(Edge { line: Segment { from, to }, zone, rise }) }
+        if to < from {
+          edges.push(Edge { line: Segment { from: to, to: from }, zone, rise: -rise })
+        }
+      }
+    }
+  }
+
+  edges
+}
+
+// The zone that's reached from `below` by going over edges that all lie along one line.
+fn zone_above(below: Zone?, edges: [Edge], near: Point) -> Zone? {
+  var zones = edges.map(edge => edge.zone), above: Zone? = none
+  if below is some(zone) { zones.push(zone) }
+  for zone in zones {
+    depth_below = if below == zone { 1 } else { 0 }
+    depth = depth_below + edges.sum(edge => if edge.zone == zone { edge.rise } else { 0 })
+    if depth == 0 { continue }
+    if depth != 1 { fail Flaw.tangled(zone, near) }
+    if above is some(other) and other != zone { fail overlap_of(zone, other, near) }
+    above = zone
+  }
+
+  above
+}
+
+fn overlap_of(a: Zone, b: Zone, near: Point) -> Flaw {
+  if a == b { :tangled(a, near) } else { :overlap(min(a, b), max(a, b), near) }
+}
+
+// A border that the sweep has started and not yet finished, with the edges that lie along it.
+data OpenBorder { index: Size, edges: List<Edge> }
+
+type Sweep { borders: List<Border> = [], open: List<OpenBorder> = [] }
+
+// Ends the borders that reach this corner, and starts those that leave it.
+fn Sweep.visit(edit self, corner: Point, starting: [Edge]) {
+  low = @open.partition_point(open => @borders[open.index].line.side_of(corner) is :left)
+  var high = low, leaving = copy starting
+  while @open.get(high) is some(open) and @borders[open.index].line.side_of(corner) is :straight {
+    @borders[open.index].line.to = corner
+    leaving.append(open.edges.filter(edge => edge.line.to != corner))
+    high += 1
+  }
+
+  below = if low == 0 { none } else { @borders[@open[low - 1].index].above }
+  opened = @start_borders(corner, below, leaving)
+  top = low + opened.size
+  @open.replace_range(low, high, opened)
+
+  // Two borders that cross are always next to each other at some time before they do.
+  @refuse_crossing(low, corner)
+  @refuse_crossing(top, corner)
+}
+
+fn Sweep.start_borders(
+  edit self,
+  corner: Point,
+  lowest: Zone?,
+  take edges: List<Edge>,
+) -> List<OpenBorder> {
+  edges.sort_with((a, b) => a.line.side_of(b.line.to) is :left)
+  var opened = List<OpenBorder>(), below = lowest, rest = edges[..]
+  while rest.first() is some(first) {
+    count = rest.find_where(edge => first.line.side_of(edge.line.to) is :left) else rest.size
+    along = rest[..count]
+    above = zone_above(below, along, corner)
+    var to = first.line.to
+    for edge in along {
+      if edge.line.to < to { to = edge.line.to }
+    }
+
+    opened.push(OpenBorder { index: @borders.size, edges: along })
+    @borders.push(Border { line: Segment { from: corner, to }, below, above })
+    below = above
+    rest = rest[count..]
+  }
+
+  opened
+}
+
+// Compares the open border at this position with the one below it.
+fn Sweep.refuse_crossing(self, position: Size, near: Point) {
+  lower = @open.get(position - 1) else return
+  upper = @open.get(position) else return
+  if @borders[lower.index].line.crosses(@borders[upper.index].line) {
+    fail overlap_of(lower.edges[0].zone, upper.edges[0].zone, near)
+  }
+}
+
+pub fn Subdivision.of(zones: [List<Ring>]) -> Subdivision {
+  edges = edges_of(zones).sorted_by(edge => edge.line.from)
+  var corners = zones.flat_map(rings => rings.flat_map(ring => ring.corners)).sorted()
+  corners.dedup()
+
+  var sweep = Sweep {}, rest = edges[..]
+  for corner in corners {
+    count = rest.find_where(edge => edge.line.from != corner) else rest.size
+    sweep.visit(corner, rest[..count])
+    rest = rest[count..]
+  }
+
+  // A spike, or a seam between two parts of one zone, has the same thing on both sides.
+  var borders = take sweep.borders
+  borders.retain(border => border.below != border.above)
+
+  with_area = Set.of(borders.filter_map(border => border.above))
+  for zone in 0..zones.size {
+    if not with_area.has(zone) { fail Flaw.no_area(zone) }
+  }
+
+  Subdivision { zone_count: zones.size, corners, borders }
+}
+
+// Each pair of zones that share a length of border, in order, with the lower number first.
+pub fn Subdivision.neighbors(self) -> List<(Zone, Zone)> {
+  var pairs = Set<(Zone, Zone)>()
+  for border in @borders {
+    if border.below is some(a) and border.above is some(b) { pairs.add((min(a, b), max(a, b))) }
+  }
+
+  pairs.keys().sorted()
+}

@@ -1,0 +1,30 @@
+// Small censuses for tests, on a map that's a row of cells.
+import ./census { Census, Residents }
+import ./overlay { Piece }
+import ./subdivision { Zone }
+
+// A cell's zone in each set, and the people who live in it.
+pub data Cell { first: Zone?, second: Zone?, people: Size }
+
+// Each letter is a cell, where a is zone 0, b is zone 1, and a dot is no zone.
+pub fn cells_of(first: Str, second: Str, people: [Size]) -> List<Cell> {
+  List.filled_by(people.size, at => Cell {
+    first: zone_of(first[at]),
+    second: zone_of(second[at]),
+    people: people[at],
+  })
+}
+
+fn zone_of(letter: u8) -> Zone? {
+  if letter == '.' { none } else { letter - 'a' }
+}
+
+fn totals(cells: [Cell], zone_in: fn(Cell) -> Zone?) -> List<Size> {
+  residents = cells.filter_map(cell => Residents { zone: try zone_in(cell), people: cell.people })
+  census.tally((residents.map(group => group.zone).max() else -1) + 1, residents)
+}
+
+pub fn census_of(cells: [Cell]) -> Census {
+  pieces = Set.of(cells.map(cell => Piece { first: cell.first, second: cell.second }))
+  Census.new(pieces.keys(), totals(cells, cell => cell.first), totals(cells, cell => cell.second))
+}

@@ -1,0 +1,73 @@
+// Coordinates as they're written, which are read as exact decimals and never as floats.
+import ./plane { Coordinate, Point, max_digits }
+
+pub type Places = Int where 0 <= it <= max_digits
+
+// The number `units` / 10^`places`, with as few places as it can have.
+pub data Numeral { units: Coordinate, places: Places }
+
+pub table Misread | message: Str {
+  not_a_number    | "isn't a number"
+  too_long        | "needs more than 37 digits"
+}
+
+fn times_power_of_ten(units: Coordinate, exponent: Size) -> Coordinate? {
+  var product = units
+  for _ in 0..exponent { product = try Coordinate.of(product * 10) }
+  product
+}
+
+// Reads a decimal such as -12.5 or 1.25e-3.
+pub fn Numeral.parse(text: Str) -> Numeral {
+  (mantissa, exponent_text) = text.cut(if text.has('E') { 'E' } else { 'e' })
+  exponent = (exponent_text else "0").to_int() else fail Misread.not_a_number
+  unsigned = mantissa.strip_prefix("-") else mantissa.trim_prefix("+")
+  (whole, fraction) = unsigned.cut('.')
+  digits = concat([whole, fraction else ""])
+  if digits.is_empty() or not digits.all(digit => digit.is_digit()) { fail Misread.not_a_number }
+
+  last = digits.find_last_where(digit => digit != '0') else return Numeral { units: 0, places: 0 }
+  var units: Coordinate = 0
+  for digit in digits[..last + 1] {
+    units = Coordinate.of(units * 10 + (digit - '0')) else fail Misread.too_long
+  }
+
+  if mantissa.starts_with("-") { units = -units }
+  places = i128(last + 1 - whole.size) - exponent
+  if places.abs() > max_digits { fail Misread.too_long }
+  if places >= 0 { return Numeral { units, places: Int(places) } }
+  Numeral { units: times_power_of_ten(units, Int(-places)) else fail Misread.too_long, places: 0 }
+}
+
+pub data Position { x: Numeral, y: Numeral }
+
+pub fn Position.places(self) -> Places { max(@x.places, @y.places) }
+
+// Turns every number of a run into a whole one, by moving the decimal point the same distance.
+pub data Scale { places: Places }
+
+pub data TooWide { number: Text, places: Places }
+
+pub fn Scale.coordinate(self, number: Numeral) -> Coordinate {
+  require number.places <= @places
+
+  times_power_of_ten(number.units, @places - number.places) else fail TooWide {
+    number: Scale { places: number.places }.show(number.units),
+    places: @places,
+  }
+}
+
+pub fn Scale.point(self, position: Position) -> Point {
+  Point { x: @coordinate(position.x), y: @coordinate(position.y) }
+}
+
+pub fn Scale.show(self, coordinate: Coordinate) -> Text {
+  sign = if coordinate < 0 { "-" } else { "" }
+  digits = coordinate.abs().text().pad_start(@places + 1, '0')
+  point = digits.size - @places
+  last = digits.bytes[point..].find_last_where(digit => digit != '0')
+    else return "{sign}{digits[..point]}"
+  "{sign}{digits[..point]}.{digits[point..point + last + 1]}"
+}
+
+pub fn Scale.show_point(self, point: Point) -> Text { "({@show(point.x)}, {@show(point.y)})" }

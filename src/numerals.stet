@@ -6,7 +6,7 @@ pub type Places = Int where 0 <= it <= max_digits
 // The number `units` / 10^`places`, with as few places as it can have.
 pub data Numeral { units: Coordinate, places: Places }
 
-pub table Misread | message: Str {
+pub table Misread | message: Literal {
   not_a_number    | "isn't a number"
   too_long        | "needs more than 37 digits"
 }

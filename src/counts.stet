@@ -1,0 +1,45 @@
+// Reads the people at each grid point, from CSV with the columns x, y and count.
+import csv
+import ./numerals { Numeral, Position }
+
+pub data Count { line: Size, position: Position, people: Size }
+
+pub data BadCounts { message: Text }
+
+pub fn read_counts(text: Str) -> List<Count> {
+  var rows = csv.named_reader(text, ',')
+  rows.rename_columns(name => name.trim().lower_ascii())
+  x = column(rows, "x")
+  y = column(rows, "y")
+  count = column(rows, "count")
+
+  var counts = List<Count>(), total: Size = 0
+  while rows.next() {
+    position = Position { x: numeral(rows, x), y: numeral(rows, y) }
+    number = numeral(rows, count)
+    if number.places > 0 or number.units < 0 {
+      fail bad_cell(rows, count, "must be a whole number, 0 or more")
+    }
+
+    total =
+      Size.of(total + number.units) else fail bad_cell(rows, count, "makes the total too large")
+    counts.push(Count { line: rows.line, position, people: Size(number.units) })
+  }
+
+  // An export that came out empty would otherwise pass every check.
+  if counts.is_empty() { fail BadCounts { message: "there are no points" } }
+  counts
+}
+
+fn column(rows: csv.Reader, name: Str) -> Size {
+  rows.names.find_where(heading => heading == name)
+    else fail BadCounts { message: "the header has no column {name}" }
+}
+
+fn numeral(rows: csv.Reader, at: Size) -> Numeral {
+  Numeral.parse(rows.row[at].trim()) catch e { fail bad_cell(rows, at, e.message) }
+}
+
+fn bad_cell(rows: csv.Reader, at: Size, reason: Str) -> BadCounts {
+  BadCounts { message: "line {rows.line}: {rows.names[at]} {reason}" }
+}

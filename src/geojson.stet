@@ -1,0 +1,80 @@
+// Reads a boundary set from a GeoJSON FeatureCollection, which has one feature for each zone.
+import json { Node }
+import printf
+import ./numerals { Numeral, Position }
+
+pub data Outline { corners: List<Position>, is_hole: Bool }
+pub data Feature { name: Text, outlines: List<Outline> }
+
+// A zone is named by the first of `name_properties` that it has. If that list is empty, it's named
+// by its property "name" or "id", its own id or its position.
+pub fn read_features(source: [u8], name_properties: [Text]) -> List<Feature> {
+  document = json.parse(source)
+  if document.at("type").as_text() != "FeatureCollection" {
+    fail document.at("type").error("must be FeatureCollection")
+  }
+
+  var features = List<Feature>(), names = Set<Text>()
+  for index, node in document.at("features").items() {
+    name = printf.replace_control_chars(name_of(node, index, name_properties))
+    if not names.add(name) {
+      fail node.error("has the name of an earlier zone. Choose another property with --name")
+    }
+
+    features.push(Feature { name, outlines: outlines_of(node.at("geometry")) })
+  }
+
+  if features.is_empty() { fail document.at("features").error("has no zones") }
+  features
+}
+
+fn name_of(feature: Node, index: Size, name_properties: [Text]) -> Text {
+  properties = feature.at("properties")
+  if name_properties.is_empty() {
+    return label(properties.at("name"))
+      else label(properties.at("id"))
+      else label(feature.at("id"))
+      else "#{index + 1}"
+  }
+
+  for property in name_properties {
+    if label(properties.at(property)) is some(name) { return name }
+  }
+
+  fail properties.error("has no property that --name asks for")
+}
+
+fn label(node: Node) -> Text? {
+  match node.value() {
+    :text(text) | :number(text) if not text.is_blank() => text
+    else => none
+  }
+}
+
+fn outlines_of(geometry: Node) -> List<Outline> {
+  coordinates = geometry.at("coordinates")
+  match geometry.at("type").as_text() else "" {
+    "Polygon" => polygon(coordinates)
+    "MultiPolygon" => coordinates.list(f: polygon).flatten()
+    else => fail geometry.error("must be a Polygon or a MultiPolygon")
+  }
+}
+
+fn polygon(rings: Node) -> List<Outline> {
+  var outlines = List<Outline>()
+  for index, ring in rings.items() {
+    outlines.push(Outline { corners: ring.list(min_items: 3, f: position), is_hole: index > 0 })
+  }
+
+  outlines
+}
+
+// A height, which may follow x and y, is ignored.
+fn position(node: Node) -> Position {
+  Position { x: numeral(node.item(0)), y: numeral(node.item(1)) }
+}
+
+fn numeral(node: Node) -> Numeral {
+  :number(text) = node.value() else fail node.error("must be a number")
+  Numeral.parse(text) catch e { fail node.error("{e.message}") }
+}

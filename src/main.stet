@@ -1,1 +1,100 @@
-fn main() {}
+import cli
+import csv
+import io
+import system
+import ./counts { BadCounts, Count }
+import ./geojson { Feature }
+import ./report { Named }
+import ./survey { Maps, Refusal }
+
+// Finds small populations that could be exposed by subtracting counts published for two sets of
+// boundaries, and proposes zones to merge.
+data Options { command: Command }
+
+type Command =
+  | check(Check)  // flag risky remainders, and suggest merges
+
+type Threshold = Int where it >= 1, "must be 1 or more"
+
+data Check {
+  first: cli.File,       // the first set of zones, as GeoJSON
+  second: cli.File,      // the second set of zones, as GeoJSON
+  counts: cli.File,      // CSV with the columns x, y and count
+  threshold: Threshold,  // flag counts that are above 0 and below N
+  all: Bool,             // also list the subtractions that are safe
+  name: List<Text>,      // name zones by this property, which may be given once for each set
+}
+
+Options is cli.Cli { command as "COMMAND" }
+
+Check is cli.Cli {
+  first as "FIRST"
+  second as "SECOND"
+  counts as "COUNTS"
+  threshold as "-t --threshold N"
+  name as "--name PROPERTY"
+}
+
+table Outcome | exit_code: u8 {
+  passed      | 0
+  flagged     | 1
+  failed      | 2
+}
+
+data BadInput { message: Text }
+
+fn read_zones(file: cli.File, name_properties: [Text]) -> List<Feature> {
+  source = io.read(file.path())
+  geojson.read_features(source, name_properties) catch e {
+    fail BadInput { message: "{file.path()}: {e}" }
+  }
+}
+
+fn read_counts(file: cli.File) -> List<Count> {
+  text = io.read_text(file.path())
+  counts.read_counts(text) catch e {
+    reason = match e {
+      BadCounts(bad) => bad.message
+      csv.ParseError(malformed) => "{malformed}"
+    }
+
+    fail BadInput { message: "{file.path()}: {reason}" }
+  }
+}
+
+fn run_check(options: Check) -> Outcome {
+  first = read_zones(options.first, options.name)
+  second = read_zones(options.second, options.name)
+  points = read_counts(options.counts)
+  maps = Maps.new(first, second, points.map(count => count.position.places()).max() else 0)
+  census = maps.take_census(points)
+  named = Named { census, first_names: maps.first.names, second_names: maps.second.names }
+
+  var text = named.summary(points.size, options.threshold)
+  if options.all { text += named.all_subtractions() }
+  findings = census.findings(options.threshold)
+  if findings.is_empty() {
+    io.write_stdout(text + "\nEvery check passes.\n")
+    return :passed
+  }
+
+  io.write_stdout(text + named.findings("Flagged", findings))
+  :flagged
+}
+
+fn main() -> u8 {
+  options = cli.read<Options>("sliver") catch e { return cli.report(e) }
+  outcome = match options.command {
+    :check(check) => run_check(check)
+  } catch e {
+    message = match e {
+      BadInput(bad) => bad.message
+      Refusal(refusal) => "in {refusal.input.title}: {refusal.message}"
+      io.Error(error) => "{error.unquoted()}"
+    }
+
+    return io.report(Outcome.failed.exit_code, "sliver: {system.unquoted_line(message)}")
+  }
+
+  outcome.exit_code
+}

@@ -48,6 +48,10 @@ pub data Scale { places: Places }
 
 pub data TooWide { number: Text, places: Places }
 
+pub fn TooWide.message(self) -> Text {
+  "{@number} needs more than {max_digits} digits beside another coordinate's {@places} decimal places"
+}
+
 pub fn Scale.coordinate(self, number: Numeral) -> Coordinate {
   require number.places <= @places
 

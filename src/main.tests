@@ -1,0 +1,124 @@
+// These tests run the real main on a simulated machine.
+import server/scenarios { CommandResult, run_command, write_file }
+
+// Each zone is a name, a west side and an east side, and runs from y = 0 to y = 1.
+fn strips(zones: [(Str, Str, Str)]) -> Text {
+  features = zones.map(((name, west, east)) => {
+    `{"properties":{"name":"NAME"},"geometry":{"type":"Polygon","coordinates":[RING]}}`
+      .replace("NAME", name)
+      .replace("RING", "[[{west},0],[{east},0],[{east},1],[{west},1],[{west},0]]")
+  })
+
+  `{"type":"FeatureCollection","features":[` + features.join(",") + "]}"
+}
+
+// Ash and Birch nearly fill West, and leave a sliver of Cedar in it, from x = 0.9 to x = 1.
+fn with_town(scene: fn()) {
+  scenarios.run(main, autostart: false, () => {
+    write_file("wards", strips([("West", "0", "1"), ("East", "1", "2")]))
+    write_file("districts", strips([
+      ("Ash", "0", "0.5"),
+      ("Birch", "0.5", "0.9"),
+      ("Cedar", "0.9", "2"),
+    ]))
+    write_file("counts", "x,y,count\n0.25,0.5,30\n0.75,0.5,20\n0.95,0.5,3\n1.5,0.5,40\n9,9,0\n")
+    scene()
+  })
+}
+
+const town_summary = "2 zones in the first set and 3 in the second, 93 people at 5 points"
+
+test "a sliver is flagged from both sides" with scenarios {
+  with_town(() => {
+    expect run_command("check wards districts counts -t 4") == CommandResult {
+      exit_code: 1,
+      stdout: """
+        {town_summary}, threshold 4
+
+        Flagged (2):
+          3 people in [first: West] minus [second: Ash + Birch] (53 - 50)
+          3 people in [second: Cedar] minus [first: East] (43 - 40)
+
+        """,
+    }
+  })
+}
+
+test "a remainder at the threshold passes, and --all lists it" with scenarios {
+  with_town(() => {
+    expect run_command("check wards districts counts --threshold 3 --all") == CommandResult {
+      stdout: """
+        {town_summary}, threshold 3
+
+        Subtractions (4):
+          3 people in [first: West] minus [second: Ash + Birch] (53 - 50)
+          0 people in [first: West + East] minus [second: Ash + Birch + Cedar] (93 - 93)
+          0 people in [second: Ash + Birch + Cedar] minus [first: West + East] (93 - 93)
+          3 people in [second: Cedar] minus [first: East] (43 - 40)
+
+        Every check passes.
+
+        """,
+    }
+  })
+}
+
+test "points on borders and corners count once in each set" with scenarios {
+  with_town(() => {
+    // Nothing is north of (1, 1), so turning counterclockwise from east, it comes to West first.
+    write_file("counts", "x,y,count\n0,0,1000\n0.5,1,200\n0.9,0.5,30\n1,1,4\n2,1,50000\n")
+    listing = run_command("check wards districts counts -t 1 --all").stdout
+    expect listing.contains(
+      "34 people in [first: West] minus [second: Ash + Birch] (1,234 - 1,200)"
+    )
+    expect listing.contains("[second: Ash + Birch + Cedar] (51,234 - 51,234)")
+  })
+}
+
+test "a zone that sticks out by less than a float can tell isn't inside" with scenarios {
+  with_town(() => {
+    write_file("districts", strips([("Ash", "-1e-30", "0.9"), ("Cedar", "0.9", "2")]))
+    expect not run_command("check wards districts counts -t 1 --all").stdout
+      .contains("minus [second: Ash")
+  })
+}
+
+fn refused(message: Str) -> CommandResult {
+  CommandResult { exit_code: 2, stderr: "sliver: {message}\n" }
+}
+
+test "input that can't be counted once in each set is refused" with scenarios {
+  with_town(() => {
+    write_file("narrow", strips([("Ash", "0", "1")]))
+    expect run_command("check wards narrow counts -t 5") == refused(
+      "in the counts: line 5: (1.5, 0.5) has people, but is in no zone of the second set"
+    )
+    expect run_command("check narrow wards counts -t 5")
+      == refused("in the counts: line 5: (1.5, 0.5) has people, but is in no zone of the first set")
+
+    write_file("overlapping", strips([("Ash", "0", "1.01"), ("Birch", "1", "2")]))
+    expect run_command("check wards overlapping counts -t 5")
+      == refused("in the second set: zones Ash and Birch overlap, near (1, 0)")
+
+    write_file("twice", "x,y,count\n1,0.5,3\n1.0,0.50,3\n")
+    expect run_command("check wards districts twice -t 5")
+      == refused("in the counts: line 3: (1, 0.5) is already on line 2")
+  })
+}
+
+test "files and options that can't be used are refused" with scenarios {
+  with_town(() => {
+    expect run_command("check wards missing counts -t 5")
+      == refused("missing: no such file or folder")
+    write_file("short", "x,y\n")
+    expect run_command("check wards districts short -t 5")
+      == refused("short: the header has no column count")
+    write_file("fine", "x,y,count\n1e-37,0,1\n")
+    expect run_command("check wards districts fine -t 5") == refused(
+      "in the first set: 1 needs more than 37 digits beside another coordinate's 37 decimal places"
+    )
+    expect run_command("check counts districts counts -t 5").exit_code == 2
+    expect run_command("check wards districts counts -t 0").exit_code == 2
+    expect run_command("check wards districts counts").exit_code == 2
+  })
+}

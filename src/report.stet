@@ -1,0 +1,53 @@
+// Words the results for the review board.
+import ./census { Census, Side, Subtraction }
+import ./subdivision { Zone }
+
+// A census, with a name for each of its zones.
+pub data Named { census: read Census, first_names: [Text], second_names: [Text] }
+
+fn Named.names(self, side: Side) -> [Text] {
+  if side is :first { @first_names } else { @second_names }
+}
+
+fn Named.sum_of(self, side: Side, zones: [Zone]) -> Text {
+  "{side}: " + zones.map(zone => @names(side)[zone]).join(" + ")
+}
+
+fn people(count: Int) -> Text { count.with_noun("person", "people") }
+
+fn Named.describe(self, subtraction: Subtraction) -> Text {
+  side = subtraction.side
+  outer = "{people(subtraction.left)} in [{@sum_of(side, subtraction.outer)}]"
+  if subtraction.inner.is_empty() { return "{outer}, with nothing subtracted" }
+
+  whole = @census.table_of(side).people_in(subtraction.outer)
+  part = @census.table_of(side.other()).people_in(subtraction.inner)
+  "{outer} minus [{@sum_of(side.other(), subtraction.inner)}] ({whole.with_commas()} - {part.with_commas()})"
+}
+
+fn section(title: Str, lines: [Text]) -> Text {
+  "\n{title} ({lines.size.with_commas()}):\n" + lines.map(line => "  {line}\n").join("")
+}
+
+pub fn Named.summary(self, point_count: Size, threshold: Int) -> Text {
+  first = @first_names.size.with_noun("zone")
+  total = people(@census.table_of(:first).people.sum(count => Int(count)))
+  "{first} in the first set and {@second_names.size.with_commas()} in the second, "
+    + "{total} at {point_count.with_noun("point")}, threshold {threshold.with_commas()}\n"
+}
+
+// Every subtraction that's checked, risky or not.
+pub fn Named.all_subtractions(self) -> Text {
+  var lines = List<Text>()
+  for side in Side.all {
+    for group in @census.covering_groups(side) {
+      lines.push(@describe(@census.subtract(side, group)))
+    }
+  }
+
+  section("Subtractions", lines)
+}
+
+pub fn Named.findings(self, title: Str, found: [Subtraction]) -> Text {
+  section(title, found.map(finding => @describe(finding)))
+}

@@ -1,4 +1,5 @@
 // The two tables that would be published, and what can be learned by subtracting them.
+import ./grouping
 import ./overlay { Piece }
 import ./subdivision { Zone }
 
@@ -119,4 +120,20 @@ fn Census.findings_of(self, side: Side, threshold: Int) -> List<Subtraction> {
 // The risky remainders, and the zones that are too small with nothing subtracted.
 pub fn Census.findings(self, threshold: Int) -> List<Subtraction> {
   @findings_of(:first, threshold) + @findings_of(:second, threshold)
+}
+
+fn Table.merged_people(self, group_of: [Zone]) -> List<Size> {
+  residents =
+    List.filled_by(@people.size, zone => Residents { zone: group_of[zone], people: @people[zone] })
+  tally(grouping.group_count(group_of), residents)
+}
+
+// The census that would be published for merged zones, given the group of each zone of each set.
+pub fn Census.merged(self, first: [Zone], second: [Zone]) -> Census {
+  pieces = Set.of(@pieces.map(piece => Piece {
+    first: piece.first.map(zone => first[zone]),
+    second: piece.second.map(zone => second[zone]),
+  }))
+
+  Census.new(pieces.keys(), @first.merged_people(first), @second.merged_people(second))
 }

@@ -106,3 +106,16 @@ test "no subtraction with one zone on either side exposes people unnoticed" (see
     }
   }
 }
+
+test "merging zones gives the census of the merged map" (seed: u64) {
+  cells = random_cells(seed)
+  first: List<Zone> = [0, 1, 0, 2]
+  second: List<Zone> = [0, 1, 1, 1]
+  merged_cells = cells.map(cell => Cell {
+    first: cell.first.map(zone => first[zone]),
+    second: cell.second.map(zone => second[zone]),
+    people: cell.people,
+  })
+
+  expect census_of(cells).merged(first, second) == census_of(merged_cells)
+}

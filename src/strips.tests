@@ -1,5 +1,5 @@
 // Small censuses for tests, on a map that's a row of cells.
-import ./census { Census, Residents }
+import ./census { Census, Residents, Side }
 import ./overlay { Piece }
 import ./subdivision { Zone }
 
@@ -27,4 +27,17 @@ fn totals(cells: [Cell], zone_in: fn(Cell) -> Zone?) -> List<Size> {
 pub fn census_of(cells: [Cell]) -> Census {
   pieces = Set.of(cells.map(cell => Piece { first: cell.first, second: cell.second }))
   Census.new(pieces.keys(), totals(cells, cell => cell.first), totals(cells, cell => cell.second))
+}
+
+// The pairs of a set's zones that have cells side by side.
+pub fn borders_of(cells: [Cell], side: Side) -> List<(Zone, Zone)> {
+  zones = cells.map(cell => if side is :first { cell.first } else { cell.second })
+  var borders = List<(Zone, Zone)>()
+  for at in 1..zones.size {
+    if zones[at - 1] is some(a) and zones[at] is some(b) and a != b {
+      borders.push_unique((min(a, b), max(a, b)))
+    }
+  }
+
+  borders
 }

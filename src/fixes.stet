@@ -24,7 +24,13 @@ fn Proposer.people(self, side: Side, zone: Zone) -> Int { @census.table_of(side)
 pub fn Proposer.fixes_for(self, finding: Subtraction) -> List<Fix> {
   pairs = @outer_pairs(finding) + @inner_pairs(finding)
   if not pairs.is_empty() { return pairs }
-  [@outer_chain(finding), @inner_chain(finding)].filter_map(fix => fix)
+  chains = [@outer_chain(finding), @inner_chain(finding)].filter_map(fix => fix)
+  if not chains.is_empty() or finding.inner.is_empty() { return chains }
+
+  // Neither set can change the count alone. But a merge further away may split some people between
+  // the land that the outer zones can reach and the rest, and give the next round a goal.
+  within_reach = @census.subtract(finding.side, @reachable(finding.side, finding.outer))
+  if @inner_chain(within_reach) is some(fix) { [fix] } else { [] }
 }
 
 // The order is fixed, so that two findings that propose the same merge are seen to agree.
@@ -101,6 +107,17 @@ fn Proposer.inner_chain(self, finding: Subtraction) -> Fix? {
   inner = Set.of(finding.inner)
   populated = finding.inner.filter(zone => @people(side, zone) > 0)
   @shortest_chain(side, populated, zone => not inner.has(zone))
+}
+
+fn Proposer.reachable(self, side: Side, starts: [Zone]) -> List<Zone> {
+  var reached = Set.of(starts), waiting = copy starts
+  while waiting.pop() is some(zone) {
+    for neighbor in @neighbors(side, zone) {
+      if reached.add(neighbor) { waiting.push(neighbor) }
+    }
+  }
+
+  reached.keys()
 }
 
 // The fewest zones that lead from one of `starts` to a goal that isn't among them.

@@ -1,0 +1,108 @@
+// Merges neighboring zones, a round at a time, until the checks pass or no merge would help.
+import ./census { Census, Side, Subtraction }
+import ./fixes { Fix, Proposer }
+import ./grouping { Grouping }
+import ./subdivision { Zone }
+
+pub data Plan {
+  first: Grouping,
+  second: Grouping,
+  census: Census,                // Its zones are the groups.
+  remaining: List<Subtraction>,  // What's still flagged in that census.
+}
+
+pub fn Plan.groups(self, side: Side) -> read Grouping {
+  if side is :first { @first } else { @second }
+}
+
+// No zone of the `kept` set is merged.
+pub fn plan(
+  original: Census,
+  take first: Grouping,
+  take second: Grouping,
+  threshold: Int,
+  kept: Side?,
+) -> Plan {
+  loop {
+    merged = original.merged(first.group_of, second.group_of)
+    findings = merged.findings(threshold)
+    proposer = Proposer {
+      census: merged,
+      threshold,
+      first_neighbors: mergeable_neighbors(first, kept == :first),
+      second_neighbors: mergeable_neighbors(second, kept == :second),
+    }
+
+    chosen = choose_fixes(proposer, findings)
+    if chosen.is_empty() {
+      return Plan { first, second, census: merged, remaining: findings }
+    }
+
+    // Each fix merges at least two zones, so there can't be more rounds than zones.
+    if kept != :first { first.merge(pairs_in(chosen, :first)) }
+    if kept != :second { second.merge(pairs_in(chosen, :second)) }
+  }
+}
+
+fn mergeable_neighbors(groups: Grouping, is_kept: Bool) -> List<List<Zone>> {
+  groups.neighbors().map(neighbors => if is_kept { [] } else { neighbors })
+}
+
+fn pairs_in(chosen: [Fix], side: Side) -> Set<(Zone, Zone)> {
+  var pairs = Set<(Zone, Zone)>()
+  for fix in chosen {
+    if fix.side != side { continue }
+    for at in 1..fix.chain.size { pairs.add((fix.chain[at - 1], fix.chain[at])) }
+  }
+
+  pairs
+}
+
+// A fix, with the positions of the findings that proposed it.
+data Candidate { fix: Fix, findings: List<Size>, people: Int }
+
+// The best come first: those that help the most findings, then those that merge the fewest zones,
+// and then those that blur the fewest people's counts.
+fn candidates(proposer: Proposer, findings: [Subtraction]) -> List<Candidate> {
+  var proposed = Map<Fix, List<Size>>()
+  for at, finding in findings {
+    for fix in proposer.fixes_for(finding) { proposed.get_or_insert(fix, []).push(at) }
+  }
+
+  proposed
+    .map((fix, by) => Candidate {
+      fix,
+      findings: by,
+      people: proposer.census.table_of(fix.side).people_in(fix.chain),
+    })
+    .sorted_by(candidate => (-candidate.findings.size, candidate.fix.chain.size, candidate.people))
+}
+
+// A finding changes only if a zone that it names is merged. So once one is, the finding waits for
+// the next round, which may show that it's gone. That zone waits too, or a row of small zones would
+// all be merged into one.
+fn choose_fixes(proposer: Proposer, findings: [Subtraction]) -> List<Fix> {
+  var naming = Map<(Side, Zone), List<Size>>()
+  for at, finding in findings {
+    for zone in finding.outer { naming.get_or_insert((finding.side, zone), []).push(at) }
+    for zone in finding.inner {
+      naming.get_or_insert((finding.side.other(), zone), []).push(at)
+    }
+  }
+
+  var chosen = List<Fix>(), changed = Set<Size>(), waiting = Set<(Side, Zone)>()
+  for candidate in candidates(proposer, findings) {
+    zones = candidate.fix.chain.map(zone => (candidate.fix.side, zone))
+    if candidate.findings.all(at => changed.has(at)) or zones.any(zone => waiting.has(zone)) {
+      continue
+    }
+
+    chosen.push(candidate.fix)
+    for zone in zones {
+      changed.extend(naming.get(zone) else continue)
+      waiting.add(zone)
+    }
+  }
+
+  chosen
+}

@@ -2,8 +2,10 @@ import cli
 import csv
 import io
 import system
+import ./census { Side }
 import ./counts { BadCounts, Count }
 import ./geojson { Feature }
+import ./planner
 import ./report { Named }
 import ./survey { Maps, Refusal }
 
@@ -21,6 +23,7 @@ data Check {
   second: cli.File,      // the second set of zones, as GeoJSON
   counts: cli.File,      // CSV with the columns x, y and count
   threshold: Threshold,  // flag counts that are above 0 and below N
+  keep: Side?,           // merge no zones of this set, as when it's already published
   all: Bool,             // also list the subtractions that are safe
   name: List<Text>,      // name zones by this property, which may be given once for each set
 }
@@ -32,13 +35,15 @@ Check is cli.Cli {
   second as "SECOND"
   counts as "COUNTS"
   threshold as "-t --threshold N"
+  keep as "--keep"
   name as "--name PROPERTY"
 }
 
-table Outcome | exit_code: u8 {
-  passed      | 0
-  flagged     | 1
-  failed      | 2
+table Outcome   | exit_code: u8 {
+  passed        | 0
+  flagged       | 1
+  failed        | 2
+  still_flagged | 3
 }
 
 data BadInput { message: Text }
@@ -67,19 +72,26 @@ fn run_check(options: Check) -> Outcome {
   second = read_zones(options.second, options.name)
   points = read_counts(options.counts)
   maps = Maps.new(first, second, points.map(count => count.position.places()).max() else 0)
-  census = maps.take_census(points)
-  named = Named { census, first_names: maps.first.names, second_names: maps.second.names }
+  counted = maps.take_census(points)
+  named = Named { census: counted, first_names: maps.first.names, second_names: maps.second.names }
 
   var text = named.summary(points.size, options.threshold)
   if options.all { text += named.all_subtractions() }
-  findings = census.findings(options.threshold)
+  findings = counted.findings(options.threshold)
   if findings.is_empty() {
     io.write_stdout(text + "\nEvery check passes.\n")
     return :passed
   }
 
-  io.write_stdout(text + named.findings("Flagged", findings))
-  :flagged
+  plan = planner.plan(
+    counted,
+    maps.first.unmerged(),
+    maps.second.unmerged(),
+    options.threshold,
+    options.keep,
+  )
+  io.write_stdout(text + named.findings("Flagged", findings) + named.suggestions(plan))
+  if plan.remaining.is_empty() { :flagged } else { :still_flagged }
 }
 
 fn main() -> u8 {

@@ -28,7 +28,7 @@ fn with_town(scene: fn()) {
 
 const town_summary = "2 zones in the first set and 3 in the second, 93 people at 5 points"
 
-test "a sliver is flagged from both sides" with scenarios {
+test "a sliver is flagged from both sides, and merged away" with scenarios {
   with_town(() => {
     expect run_command("check wards districts counts -t 4") == CommandResult {
       exit_code: 1,
@@ -38,6 +38,43 @@ test "a sliver is flagged from both sides" with scenarios {
         Flagged (2):
           3 people in [first: West] minus [second: Ash + Birch] (53 - 50)
           3 people in [second: Cedar] minus [first: East] (43 - 40)
+
+        Suggested merges (1):
+          [second: Birch + Cedar], with 63 people
+
+        With these merges, every check passes.
+
+        """,
+    }
+  })
+}
+
+test "--keep leaves a set as it is" with scenarios {
+  with_town(() => {
+    expect run_command("check wards districts counts -t 4 --keep second").stdout
+      .contains("Suggested merges (1):\n  [first: West + East], with 93 people\n")
+  })
+}
+
+test "what merging can't mend is reported, with its own exit code" with scenarios {
+  with_town(() => {
+    write_file("isles", strips([("Ness", "0", "1"), ("Holm", "1", "2"), ("Main", "3", "4")]))
+    write_file("county", strips([("County", "0", "4")]))
+    write_file("counts", "x,y,count\n0.5,0.5,1\n1.5,0.5,2\n3.5,0.5,40\n")
+    expect run_command("check isles county counts -t 5") == CommandResult {
+      exit_code: 3,
+      stdout: """
+        3 zones in the first set and 1 in the second, 43 people at 3 points, threshold 5
+
+        Flagged (2):
+          1 person in [first: Ness], with nothing subtracted
+          2 people in [first: Holm], with nothing subtracted
+
+        Suggested merges (1):
+          [first: Ness + Holm], with 3 people
+
+        Still flagged, as no merge of neighbors was found to help (1):
+          3 people in [first: (Ness + Holm)], with nothing subtracted
 
         """,
     }

@@ -1,5 +1,6 @@
 // Words the results for the review board.
 import ./census { Census, Side, Subtraction }
+import ./planner { Plan }
 import ./subdivision { Zone }
 
 // A census, with a name for each of its zones.
@@ -50,4 +51,34 @@ pub fn Named.all_subtractions(self) -> Text {
 
 pub fn Named.findings(self, title: Str, found: [Subtraction]) -> Text {
   section(title, found.map(finding => @describe(finding)))
+}
+
+// A merged zone's name is in parentheses, to set it apart from the sum that it may stand in.
+fn Named.group_names(self, plan: Plan, side: Side) -> List<Text> {
+  plan.groups(side).members().map(zones => {
+    joined = zones.map(zone => @names(side)[zone]).join(" + ")
+    if zones.size > 1 { "({joined})" } else { joined }
+  })
+}
+
+// The merges that a plan makes in this census, and whether they're enough.
+pub fn Named.suggestions(self, plan: Plan) -> Text {
+  var lines = List<Text>()
+  for side in Side.all {
+    for group, zones in plan.groups(side).members() {
+      if zones.size == 1 { continue }
+      lines.push(
+        "[{@sum_of(side, zones)}], with {people(plan.census.table_of(side).people[group])}"
+      )
+    }
+  }
+
+  merges = if lines.is_empty() { "" } else { section("Suggested merges", lines) }
+  if plan.remaining.is_empty() { return "{merges}\nWith these merges, every check passes.\n" }
+
+  first_names = @group_names(plan, :first)
+  second_names = @group_names(plan, :second)
+  merged = Named { census: plan.census, first_names, second_names }
+  merges
+    + merged.findings("Still flagged, as no merge of neighbors was found to help", plan.remaining)
 }

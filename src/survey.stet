@@ -1,7 +1,8 @@
 // Puts the three inputs on one scale, and works out the two tables that they'd lead to.
-import ./census { Census, Residents, Side }
+import ./census { Census, Residents }
 import ./counts { Count }
 import ./geojson { Feature }
+import ./grouping { Grouping }
 import ./numerals { Places, Position, Scale, TooWide }
 import ./overlay { Locator }
 import ./plane { Point }
@@ -17,16 +18,16 @@ pub data Refusal { input: Input, message: Text }
 
 pub data ZoneSet { names: List<Text>, subdivision: Subdivision }
 
+pub fn ZoneSet.unmerged(self) -> Grouping {
+  Grouping.new(@subdivision.zone_count, @subdivision.neighbors())
+}
+
 pub data Maps { scale: Scale, first: ZoneSet, second: ZoneSet }
 
 // The scale has room for every corner, and for other numbers that have up to `places` places.
 pub fn Maps.new(first: [Feature], second: [Feature], places: Places) -> Maps {
   scale = Scale { places: max(places, max(most_places(first), most_places(second))) }
   Maps { scale, first: zone_set(:first, first, scale), second: zone_set(:second, second, scale) }
-}
-
-pub fn Maps.set(self, side: Side) -> read ZoneSet {
-  if side is :first { @first } else { @second }
 }
 
 fn most_places(features: [Feature]) -> Places {

@@ -5,6 +5,8 @@ import system
 import ./census { Side }
 import ./counts { BadCounts, Count }
 import ./geojson { Feature }
+import ./invention
+import ./numerals { Numeral }
 import ./planner
 import ./report { Named }
 import ./survey { Maps, Refusal }
@@ -14,7 +16,8 @@ import ./survey { Maps, Refusal }
 data Options { command: Command }
 
 type Command =
-  | check(Check)  // flag risky remainders, and suggest merges
+  | check(Check)    // flag risky remainders, and suggest merges
+  | invent(Invent)  // print made-up counts for a grid of points
 
 type Threshold = Int where it >= 1, "must be 1 or more"
 
@@ -28,6 +31,15 @@ data Check {
   name: List<Text>,      // name zones by this property, which may be given once for each set
 }
 
+data Invent {
+  first: cli.File,   // the first set of zones, as GeoJSON
+  second: cli.File,  // the second set of zones, as GeoJSON
+  spacing: Text,     // the distance between points, in the units of the coordinates
+  most: Size = 5,    // put from 0 to N people at each point
+  seed: u64 = 1,     // the same seed gives the same counts
+  name: List<Text>,  // name zones by this property, which may be given once for each set
+}
+
 Options is cli.Cli { command as "COMMAND" }
 
 Check is cli.Cli {
@@ -39,8 +51,15 @@ Check is cli.Cli {
   name as "--name PROPERTY"
 }
 
+Invent is cli.Cli {
+  first as "FIRST"
+  second as "SECOND"
+  spacing as "--spacing DISTANCE"
+  name as "--name PROPERTY"
+}
+
 table Outcome   | exit_code: u8 {
-  passed        | 0
+  succeeded     | 0
   flagged       | 1
   failed        | 2
   still_flagged | 3
@@ -80,7 +99,7 @@ fn run_check(options: Check) -> Outcome {
   findings = counted.findings(options.threshold)
   if findings.is_empty() {
     io.write_stdout(text + "\nEvery check passes.\n")
-    return :passed
+    return :succeeded
   }
 
   plan = planner.plan(
@@ -94,10 +113,31 @@ fn run_check(options: Check) -> Outcome {
   if plan.remaining.is_empty() { :flagged } else { :still_flagged }
 }
 
+fn run_invent(options: Invent) -> Outcome {
+  step = Numeral.parse(options.spacing) catch e {
+    fail BadInput { message: "--spacing {e.message}" }
+  }
+
+  if step.units <= 0 { fail BadInput { message: "--spacing must be above 0" } }
+
+  maps = Maps.new(
+    read_zones(options.first, options.name),
+    read_zones(options.second, options.name),
+    step.places,
+  )
+  spacing = maps.scale.coordinate(step) catch e {
+    fail BadInput { message: "--spacing {e.message()}" }
+  }
+
+  io.with_stdout(add => invention.write_counts(maps, spacing, options.most, options.seed, add))
+  :succeeded
+}
+
 fn main() -> u8 {
   options = cli.read<Options>("sliver") catch e { return cli.report(e) }
   outcome = match options.command {
     :check(check) => run_check(check)
+    :invent(invent) => run_invent(invent)
   } catch e {
     message = match e {
       BadInput(bad) => bad.message

@@ -159,3 +159,30 @@ test "files and options that can't be used are refused" with scenarios {
     expect run_command("check wards districts counts").exit_code == 2
   })
 }
+
+test "invent covers the land that both sets cover, and nothing else" with scenarios {
+  with_town(() => {
+    write_file("isles", strips([("Ness", "-0.9", "0.1"), ("Holm", "1.4", "3")]))
+    write_file("county", strips([("County", "-0.8", "2")]))
+    expect run_command("invent isles county --spacing 0.75 --most 0") == CommandResult {
+      stdout: "x,y,count\n-0.75,0,0\n-0.75,0.75,0\n0,0,0\n0,0.75,0\n1.5,0,0\n1.5,0.75,0\n",
+    }
+
+    expect run_command("invent wards districts --spacing 0") == refused("--spacing must be above 0")
+    expect run_command("invent wards districts --spacing 1km")
+      == refused("--spacing isn't a number")
+  })
+}
+
+test "invented counts repeat for a seed, and can be checked" with scenarios {
+  with_town(() => {
+    invented = run_command("invent wards districts --spacing 0.1 --most 2").stdout
+    expect Set.of(invented.lines()[1..].map(row => row.last_bytes(2)))
+      == Set.of([",0"[..], ",1", ",2"])
+    expect run_command("invent wards districts --spacing 0.1 --most 2 --seed 1").stdout == invented
+    expect run_command("invent wards districts --spacing 0.1 --most 2 --seed 2").stdout != invented
+
+    write_file("counts", invented)
+    expect run_command("check wards districts counts -t 1").stdout.contains("at 231 points")
+  })
+}

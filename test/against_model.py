@@ -1,0 +1,203 @@
+#!/usr/bin/env python3
+"""Compares the built program with a model that clips triangles, in exact fractions.
+
+The two sets are drawn on one crooked lattice. Some of the second set's corners are moved, by a lot
+or by less than a float can tell, and some of its cells are cut along the other diagonal.
+"""
+import itertools
+import json
+import os
+import random
+import re
+import subprocess
+from fractions import Fraction
+
+CELLS = 5
+PLACES = 20
+SIDES = ["first", "second"]
+
+
+def cross(a, b, c):
+    return (b[0] - a[0]) * (c[1] - a[1]) - (b[1] - a[1]) * (c[0] - a[0])
+
+
+def edges(ring):
+    return list(zip(ring, ring[1:] + ring[:1]))
+
+
+def area(ring):
+    return sum(cross((0, 0), a, b) for a, b in edges(ring))
+
+
+def clip(ring, triangle):
+    for a, b in edges(triangle):
+        kept = []
+        for p, q in edges(ring):
+            side_p, side_q = cross(a, b, p), cross(a, b, q)
+            if side_p >= 0:
+                kept.append(p)
+            if side_p * side_q < 0:
+                part = Fraction(side_p) / (side_p - side_q)
+                kept.append((p[0] + part * (q[0] - p[0]), p[1] + part * (q[1] - p[1])))
+        ring = kept
+    return ring
+
+
+def decimal(units):
+    return f"{units}e-{PLACES}"
+
+
+def draw_zones(rng, lattice, rises, seed_count):
+    """Gives each zone's name and triangles. A few cells are lakes, which are in no zone."""
+    seeds = [(rng.uniform(0, CELLS), rng.uniform(0, CELLS)) for _ in range(seed_count)]
+    zones = {}
+    for (i, j), is_rising in rises.items():
+        if rng.random() < 0.04:
+            continue
+        a, b, c, d = lattice[i, j], lattice[i + 1, j], lattice[i + 1, j + 1], lattice[i, j + 1]
+        for triangle in ([a, b, c], [a, c, d]) if is_rising else ([a, b, d], [b, c, d]):
+            x, y = i + rng.random(), j + rng.random()
+            nearest = min(seeds, key=lambda seed: (seed[0] - x) ** 2 + (seed[1] - y) ** 2)
+            zones.setdefault(f"z{seeds.index(nearest)}", []).append(triangle)
+    return zones
+
+
+def outline(triangles):
+    sides = {edge for triangle in triangles for edge in edges(triangle)}
+    return {(a, b) for a, b in sides if (b, a) not in sides}
+
+
+def write_zones(rng, path, zones):
+    features = []
+    for name, triangles in zones.items():
+        left, rings = sorted(outline(triangles)), []
+        while left:
+            ring = list(left.pop())
+            while ring[-1] != ring[0]:
+                ring.append(left.pop([a for a, _ in left].index(ring[-1]))[1])
+            rings.append(ring)
+        rings.sort(key=area, reverse=True)
+        shells = [[ring] for ring in rings if area(ring) > 0]
+        shells[0] += [ring for ring in rings if area(ring) < 0]
+        way = rng.choice([1, -1])
+        parts = [[[list(map(decimal, p)) for p in ring[::way]] for ring in part] for part in shells]
+        features.append({"id": name, "geometry": {"type": "MultiPolygon", "coordinates": parts}})
+    text = json.dumps({"type": "FeatureCollection", "features": features})
+    with open(path, "w") as file:
+        file.write(re.sub(r'"(-?\d+e-\d+)"', r"\1", text))
+
+
+def zone_at(zones, point):
+    for name, triangles in zones.items():
+        if any(all(cross(a, b, point) > 0 for a, b in edges(t)) for t in triangles):
+            return name
+
+
+def subtractions(sets, points):
+    """Each zone's covering group, with all that fits inside it and the people who are left."""
+    found = set()
+    for side, outer, inner in zip(SIDES, sets, sets[::-1]):
+        covers = {}
+        for name, triangles in inner.items():
+            shared = {
+                other: sum(area(clip(t, u)) for t in triangles for u in parts)
+                for other, parts in outer.items()
+            }
+            if sum(shared.values()) == sum(map(area, triangles)):
+                covers[name] = frozenset(other for other in shared if shared[other] > 0)
+        homes = [(zone_at(outer, point), zone_at(inner, point), n) for point, n in points]
+        for group in covers.values():
+            inside = frozenset(name for name in covers if covers[name] <= group)
+            left = sum(n for a, b, n in homes if a in group and b not in inside)
+            found.add((side, group, inside, left))
+    return found
+
+
+def risky(sets, points, checked, threshold):
+    alone = set()
+    for side, zones in zip(SIDES, sets):
+        homes = [(zone_at(zones, point), n) for point, n in points]
+        for name in zones:
+            people = sum(n for home, n in homes if home == name)
+            alone.add((side, frozenset([name]), frozenset(), people))
+    return {found for found in checked | alone if 0 < found[3] < threshold}
+
+
+def section(report, title):
+    match = re.search(rf"^{title}.*:\n((  .*\n)*)", report, re.MULTILINE)
+    return match[1].splitlines() if match else []
+
+
+def read_subtractions(report, title):
+    found = set()
+    for line in section(report, title):
+        sums = re.findall(r"\[(\w+): (.*?)\]", line) + [(None, "")]
+        outer, inner = (frozenset(re.findall(r"z\d+", names)) for _, names in sums[:2])
+        found.add((sums[0][0], outer, inner, int(line.split()[0])))
+    return found
+
+
+def merge(zones, names):
+    joined = zones[names[0]]
+    waiting = [zones.pop(name) for name in names[1:]]
+    while waiting:
+        rim = outline(joined)
+        beside = [part for part in waiting if any((b, a) in rim for a, b in outline(part))]
+        assert beside, f"{names} don't share borders"
+        joined += beside[0]
+        waiting.remove(beside[0])
+
+
+def check(rng, sets, options):
+    for side, zones in zip(SIDES, sets):
+        write_zones(rng, side, zones)
+    command = [os.environ["PROGRAM"], "check", *SIDES, "counts", "--all", *options]
+    run = subprocess.run(command, capture_output=True, text=True)
+    assert run.stderr == "", run.stderr
+    return run.returncode, run.stdout
+
+
+def try_map(seed):
+    rng = random.Random(seed)
+    unit = 10**PLACES
+    lattice = {
+        at: tuple((n - 2) * unit + rng.randrange(unit // 8) for n in at)
+        for at in itertools.product(range(CELLS + 1), repeat=2)
+    }
+    moved = {
+        at: tuple(n + rng.choice([0] * 20 + [-1, 1, unit // 8]) for n in corner)
+        for at, corner in lattice.items()
+    }
+    rises = {at: rng.random() < 0.5 for at in itertools.product(range(CELLS), repeat=2)}
+    flipped = {at: is_rising != (rng.random() < 0.2) for at, is_rising in rises.items()}
+    sets = [draw_zones(rng, lattice, rises, 5), draw_zones(rng, moved, flipped, 16)]
+    rng.shuffle(sets)
+
+    grid = itertools.product(range(-2 * unit, 4 * unit, unit * 3 // 10), repeat=2)
+    points = [(p, rng.choice([0, 1, 1, 2])) for p in grid if all(zone_at(z, p) for z in sets)]
+    with open("counts", "w") as file:
+        file.write("x,y,count\n")
+        file.writelines(f"{decimal(x)},{decimal(y)},{n}\n" for (x, y), n in points)
+
+    threshold = rng.choice([2, 5, 15, 30])
+    options = ["-t", str(threshold), *rng.choice([[], [], ["--keep", "first"]])]
+    code, report = check(rng, sets, options)
+    expected = subtractions(sets, points)
+    flagged = risky(sets, points, expected, threshold)
+    assert read_subtractions(report, "Subtractions") == expected
+    assert read_subtractions(report, "Flagged") == flagged
+
+    for line in section(report, "Suggested merges"):
+        merge(sets[SIDES.index(re.search(r"\[(\w+):", line)[1])], re.findall(r"z\d+", line))
+    remaining = risky(sets, points, subtractions(sets, points), threshold)
+    assert len(section(report, "Still flagged")) == len(remaining)
+    assert code == (3 if remaining else 1 if flagged else 0)
+    assert check(rng, sets, options)[0] == (3 if remaining else 0)
+    return code
+
+
+codes = set()
+for seed in range(int(os.environ.get("MAPS", 30))):
+    print("map", seed)
+    codes.add(try_map(seed))
+assert codes == {0, 1, 3}, f"the maps should reach every outcome, but gave only {codes}"

@@ -1,0 +1,65 @@
+#!/usr/bin/env python3
+"""Runs both commands on a large map of blocks, under tracts that nearly follow them."""
+import json
+import os
+import random
+import subprocess
+import time
+
+BLOCKS = int(os.environ.get("BLOCKS", 200))  # along each side
+TRACT = int(os.environ.get("TRACT", 5))  # blocks along a tract's side
+BLOCK_DEGREES = 0.001
+rng = random.Random(1)
+
+
+def corner(i, j):
+    return [-122.5 + i * BLOCK_DEGREES, 37.5 + j * BLOCK_DEGREES]
+
+
+def is_inland(i, j):
+    return 0 < i < BLOCKS and 0 < j < BLOCKS
+
+
+def write_squares(path, size, lattice):
+    features = []
+    for i in range(0, BLOCKS, size):
+        for j in range(0, BLOCKS, size):
+            ring = [(i + k, j) for k in range(size)] + [(i + size, j + k) for k in range(size)]
+            ring += [(2 * i + size - x, 2 * j + size - y) for x, y in ring] + [(i, j)]
+            geometry = {"type": "Polygon", "coordinates": [[lattice[at] for at in ring]]}
+            features.append({"id": f"{i}/{j}", "geometry": geometry})
+    with open(path, "w") as file:
+        file.write(json.dumps({"type": "FeatureCollection", "features": features}))
+
+
+def run(arguments, output):
+    start = time.monotonic()
+    with open(output, "w") as file:
+        code = subprocess.run([os.environ["PROGRAM"], *arguments.split()], stdout=file).returncode
+    print(f"{arguments}: {time.monotonic() - start:.1f} s")
+    with open(output) as file:
+        return code, file.read()
+
+
+def jittered(at, point, chance):
+    if not is_inland(*at) or rng.random() >= chance:
+        return point
+    return [n + rng.uniform(-0.15, 0.15) * BLOCK_DEGREES for n in point]
+
+
+square = {(i, j): corner(i, j) for i in range(BLOCKS + 1) for j in range(BLOCKS + 1)}
+blocks = {at: jittered(at, point, 1) for at, point in square.items()}
+write_squares("blocks", 1, blocks)
+write_squares("tracts", TRACT, {at: jittered(at, point, 0.05) for at, point in blocks.items()})
+
+code, counts = run(f"invent tracts blocks --spacing {BLOCK_DEGREES / 4} --most 2", "counts")
+rows = counts.splitlines()[1:]
+assert code == 0 and len(rows) == (4 * BLOCKS + 1) ** 2
+people = sum(int(row.split(",")[2]) for row in rows)
+
+for options in ["-t 10", "-t 5 --keep first", "-t 2000"]:
+    code, report = run(f"check tracts blocks counts {options}", "report")
+    assert code == 1, code
+    assert f"{people:,} people at {len(rows):,} points" in report
+    assert report.endswith("With these merges, every check passes.\n")
+    print(*(line for line in report.splitlines() if line.endswith("):")))

@@ -20,21 +20,37 @@ fn Proposer.neighbors(self, side: Side, zone: Zone) -> [Zone] {
 
 fn Proposer.people(self, side: Side, zone: Zone) -> Int { @census.table_of(side).people[zone] }
 
-// Merges of two zones that clear the finding. If there are none, longer ones that change its count.
+// Merges of two zones that clear the finding. If there are none, others that change its count.
 pub fn Proposer.fixes_for(self, finding: Subtraction) -> List<Fix> {
+  if finding.inner.is_empty() { return @small_zone_fixes(finding.side, finding.outer[0]) }
+
   pairs = @outer_pairs(finding) + @inner_pairs(finding)
   if not pairs.is_empty() { return pairs }
-  chains = [@outer_chain(finding), @inner_chain(finding)].filter_map(fix => fix)
-  if not chains.is_empty() or finding.inner.is_empty() { return chains }
+  chains = listed(@outer_chain(finding)) + listed(@inner_chain(finding))
+  if not chains.is_empty() { return chains }
 
   // Neither set can change the count alone. But a merge further away may split some people between
   // the land that the outer zones can reach and the rest, and give the next round a goal.
   within_reach = @census.subtract(finding.side, @reachable(finding.side, finding.outer))
-  if @inner_chain(within_reach) is some(fix) { [fix] } else { [] }
+  listed(@inner_chain(within_reach))
+}
+
+fn listed(take fix: Fix?) -> List<Fix> {
+  if fix is some(found) { [found] } else { [] }
 }
 
 // The order is fixed, so that two findings that propose the same merge are seen to agree.
 fn pair(side: Side, a: Zone, b: Zone) -> Fix { Fix { side, chain: [min(a, b), max(a, b)] } }
+
+fn Proposer.small_zone_fixes(self, side: Side, zone: Zone) -> List<Fix> {
+  populated = @neighbors(side, zone).filter(neighbor => @people(side, neighbor) > 0)
+  if populated.is_empty() {
+    return listed(@shortest_chain(side, [zone], other => @people(side, other) > 0))
+  }
+
+  enough = populated.filter(neighbor => @people(side, zone) + @people(side, neighbor) >= @threshold)
+  (if enough.is_empty() { populated } else { enough }).map(neighbor => pair(side, zone, neighbor))
+}
 
 // An outer zone takes in a neighbor, so that the sliver closes or more people are left in it.
 fn Proposer.outer_pairs(self, finding: Subtraction) -> List<Fix> {
@@ -43,54 +59,70 @@ fn Proposer.outer_pairs(self, finding: Subtraction) -> List<Fix> {
   var fixes = List<Fix>()
   for zone in finding.outer {
     for neighbor in @neighbors(side, zone) {
-      if outer.has(neighbor) { continue }
-      left = if finding.inner.is_empty() {
-        finding.left + @people(side, neighbor)
-      } else {
-        @census.subtract(side, finding.outer + [neighbor]).left
+      if not outer.has(neighbor) and @is_safe_with(finding, outer, [neighbor]) {
+        fixes.push(pair(side, zone, neighbor))
       }
-
-      if not is_risky(left, @threshold) { fixes.push(pair(side, zone, neighbor)) }
     }
   }
 
   fixes
 }
 
-// An inner zone joins one that doesn't fit, so that its people are no longer subtracted.
+// Whether a finding's remainder would be safe if these zones were added to its `outer` ones.
+fn Proposer.is_safe_with(self, finding: Subtraction, outer: Set<Zone>, added: [Zone]) -> Bool {
+  side = finding.side
+  others = @census.table_of(side.other())
+  additions = Set.of(added)
+  newly_inside = @census.zones_overlapping(side, added).keys().filter(other => {
+    others.overlaps[other].all(
+      overlap => overlap is some(zone) and (outer.has(zone) or additions.has(zone))
+    )
+  })
+
+  gain = @census.table_of(side).people_in(added) - others.people_in(newly_inside)
+  not is_risky(finding.left + gain, @threshold)
+}
+
+// An inner zone joins one that doesn't fit, so that its people are no longer subtracted. That's no
+// use if it leaves as few people in the larger group that covers them both.
 fn Proposer.inner_pairs(self, finding: Subtraction) -> List<Fix> {
   side = finding.side.other()
+  outer = Set.of(finding.outer)
   inner = Set.of(finding.inner)
   var fixes = List<Fix>()
   for zone in finding.inner {
     if is_risky(finding.left + @people(side, zone), @threshold) { continue }
     for neighbor in @neighbors(side, zone) {
-      if not inner.has(neighbor) { fixes.push(pair(side, zone, neighbor)) }
+      if inner.has(neighbor) { continue }
+      overlaps = @census.table_of(side).overlaps[neighbor]
+      added = overlaps.filter_map(other => other).filter(other => not outer.has(other))
+      if overlaps.has(none) or @is_safe_with(finding, outer, added) {
+        fixes.push(pair(side, zone, neighbor))
+      }
     }
   }
 
   fixes
 }
 
-fn Proposer.outer_chain(self, finding: Subtraction) -> Fix? {
-  side = finding.side
-  if finding.inner.is_empty() {
-    return @shortest_chain(side, finding.outer, zone => @people(side, zone) > 0)
-  }
-
-  // It's best to head for the rest of the zones that the people who are left over belong to.
-  outer = Set.of(finding.outer)
-  straddling = @census.zones_overlapping(side, finding.outer)
+// The zones of the other set that a finding's people may belong to.
+fn Proposer.straddling(self, finding: Subtraction) -> List<Zone> {
+  @census.zones_overlapping(finding.side, finding.outer)
     .difference(Set.of(finding.inner))
     .keys()
-    .filter(other => @people(side.other(), other) > 0)
-  beyond = @census.zones_overlapping(side.other(), straddling).difference(outer)
-  if not beyond.is_empty()
-      and @shortest_chain(side, finding.outer, zone => beyond.has(zone)) is some(fix) {
-    return fix
-  }
+    .filter(other => @people(finding.side.other(), other) > 0)
+}
 
-  @shortest_chain(side, finding.outer, zone => @splits_people(side, zone))
+// A chain heads for people, since one that stops in empty land only moves the sliver's edge.
+fn Proposer.outer_chain(self, finding: Subtraction) -> Fix? {
+  side = finding.side
+  beyond = @census.zones_overlapping(side.other(), @straddling(finding))
+  @shortest_chain(side, finding.outer, zone => @people(side, zone) > 0 and beyond.has(zone))
+    else @shortest_chain(
+      side,
+      finding.outer,
+      zone => @people(side, zone) > 0 and @splits_people(side, zone),
+    )
 }
 
 // Whether a zone holds only a part of some populated zone of the other set. Taking in any other
@@ -105,8 +137,10 @@ fn Proposer.splits_people(self, side: Side, zone: Zone) -> Bool {
 fn Proposer.inner_chain(self, finding: Subtraction) -> Fix? {
   side = finding.side.other()
   inner = Set.of(finding.inner)
+  straddling = Set.of(@straddling(finding))
   populated = finding.inner.filter(zone => @people(side, zone) > 0)
-  @shortest_chain(side, populated, zone => not inner.has(zone))
+  @shortest_chain(side, populated, zone => straddling.has(zone))
+    else @shortest_chain(side, populated, zone => not inner.has(zone))
 }
 
 fn Proposer.reachable(self, side: Side, starts: [Zone]) -> List<Zone> {

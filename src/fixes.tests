@@ -31,7 +31,7 @@ test "a small zone reaches over empty ones to the nearest people" {
 
 test "a sliver with empty zones on both sides takes a longer chain" {
   expect fixes("aaabc", "abccc", [9, 0, 2, 0, 9])
-    == [Fix { side: :first, chain: [0, 1] }, Fix { side: :second, chain: [0, 1, 2] }]
+    == [Fix { side: :first, chain: [0, 1, 2] }, Fix { side: :second, chain: [0, 1, 2] }]
 }
 
 test "nothing is proposed for an island" { expect fixes("a.b", "a.b", [2, 0, 9]).is_empty() }

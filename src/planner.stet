@@ -33,7 +33,7 @@ pub fn plan(
       second_neighbors: mergeable_neighbors(second, kept == :second),
     }
 
-    chosen = choose_fixes(proposer, findings)
+    chosen = next_fixes(proposer, findings)
     if chosen.is_empty() {
       return Plan { first, second, census: merged, remaining: findings }
     }
@@ -78,9 +78,20 @@ fn candidates(proposer: Proposer, findings: [Subtraction]) -> List<Candidate> {
     .sorted_by(candidate => (-candidate.findings.size, candidate.fix.chain.size, candidate.people))
 }
 
+// Small zones go first. They have to be merged whatever else is, and until they are, a merge that
+// clears one remainder tends to leave the same few people in another.
+fn next_fixes(proposer: Proposer, findings: [Subtraction]) -> List<Fix> {
+  for_small_zones = choose_fixes(proposer, findings.filter(finding => finding.inner.is_empty()))
+  if not for_small_zones.is_empty() { return for_small_zones }
+
+  // Outer zones that are still too small expose their people with or without a subtraction.
+  choose_fixes(proposer, findings.filter(finding => {
+    proposer.census.table_of(finding.side).people_in(finding.outer) >= proposer.threshold
+  }))
+}
+
 // A finding changes only if a zone that it names is merged. So once one is, the finding waits for
-// the next round, which may show that it's gone. That zone waits too, or a row of small zones would
-// all be merged into one.
+// the next round, which may show that it's gone.
 fn choose_fixes(proposer: Proposer, findings: [Subtraction]) -> List<Fix> {
   var naming = Map<(Side, Zone), List<Size>>()
   for at, finding in findings {
@@ -90,17 +101,18 @@ fn choose_fixes(proposer: Proposer, findings: [Subtraction]) -> List<Fix> {
     }
   }
 
-  var chosen = List<Fix>(), changed = Set<Size>(), waiting = Set<(Side, Zone)>()
-  for candidate in candidates(proposer, findings) {
-    zones = candidate.fix.chain.map(zone => (candidate.fix.side, zone))
-    if candidate.findings.all(at => changed.has(at)) or zones.any(zone => waiting.has(zone)) {
-      continue
-    }
-
-    chosen.push(candidate.fix)
-    for zone in zones {
-      changed.extend(naming.get(zone) else continue)
-      waiting.add(zone)
+  // Merging a zone twice in a round is a last resort, or a row of small zones would all become one.
+  ranked = candidates(proposer, findings)
+  var chosen = List<Fix>(), changed = Set<Size>(), merged = Set<(Side, Zone)>()
+  for may_merge_twice in [false, true] {
+    for candidate in ranked {
+      if candidate.findings.all(at => changed.has(at)) { continue }
+      zones = candidate.fix.chain.map(zone => (candidate.fix.side, zone))
+      if not may_merge_twice and zones.any(zone => merged.has(zone)) { continue }
+      chosen.push(candidate.fix)
+      for zone in zones {
+        if merged.add(zone) and naming.get(zone) is some(named_by) { changed.extend(named_by) }
+      }
     }
   }
 

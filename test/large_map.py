@@ -1,5 +1,5 @@
 #!/usr/bin/env python3
-"""Runs both commands on a large map of blocks, under tracts that nearly follow them."""
+"""Runs both commands on a large map of blocks, under tracts and under a shifted copy of itself."""
 import json
 import os
 import random
@@ -35,7 +35,8 @@ def write_squares(path, size, lattice):
 def run(arguments, output):
     start = time.monotonic()
     with open(output, "w") as file:
-        code = subprocess.run([os.environ["PROGRAM"], *arguments.split()], stdout=file).returncode
+        command = [os.environ["PROGRAM"], *arguments.split()]
+        code = subprocess.run(command, stdout=file, timeout=60).returncode
     print(f"{arguments}: {time.monotonic() - start:.1f} s")
     with open(output) as file:
         return code, file.read()
@@ -63,3 +64,13 @@ for options in ["-t 10", "-t 5 --keep first", "-t 2000"]:
     assert f"{people:,} people at {len(rows):,} points" in report
     assert report.endswith("With these merges, every check passes.\n")
     print(*(line for line in report.splitlines() if line.endswith("):")))
+
+# No zone fits in any other here, so merging for a high threshold or a few people goes a long way.
+shift = 0.3 * BLOCK_DEGREES
+shifted = {at: [n + shift * is_inland(*at) for n in point] for at, point in square.items()}
+write_squares("shifted", 1, shifted)
+with open("sparse", "w") as file:
+    file.writelines(f"{row}\n" for row in ["x,y,count", *rng.sample(rows, 200)])
+
+for options, expected in [("counts -t 50000", 1), ("sparse -t 10", 1), ("sparse -t 1000", 3)]:
+    assert run(f"check blocks shifted {options}", "report")[0] == expected

@@ -18,8 +18,16 @@ pub data Residents { zone: Zone, people: Size }
 
 // Adds up each zone's people.
 pub fn tally(zone_count: Size, residents: [Residents]) -> List<Size> {
+  claim result.size == zone_count
+  claim every zone in 0..zone_count {
+    result[zone] == residents.sum(group => if group.zone == zone { group.people } else { 0 })
+  }
+
+  // Nobody is lost, and nobody is counted twice.
+  claim result.sum() == residents.sum(group => group.people)
+
   var totals = List.filled(zone_count, Size(0))
-  for each_group in residents { totals[each_group.zone] += each_group.people }
+  for group in residents { totals[group.zone] += group.people }
   totals
 }
 

@@ -8,14 +8,39 @@ pub type Grouping {
   pub readonly erased: List<(Zone, Zone)>,
   pub readonly group_of: List<Zone>,
 }
+  claim every border in @erased { @borders.has(border) }
+  claim joins_only_across(@group_of, @erased)
+
+// Whether none of these borders has a zone of the region on just one of its sides.
+pub spec fn is_cut_off(region: Set<Zone>, borders: [(Zone, Zone)]) -> Bool {
+  every border in borders { region.has(border.0) == region.has(border.1) }
+}
+
+// No group has zones both inside and outside a region that these borders don't lead out of. In
+// other words, each group is connected by them.
+pub spec fn joins_only_across(group_of: [Zone], borders: [(Zone, Zone)]) -> Bool {
+  every region: Set<Zone> {
+    if is_cut_off(region, borders) {
+      every a in 0..group_of.size {
+        every b in 0..group_of.size {
+          if group_of[a] == group_of[b] { region.has(a) == region.has(b) }
+        }
+      }
+    }
+  }
+}
 
 // Starts with each zone in a group of its own.
 pub fn Grouping.new(zone_count: Size, take borders: List<(Zone, Zone)>) -> Grouping {
+  claim result.borders == old borders and result.erased.is_empty()
+
   Grouping { borders, erased: [], group_of: groups(zone_count, []) }
 }
 
 // Merges each of these pairs of groups, if they share a border.
 pub fn Grouping.merge(edit self, pairs: Set<(Zone, Zone)>) {
+  claim @borders == old @borders
+
   for (a, b) in @borders {
     if pairs.has((@group_of[a], @group_of[b])) or pairs.has((@group_of[b], @group_of[a])) {
       @erased.push((a, b))
@@ -25,13 +50,55 @@ pub fn Grouping.merge(edit self, pairs: Set<(Zone, Zone)>) {
   @group_of = groups(@group_of.size, @erased)
 }
 
+spec fn respects(sets: UnionFind, region: Set<Zone>) -> Bool {
+  every a: Zone {
+    every b: Zone {
+      if sets.smallest_in_set(a) == sets.smallest_in_set(b) { region.has(a) == region.has(b) }
+    }
+  }
+}
+
+proof fn union_respects(before: UnionFind, after: UnionFind, a: Zone, b: Zone, region: Set<Zone>) {
+  require every k: Zone {
+    after.smallest_in_set(k)
+      == if before.smallest_in_set(k) == max(before.smallest_in_set(a), before.smallest_in_set(b)) {
+        min(before.smallest_in_set(a), before.smallest_in_set(b))
+      } else {
+        before.smallest_in_set(k)
+      }
+  }
+
+  claim if respects(before, region) and region.has(a) == region.has(b) { respects(after, region) }
+}
+
 fn groups(zone_count: Size, erased: [(Zone, Zone)]) -> List<Zone> {
+  claim joins_only_across(result, erased)
+
   var joined = UnionFind.new()
-  for (a, b) in erased { _ = joined.union(a, b) }
+  for (a, b) in erased {
+    invariant every region: Set<Zone> {
+      if is_cut_off(region, erased) { respects(joined, region) }
+    }
+
+    spec before = joined
+    _ = joined.union(a, b)
+    prove every region: Set<Zone> {
+      if is_cut_off(region, erased) { respects(joined, region) }
+    } by {
+      union_respects(before, joined, a, b, region)
+    }
+  }
 
   firsts = joined.labels(zone_count)
   var group_of = List<Zone>(), next_group = 0
   for zone, first in firsts {
+    invariant group_of.size == zone and every group in group_of { group < next_group }
+    invariant every a in 0..zone {
+      every b in 0..zone {
+        if group_of[a] == group_of[b] { firsts[a] == firsts[b] }
+      }
+    }
+
     if first == zone {
       group_of.push(next_group)
       next_group += 1

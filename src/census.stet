@@ -31,10 +31,44 @@ pub fn tally(zone_count: Size, residents: [Residents]) -> List<Size> {
   totals
 }
 
+// Whether a zone of this side shares land with a zone of the other side, or with no zone.
+pub spec fn meets(pieces: [Piece], side: Side, zone: Zone, other: Zone?) -> Bool {
+  pieces.has(
+    if side is :first {
+      Piece { first: zone, second: other }
+    } else {
+      Piece { first: other, second: zone }
+    }
+  )
+}
+
+// Whether a zone of this side has land, and all of it is in a group of the other side's zones.
+pub spec fn fits_inside(pieces: [Piece], side: Side, zone: Zone, group: [Zone]) -> Bool {
+  (any outer in group { meets(pieces, side, zone, outer) }) and every other: Zone? {
+    if meets(pieces, side, zone, other) { other is some(outer) and group.has(outer) }
+  }
+}
+
+spec fn lists_overlaps(overlaps: [List<Zone?>], side: Side, pieces: [Piece]) -> Bool {
+  every zone: Zone {
+    every other: Zone? {
+      meets(pieces, side, zone, other) == (zone < overlaps.size and overlaps[zone].has(other))
+    }
+  }
+}
+
+pub spec fn is_increasing(zones: [Zone]) -> Bool {
+  every at in 1..zones.size { zones[at - 1] < zones[at] }
+}
+
 // For each zone of a side, the zones of the other side that it overlaps, and none if it sticks out.
 fn overlaps_of(side: Side, zone_count: Size, pieces: [Piece]) -> List<List<Zone?>> {
+  claim result.size == zone_count and lists_overlaps(result, side, pieces)
+
   var overlaps = List.filled(zone_count, List<Zone?>())
-  for piece in pieces {
+  for at, piece in pieces {
+    invariant overlaps.size == zone_count and lists_overlaps(overlaps, side, pieces[..at])
+
     if side.zone_of(piece) is some(zone) { overlaps[zone].push(side.other().zone_of(piece)) }
   }
 
@@ -44,12 +78,18 @@ fn overlaps_of(side: Side, zone_count: Size, pieces: [Piece]) -> List<List<Zone?
 pub data Table { people: List<Size>, overlaps: List<List<Zone?>> }
 
 pub type Census { pub readonly pieces: List<Piece>, first: Table, second: Table }
+  claim lists_overlaps(@first.overlaps, :first, @pieces)
+  claim lists_overlaps(@second.overlaps, :second, @pieces)
 
 pub fn Census.new(
   take pieces: List<Piece>,
   take first: List<Size>,
   take second: List<Size>,
 ) -> Census {
+  claim result.pieces == old pieces
+  claim result.table_of(:first).people == old first
+    and result.table_of(:second).people == old second
+
   first_overlaps = overlaps_of(:first, first.size, pieces)
   second_overlaps = overlaps_of(:second, second.size, pieces)
   Census {
@@ -70,26 +110,68 @@ pub data Subtraction { side: Side, outer: List<Zone>, inner: List<Zone>, left: I
 
 // The zones of the other side that overlap a group of this side's zones.
 pub fn Census.zones_overlapping(self, side: Side, group: [Zone]) -> Set<Zone> {
+  claim every other: Zone {
+    result.has(other) == any zone in group { meets(@pieces, side, zone, other) }
+  }
+
   var found = Set<Zone>()
-  for zone in group {
-    for overlap in @table_of(side).overlaps[zone] {
+  for done, zone in group {
+    invariant every other: Zone {
+      found.has(other) == any earlier in group[..done] { meets(@pieces, side, earlier, other) }
+    }
+
+    spec before = found
+    overlaps = @table_of(side).overlaps[zone]
+    for at, overlap in overlaps {
+      invariant every other: Zone {
+        found.has(other) == (before.has(other) or overlaps[..at].has(other))
+      }
+
       if overlap is some(other) { found.add(other) }
+    }
+
+    prove every other: Zone {
+      found.has(other) == (before.has(other) or meets(@pieces, side, zone, other))
     }
   }
 
   found
 }
 
+fn Census.stays_within(self, side: Side, zone: Zone, group: Set<Zone>) -> Bool {
+  claim result == every other: Zone? {
+    if meets(@pieces, side, zone, other) { other is some(outer) and group.has(outer) }
+  }
+
+  overlaps = @table_of(side).overlaps[zone]
+  prove every other: Zone? { meets(@pieces, side, zone, other) == overlaps.has(other) }
+  overlaps.all(other => other is some(outer) and group.has(outer))
+}
+
 // Takes away from a group of zones each zone of the other side that's wholly inside it.
 pub fn Census.subtract(self, side: Side, group: [Zone]) -> Subtraction {
+  claim result.side == side and result.outer == group
+  claim every zone: Zone {
+    result.inner.has(zone) == fits_inside(@pieces, side.other(), zone, group)
+  }
+
+  claim is_increasing(result.inner)  // So no zone is subtracted twice.
+  claim result.left
+    == group.sum(zone => @table_of(side).people[zone])
+      - result.inner.sum(zone => @table_of(side.other()).people[zone])
+
   members = Set.of(group)
   others = @table_of(side.other())
-  inner = @zones_overlapping(side, group)
-    .keys()
-    .filter(
-      other => others.overlaps[other].all(overlap => overlap is some(zone) and members.has(zone))
-    )
-    .sorted()
+  near = @zones_overlapping(side, group)
+  prove every zone: Zone {
+    near.has(zone) == any outer in group { meets(@pieces, side.other(), zone, outer) }
+  }
+
+  inner = near.keys().filter(zone => @stays_within(side.other(), zone, members)).sorted()
+  prove every zone: Zone {
+    if inner.has(zone) { near.has(zone) }
+  }
+
   left = @table_of(side).people_in(group) - others.people_in(inner)
   Subtraction { side, outer: group, inner, left }
 }

@@ -103,7 +103,11 @@ pub fn Census.table_of(self, side: Side) -> read Table {
   if side is :first { @first } else { @second }
 }
 
-pub fn Table.people_in(self, zones: [Zone]) -> Int { zones.sum(zone => Int(@people[zone])) }
+pub fn Table.people_in(self, zones: [Zone]) -> Int {
+  claim result == published(self, zones)
+
+  zones.sum(zone => Int(@people[zone]))
+}
 
 // The `outer` zones of one side, less the `inner` zones of the other, leave `left` people.
 pub data Subtraction { side: Side, outer: List<Zone>, inner: List<Zone>, left: Int }
@@ -148,17 +152,24 @@ fn Census.stays_within(self, side: Side, zone: Zone, group: Set<Zone>) -> Bool {
   overlaps.all(other => other is some(outer) and group.has(outer))
 }
 
+pub spec fn published(counts: Table, zones: [Zone]) -> Int {
+  zones.sum(zone => counts.people.get(zone) else 0)
+}
+
+// Just the zones that fit have been subtracted, each of them once.
+pub spec fn Census.is_remainder(self, found: Subtraction) -> Bool {
+  is_increasing(found.inner)
+    and found.left
+      == published(@table_of(found.side), found.outer)
+        - published(@table_of(found.side.other()), found.inner)
+    and every zone: Zone {
+      found.inner.has(zone) == fits_inside(@pieces, found.side.other(), zone, found.outer)
+    }
+}
+
 // Takes away from a group of zones each zone of the other side that's wholly inside it.
 pub fn Census.subtract(self, side: Side, group: [Zone]) -> Subtraction {
-  claim result.side == side and result.outer == group
-  claim every zone: Zone {
-    result.inner.has(zone) == fits_inside(@pieces, side.other(), zone, group)
-  }
-
-  claim is_increasing(result.inner)  // So no zone is subtracted twice.
-  claim result.left
-    == group.sum(zone => @table_of(side).people[zone])
-      - result.inner.sum(zone => @table_of(side.other()).people[zone])
+  claim result.side == side and result.outer == group and @is_remainder(result)
 
   members = Set.of(group)
   others = @table_of(side.other())
@@ -176,40 +187,148 @@ pub fn Census.subtract(self, side: Side, group: [Zone]) -> Subtraction {
   Subtraction { side, outer: group, inner, left }
 }
 
-// For each zone of the other side that this side covers, the smallest group that covers it. So
-// every zone that holds another is here as a group of one.
+// Whether a group is just the zones of the other side that a zone shares land with.
+pub spec fn is_cover(pieces: [Piece], side: Side, zone: Zone, group: [Zone]) -> Bool {
+  is_increasing(group)
+    and every other: Zone { group.has(other) == meets(pieces, side, zone, other) }
+}
+
+// The smallest group of the other side's zones that a zone fits inside, unless it sticks out.
+fn Census.cover_of(self, side: Side, zone: Zone) -> List<Zone>? {
+  claim (result is none) == meets(@pieces, side, zone, none)
+  claim if result is some(group) { is_cover(@pieces, side, zone, group) }
+
+  overlaps = @table_of(side).overlaps[zone]
+  prove every other: Zone? { meets(@pieces, side, zone, other) == overlaps.has(other) }
+  if overlaps.has(none) { return none }
+  Set.of(overlaps.filter_map(other => other)).keys().sorted()
+}
+
+// The groups of this side's zones that are checked: the cover of each zone of the other side.
 pub fn Census.covering_groups(self, side: Side) -> List<List<Zone>> {
+  claim every zone in 0..@table_of(side.other()).overlaps.size {
+    meets(@pieces, side.other(), zone, none)
+      or any group in result { is_cover(@pieces, side.other(), zone, group) }
+  }
+
   var groups = Set<List<Zone>>()
-  for overlaps in @table_of(side.other()).overlaps {
-    if not overlaps.has(none) {
-      groups.add(Set.of(overlaps.filter_map(zone => zone)).keys().sorted())
+  for zone in 0..@table_of(side.other()).overlaps.size {
+    invariant every done in 0..zone {
+      meets(@pieces, side.other(), done, none)
+        or any group in groups.keys() { is_cover(@pieces, side.other(), done, group) }
     }
+
+    if @cover_of(side.other(), zone) is some(group) { groups.add(group) }
   }
 
   groups.keys().sorted()
 }
 
+// So every zone that holds another is checked by itself.
+pub proof fn holder_is_checked(census: Census, side: Side, outer: Zone, inner: Zone) {
+  require fits_inside(census.pieces, side.other(), inner, [outer])
+  claim census.covering_groups(side).has([outer])
+
+  prove not meets(census.pieces, side.other(), inner, none)
+  prove inner < census.table_of(side.other()).overlaps.size
+  prove every group: List<Zone> {
+    if is_cover(census.pieces, side.other(), inner, group) { group == [outer] }
+  } by {
+    cover_of_held_zone(census.pieces, side.other(), inner, outer, group)
+  }
+}
+
+proof fn cover_of_held_zone(pieces: [Piece], side: Side, inner: Zone, outer: Zone, group: [Zone]) {
+  require fits_inside(pieces, side, inner, [outer])
+  claim if is_cover(pieces, side, inner, group) { group == [outer] }
+
+  if is_cover(pieces, side, inner, group) {
+    prove group.has(outer)
+    prove every zone in group { zone == outer }
+    prove if group.size > 1 { group[0] < group[1] }
+  }
+}
+
 pub fn is_risky(people: Int, threshold: Int) -> Bool { 0 < people < threshold }
 
-fn Census.findings_of(self, side: Side, threshold: Int) -> List<Subtraction> {
-  var found = List<Subtraction>()
-  for group in @covering_groups(side) {
-    subtraction = @subtract(side, group)
-    if is_risky(subtraction.left, threshold) { found.push(subtraction) }
+fn Census.risky_remainders(self, side: Side, threshold: Int) -> List<Subtraction> {
+  claim every found in result { 0 < found.left < threshold and @is_remainder(found) }
+
+  claim every group in @covering_groups(side) {
+    if 0 < @subtract(side, group).left < threshold { result.has(@subtract(side, group)) }
   }
 
-  for zone, people in @table_of(side).people {
-    if is_risky(people, threshold) {
-      found.push(Subtraction { side, outer: [zone], inner: [], left: people })
+  var risky = List<Subtraction>()
+  groups = @covering_groups(side)
+  for at, group in groups {
+    invariant every found in risky { 0 < found.left < threshold and @is_remainder(found) }
+
+    invariant every done in groups[..at] {
+      if 0 < @subtract(side, done).left < threshold { risky.has(@subtract(side, done)) }
+    }
+
+    subtraction = @subtract(side, group)
+    if is_risky(subtraction.left, threshold) { risky.push(subtraction) }
+  }
+
+  risky
+}
+
+// Nothing has been subtracted from one zone.
+pub spec fn Census.is_whole_zone(self, found: Subtraction) -> Bool {
+  found.outer.size == 1
+    and found.inner.is_empty()
+    and @table_of(found.side).people.get(found.outer[0]) == found.left
+}
+
+fn Census.small_zones(self, side: Side, threshold: Int) -> List<Subtraction> {
+  claim every found in result { 0 < found.left < threshold and @is_whole_zone(found) }
+
+  claim every zone, people in @table_of(side).people {
+    if 0 < people < threshold {
+      any found in result {
+        @is_whole_zone(found) and found.side == side and found.outer[0] == zone
+      }
     }
   }
 
-  found
+  var small = List<Subtraction>()
+  for zone, people in @table_of(side).people {
+    if is_risky(people, threshold) {
+      small.push(Subtraction { side, outer: [zone], inner: [], left: people })
+    }
+  }
+
+  small
 }
 
 // The risky remainders, and the zones that are too small with nothing subtracted.
 pub fn Census.findings(self, threshold: Int) -> List<Subtraction> {
-  @findings_of(:first, threshold) + @findings_of(:second, threshold)
+  // Nothing safe is flagged.
+  claim every found in result { 0 < found.left < threshold }
+  claim every found in result { @is_remainder(found) or @is_whole_zone(found) }
+
+  // Nothing risky is missed.
+  claim every side: Side {
+    every group in @covering_groups(side) {
+      if 0 < @subtract(side, group).left < threshold { result.has(@subtract(side, group)) }
+    }
+  }
+
+  claim every side: Side {
+    every zone, people in @table_of(side).people {
+      if 0 < people < threshold {
+        any found in result {
+          @is_whole_zone(found) and found.side == side and found.outer[0] == zone
+        }
+      }
+    }
+  }
+
+  @risky_remainders(:first, threshold)
+    + @small_zones(:first, threshold)
+    + @risky_remainders(:second, threshold)
+    + @small_zones(:second, threshold)
 }
 
 fn Table.merged_people(self, group_of: [Zone]) -> List<Size> {

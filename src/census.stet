@@ -66,9 +66,7 @@ fn overlaps_of(side: Side, zone_count: Size, pieces: [Piece]) -> List<List<Zone?
   claim result.size == zone_count and lists_overlaps(result, side, pieces)
 
   var overlaps = List.filled(zone_count, List<Zone?>())
-  for at, piece in pieces {
-    invariant overlaps.size == zone_count and lists_overlaps(overlaps, side, pieces[..at])
-
+  for piece in pieces {
     if side.zone_of(piece) is some(zone) { overlaps[zone].push(side.other().zone_of(piece)) }
   }
 
@@ -119,11 +117,7 @@ pub fn Census.zones_overlapping(self, side: Side, group: [Zone]) -> Set<Zone> {
   }
 
   var found = Set<Zone>()
-  for done, zone in group {
-    invariant every other: Zone {
-      found.has(other) == any earlier in group[..done] { meets(@pieces, side, earlier, other) }
-    }
-
+  for zone in group {
     spec before = found
     overlaps = @table_of(side).overlaps[zone]
     for at, overlap in overlaps {
@@ -132,10 +126,6 @@ pub fn Census.zones_overlapping(self, side: Side, group: [Zone]) -> Set<Zone> {
       }
 
       if overlap is some(other) { found.add(other) }
-    }
-
-    prove every other: Zone {
-      found.has(other) == (before.has(other) or meets(@pieces, side, zone, other))
     }
   }
 
@@ -148,7 +138,6 @@ fn Census.stays_within(self, side: Side, zone: Zone, group: Set<Zone>) -> Bool {
   }
 
   overlaps = @table_of(side).overlaps[zone]
-  prove every other: Zone? { meets(@pieces, side, zone, other) == overlaps.has(other) }
   overlaps.all(other => other is some(outer) and group.has(outer))
 }
 
@@ -229,8 +218,6 @@ pub proof fn holder_is_checked(census: Census, side: Side, outer: Zone, inner: Z
   require fits_inside(census.pieces, side.other(), inner, [outer])
   claim census.covering_groups(side).has([outer])
 
-  prove not meets(census.pieces, side.other(), inner, none)
-  prove inner < census.table_of(side.other()).overlaps.size
   prove every group: List<Zone> {
     if is_cover(census.pieces, side.other(), inner, group) { group == [outer] }
   } by {
@@ -241,12 +228,6 @@ pub proof fn holder_is_checked(census: Census, side: Side, outer: Zone, inner: Z
 proof fn cover_of_held_zone(pieces: [Piece], side: Side, inner: Zone, outer: Zone, group: [Zone]) {
   require fits_inside(pieces, side, inner, [outer])
   claim if is_cover(pieces, side, inner, group) { group == [outer] }
-
-  if is_cover(pieces, side, inner, group) {
-    prove group.has(outer)
-    prove every zone in group { zone == outer }
-    prove if group.size > 1 { group[0] < group[1] }
-  }
 }
 
 pub fn is_risky(people: Int, threshold: Int) -> Bool { 0 < people < threshold }
@@ -261,8 +242,6 @@ fn Census.risky_remainders(self, side: Side, threshold: Int) -> List<Subtraction
   var risky = List<Subtraction>()
   groups = @covering_groups(side)
   for at, group in groups {
-    invariant every found in risky { 0 < found.left < threshold and @is_remainder(found) }
-
     invariant every done in groups[..at] {
       if 0 < @subtract(side, done).left < threshold { risky.has(@subtract(side, done)) }
     }

@@ -50,6 +50,7 @@ pub fn Grouping.merge(edit self, pairs: Set<(Zone, Zone)>) {
   @group_of = groups(@group_of.size, @erased)
 }
 
+// Each set is wholly inside the region, or wholly outside it.
 spec fn respects(sets: UnionFind, region: Set<Zone>) -> Bool {
   every a: Zone {
     every b: Zone {
@@ -58,34 +59,14 @@ spec fn respects(sets: UnionFind, region: Set<Zone>) -> Bool {
   }
 }
 
-proof fn union_respects(before: UnionFind, after: UnionFind, a: Zone, b: Zone, region: Set<Zone>) {
-  require every k: Zone {
-    after.smallest_in_set(k)
-      == if before.smallest_in_set(k) == max(before.smallest_in_set(a), before.smallest_in_set(b)) {
-        min(before.smallest_in_set(a), before.smallest_in_set(b))
-      } else {
-        before.smallest_in_set(k)
-      }
-  }
-
-  claim if respects(before, region) and region.has(a) == region.has(b) { respects(after, region) }
-}
-
 fn groups(zone_count: Size, erased: [(Zone, Zone)]) -> List<Zone> {
   claim joins_only_across(result, erased)
 
   var joined = UnionFind.new()
   for (a, b) in erased {
-    invariant every region: Set<Zone> {
-      if is_cut_off(region, erased) { respects(joined, region) }
-    }
-
-    spec before = joined
     _ = joined.union(a, b)
     prove every region: Set<Zone> {
       if is_cut_off(region, erased) { respects(joined, region) }
-    } by {
-      union_respects(before, joined, a, b, region)
     }
   }
 

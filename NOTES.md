@@ -19,3 +19,18 @@
 4. A remainder is the number of people who really live in the part that's left over.
 5. Only zones of one set that share a length of border are merged. A corner isn't enough.
 6. When the report says that the checks pass after its merges, they do.
+
+## Other rules
+- A point on a border counts in the first land that both sets cover, turning counterclockwise from
+  due east around it. So it usually goes to the east or the north, and on the map's rim, inward.
+- A zone is named by its property `name`, its property `id`, its own `id` or its position (`#3`),
+  whichever comes first. Two zones of one set can't have the same name.
+- A counts file is refused if it has no points, lists a point twice, or has a count that isn't a
+  whole number from 0 up. The counts may add up to 2^56.
+- A zone is refused if it has no area, crosses or covers itself, or has a hole outside itself. Its
+  rings may run either way and needn't be closed, and its parts may share a border.
+- Written to the decimal places of the most precise one, each coordinate must fit in 37 digits. The
+  input is refused if one doesn't.
+- Zones that are small by themselves are merged first. Then the merges that clear the most findings
+  are preferred, and among those, the ones whose zones have the fewest people.
+- The same input always gives the same report.

@@ -1,4 +1,82 @@
 # sliver
 
-Finds small populations that could be exposed by subtracting counts published for two different
-sets of boundaries, and proposes zones to merge. SPEC.md is the brief, and NOTES.md has the rules.
+Two harmless census tables can expose a few households when a zone of one nearly matches a group of
+zones in the other. `sliver` works out exactly which zones fit inside which, subtracts their counts,
+flags the small remainders, and suggests neighboring zones to merge until none is left.
+
+## Running it
+
+`stet build` writes the program to tmp/main.
+
+    $ tmp/main check example/wards.geojson example/districts.geojson example/counts.csv -t 10
+    3 zones in the first set and 5 in the second, 307 people at 40 points, threshold 10
+
+    Flagged (2):
+      3 people in [first: West] minus [second: Ash + Birch] (113 - 110)
+      3 people in [second: Cedar] minus [first: Central] (120 - 117)
+
+    Suggested merges (1):
+      [second: Ash + Cedar], with 167 people
+
+    With these merges, every check passes.
+
+The report gives the very counts that are at risk, so it's as confidential as the input.
+
+| Option | |
+|-|-|
+| `-t N`, `--threshold N` | Flag counts that are above 0 and below N. It's required. |
+| `--keep first`, `--keep second` | Merge no zones of that set. Use it if the set's table is already published. |
+| `--all` | List every subtraction, safe or not, to show which zones fit inside which. |
+| `--name PROPERTY` | Name zones by this property. Give it twice if the sets use different ones. |
+
+It exits with 0 if every check passes, 1 if they pass only with the merges, 3 if something is still
+flagged after them, and 2 if the input can't be used.
+
+With no real counts to hand, `invent` makes some up, from 0 to `--most` at each grid point that's in
+both sets. The same `--seed` gives the same counts.
+
+    $ tmp/main invent example/wards.geojson example/districts.geojson --spacing 4 --most 2 > tmp/made-up.csv
+    $ tmp/main check example/wards.geojson example/districts.geojson tmp/made-up.csv -t 20 --keep second
+
+## The input
+
+- **Each boundary set** is a GeoJSON FeatureCollection with a Polygon or MultiPolygon for each zone.
+  Zones may have holes and gaps between them, but those of one set mustn't overlap.
+- **The counts** are CSV with the columns `x`, `y` and `count`. A point that has people must be in
+  both sets.
+- **Coordinates** are exact decimals on a plane, in the same system in all three files. Nothing is
+  rounded or snapped, so a zone that sticks out by a hair isn't inside. If borders that are meant to
+  be the same were drawn apart, align them first.
+
+## What's checked, in both directions
+
+- Each zone, minus all the zones of the other set that fit inside it.
+- The smallest group of zones that covers a zone of the other set, minus all that fit inside it.
+- Each zone's own count.
+
+Other sums of several zones minus several others aren't tried, nor is any third table. The merges
+are chosen greedily, and needn't be the fewest.
+
+## What's proved
+
+- Which side of a line a point is on is decided exactly.
+- Given the zone that each point is in, a zone's count is the sum of its points, and nobody is lost
+  or counted twice.
+- Given which zones overlap, a subtraction takes away just the zones that wholly fit, each once.
+- Each of the checks above is made, and is flagged if its count is above zero and below the
+  threshold. No count outside that range is flagged.
+- Given which zones share a border, each merged zone is connected by such borders, and the planner
+  leaves a kept set as it was.
+- What the planner says is still flagged is what those same checks find in the recounted zones.
+
+## What's only tested
+
+- The geometry: which zones overlap, which share a length of border, and which zone a point is in.
+  It's compared with plain models on generated maps, and test/against_model.py compares the whole
+  program with one that clips triangles in exact fractions.
+- Recounting zones after a merge, and that a remainder is the people who really live in it.
+- That the merging ends, and that it succeeds on connected maps of the same land, unless their total
+  or a zone of the kept set is too small.
+- Reading the files, wording the report, and `invent`.
+- Size: test/large_map.py runs 40,000 zones and 640,000 points. A check of 250,000 zones and
+  4 million points took about 5 seconds and 700 MB.

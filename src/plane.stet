@@ -53,7 +53,17 @@ pub data Segment { from: Point, to: Point }
 
 pub fn Segment.direction(self) -> Vector { @from.toward(@to) }
 
-pub fn Segment.side_of(self, point: Point) -> Turn { @direction().turn_to(@from.toward(point)) }
+// Twice the area of a triangle, which is negative if its corners run clockwise.
+pub spec fn signed_area(a: Point, b: Point, c: Point) -> Int {
+  a.x * (b.y - c.y) + b.x * (c.y - a.y) + c.x * (a.y - b.y)
+}
+
+pub fn Segment.side_of(self, point: Point) -> Turn {
+  claim (result is :left) == (signed_area(@from, @to, point) > 0)
+  claim (result is :right) == (signed_area(@from, @to, point) < 0)
+
+  @direction().turn_to(@from.toward(point))
+}
 
 fn Segment.separates(self, a: Point, b: Point) -> Bool {
   (@side_of(a), @side_of(b)) is (:left, :right) | (:right, :left)

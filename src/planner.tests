@@ -1,10 +1,10 @@
 import random
-import ./strips { Cell, borders_of, cells_of, census_of }
+import ./strips { Cell, borders_of, cells_before, cells_of, census_of }
 
-fn plan_for(cells: [Cell], threshold: Int, kept: Side? = none) -> Plan {
+fn plan_for(cells: [Cell], threshold: Int, kept: Side? = none, width: Size? = none) -> Plan {
   counted = census_of(cells)
-  first = Grouping.new(counted.table_of(:first).people.size, borders_of(cells, :first))
-  second = Grouping.new(counted.table_of(:second).people.size, borders_of(cells, :second))
+  first = Grouping.new(counted.table_of(:first).people.size, borders_of(cells, :first, width))
+  second = Grouping.new(counted.table_of(:second).people.size, borders_of(cells, :second, width))
   plan(counted, first, second, threshold, kept)
 }
 
@@ -68,6 +68,62 @@ fn random_cells(seed: u64, has_gaps: Bool) -> List<Cell> {
   cells
 }
 
+data Land { cells: List<Cell>, width: Size, threshold: Int }
+
+// In a grid, zones can ring others, meet at a corner, or be reached in two ways.
+type Shape = row | grid
+
+// Mostly patches of cells, but a zone may come back anywhere.
+fn random_patches(edit rng: random.Rng, size: Size, width: Size) -> List<Zone> {
+  fineness = 1 + rng.below(8)
+  var zones: List<Zone> = [0], count = 1
+  for at in 1..size {
+    roll = rng.below(12)
+    if roll == 0 {
+      zones.push(rng.below(count))
+    } else if roll <= fineness {
+      zones.push(count)
+      count += 1
+    } else {
+      before = cells_before(at, width)
+      zones.push(zones[before[rng.below(before.size)]])
+    }
+  }
+
+  zones
+}
+
+// A gap is a cell that one set or both leave out. Each zone keeps its first cell.
+fn random_grid(seed: u64, has_gaps: Bool) -> Land {
+  var rng = random.new(seed), cells = List<Cell>()
+  width = 2 + rng.below(6)
+  size = width * (2 + rng.below(6))
+  first = random_patches(edit rng, size, width)
+  second = random_patches(edit rng, size, width)
+  sparseness = 1 + rng.below(6)
+  for at in 0..size {
+    var cell = Cell { first: first[at], second: second[at], people: 0 }
+    if has_gaps and rng.below(3) == 0 {
+      if first[..at].has(first[at]) and rng.below(4) > 0 { cell.first = none }
+      if second[..at].has(second[at]) and rng.below(4) > 0 { cell.second = none }
+    } else if rng.below(sparseness) == 0 {
+      cell.people = rng.below(12)
+    }
+
+    cells.push(cell)
+  }
+
+  Land { cells, width, threshold: 2 + rng.below(20) }
+}
+
+fn Land.new(shape: Shape, seed: u64, has_gaps: Bool) -> Land {
+  if shape is :grid { return random_grid(seed, has_gaps) }
+  cells = random_cells(seed, has_gaps)
+  Land { cells, width: cells.size, threshold: 6 }
+}
+
+fn Land.plan(self, kept: Side?) -> Plan { plan_for(@cells, @threshold, kept, @width) }
+
 fn is_connected(zones: [Zone], borders: [(Zone, Zone)]) -> Bool {
   var reached = Set.of(zones[..1])
   for _ in zones {
@@ -85,49 +141,51 @@ test "merged zones hang together, and what remains is what a fresh check finds" 
   seed: u64,
   kept: Side?,
 ) {
-  cells = random_cells(seed, has_gaps: true)
-  result = plan_for(cells, 6, kept)
+  land = Land.new(each(Shape.all), seed, has_gaps: true)
+  result = land.plan(kept)
   for side in Side.all {
-    expect merges(result, side).all(zones => is_connected(zones, borders_of(cells, side)))
+    borders = borders_of(land.cells, side, land.width)
+    expect merges(result, side).all(zones => is_connected(zones, borders))
     if kept == side { expect merges(result, side).is_empty() }
   }
 
-  merged_cells = cells.map(cell => Cell {
+  merged_cells = land.cells.map(cell => Cell {
     first: cell.first.map(zone => result.first.group_of[zone]),
     second: cell.second.map(zone => result.second.group_of[zone]),
     people: cell.people,
   })
 
-  expect result.remaining == census_of(merged_cells).findings(6)
+  expect result.remaining == census_of(merged_cells).findings(land.threshold)
 }
 
 test "on a map with no gaps, only a count that no merge can change is left" (
   seed: u64,
   kept: Side?,
 ) {
-  cells = random_cells(seed, has_gaps: false)
+  land = Land.new(each(Shape.all), seed, has_gaps: false)
   fixed_counts = if kept is some(side) {
-    census_of(cells).table_of(side).people
+    census_of(land.cells).table_of(side).people
   } else {
-    [cells.sum(cell => cell.people)]
+    [land.cells.sum(cell => cell.people)]
   }
 
-  expect plan_for(cells, 6, kept).remaining.is_empty()
-    == fixed_counts.all(people => people == 0 or people >= 6)
+  expect land.plan(kept).remaining.is_empty()
+    == fixed_counts.all(people => people == 0 or people >= land.threshold)
 }
 
-fn all_merged(groups: Grouping) -> List<Zone> {
+fn all_merged(groups: Grouping, is_kept: Bool) -> List<Zone> {
   var whole = Grouping.new(groups.group_of.size, groups.borders)
-  whole.merge(Set.of(groups.borders))
+  if not is_kept { whole.merge(Set.of(groups.borders)) }
   whole.group_of
 }
 
 test "the planner doesn't give up where merging everything would pass" (seed: u64) {
-  cells = random_cells(seed, has_gaps: true)
-  result = plan_for(cells, 6)
-  if census_of(cells)
-      .merged(all_merged(result.first), all_merged(result.second))
-      .findings(6)
+  land = Land.new(each(Shape.all), seed, has_gaps: true)
+  kept: Side? = each(none, :first, :second)
+  result = land.plan(kept)
+  if census_of(land.cells)
+      .merged(all_merged(result.first, kept == :first), all_merged(result.second, kept == :second))
+      .findings(land.threshold)
       .is_empty() {
     expect result.remaining.is_empty()
   }
@@ -138,4 +196,18 @@ test "an island that needs a merge in each set gets both" {
   expect merges(result, :first) == [[1, 2]] and merges(result, :second) == [[0, 1]]
   expect result.remaining.is_empty()
   expect plan_for(random_cells(17561999844577594686, has_gaps: true), 6).remaining.is_empty()
+}
+
+test "zones that meet only at a corner stay apart, though merging them would pass" {
+  checkerboard = cells_of("a." + ".b", "a." + ".b", [2, 0, 0, 9])
+  result = plan_for(checkerboard, 5, width: 2)
+  expect merges(result, :first) == [] and merges(result, :second) == []
+  expect result.remaining.map(finding => finding.left) == [2, 2]
+}
+
+test "an enclave can only join the zone around it" {
+  cells = cells_of("aaac" + "abac" + "aaac", "aaaa" + "aaaa" + "aaaa", [
+    9, 9, 9, 5, 9, 2, 9, 0, 9, 9, 9, 0,
+  ])
+  expect merges(plan_for(cells, 5, width: 4), :first) == [[0, 1]]
 }

@@ -1,4 +1,4 @@
-// Small censuses for tests, on a map that's a row of cells.
+// Small censuses for tests, on a map that's a row of cells, or several rows of one width.
 import ./census { Census, Residents, Side }
 import ./overlay { Piece }
 import ./subdivision { Zone }
@@ -29,15 +29,25 @@ pub fn census_of(cells: [Cell]) -> Census {
   Census.new(pieces.keys(), totals(cells, cell => cell.first), totals(cells, cell => cell.second))
 }
 
-// The pairs of a set's zones that have cells side by side.
-pub fn borders_of(cells: [Cell], side: Side) -> List<(Zone, Zone)> {
+// The pairs of a set's zones that have cells side by side, or one above the other.
+pub fn borders_of(cells: [Cell], side: Side, width: Size? = none) -> List<(Zone, Zone)> {
   zones = cells.map(cell => if side is :first { cell.first } else { cell.second })
   var borders = List<(Zone, Zone)>()
-  for at in 1..zones.size {
-    if zones[at - 1] is some(a) and zones[at] is some(b) and a != b {
-      borders.push_unique((min(a, b), max(a, b)))
+  for at in 0..zones.size {
+    for earlier in cells_before(at, width else zones.size) {
+      if zones[earlier] is some(a) and zones[at] is some(b) and a != b {
+        borders.push_unique((min(a, b), max(a, b)))
+      }
     }
   }
 
   borders
+}
+
+// The cells to the west and the south of this one, where the map has them.
+pub fn cells_before(at: Size, width: Size) -> List<Size> {
+  var before = List<Size>()
+  if at % width > 0 { before.push(at - 1) }
+  if at >= width { before.push(at - width) }
+  before
 }

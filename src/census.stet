@@ -1,4 +1,6 @@
 // The two tables that would be published, and what can be learned by subtracting them.
+part proofs/census
+
 import ./grouping
 import ./overlay { Piece }
 import ./subdivision { Zone }
@@ -13,22 +15,47 @@ pub fn Side.zone_of(self, piece: Piece) -> Zone? {
   if self is :first { piece.first } else { piece.second }
 }
 
-// People who count in one zone of a table.
-pub data Residents { zone: Zone, people: Size }
+// The people on one line of the counts, and the zone of each set that they count in.
+pub data Residents { line: Size, first: Zone, second: Zone, people: Size }
+
+pub spec fn Residents.home(self, side: Side) -> Zone {
+  if side is :first { @first } else { @second }
+}
+
+pub spec fn living_in(residents: [Residents], side: Side, zone: Int) -> Int {
+  residents.sum(row => if row.home(side) == zone { row.people } else { 0 })
+}
+
+// Whether everyone has a zone in this table, and each zone's count is the people who live in it.
+pub spec fn is_tally(people: [Size], side: Side, residents: [Residents]) -> Bool {
+  opaque
+  (every row in residents { row.home(side) < people.size })
+    and every zone in 0..people.size { people[zone] == living_in(residents, side, zone) }
+}
 
 // Adds up each zone's people.
-pub fn tally(zone_count: Size, residents: [Residents]) -> List<Size> {
-  claim result.size == zone_count
-  claim every zone in 0..zone_count {
-    result[zone] == residents.sum(group => if group.zone == zone { group.people } else { 0 })
-  }
+fn tally(zone_count: Size, side: Side, residents: [Residents]) -> List<Size> {
+  claim result.size == zone_count and is_tally(result, side, residents)
 
   // Nobody is lost, and nobody is counted twice.
-  claim result.sum() == residents.sum(group => group.people)
+  claim result.sum() == residents.sum(row => row.people)
 
   var totals = List.filled(zone_count, Size(0))
-  for group in residents { totals[group.zone] += group.people }
+  for at, row in residents {
+    invariant totals.size == zone_count
+    invariant every done in residents[..at] { done.home(side) < zone_count }
+    invariant every zone in 0..zone_count { totals[zone] == living_in(residents[..at], side, zone) }
+
+    totals[if side is :first { row.first } else { row.second }] += row.people
+  }
+
   totals
+}
+
+// Whether everyone's two zones are known to share land.
+pub spec fn has_homes(pieces: [Piece], residents: [Residents]) -> Bool {
+  opaque
+  every row in residents { pieces.has(Piece { first: row.first, second: row.second }) }
 }
 
 // Whether a zone of this side shares land with a zone of the other side, or with no zone.
@@ -75,26 +102,38 @@ fn overlaps_of(side: Side, zone_count: Size, pieces: [Piece]) -> List<List<Zone?
 
 pub data Table { people: List<Size>, overlaps: List<List<Zone?>> }
 
-pub type Census { pub readonly pieces: List<Piece>, first: Table, second: Table }
+fn Table.new(side: Side, take people: List<Size>, pieces: [Piece]) -> Table {
+  overlaps = overlaps_of(side, people.size, pieces)
+  Table { people, overlaps }
+}
+
+pub type Census {
+  pub readonly pieces: List<Piece>,
+  pub readonly residents: ProofOnly<List<Residents>>,  // Who the tables are about.
+  first: Table,
+  second: Table,
+}
   claim lists_overlaps(@first.overlaps, :first, @pieces)
   claim lists_overlaps(@second.overlaps, :second, @pieces)
+  claim @first.overlaps.size == @first.people.size and @second.overlaps.size == @second.people.size
+  claim is_tally(@first.people, :first, @residents)
+    and is_tally(@second.people, :second, @residents)
+  claim has_homes(@pieces, @residents)
 
 pub fn Census.new(
   take pieces: List<Piece>,
-  take first: List<Size>,
-  take second: List<Size>,
+  first_zones: Size,
+  second_zones: Size,
+  residents: [Residents],
 ) -> Census {
-  claim result.pieces == old pieces
-  claim result.table_of(:first).people == old first
-    and result.table_of(:second).people == old second
+  proved require has_homes(pieces, residents)
+  claim result.pieces == old pieces and result.residents == residents
+  claim result.table_of(:first).people.size == first_zones
+  claim result.table_of(:second).people.size == second_zones
 
-  first_overlaps = overlaps_of(:first, first.size, pieces)
-  second_overlaps = overlaps_of(:second, second.size, pieces)
-  Census {
-    pieces,
-    first: Table { people: first, overlaps: first_overlaps },
-    second: Table { people: second, overlaps: second_overlaps },
-  }
+  first = Table.new(:first, tally(first_zones, :first, residents), pieces)
+  second = Table.new(:second, tally(second_zones, :second, residents), pieces)
+  Census { pieces, residents: proof_only(residents), first, second }
 }
 
 pub fn Census.table_of(self, side: Side) -> read Table {
@@ -310,18 +349,49 @@ pub fn Census.findings(self, threshold: Int) -> List<Subtraction> {
     + @small_zones(:second, threshold)
 }
 
+// The same people, each in the group that their zone has joined.
+pub spec fn moved(residents: [Residents], first: [Zone], second: [Zone]) -> [Residents] {
+  residents.map(row => Residents {
+    ..row,
+    first: first.get(row.first) else 0,
+    second: second.get(row.second) else 0,
+  })
+}
+
 fn Table.merged_people(self, group_of: [Zone]) -> List<Size> {
-  residents =
-    List.filled_by(@people.size, zone => Residents { zone: group_of[zone], people: @people[zone] })
-  tally(grouping.group_count(group_of), residents)
+  claim result.size == grouping.group_count(group_of) and adds_up_groups(result, @people, group_of)
+
+  var totals = List.filled(grouping.group_count(group_of), Size(0))
+  for zone, people in @people {
+    invariant totals.size == grouping.group_count(group_of) and zone <= group_of.size
+    invariant every done in 0..zone { group_of[done] < totals.size }
+    invariant every group in 0..totals.size {
+      totals[group] == people_of_group(@people, group_of, group, zone)
+    }
+
+    totals[group_of[zone]] += people
+  }
+
+  totals
 }
 
 // The census that would be published for merged zones, given the group of each zone of each set.
 pub fn Census.merged(self, first: [Zone], second: [Zone]) -> Census {
+  claim result.residents == moved(@residents, first, second)
+
   pieces = Set.of(@pieces.map(piece => Piece {
     first: piece.first.map(zone => first[zone]),
     second: piece.second.map(zone => second[zone]),
-  }))
+  })).keys()
 
-  Census.new(pieces.keys(), @first.merged_people(first), @second.merged_people(second))
+  first_table = Table.new(:first, @first.merged_people(first), pieces)
+  second_table = Table.new(:second, @second.merged_people(second), pieces)
+  proof tally_of_groups(@first.people, first_table.people, :first, @residents, first, second)
+  proof tally_of_groups(@second.people, second_table.people, :second, @residents, first, second)
+  Census {
+    pieces,
+    residents: proof_only(moved(@residents, first, second)),
+    first: first_table,
+    second: second_table,
+  }
 }

@@ -117,5 +117,8 @@ test "merging zones gives the census of the merged map" (seed: u64) {
     people: cell.people,
   })
 
-  expect census_of(cells).merged(first, second) == census_of(merged_cells)
+  merged = census_of(cells).merged(first, second)
+  expected = census_of(merged_cells)
+  expect merged.pieces == expected.pieces
+  expect merged.first == expected.first and merged.second == expected.second
 }

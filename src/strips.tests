@@ -19,14 +19,26 @@ fn zone_of(letter: u8) -> Zone? {
   if letter == '.' { none } else { letter - 'a' }
 }
 
-fn totals(cells: [Cell], zone_in: fn(Cell) -> Zone?) -> List<Size> {
-  residents = cells.filter_map(cell => Residents { zone: try zone_in(cell), people: cell.people })
-  census.tally((residents.map(group => group.zone).max() else -1) + 1, residents)
-}
+fn zone_count(zones: [Zone]) -> Size { (zones.max() else -1) + 1 }
 
+// People can only live where both sets have a zone.
 pub fn census_of(cells: [Cell]) -> Census {
-  pieces = Set.of(cells.map(cell => Piece { first: cell.first, second: cell.second }))
-  Census.new(pieces.keys(), totals(cells, cell => cell.first), totals(cells, cell => cell.second))
+  var pieces = Set<Piece>(), residents = List<Residents>()
+  for line, cell in cells {
+    pieces.add(Piece { first: cell.first, second: cell.second })
+    if cell.first is some(first) and cell.second is some(second) {
+      residents.push(Residents { line, first, second, people: cell.people })
+    } else if cell.people > 0 {
+      panic("cell {line} has people, but is outside a set")
+    }
+  }
+
+  Census.new(
+    pieces.keys(),
+    zone_count(cells.filter_map(cell => cell.first)),
+    zone_count(cells.filter_map(cell => cell.second)),
+    residents,
+  )
 }
 
 // The pairs of a set's zones that have cells side by side, or one above the other.

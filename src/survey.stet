@@ -4,7 +4,7 @@ import ./counts { Count }
 import ./geojson { Feature }
 import ./grouping { Grouping }
 import ./numerals { Places, Position, Scale, TooWide }
-import ./overlay { Locator }
+import ./overlay { Locator, Piece }
 import ./plane { Point }
 import ./subdivision { Flaw, Ring, Subdivision }
 
@@ -98,20 +98,22 @@ fn Maps.grid_of(self, counts: [Count]) -> List<GridPoint> {
 pub fn Maps.take_census(self, counts: [Count]) -> Census {
   var pieces = Set.of(overlay.pieces_of(@first.subdivision, @second.subdivision))
   var locator = Locator.new(@first.subdivision, @second.subdivision)
-  var in_first = List<Residents>(), in_second = List<Residents>()
+  var residents = List<Residents>()
   for at in @grid_of(counts) {
+    invariant every row in residents { pieces.has(Piece { first: row.first, second: row.second }) }
+
     if at.people == 0 { continue }
     home = locator.home_of(at.point)
     first = home.first else fail @refusal(at, "has people, but is in no zone of the first set")
     second = home.second else fail @refusal(at, "has people, but is in no zone of the second set")
-    in_first.push(Residents { zone: first, people: at.people })
-    in_second.push(Residents { zone: second, people: at.people })
+    residents.push(Residents { line: at.line, first, second, people: at.people })
     pieces.add(home)  // It's there already, unless the two sets only touch at this point.
   }
 
   Census.new(
     pieces.keys(),
-    census.tally(@first.subdivision.zone_count, in_first),
-    census.tally(@second.subdivision.zone_count, in_second),
+    @first.subdivision.zone_count,
+    @second.subdivision.zone_count,
+    residents,
   )
 }

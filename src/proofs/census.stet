@@ -1,0 +1,103 @@
+// Lemmas about adding up people zone by zone.
+part of census
+
+// Whether each group's count is the sum of its zones' counts.
+spec fn adds_up_groups(totals: [Size], people: [Size], group_of: [Zone]) -> Bool {
+  people.size <= group_of.size
+    and (every zone in 0..people.size { group_of[zone] < totals.size })
+    and every group in 0..totals.size {
+      totals[group] == people_of_group(people, group_of, group, people.size)
+    }
+}
+
+// The counts of a group's zones, among those before `end`.
+spec fn people_of_group(people: [Size], group_of: [Zone], group: Int, end: Int) -> Int {
+  range_list(0, end)
+    .sum(zone => if (group_of.get(zone) else 0) == group { people.get(zone) else 0 } else { 0 })
+}
+
+// Adding up a tally's zones by group gives the tally of the same people in those groups.
+proof fn tally_of_groups(
+  people: [Size],
+  totals: [Size],
+  side: Side,
+  residents: [Residents],
+  first: [Zone],
+  second: [Zone],
+) {
+  require is_tally(people, side, residents)
+  require adds_up_groups(totals, people, if side is :first { first } else { second })
+  claim is_tally(totals, side, moved(residents, first, second))
+
+  spec group_of = if side is :first { first } else { second }
+  prove every group in 0..totals.size {
+    totals[group] == living_in(moved(residents, first, second), side, group)
+  } by {
+    people_of_first_zones(people, side, residents, group_of, group, people.size)
+    living_in_group(residents, side, first, second, group, people.size)
+  }
+}
+
+spec fn living_in_first_zones(
+  residents: [Residents],
+  side: Side,
+  group_of: [Zone],
+  group: Int,
+  end: Int,
+) -> Int {
+  residents.sum(row => if row.home(side) < end and (group_of.get(row.home(side)) else 0) == group {
+    row.people
+  } else {
+    0
+  })
+}
+
+proof fn people_of_first_zones(
+  people: [Size],
+  side: Side,
+  residents: [Residents],
+  group_of: [Zone],
+  group: Int,
+  end: Int,
+) {
+  require is_tally(people, side, residents), 0 <= end <= people.size
+  claim people_of_group(people, group_of, group, end)
+    == living_in_first_zones(residents, side, group_of, group, end)
+  decreases end
+
+  if end > 0 {
+    people_of_first_zones(people, side, residents, group_of, group, end - 1)
+    prove people[end - 1] == living_in(residents, side, end - 1)
+    one_more_zone(residents, side, group_of, group, end - 1)
+  }
+}
+
+proof fn one_more_zone(
+  residents: [Residents],
+  side: Side,
+  group_of: [Zone],
+  group: Int,
+  zone: Int,
+) {
+  claim living_in_first_zones(residents, side, group_of, group, zone + 1)
+    == living_in_first_zones(residents, side, group_of, group, zone)
+      + if (group_of.get(zone) else 0) == group { living_in(residents, side, zone) } else { 0 }
+}
+
+proof fn living_in_group(
+  residents: [Residents],
+  side: Side,
+  first: [Zone],
+  second: [Zone],
+  group: Int,
+  end: Int,
+) {
+  require every row in residents { row.home(side) < end }
+  claim living_in(moved(residents, first, second), side, group) == living_in_first_zones(
+    residents,
+    side,
+    if side is :first { first } else { second },
+    group,
+    end,
+  )
+}

@@ -130,6 +130,9 @@ pub fn Census.new(
   claim result.pieces == old pieces and result.residents == residents
   claim result.table_of(:first).people.size == first_zones
   claim result.table_of(:second).people.size == second_zones
+  claim every side: Side {
+    result.table_of(side).people.sum() == residents.sum(row => row.people)
+  }
 
   first = Table.new(:first, tally(first_zones, :first, residents), pieces)
   second = Table.new(:second, tally(second_zones, :second, residents), pieces)

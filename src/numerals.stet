@@ -12,8 +12,15 @@ pub table Misread | message: Literal {
 }
 
 fn times_power_of_ten(units: Coordinate, exponent: Size) -> Coordinate? {
+  claim if result is some(scaled) { scaled == units * 10.power(exponent) }
+
   var product = units
-  for _ in 0..exponent { product = try Coordinate.of(product * 10) }
+  for done in 0..exponent {
+    invariant product == units * 10.power(done)
+
+    product = try Coordinate.of(product * 10)
+  }
+
   product
 }
 
@@ -52,8 +59,19 @@ pub fn TooWide.message(self) -> Text {
   "{@number} needs more than {max_digits} digits beside another coordinate's {@places} decimal places"
 }
 
+// Whether a coordinate is exactly this number, with nothing rounded off.
+pub spec fn Scale.is_exactly(self, coordinate: Coordinate, number: Numeral) -> Bool {
+  number.places <= @places and coordinate == number.units * 10.power(@places - number.places)
+}
+
+pub spec fn Scale.is_at(self, point: Point, position: Position) -> Bool {
+  opaque
+  @is_exactly(point.x, position.x) and @is_exactly(point.y, position.y)
+}
+
 pub fn Scale.coordinate(self, number: Numeral) -> Coordinate {
   require number.places <= @places
+  claim if succeeds { @is_exactly(result, number) }
 
   times_power_of_ten(number.units, @places - number.places) else fail TooWide {
     number: Scale { places: number.places }.show(number.units),
@@ -62,6 +80,8 @@ pub fn Scale.coordinate(self, number: Numeral) -> Coordinate {
 }
 
 pub fn Scale.point(self, position: Position) -> Point {
+  claim if succeeds { @is_at(result, position) }
+
   Point { x: @coordinate(position.x), y: @coordinate(position.y) }
 }
 

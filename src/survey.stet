@@ -1,5 +1,5 @@
 // Puts the three inputs on one scale, and works out the two tables that they'd lead to.
-import ./census { Census, Residents }
+import ./census { Census, Residents, Side }
 import ./counts { Count }
 import ./geojson { Feature }
 import ./grouping { Grouping }
@@ -42,6 +42,8 @@ fn most_places(features: [Feature]) -> Places {
 }
 
 fn point_of(input: Input, position: Position, scale: Scale) -> Point {
+  claim if succeeds { scale.is_at(result, position) }
+
   scale.point(position) catch e { fail Refusal { input, message: e.message() } }
 }
 
@@ -76,8 +78,30 @@ fn Maps.refusal(self, at: GridPoint, reason: Str) -> Refusal {
   Refusal { input: :counts, message: "line {at.line}: {@scale.show_point(at.point)} {reason}" }
 }
 
+pub spec fn people_on(counts: [Count], line: Size) -> Int {
+  counts.sum(count => if count.line == line { count.people } else { 0 })
+}
+
+pub spec fn Maps.is_on_line(self, point: Point, counts: [Count], line: Size) -> Bool {
+  any count in counts { count.line == line and @scale.is_at(point, count.position) }
+}
+
 // The points in the order that a Locator needs.
 fn Maps.grid_of(self, counts: [Count]) -> List<GridPoint> {
+  claim if succeeds {
+    every at in result { @is_on_line(at.point, counts, at.line) }
+  }
+
+  claim if succeeds {
+    result.sum(at => at.people) == counts.sum(count => count.people)
+  }
+
+  claim if succeeds {
+    every line: Size {
+      result.sum(at => if at.line == line { at.people } else { 0 }) == people_on(counts, line)
+    }
+  }
+
   grid = counts
     .map(count => GridPoint {
       point: point_of(:counts, count.position, @scale),
@@ -96,10 +120,67 @@ fn Maps.grid_of(self, counts: [Count]) -> List<GridPoint> {
 }
 
 pub fn Maps.take_census(self, counts: [Count]) -> Census {
+  // The people of each line are residents once, and nobody else is.
+  claim if succeeds {
+    every line: Size {
+      result.residents.sum(row => if row.line == line { row.people } else { 0 })
+        == people_on(counts, line)
+    }
+  }
+
+  // So each table adds up to the file's total.
+  claim if succeeds {
+    every side: Side {
+      result.table_of(side).people.sum() == counts.sum(count => count.people)
+    }
+  }
+
+  // Both of a row's zones come from one look at the map, at the point that's on its line.
+  claim if succeeds {
+    every row in result.residents {
+      any Locator.home_of(_, point) returned home {
+        home == Piece { first: row.first, second: row.second }
+          and @is_on_line(point, counts, row.line)
+      }
+    }
+  }
+
+  // No overlap is dropped, and none is added where nobody lives.
+  claim if succeeds {
+    every piece: Piece {
+      result.pieces.has(piece)
+        == (overlay.pieces_of(@first.subdivision, @second.subdivision).has(piece)
+          or any row in result.residents {
+            piece == Piece { first: row.first, second: row.second }
+          })
+    }
+  }
+
   var pieces = Set.of(overlay.pieces_of(@first.subdivision, @second.subdivision))
   var locator = Locator.new(@first.subdivision, @second.subdivision)
   var residents = List<Residents>()
-  for at in @grid_of(counts) {
+  spec overlaps = pieces
+  grid = @grid_of(counts)
+  for index, at in grid {
+    invariant residents.sum(row => row.people) == grid[..index].sum(done => done.people)
+    invariant every line: Size {
+      residents.sum(row => if row.line == line { row.people } else { 0 })
+        == grid[..index].sum(done => if done.line == line { done.people } else { 0 })
+    }
+
+    invariant every row in residents {
+      any Locator.home_of(_, point) returned home {
+        home == Piece { first: row.first, second: row.second }
+          and @is_on_line(point, counts, row.line)
+      }
+    }
+
+    invariant every piece: Piece {
+      pieces.has(piece)
+        == (overlaps.has(piece)
+          or any row in residents { piece == Piece { first: row.first, second: row.second } })
+    }
+
     invariant every row in residents { pieces.has(Piece { first: row.first, second: row.second }) }
 
     if at.people == 0 { continue }

@@ -8,6 +8,8 @@ import ./subdivision { Zone }
 pub type Side = first | second
 
 pub fn Side.other(self) -> Side {
+  claim result != self
+
   if self is :first { :second } else { :first }
 }
 
@@ -198,12 +200,29 @@ pub spec fn Census.is_remainder(self, found: Subtraction) -> Bool {
     }
 }
 
-// Takes away from a group of zones each zone of the other side that's wholly inside it.
-pub fn Census.subtract(self, side: Side, group: [Zone]) -> Subtraction {
-  claim result.side == side and result.outer == group and @is_remainder(result)
+// The people who live in the outer zones and not in the inner ones, without looking at the tables.
+pub spec fn left_over(residents: [Residents], side: Side, outer: [Zone], inner: [Zone]) -> Int {
+  residents.sum(row => if outer.has(row.home(side)) and not inner.has(row.home(side.other())) {
+    row.people
+  } else {
+    0
+  })
+}
+
+// Whether the difference of the counts is the people who really live in what's left.
+pub spec fn Census.is_real(self, found: Subtraction) -> Bool {
+  opaque
+  found.left == left_over(@residents, found.side, found.outer, found.inner)
+}
+
+// The zones of the other side that are wholly inside a group of this side's zones.
+fn Census.zones_inside(self, side: Side, group: [Zone]) -> List<Zone> {
+  claim is_increasing(result)
+  claim every zone: Zone {
+    result.has(zone) == fits_inside(@pieces, side.other(), zone, group)
+  }
 
   members = Set.of(group)
-  others = @table_of(side.other())
   near = @zones_overlapping(side, group)
   prove every zone: Zone {
     near.has(zone) == any outer in group { meets(@pieces, side.other(), zone, outer) }
@@ -214,7 +233,16 @@ pub fn Census.subtract(self, side: Side, group: [Zone]) -> Subtraction {
     if inner.has(zone) { near.has(zone) }
   }
 
-  left = @table_of(side).people_in(group) - others.people_in(inner)
+  inner
+}
+
+// Takes away from a group of zones each zone of the other side that's wholly inside it.
+pub fn Census.subtract(self, side: Side, group: [Zone]) -> Subtraction {
+  claim result.side == side and result.outer == group and @is_remainder(result)
+  claim if is_increasing(group) { @is_real(result) } by { remainder_is_real(self, result) }
+
+  inner = @zones_inside(side, group)
+  left = @table_of(side).people_in(group) - @table_of(side.other()).people_in(inner)
   Subtraction { side, outer: group, inner, left }
 }
 
@@ -237,6 +265,7 @@ fn Census.cover_of(self, side: Side, zone: Zone) -> List<Zone>? {
 
 // The groups of this side's zones that are checked: the cover of each zone of the other side.
 pub fn Census.covering_groups(self, side: Side) -> List<List<Zone>> {
+  claim every group in result { is_increasing(group) }
   claim every zone in 0..@table_of(side.other()).overlaps.size {
     meets(@pieces, side.other(), zone, none)
       or any group in result { is_cover(@pieces, side.other(), zone, group) }
@@ -244,6 +273,7 @@ pub fn Census.covering_groups(self, side: Side) -> List<List<Zone>> {
 
   var groups = Set<List<Zone>>()
   for zone in 0..@table_of(side.other()).overlaps.size {
+    invariant every group in groups { is_increasing(group) }
     invariant every done in 0..zone {
       meets(@pieces, side.other(), done, none)
         or any group in groups.keys() { is_cover(@pieces, side.other(), done, group) }
@@ -276,6 +306,7 @@ pub fn is_risky(people: Int, threshold: Int) -> Bool { 0 < people < threshold }
 
 fn Census.risky_remainders(self, side: Side, threshold: Int) -> List<Subtraction> {
   claim every found in result { 0 < found.left < threshold and @is_remainder(found) }
+  claim every found in result { @is_real(found) }
 
   claim every group in @covering_groups(side) {
     if 0 < @subtract(side, group).left < threshold { result.has(@subtract(side, group)) }
@@ -304,6 +335,7 @@ pub spec fn Census.is_whole_zone(self, found: Subtraction) -> Bool {
 
 fn Census.small_zones(self, side: Side, threshold: Int) -> List<Subtraction> {
   claim every found in result { 0 < found.left < threshold and @is_whole_zone(found) }
+  claim every found in result { @is_real(found) } by { whole_zone_is_real(self, found) }
 
   claim every zone, people in @table_of(side).people {
     if 0 < people < threshold {
@@ -328,6 +360,7 @@ pub fn Census.findings(self, threshold: Int) -> List<Subtraction> {
   // Nothing safe is flagged.
   claim every found in result { 0 < found.left < threshold }
   claim every found in result { @is_remainder(found) or @is_whole_zone(found) }
+  claim every found in result { @is_real(found) }
 
   // Nothing risky is missed.
   claim every side: Side {

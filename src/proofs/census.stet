@@ -101,3 +101,63 @@ proof fn living_in_group(
     end,
   )
 }
+
+spec fn living_in_any(residents: [Residents], side: Side, zones: [Zone]) -> Int {
+  residents.sum(row => if zones.has(row.home(side)) { row.people } else { 0 })
+}
+
+// The counts of different zones add up to the people who live in any of them.
+proof fn published_is_real(counts: Table, side: Side, residents: [Residents], zones: [Zone]) {
+  require is_tally(counts.people, side, residents), is_increasing(zones)
+  claim published(counts, zones) == living_in_any(residents, side, zones)
+  decreases zones.size
+
+  if zones.last() is some(last) {
+    spec rest = zones[..zones.size - 1]
+    published_is_real(counts, side, residents, rest)
+    last_is_new(zones)
+    prove (counts.people.get(last) else 0) == living_in(residents, side, last)
+    prove every zone: Zone { zones.has(zone) == (rest.has(zone) or zone == last) }
+    prove living_in_any(residents, side, zones)
+      == living_in_any(residents, side, rest) + living_in(residents, side, last)
+  }
+}
+
+proof fn last_is_new(zones: [Zone]) {
+  require is_increasing(zones)
+  claim every at in 0..zones.size - 1 { zones[at] < zones[zones.size - 1] }
+}
+
+// Everyone in an inner zone also lives in an outer one, so subtracting takes away just them.
+proof fn difference_is_real(census: Census, side: Side, outer: [Zone], inner: [Zone]) {
+  require is_increasing(outer), is_increasing(inner)
+  require every zone in inner { fits_inside(census.pieces, side.other(), zone, outer) }
+  claim published(census.table_of(side), outer) - published(census.table_of(side.other()), inner)
+    == left_over(census.residents, side, outer, inner)
+
+  published_is_real(census.table_of(side), side, census.residents, outer)
+  published_is_real(census.table_of(side.other()), side.other(), census.residents, inner)
+  prove every row in census.residents {
+    meets(census.pieces, side.other(), row.home(side.other()), row.home(side))
+  }
+
+  prove every row in census.residents {
+    if inner.has(row.home(side.other())) { outer.has(row.home(side)) }
+  }
+}
+
+proof fn remainder_is_real(census: Census, found: Subtraction) {
+  claim if census.is_remainder(found) and is_increasing(found.outer) { census.is_real(found) }
+
+  if census.is_remainder(found) and is_increasing(found.outer) {
+    difference_is_real(census, found.side, found.outer, found.inner)
+  }
+}
+
+proof fn whole_zone_is_real(census: Census, found: Subtraction) {
+  claim if census.is_whole_zone(found) { census.is_real(found) }
+
+  if census.is_whole_zone(found) {
+    difference_is_real(census, found.side, found.outer, found.inner)
+  }
+}

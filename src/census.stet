@@ -394,6 +394,18 @@ pub spec fn moved(residents: [Residents], first: [Zone], second: [Zone]) -> [Res
   })
 }
 
+pub spec fn becomes(piece: Piece, merged: Piece, first: [Zone], second: [Zone]) -> Bool {
+  joins(piece.first, merged.first, first) and joins(piece.second, merged.second, second)
+}
+
+pub spec fn joins(zone: Zone?, group: Zone?, group_of: [Zone]) -> Bool {
+  if zone is some(joining) {
+    joining < group_of.size and group == group_of[joining]
+  } else {
+    group is none
+  }
+}
+
 fn Table.merged_people(self, group_of: [Zone]) -> List<Size> {
   claim result.size == grouping.group_count(group_of) and adds_up_groups(result, @people, group_of)
 
@@ -413,7 +425,30 @@ fn Table.merged_people(self, group_of: [Zone]) -> List<Size> {
 
 // The census that would be published for merged zones, given the group of each zone of each set.
 pub fn Census.merged(self, first: [Zone], second: [Zone]) -> Census {
+  // The same people are counted, so by the claims of Census each group has all of its zones'
+  // people.
   claim result.residents == moved(@residents, first, second)
+  claim every side: Side {
+    result.table_of(side).people.sum() == @table_of(side).people.sum()
+  } by {
+    tally_is_total(@table_of(side).people, side, @residents)
+    tally_is_total(result.table_of(side).people, side, result.residents)
+  }
+
+  // Each zone has a group, and each group has a count.
+  claim @table_of(:first).people.size <= first.size
+    and @table_of(:second).people.size <= second.size
+  claim result.table_of(:first).people.size == grouping.group_count(first)
+  claim result.table_of(:second).people.size == grouping.group_count(second)
+
+  // Two groups overlap just if some of their zones do, and a group sticks out just if a zone does.
+  claim every piece in @pieces {
+    any merged in result.pieces { becomes(piece, merged, first, second) }
+  }
+
+  claim every merged in result.pieces {
+    any piece in @pieces { becomes(piece, merged, first, second) }
+  }
 
   pieces = Set.of(@pieces.map(piece => Piece {
     first: piece.first.map(zone => first[zone]),

@@ -161,3 +161,23 @@ proof fn whole_zone_is_real(census: Census, found: Subtraction) {
     difference_is_real(census, found.side, found.outer, found.inner)
   }
 }
+
+proof fn tally_is_total(people: [Size], side: Side, residents: [Residents]) {
+  require is_tally(people, side, residents)
+  claim people.sum() == residents.sum(row => row.people)
+
+  total_of_first_zones(people, side, residents, people.size)
+  prove people[..people.size] == people
+}
+
+proof fn total_of_first_zones(people: [Size], side: Side, residents: [Residents], end: Int) {
+  require is_tally(people, side, residents), 0 <= end <= people.size
+  claim people[..end].sum()
+    == residents.sum(row => if row.home(side) < end { row.people } else { 0 })
+  decreases end
+
+  if end > 0 {
+    total_of_first_zones(people, side, residents, end - 1)
+    prove people[end - 1] == living_in(residents, side, end - 1)
+  }
+}

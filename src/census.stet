@@ -1,5 +1,5 @@
 // The two tables that would be published, and what can be learned by subtracting them.
-part proofs/census
+part proofs/census, proofs/disclosure
 
 import ./grouping
 import ./overlay { Piece }
@@ -263,9 +263,16 @@ fn Census.cover_of(self, side: Side, zone: Zone) -> List<Zone>? {
   Set.of(overlaps.filter_map(other => other)).keys().sorted()
 }
 
+pub spec fn Census.covers_a_zone(self, side: Side, group: [Zone]) -> Bool {
+  opaque
+  any zone: Zone {
+    not meets(@pieces, side.other(), zone, none) and is_cover(@pieces, side.other(), zone, group)
+  }
+}
+
 // The groups of this side's zones that are checked: the cover of each zone of the other side.
 pub fn Census.covering_groups(self, side: Side) -> List<List<Zone>> {
-  claim every group in result { is_increasing(group) }
+  claim every group in result { is_increasing(group) and @covers_a_zone(side, group) }
   claim every zone in 0..@table_of(side.other()).overlaps.size {
     meets(@pieces, side.other(), zone, none)
       or any group in result { is_cover(@pieces, side.other(), zone, group) }
@@ -273,7 +280,7 @@ pub fn Census.covering_groups(self, side: Side) -> List<List<Zone>> {
 
   var groups = Set<List<Zone>>()
   for zone in 0..@table_of(side.other()).overlaps.size {
-    invariant every group in groups { is_increasing(group) }
+    invariant every group in groups { is_increasing(group) and @covers_a_zone(side, group) }
     invariant every done in 0..zone {
       meets(@pieces, side.other(), done, none)
         or any group in groups.keys() { is_cover(@pieces, side.other(), done, group) }
@@ -302,6 +309,39 @@ proof fn cover_of_held_zone(pieces: [Piece], side: Side, inner: Zone, outer: Zon
   claim if is_cover(pieces, side, inner, group) { group == [outer] }
 }
 
+// Whether all of a zone's land is in the cover of `held`, which is a zone of the same side.
+pub spec fn is_in_cover(pieces: [Piece], side: Side, zone: Zone, held: Zone) -> Bool {
+  opaque
+  every other: Zone? {
+    if meets(pieces, side, zone, other) { other is not none and meets(pieces, side, held, other) }
+  }
+}
+
+// The people who live in a zone's cover, but not in any zone that fits inside that cover.
+pub spec fn Census.left_around(self, side: Side, zone: Zone) -> Int {
+  @residents.sum(row => {
+    is_left = meets(@pieces, side, zone, row.home(side.other()))
+      and not is_in_cover(@pieces, side, row.home(side), zone)
+    if is_left { row.people } else { 0 }
+  })
+}
+
+pub spec fn Census.has_risky_cover(self, side: Side, zone: Zone, threshold: Int) -> Bool {
+  opaque
+  not meets(@pieces, side, zone, none) and 0 < @left_around(side, zone) < threshold
+}
+
+// What it means that every check passes, in terms of the land and the people alone.
+pub spec fn Census.passes(self, threshold: Int) -> Bool {
+  opaque
+  every side: Side {
+    every zone: Zone {
+      not (0 < living_in(@residents, side, zone) < threshold)
+        and not @has_risky_cover(side, zone, threshold)
+    }
+  }
+}
+
 pub fn is_risky(people: Int, threshold: Int) -> Bool { 0 < people < threshold }
 
 fn Census.risky_remainders(self, side: Side, threshold: Int) -> List<Subtraction> {
@@ -312,15 +352,45 @@ fn Census.risky_remainders(self, side: Side, threshold: Int) -> List<Subtraction
     if 0 < @subtract(side, group).left < threshold { result.has(@subtract(side, group)) }
   }
 
+  claim result.is_empty()
+    == every zone: Zone { not @has_risky_cover(side.other(), zone, threshold) }
+
   var risky = List<Subtraction>()
   groups = @covering_groups(side)
   for at, group in groups {
+    invariant risky.is_empty() or any zone: Zone { @has_risky_cover(side.other(), zone, threshold) }
+    invariant if risky.is_empty() {
+      every done in groups[..at] {
+        every zone: Zone {
+          if is_cover(@pieces, side.other(), zone, done) {
+            not @has_risky_cover(side.other(), zone, threshold)
+          }
+        }
+      }
+    }
+
     invariant every done in groups[..at] {
       if 0 < @subtract(side, done).left < threshold { risky.has(@subtract(side, done)) }
     }
 
     subtraction = @subtract(side, group)
+    prove every zone: Zone {
+      if is_cover(@pieces, side.other(), zone, group) {
+        subtraction.left == @left_around(side.other(), zone)
+      }
+    } by {
+      remainder_of_cover(self, subtraction, zone)
+    }
+
     if is_risky(subtraction.left, threshold) { risky.push(subtraction) }
+  }
+
+  prove every zone: Zone {
+    if @has_risky_cover(side.other(), zone, threshold) {
+      zone < @table_of(side.other()).overlaps.size
+    }
+  } by {
+    zone_without_land(self, side.other(), zone)
   }
 
   risky
@@ -345,6 +415,13 @@ fn Census.small_zones(self, side: Side, threshold: Int) -> List<Subtraction> {
     }
   }
 
+  claim result.is_empty()
+    == every zone: Zone { not (0 < living_in(@residents, side, zone) < threshold) }
+
+  prove every zone: Zone {
+    living_in(@residents, side, zone) == (@table_of(side).people.get(zone) else 0)
+  }
+
   var small = List<Subtraction>()
   for zone, people in @table_of(side).people {
     if is_risky(people, threshold) {
@@ -357,6 +434,8 @@ fn Census.small_zones(self, side: Side, threshold: Int) -> List<Subtraction> {
 
 // The risky remainders, and the zones that are too small with nothing subtracted.
 pub fn Census.findings(self, threshold: Int) -> List<Subtraction> {
+  claim result.is_empty() == @passes(threshold)
+
   // Nothing safe is flagged.
   claim every found in result { 0 < found.left < threshold }
   claim every found in result { @is_remainder(found) or @is_whole_zone(found) }
@@ -383,6 +462,23 @@ pub fn Census.findings(self, threshold: Int) -> List<Subtraction> {
     + @small_zones(:first, threshold)
     + @risky_remainders(:second, threshold)
     + @small_zones(:second, threshold)
+}
+
+// The harm itself. If every check passes, then no subtraction that has a single zone on either side
+// singles out a few people, whichever of the zones that fit are taken away.
+pub proof fn pass_exposes_nobody(
+  census: Census,
+  threshold: Int,
+  side: Side,
+  outer: [Zone],
+  inner: [Zone],
+) {
+  require census.passes(threshold)
+  require outer.size == 1 or inner.size <= 1
+  require every zone in inner { fits_inside(census.pieces, side.other(), zone, outer) }
+  claim not (0 < left_over(census.residents, side, outer, inner) < threshold)
+
+  no_small_subtraction(census, threshold, side, outer, inner)
 }
 
 // The same people, each in the group that their zone has joined.

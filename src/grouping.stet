@@ -11,6 +11,15 @@ pub type Grouping {
   claim every border in @erased { @borders.has(border) }
   claim joins_only_across(@group_of, @erased)
 
+  // So a group is connected through its own zones, and not by way of another group's.
+  claim every border in @erased { is_within_a_group(border, @group_of) }
+
+  claim every group in 0..group_count(@group_of) { @group_of.has(group) }
+
+pub spec fn is_within_a_group(border: (Zone, Zone), group_of: [Zone]) -> Bool {
+  border.0 < group_of.size and border.1 < group_of.size and group_of[border.0] == group_of[border.1]
+}
+
 // Whether none of these borders has a zone of the region on just one of its sides.
 pub spec fn is_cut_off(region: Set<Zone>, borders: [(Zone, Zone)]) -> Bool {
   every border in borders { region.has(border.0) == region.has(border.1) }
@@ -33,15 +42,21 @@ pub spec fn joins_only_across(group_of: [Zone], borders: [(Zone, Zone)]) -> Bool
 // Starts with each zone in a group of its own.
 pub fn Grouping.new(zone_count: Size, take borders: List<(Zone, Zone)>) -> Grouping {
   claim result.borders == old borders and result.erased.is_empty()
+  claim result.group_of.size == zone_count
+    and every zone, group in result.group_of { group == zone }
 
   Grouping { borders, erased: [], group_of: groups(zone_count, []) }
 }
 
 // Merges each of these pairs of groups, if they share a border.
 pub fn Grouping.merge(edit self, pairs: Set<(Zone, Zone)>) {
-  claim @borders == old @borders
+  claim @borders == old @borders and @group_of.size == old @group_of.size
 
   for (a, b) in @borders {
+    invariant every border in @erased {
+      @borders.has(border) and border.0 < @group_of.size and border.1 < @group_of.size
+    }
+
     if pairs.has((@group_of[a], @group_of[b])) or pairs.has((@group_of[b], @group_of[a])) {
       @erased.push((a, b))
     }
@@ -60,10 +75,26 @@ spec fn respects(sets: UnionFind, region: Set<Zone>) -> Bool {
 }
 
 fn groups(zone_count: Size, erased: [(Zone, Zone)]) -> List<Zone> {
-  claim joins_only_across(result, erased)
+  claim result.size == zone_count and joins_only_across(result, erased)
+  claim every border in erased {
+    if border.0 < zone_count and border.1 < zone_count { is_within_a_group(border, result) }
+  }
+
+  claim every group in 0..group_count(result) { result.has(group) }
+  claim if erased.is_empty() {
+    every zone, group in result { group == zone }
+  }
 
   var joined = UnionFind.new()
-  for (a, b) in erased {
+  for at, (a, b) in erased {
+    invariant every done in erased[..at] {
+      joined.smallest_in_set(done.0) == joined.smallest_in_set(done.1)
+    }
+
+    invariant if at == 0 {
+      every zone: Zone { joined.smallest_in_set(zone) == zone }
+    }
+
     _ = joined.union(a, b)
     prove every region: Set<Zone> {
       if is_cut_off(region, erased) { respects(joined, region) }
@@ -74,6 +105,15 @@ fn groups(zone_count: Size, erased: [(Zone, Zone)]) -> List<Zone> {
   var group_of = List<Zone>(), next_group = 0
   for zone, first in firsts {
     invariant group_of.size == zone and every group in group_of { group < next_group }
+    invariant every group in 0..next_group { group_of.has(group) }
+    invariant every done in 0..zone {
+      firsts[done] <= done and group_of[done] == group_of[firsts[done]]
+    }
+
+    invariant if erased.is_empty() {
+      next_group == zone and every done in 0..zone { group_of[done] == done }
+    }
+
     invariant every a in 0..zone {
       every b in 0..zone {
         if group_of[a] == group_of[b] { firsts[a] == firsts[b] }
@@ -91,12 +131,35 @@ fn groups(zone_count: Size, erased: [(Zone, Zone)]) -> List<Zone> {
   group_of
 }
 
-pub fn group_count(group_of: [Zone]) -> Size { (group_of.max() else -1) + 1 }
+pub fn group_count(group_of: [Zone]) -> Size {
+  claim every group in group_of { group < result }
+  claim result == 0 or group_of.has(result - 1)
+
+  (group_of.max() else -1) + 1
+}
+
+// Whether these are just the zones of a group, each listed once.
+pub spec fn lists_group(zones: [Zone], group: Int, group_of: [Zone]) -> Bool {
+  (every at in 1..zones.size { zones[at - 1] < zones[at] }) and every zone: Zone {
+    zones.has(zone) == (zone < group_of.size and group_of[zone] == group)
+  }
+}
 
 // The zones of each group.
 pub fn Grouping.members(self) -> List<List<Zone>> {
+  claim result.size == group_count(@group_of)
+  claim every group, zones in result {
+    not zones.is_empty() and lists_group(zones, group, @group_of)
+  }
+
   var members = List.filled(group_count(@group_of), List<Zone>())
-  for zone, group in @group_of { members[group].push(zone) }
+  for zone, group in @group_of {
+    invariant members.size == group_count(@group_of)
+    invariant every listed, zones in members { lists_group(zones, listed, @group_of[..zone]) }
+
+    members[group].push(zone)
+  }
+
   members
 }
 

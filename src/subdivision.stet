@@ -16,7 +16,7 @@ pub type Subdivision {
   pub readonly zone_count: Size,
   pub readonly corners: List<Point>,   // In order, and each only once.
   pub readonly borders: List<Border>,  // By where they start, and then from the bottom up.
-}
+} where every border in borders { border.line.from < border.line.to }  // A corner isn't a border.
 
 pub type Flaw =
   | overlap(Zone, Zone, near: Point)
@@ -151,10 +151,22 @@ pub fn Subdivision.of(zones: [List<Ring>]) -> Subdivision {
   Subdivision { zone_count: zones.size, corners, borders }
 }
 
+pub spec fn Border.is_between(self, pair: (Zone, Zone)) -> Bool {
+  (@below == pair.0 and @above == pair.1) or (@below == pair.1 and @above == pair.0)
+}
+
 // Each pair of zones that share a length of border, in order, with the lower number first.
 pub fn Subdivision.neighbors(self) -> List<(Zone, Zone)> {
+  claim every pair: (Zone, Zone) {
+    result.has(pair) == (pair.0 <= pair.1 and any border in @borders { border.is_between(pair) })
+  }
+
   var pairs = Set<(Zone, Zone)>()
-  for border in @borders {
+  for at, border in @borders {
+    invariant every pair: (Zone, Zone) {
+      pairs.has(pair) == (pair.0 <= pair.1 and any done in @borders[..at] { done.is_between(pair) })
+    }
+
     if border.below is some(a) and border.above is some(b) { pairs.add((min(a, b), max(a, b))) }
   }
 

@@ -143,10 +143,18 @@ fn Proposer.inner_chain(self, finding: Subtraction) -> Fix? {
     else @shortest_chain(side, populated, zone => not inner.has(zone))
 }
 
+// A search ends because no zone waits in it twice. A Size has room for them all.
+spec fn steps_left(reached: Int, waiting: Int) -> Int { (1 << 56) - reached + waiting }
+
 fn Proposer.reachable(self, side: Side, starts: [Zone]) -> List<Zone> {
   var reached = Set.of(starts), waiting = copy starts
   while waiting.pop() is some(zone) {
+    decreases steps_left(reached.size, waiting.size)
+
+    spec before = steps_left(reached.size, waiting.size)
     for neighbor in @neighbors(side, zone) {
+      invariant steps_left(reached.size, waiting.size) == before
+
       if reached.add(neighbor) { waiting.push(neighbor) }
     }
   }
@@ -163,7 +171,12 @@ fn Proposer.shortest_chain(self, side: Side, starts: [Zone], is_goal: fn(Zone) -
   }
 
   while waiting.pop_front() is some(zone) {
+    decreases steps_left(came_from.size, waiting.size)
+
+    spec before = steps_left(came_from.size, waiting.size)
     for neighbor in @neighbors(side, zone) {
+      invariant steps_left(came_from.size, waiting.size) == before
+
       if came_from.has(neighbor) { continue }
       came_from[neighbor] = zone
       if is_goal(neighbor) { return Fix { side, chain: trace_back(came_from, neighbor) } }
@@ -174,9 +187,11 @@ fn Proposer.shortest_chain(self, side: Side, starts: [Zone], is_goal: fn(Zone) -
   none
 }
 
-fn trace_back(came_from: Map<Zone, Zone?>, end: Zone) -> List<Zone> {
+fn trace_back(take came_from: Map<Zone, Zone?>, end: Zone) -> List<Zone> {
   var chain: List<Zone> = [end], zone = end
-  while came_from.get(zone) is some(some(previous)) {
+  while came_from.swap_remove(zone) is some(some(previous)) {
+    decreases came_from.size
+
     chain.push(previous)
     zone = previous
   }

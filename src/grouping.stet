@@ -48,21 +48,26 @@ pub fn Grouping.new(zone_count: Size, take borders: List<(Zone, Zone)>) -> Group
   Grouping { borders, erased: [], group_of: groups(zone_count, []) }
 }
 
-// Merges each of these pairs of groups, if they share a border.
-pub fn Grouping.merge(edit self, pairs: Set<(Zone, Zone)>) {
+pub spec fn Grouping.borders_left(self) -> Int { @borders.count(border => not @erased.has(border)) }
+
+// Whether a border is between two different groups that are one of these pairs.
+fn Grouping.divides(self, border: (Zone, Zone), pairs: Set<(Zone, Zone)>) -> Bool {
+  (a, b) = (@group_of[border.0], @group_of[border.1])
+  a != b and (pairs.has((a, b)) or pairs.has((b, a)))
+}
+
+// Merges each of these pairs of groups, if they share a border. Returns false if none of them do.
+pub fn Grouping.merge(edit self, pairs: Set<(Zone, Zone)>) -> Bool {
   claim @borders == old @borders and @group_of.size == old @group_of.size
+  claim if result { @borders_left() < (old self).borders_left() } else { identical(self, old self) }
 
-  for (a, b) in @borders {
-    invariant every border in @erased {
-      @borders.has(border) and border.0 < @group_of.size and border.1 < @group_of.size
-    }
+  dividing = @borders.filter(border => @divides(border, pairs))
+  if dividing.is_empty() { return false }
 
-    if pairs.has((@group_of[a], @group_of[b])) or pairs.has((@group_of[b], @group_of[a])) {
-      @erased.push((a, b))
-    }
-  }
-
+  prove not @erased.has(dividing[0]) and @borders.has(dividing[0])
+  @erased.append(dividing)
   @group_of = groups(@group_of.size, @erased)
+  true
 }
 
 // Each set is wholly inside the region, or wholly outside it.

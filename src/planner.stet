@@ -29,8 +29,11 @@ pub fn plan(
   claim result.first.borders == old first.borders and result.second.borders == old second.borders
   claim if kept == :first { result.first == old first }
   claim if kept == :second { result.second == old second }
+  claim terminates
 
   loop {
+    decreases first.borders_left() + second.borders_left()
+
     merged = original.merged(first.group_of, second.group_of)
     findings = merged.findings(threshold)
     proposer = Proposer {
@@ -41,13 +44,11 @@ pub fn plan(
     }
 
     chosen = next_fixes(proposer, findings)
-    if chosen.is_empty() {
+    is_first_changed = kept != :first and first.merge(pairs_in(chosen, :first))
+    is_second_changed = kept != :second and second.merge(pairs_in(chosen, :second))
+    if not (is_first_changed or is_second_changed) {
       return Plan { first, second, census: merged, remaining: findings }
     }
-
-    // Each fix merges at least two zones, so there can't be more rounds than zones.
-    if kept != :first { first.merge(pairs_in(chosen, :first)) }
-    if kept != :second { second.merge(pairs_in(chosen, :second)) }
   }
 }
 

@@ -175,7 +175,7 @@ test "on a map with no gaps, only a count that no merge can change is left" (
 
 fn all_merged(groups: Grouping, is_kept: Bool) -> List<Zone> {
   var whole = Grouping.new(groups.group_of.size, groups.borders)
-  if not is_kept { whole.merge(Set.of(groups.borders)) }
+  if not is_kept { _ = whole.merge(Set.of(groups.borders)) }
   whole.group_of
 }
 

@@ -1,7 +1,7 @@
 // Merges neighboring zones, a round at a time, until the checks pass or no merge would help.
-import ./census { Census, Side, Subtraction }
+import ./census { Census, Side, Subtraction, living_in }
 import ./fixes { Fix, Proposer }
-import ./grouping { Grouping }
+import ./grouping { Grouping, lists_group }
 import ./subdivision { Zone }
 
 pub data Plan {
@@ -12,7 +12,57 @@ pub data Plan {
 }
 
 pub fn Plan.groups(self, side: Side) -> read Grouping {
+  claim identical(result, if side is :first { @first } else { @second })
+
   if side is :first { @first } else { @second }
+}
+
+// Zones of one set that become one, and the count that it would then have.
+pub data Merge { zones: List<Zone>, people: Size }
+
+// The merges that the board is told to make in one set.
+pub fn Plan.merges(self, side: Side) -> List<Merge> {
+  // Each is a whole group of the census that was checked, with the people who live in it.
+  claim every merge in result {
+    merge.zones.size > 1 and any group in 0..@census.table_of(side).people.size {
+      lists_group(merge.zones, group, @groups(side).group_of)
+        and merge.people == living_in(@census.residents, side, group)
+    }
+  }
+
+  // Any two zones that were counted as one are merged.
+  claim every a, group in @groups(side).group_of {
+    every b in 0..a {
+      if @groups(side).group_of[b] == group {
+        any merge in result { merge.zones.has(a) and merge.zones.has(b) }
+      }
+    }
+  }
+
+  var merges = List<Merge>()
+  members = @groups(side).members()
+  for group, zones in members {
+    invariant every done in members[..group] {
+      if done.size > 1 {
+        any merge in merges { merge.zones == done }
+      }
+    }
+
+    if zones.size > 1 {
+      merges.push(Merge { zones, people: @census.table_of(side).people[group] })
+    }
+  }
+
+  spec group_of = @groups(side).group_of
+  prove every a, group in group_of {
+    every b in 0..a {
+      if group_of[b] == group {
+        members[group].has(a) and members[group].has(b) and members[group].size > 1
+      }
+    }
+  }
+
+  merges
 }
 
 // No zone of the `kept` set is merged.

@@ -9,7 +9,7 @@ fn plan_for(cells: [Cell], threshold: Int, kept: Side? = none, width: Size? = no
 }
 
 fn merges(result: Plan, side: Side) -> List<List<Zone>> {
-  result.groups(side).members().filter(zones => zones.size > 1)
+  result.merges(side).map(merge => merge.zones)
 }
 
 test "one merge clears both sides of a sliver, in whichever set may change" {

@@ -65,11 +65,8 @@ fn Named.group_names(self, plan: Plan, side: Side) -> List<Text> {
 pub fn Named.suggestions(self, plan: Plan) -> Text {
   var lines = List<Text>()
   for side in Side.all {
-    for group, zones in plan.groups(side).members() {
-      if zones.size == 1 { continue }
-      lines.push(
-        "[{@sum_of(side, zones)}], with {people(plan.census.table_of(side).people[group])}"
-      )
+    for merge in plan.merges(side) {
+      lines.push("[{@sum_of(side, merge.zones)}], with {people(merge.people)}")
     }
   }
 

@@ -7,8 +7,8 @@ import ./counts { BadCounts, Count }
 import ./geojson { Feature }
 import ./invention
 import ./numerals { Numeral }
-import ./planner
 import ./report { Named }
+import ./review { Review }
 import ./survey { Maps, Refusal }
 
 // Finds small populations that could be exposed by subtracting counts published for two sets of
@@ -87,6 +87,25 @@ fn read_counts(file: cli.File) -> List<Count> {
 }
 
 fn run_check(options: Check) -> Outcome {
+  // What's reviewed is the census of all the counts that were read, with the options as given.
+  claim before Maps.take_census(_, rows) { last read_counts returned read and rows == read }
+  claim before Review.of(maps, counted, threshold, kept) {
+    threshold == options.threshold
+      and kept == options.keep
+      and any Maps.take_census(surveyed, _) returned taken {
+        identical(surveyed, maps) and identical(taken, counted)
+      }
+  }
+
+  claim if succeeds {
+    any Review.of(_, counted, _, _) returned review {
+      (result is :succeeded) == counted.passes(options.threshold)
+        and (result is :flagged)
+          == (review is :flagged(_, plan) and plan.census.passes(options.threshold))
+        and result is not :failed
+    }
+  }
+
   first = read_zones(options.first, options.name)
   second = read_zones(options.second, options.name)
   points = read_counts(options.counts)
@@ -96,21 +115,13 @@ fn run_check(options: Check) -> Outcome {
 
   var text = named.summary(points.size, options.threshold)
   if options.all { text += named.all_subtractions() }
-  findings = counted.findings(options.threshold)
-  if findings.is_empty() {
-    io.write_stdout(text + "\nEvery check passes.\n")
-    return :succeeded
+  review = Review.of(maps, counted, options.threshold, options.keep)
+  io.write_stdout(text + named.results(review))
+  match review.verdict() {
+    :passes => :succeeded
+    :passes_with_merges => :flagged
+    :still_flagged => :still_flagged
   }
-
-  plan = planner.plan(
-    counted,
-    maps.first.unmerged(),
-    maps.second.unmerged(),
-    options.threshold,
-    options.keep,
-  )
-  io.write_stdout(text + named.findings("Flagged", findings) + named.suggestions(plan))
-  if plan.remaining.is_empty() { :flagged } else { :still_flagged }
 }
 
 fn run_invent(options: Invent) -> Outcome {
@@ -134,6 +145,12 @@ fn run_invent(options: Invent) -> Outcome {
 }
 
 fn main() -> u8 {
+  // These are the codes that README.md gives.
+  claim if run_check returned :succeeded { result == 0 }
+  claim if run_check returned :flagged { result == 1 }
+  claim if run_check returned :still_flagged { result == 3 }
+  claim if run_check failed _ { result == 2 }
+
   options = cli.read<Options>("sliver") catch e { return cli.report(e) }
   outcome = match options.command {
     :check(check) => run_check(check)

@@ -76,6 +76,7 @@ pub fn plan(
   // What's said to remain is what a fresh check of the merged zones finds.
   claim result.census == original.merged(result.first.group_of, result.second.group_of)
   claim result.remaining == result.census.findings(threshold)
+  claim result.remaining.is_empty() == result.census.passes(threshold)
   claim result.first.borders == old first.borders and result.second.borders == old second.borders
   claim if kept == :first { result.first == old first }
   claim if kept == :second { result.second == old second }

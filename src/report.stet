@@ -1,6 +1,7 @@
 // Words the results for the review board.
 import ./census { Census, Side, Subtraction }
 import ./planner { Plan }
+import ./review { Review }
 import ./subdivision { Zone }
 
 // A census, with a name for each of its zones.
@@ -49,7 +50,7 @@ pub fn Named.all_subtractions(self) -> Text {
   section("Subtractions", lines)
 }
 
-pub fn Named.findings(self, title: Str, found: [Subtraction]) -> Text {
+fn Named.findings(self, title: Str, found: [Subtraction]) -> Text {
   section(title, found.map(finding => @describe(finding)))
 }
 
@@ -61,8 +62,8 @@ fn Named.group_names(self, plan: Plan, side: Side) -> List<Text> {
   })
 }
 
-// The merges that a plan makes in this census, and whether they're enough.
-pub fn Named.suggestions(self, plan: Plan) -> Text {
+// The merges that a plan makes in this census.
+fn Named.suggestions(self, plan: Plan) -> Text {
   var lines = List<Text>()
   for side in Side.all {
     for merge in plan.merges(side) {
@@ -70,12 +71,24 @@ pub fn Named.suggestions(self, plan: Plan) -> Text {
     }
   }
 
-  merges = if lines.is_empty() { "" } else { section("Suggested merges", lines) }
-  if plan.remaining.is_empty() { return "{merges}\nWith these merges, every check passes.\n" }
+  if lines.is_empty() { "" } else { section("Suggested merges", lines) }
+}
 
+fn Named.still_flagged(self, plan: Plan) -> Text {
   first_names = @group_names(plan, :first)
   second_names = @group_names(plan, :second)
   merged = Named { census: plan.census, first_names, second_names }
-  merges
-    + merged.findings("Still flagged, as no merge of neighbors was found to help", plan.remaining)
+  merged.findings("Still flagged, as no merge of neighbors was found to help", plan.remaining)
+}
+
+// What's flagged, which merges are suggested, and whether they're enough.
+pub fn Named.results(self, review: Review) -> Text {
+  :flagged(findings, plan) = review else return "\nEvery check passes.\n"
+  ending = if review.verdict() is :passes_with_merges {
+    "\nWith these merges, every check passes.\n"
+  } else {
+    @still_flagged(plan)
+  }
+
+  @findings("Flagged", findings) + @suggestions(plan) + ending
 }

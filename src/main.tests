@@ -1,15 +1,22 @@
 // These tests run the real main on a simulated machine.
 import server/scenarios { CommandResult, run_command, write_file }
 
-// Each zone is a name, a west side and an east side, and runs from y = 0 to y = 1.
-fn strips(zones: [(Str, Str, Str)]) -> Text {
-  features = zones.map(((name, west, east)) => {
+// Each zone is a name and the corners of its ring.
+fn polygons(zones: [(Text, Text)]) -> Text {
+  features = zones.map(((name, corners)) => {
     `{"properties":{"name":"NAME"},"geometry":{"type":"Polygon","coordinates":[RING]}}`
       .replace("NAME", name)
-      .replace("RING", "[[{west},0],[{east},0],[{east},1],[{west},1],[{west},0]]")
+      .replace("RING", "[{corners}]")
   })
 
   `{"type":"FeatureCollection","features":[` + features.join(",") + "]}"
+}
+
+// Each zone is a name, a west side and an east side, and runs from y = 0 to y = 1.
+fn strips(zones: [(Str, Str, Str)]) -> Text {
+  polygons(zones.map(((name, west, east)) => {
+    ("{name}", "[{west},0],[{east},0],[{east},1],[{west},1],[{west},0]")
+  }))
 }
 
 // Ash and Birch nearly fill West, and leave a sliver of Cedar in it, from x = 0.9 to x = 1.
@@ -81,6 +88,52 @@ test "what merging can't mend is reported, with its own exit code" with scenario
   })
 }
 
+test "zones that meet only at a corner aren't merged, and nothing is said to pass" with scenarios {
+  with_town(() => {
+    write_file("kitty", polygons([
+      ("Ness", "[0,0],[1,0],[1,1],[0,1]"),
+      ("Holm", "[1,1],[2,1],[2,2],[1,2]"),
+    ]))
+    write_file("county", polygons([("County", "[0,0],[2,0],[2,2],[0,2]")]))
+    write_file("counts", "x,y,count\n0.5,0.5,2\n1.5,1.5,40\n")
+    expect run_command("check kitty county counts -t 5") == CommandResult {
+      exit_code: 3,
+      stdout: """
+        2 zones in the first set and 1 in the second, 42 people at 2 points, threshold 5
+
+        Flagged (1):
+          2 people in [first: Ness], with nothing subtracted
+
+        Still flagged, as no merge of neighbors was found to help (1):
+          2 people in [first: Ness], with nothing subtracted
+
+        """,
+    }
+  })
+}
+
+test "people where the sets only touch count in both, and can be left over" with scenarios {
+  with_town(() => {
+    write_file("wards", strips([("West", "0", "1")]))
+    write_file("districts", strips([("Ash", "0", "0.5"), ("Birch", "1", "2")]))
+    write_file("counts", "x,y,count\n1,0.5,3\n0.25,0.5,30\n")
+    expect run_command("check wards districts counts -t 5").stdout.contains("""
+      Flagged (2):
+        3 people in [first: West] minus [second: Ash] (33 - 30)
+        3 people in [second: Birch], with nothing subtracted
+      """)
+  })
+}
+
+test "the largest total is counted exactly, through a merge" with scenarios {
+  with_town(() => {
+    write_file("counts", "x,y,count\n0.75,0.5,72057594037927933\n0.95,0.5,3\n")
+    result = run_command("check wards districts counts -t 5")
+    expect result.exit_code == 1
+    expect result.stdout.contains("[second: Birch + Cedar], with 72,057,594,037,927,936 people\n")
+  })
+}
+
 test "a remainder at the threshold passes, and --all lists it" with scenarios {
   with_town(() => {
     expect run_command("check wards districts counts --threshold 3 --all") == CommandResult {
@@ -140,6 +193,19 @@ test "input that can't be counted once in each set is refused" with scenarios {
     write_file("twice", "x,y,count\n1,0.5,3\n1.0,0.50,3\n")
     expect run_command("check wards districts twice -t 5")
       == refused("in the counts: line 3: (1, 0.5) is already on line 2")
+  })
+}
+
+test "a zone that makes no sense is refused by name" with scenarios {
+  with_town(() => {
+    write_file("bow", polygons([("Bow", "[0,0],[6,6],[6,0],[0,2]")]))
+    expect run_command("check bow districts counts -t 5") == refused(
+      "in the first set: zone Bow crosses itself, covers itself or has a stray hole, near (0, 0)"
+    )
+
+    write_file("line", polygons([("Line", "[0,0],[1,1],[2,2]")]))
+    expect run_command("check wards line counts -t 5")
+      == refused("in the second set: zone Line has a ring that crosses itself or has no area")
   })
 }
 

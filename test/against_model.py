@@ -137,6 +137,23 @@ def read_subtractions(report, title):
     return found
 
 
+def people_in(zones, names, points):
+    named = {name: zones[name] for name in names}
+    return sum(n for point, n in points if zone_at(named, point))
+
+
+def check_working(report, sets, points):
+    """Each flagged subtraction shows the two counts that would be published."""
+    for line in section(report, "Flagged"):
+        shown = re.search(r"minus .* \((\d+) - (\d+)\)$", line)
+        assert shown or line.endswith(", with nothing subtracted"), line
+        if shown:
+            assert list(map(int, shown.groups())) == [
+                people_in(sets[SIDES.index(side)], names.split(" + "), points)
+                for side, names in re.findall(r"\[(\w+): (.*?)\]", line)
+            ], line
+
+
 def merge(zones, names):
     joined = zones[names[0]]
     waiting = [zones.pop(name) for name in names[1:]]
@@ -186,12 +203,29 @@ def try_map(seed):
     flagged = risky(sets, points, expected, threshold)
     assert read_subtractions(report, "Subtractions") == expected
     assert read_subtractions(report, "Flagged") == flagged
+    check_working(report, sets, points)
 
+    members = {(side, name): [name] for side, zones in zip(SIDES, sets) for name in zones}
     for line in section(report, "Suggested merges"):
-        merge(sets[SIDES.index(re.search(r"\[(\w+):", line)[1])], re.findall(r"z\d+", line))
+        side, listed, count = re.fullmatch(r"  \[(\w+): (.*)\], with (\d+) \w+", line).groups()
+        zones, names = sets[SIDES.index(side)], listed.split(" + ")
+        assert side not in options, f"{line} is in the kept set"
+        assert people_in(zones, names, points) == int(count), line
+        merge(zones, names)
+        members[side, names[0]] = names
+
+    def unmerged(side, names):
+        return frozenset(member for name in names for member in members[side, name])
+
     remaining = risky(sets, points, subtractions(sets, points), threshold)
     assert len(section(report, "Still flagged")) == len(remaining)
+    assert read_subtractions(report, "Still flagged") == {
+        (side, unmerged(side, outer), unmerged(SIDES[1 - SIDES.index(side)], inner), left)
+        for side, outer, inner, left in remaining
+    }
     assert code == (3 if remaining else 1 if flagged else 0)
+    verdicts = {0: ["Every check passes."], 1: ["With these merges, every check passes."], 3: []}
+    assert [line for line in report.splitlines() if "passes" in line] == verdicts[code]
     assert check(rng, sets, options)[0] == (3 if remaining else 0)
     return code
 

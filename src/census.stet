@@ -43,11 +43,7 @@ fn tally(zone_count: Size, side: Side, residents: [Residents]) -> List<Size> {
   claim result.sum() == residents.sum(row => row.people)
 
   var totals = List.filled(zone_count, Size(0))
-  for at, row in residents {
-    invariant totals.size == zone_count
-    invariant every done in residents[..at] { done.home(side) < zone_count }
-    invariant every zone in 0..zone_count { totals[zone] == living_in(residents[..at], side, zone) }
-
+  for row in residents {
     totals[if side is :first { row.first } else { row.second }] += row.people
   }
 
@@ -369,10 +365,6 @@ fn Census.risky_remainders(self, side: Side, threshold: Int) -> List<Subtraction
       }
     }
 
-    invariant every done in groups[..at] {
-      if 0 < @subtract(side, done).left < threshold { risky.has(@subtract(side, done)) }
-    }
-
     subtraction = @subtract(side, group)
     prove every zone: Zone {
       if is_cover(@pieces, side.other(), zone, group) {
@@ -383,14 +375,6 @@ fn Census.risky_remainders(self, side: Side, threshold: Int) -> List<Subtraction
     }
 
     if is_risky(subtraction.left, threshold) { risky.push(subtraction) }
-  }
-
-  prove every zone: Zone {
-    if @has_risky_cover(side.other(), zone, threshold) {
-      zone < @table_of(side.other()).overlaps.size
-    }
-  } by {
-    zone_without_land(self, side.other(), zone)
   }
 
   risky
@@ -417,10 +401,6 @@ fn Census.small_zones(self, side: Side, threshold: Int) -> List<Subtraction> {
 
   claim result.is_empty()
     == every zone: Zone { not (0 < living_in(@residents, side, zone) < threshold) }
-
-  prove every zone: Zone {
-    living_in(@residents, side, zone) == (@table_of(side).people.get(zone) else 0)
-  }
 
   var small = List<Subtraction>()
   for zone, people in @table_of(side).people {
@@ -508,7 +488,6 @@ fn Table.merged_people(self, group_of: [Zone]) -> List<Size> {
   var totals = List.filled(grouping.group_count(group_of), Size(0))
   for zone, people in @people {
     invariant totals.size == grouping.group_count(group_of) and zone <= group_of.size
-    invariant every done in 0..zone { group_of[done] < totals.size }
     invariant every group in 0..totals.size {
       totals[group] == people_of_group(@people, group_of, group, zone)
     }

@@ -115,16 +115,6 @@ fn groups(zone_count: Size, erased: [(Zone, Zone)]) -> List<Zone> {
       firsts[done] <= done and group_of[done] == group_of[firsts[done]]
     }
 
-    invariant if erased.is_empty() {
-      next_group == zone and every done in 0..zone { group_of[done] == done }
-    }
-
-    invariant every a in 0..zone {
-      every b in 0..zone {
-        if group_of[a] == group_of[b] { firsts[a] == firsts[b] }
-      }
-    }
-
     if first == zone {
       group_of.push(next_group)
       next_group += 1

@@ -162,7 +162,6 @@ pub fn Maps.take_census(self, counts: [Count]) -> Census {
   spec overlaps = pieces
   grid = @grid_of(counts)
   for index, at in grid {
-    invariant residents.sum(row => row.people) == grid[..index].sum(done => done.people)
     invariant every line: Size {
       residents.sum(row => if row.line == line { row.people } else { 0 })
         == grid[..index].sum(done => if done.line == line { done.people } else { 0 })

@@ -34,7 +34,6 @@ proof fn tally_of_groups(
     totals[group] == living_in(moved(residents, first, second), side, group)
   } by {
     people_of_first_zones(people, side, residents, group_of, group, people.size)
-    living_in_group(residents, side, first, second, group, people.size)
   }
 }
 
@@ -68,38 +67,7 @@ proof fn people_of_first_zones(
   if end > 0 {
     people_of_first_zones(people, side, residents, group_of, group, end - 1)
     prove people[end - 1] == living_in(residents, side, end - 1)
-    one_more_zone(residents, side, group_of, group, end - 1)
   }
-}
-
-proof fn one_more_zone(
-  residents: [Residents],
-  side: Side,
-  group_of: [Zone],
-  group: Int,
-  zone: Int,
-) {
-  claim living_in_first_zones(residents, side, group_of, group, zone + 1)
-    == living_in_first_zones(residents, side, group_of, group, zone)
-      + if (group_of.get(zone) else 0) == group { living_in(residents, side, zone) } else { 0 }
-}
-
-proof fn living_in_group(
-  residents: [Residents],
-  side: Side,
-  first: [Zone],
-  second: [Zone],
-  group: Int,
-  end: Int,
-) {
-  require every row in residents { row.home(side) < end }
-  claim living_in(moved(residents, first, second), side, group) == living_in_first_zones(
-    residents,
-    side,
-    if side is :first { first } else { second },
-    group,
-    end,
-  )
 }
 
 spec fn living_in_any(residents: [Residents], side: Side, zones: [Zone]) -> Int {
@@ -115,17 +83,7 @@ proof fn published_is_real(counts: Table, side: Side, residents: [Residents], zo
   if zones.last() is some(last) {
     spec rest = zones[..zones.size - 1]
     published_is_real(counts, side, residents, rest)
-    last_is_new(zones)
-    prove (counts.people.get(last) else 0) == living_in(residents, side, last)
-    prove every zone: Zone { zones.has(zone) == (rest.has(zone) or zone == last) }
-    prove living_in_any(residents, side, zones)
-      == living_in_any(residents, side, rest) + living_in(residents, side, last)
   }
-}
-
-proof fn last_is_new(zones: [Zone]) {
-  require is_increasing(zones)
-  claim every at in 0..zones.size - 1 { zones[at] < zones[zones.size - 1] }
 }
 
 // Everyone in an inner zone also lives in an outer one, so subtracting takes away just them.
@@ -137,9 +95,6 @@ proof fn difference_is_real(census: Census, side: Side, outer: [Zone], inner: [Z
 
   published_is_real(census.table_of(side), side, census.residents, outer)
   published_is_real(census.table_of(side.other()), side.other(), census.residents, inner)
-  prove every row in census.residents {
-    meets(census.pieces, side.other(), row.home(side.other()), row.home(side))
-  }
 
   prove every row in census.residents {
     if inner.has(row.home(side.other())) { outer.has(row.home(side)) }
@@ -156,10 +111,6 @@ proof fn remainder_is_real(census: Census, found: Subtraction) {
 
 proof fn whole_zone_is_real(census: Census, found: Subtraction) {
   claim if census.is_whole_zone(found) { census.is_real(found) }
-
-  if census.is_whole_zone(found) {
-    difference_is_real(census, found.side, found.outer, found.inner)
-  }
 }
 
 proof fn tally_is_total(people: [Size], side: Side, residents: [Residents]) {
@@ -167,7 +118,6 @@ proof fn tally_is_total(people: [Size], side: Side, residents: [Residents]) {
   claim people.sum() == residents.sum(row => row.people)
 
   total_of_first_zones(people, side, residents, people.size)
-  prove people[..people.size] == people
 }
 
 proof fn total_of_first_zones(people: [Size], side: Side, residents: [Residents], end: Int) {
@@ -176,8 +126,5 @@ proof fn total_of_first_zones(people: [Size], side: Side, residents: [Residents]
     == residents.sum(row => if row.home(side) < end { row.people } else { 0 })
   decreases end
 
-  if end > 0 {
-    total_of_first_zones(people, side, residents, end - 1)
-    prove people[end - 1] == living_in(residents, side, end - 1)
-  }
+  if end > 0 { total_of_first_zones(people, side, residents, end - 1) }
 }

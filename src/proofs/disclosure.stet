@@ -7,11 +7,7 @@ proof fn remainder_of_cover(census: Census, found: Subtraction, zone: Zone) {
   require is_cover(census.pieces, found.side.other(), zone, found.outer)
   claim found.left == census.left_around(found.side.other(), zone)
 
-  spec side = found.side.other()
-  homes_meet(census, side)
-  prove every row in census.residents {
-    found.inner.has(row.home(side)) == is_in_cover(census.pieces, side, row.home(side), zone)
-  }
+  homes_meet(census, found.side.other())
 }
 
 proof fn homes_meet(census: Census, side: Side) {
@@ -20,18 +16,12 @@ proof fn homes_meet(census: Census, side: Side) {
   }
 }
 
-proof fn zone_without_land(census: Census, side: Side, zone: Zone) {
-  claim if zone >= census.table_of(side).overlaps.size { census.left_around(side, zone) == 0 }
-}
-
 proof fn passed_zone_is_large(census: Census, threshold: Int, side: Side, row: Residents) {
   require census.passes(threshold), census.residents.has(row), row.people > 0
   claim living_in(census.residents, side, row.home(side)) >= threshold
-
-  prove row.people <= living_in(census.residents, side, row.home(side))
 }
 
-// `held` is an inner zone whose cover holds them all.
+// `held` is an inner zone whose cover holds them all, and `row` is someone who is left over.
 proof fn wider_remainder_is_safe(
   census: Census,
   threshold: Int,
@@ -49,9 +39,7 @@ proof fn wider_remainder_is_safe(
   claim left_over(census.residents, side, outer, inner) >= threshold
 
   spec left = left_over(census.residents, side, outer, inner)
-  homes_meet(census, side.other())
   passed_zone_is_large(census, threshold, side, row)
-  passed_zone_is_large(census, threshold, side.other(), row)
   prove every other in census.residents {
     if is_in_cover(census.pieces, side.other(), other.home(side.other()), held) {
       meets(census.pieces, side.other(), held, other.home(side))
@@ -59,10 +47,13 @@ proof fn wider_remainder_is_safe(
   }
 
   if not meets(census.pieces, side.other(), held, row.home(side)) {
+    // The row's outer zone is beyond the cover, so all of that zone is left.
     prove living_in(census.residents, side, row.home(side)) <= left
   } else if is_in_cover(census.pieces, side.other(), row.home(side.other()), held) {
+    // Its other zone fits but wasn't taken away, so all of that zone is left.
     prove living_in(census.residents, side.other(), row.home(side.other())) <= left
   } else {
+    // It's in the cover's remainder, which was checked.
     prove not census.has_risky_cover(side.other(), held, threshold)
     prove row.people <= census.left_around(side.other(), held) <= left
   }
@@ -85,12 +76,9 @@ proof fn no_small_subtraction(
   )
   if someone is some(row) {
     if inner.first() is some(held) {
-      prove every zone in inner { is_in_cover(census.pieces, side.other(), zone, held) }
       wider_remainder_is_safe(census, threshold, side, outer, inner, held, row)
     } else {
       passed_zone_is_large(census, threshold, side, row)
-      prove living_in(census.residents, side, row.home(side))
-        <= left_over(census.residents, side, outer, inner)
     }
   }
 }

@@ -7,6 +7,8 @@
   is small.
 - **Is a zone flagged if its own count is small?** Taken as yes. It's what is left when nothing is
   subtracted, or when all the zones beside it are subtracted from one that holds them.
+- **Is a remainder listed if only some of the zones that fit are subtracted?** Taken as no. If it's
+  small, then so is the full remainder or one of the zones, and that's what is flagged.
 - **What if people live outside one of the sets?** They can't count once in it, so the input is
   refused. A point with a count of 0 may lie anywhere.
 - **Who invents the "invented" counts?** Either the board, in the same file format, or `invent`.
@@ -19,6 +21,7 @@
 4. A remainder is the number of people who really live in the part that's left over.
 5. Only zones of one set that share a length of border are merged. A corner isn't enough.
 6. When the report says that the checks pass after its merges, they do.
+7. The merging ends.
 
 ## Other rules
 - A point on a border counts in the first land that both sets cover, turning counterclockwise from

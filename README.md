@@ -59,24 +59,42 @@ are chosen greedily, and needn't be the fewest.
 
 ## What's proved
 
-- Which side of a line a point is on is decided exactly.
-- Given the zone that each point is in, a zone's count is the sum of its points, and nobody is lost
-  or counted twice.
-- Given which zones overlap, a subtraction takes away just the zones that wholly fit, each once.
+The proofs start from the files as they've been read, and take the geometry's answers as given:
+which zones overlap, which border lies between which zones, and which zone a point is in. They stop
+at the results, before those are put into words.
+
+- Coordinates are brought to one scale with nothing rounded, and which side of a line a point is on
+  is decided exactly.
+- Each row of the counts reaches each table once, in the zone that was found for its point. A zone's
+  count is the people who live in it, and each table adds up to the file's total.
+- A subtraction takes away just the zones that wholly fit, each once. Its remainder is the people
+  who really live in what's left.
 - Each of the checks above is made, and is flagged if its count is above zero and below the
   threshold. No count outside that range is flagged.
-- Given which zones share a border, each merged zone is connected by such borders, and the planner
-  leaves a kept set as it was.
-- What the planner says is still flagged is what those same checks find in the recounted zones.
+- If every check passes, no subtraction with a single zone on either side leaves a count in that
+  range, even if it takes away only some of the zones that fit.
+- After merges, the same people are counted, each in the zone that theirs has joined. Merged zones
+  overlap, or stick out, just where their parts did. So the three points above hold for them too.
+- The suggested merges are just those that were recounted and checked, each with its right count.
+  Each is connected by borders between its own zones, and a kept set has none.
+- If `check` gets to the end of its report, it exits with 0 just if every check passes, with 1 just
+  if they pass only after the merges, and otherwise with 3. If it refuses the input, or writing the
+  report fails, it exits with 2.
+- The merging ends. It stops at the first round that merges nothing.
+
+## What's checked as it runs
+
+- Every border has a length, so a corner can't make two zones neighbors.
+- Indexes and sums are in range. That the program never panics isn't proved.
 
 ## What's only tested
 
 - The geometry: which zones overlap, which share a length of border, and which zone a point is in.
   It's compared with plain models on generated maps, and test/against_model.py compares the whole
   program with one that clips triangles in exact fractions.
-- Recounting zones after a merge, and that a remainder is the people who really live in it.
-- That the merging ends, and that it succeeds on connected maps of the same land, unless their total
-  or a zone of the kept set is too small.
-- Reading the files, wording the report, and `invent`.
-- Size: test/large_map.py runs 40,000 zones and 640,000 points. A check of 250,000 zones and
-  4 million points took about 5 seconds and 700 MB.
+- That the merging succeeds on connected maps of the same land, unless their total or a zone of the
+  kept set is too small. It's tried on generated rows and grids of cells.
+- Reading the files, and that good input is accepted and bad input refused.
+- Wording the report, with its names, numbers and closing sentence, and `invent`.
+- Size and speed: test/large_map.py runs 40,000 zones and 640,000 points. A check of 250,000 zones
+  and 4 million points took about 7 seconds and 700 MB.

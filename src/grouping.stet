@@ -14,7 +14,13 @@ pub type Grouping {
   // So a group is connected through its own zones, and not by way of another group's.
   claim every border in @erased { is_within_a_group(border, @group_of) }
 
-  claim every group in 0..group_count(@group_of) { @group_of.has(group) }
+  claim has_no_empty_group(@group_of)
+
+pub spec fn has_no_empty_group(group_of: [Zone]) -> Bool {
+  every group in group_of {
+    every lower in 0..group { group_of.has(lower) }
+  }
+}
 
 pub spec fn is_within_a_group(border: (Zone, Zone), group_of: [Zone]) -> Bool {
   border.0 < group_of.size and border.1 < group_of.size and group_of[border.0] == group_of[border.1]
@@ -59,6 +65,11 @@ fn Grouping.divides(self, border: (Zone, Zone), pairs: Set<(Zone, Zone)>) -> Boo
 // Merges each of these pairs of groups, if they share a border. Returns false if none of them do.
 pub fn Grouping.merge(edit self, pairs: Set<(Zone, Zone)>) -> Bool {
   claim @borders == old @borders and @group_of.size == old @group_of.size
+  claim result == any border in @borders { (old self).divides(border, pairs) }
+  claim every border in @borders {
+    if (old self).divides(border, pairs) { is_within_a_group(border, @group_of) }
+  }
+
   claim if result { @borders_left() < (old self).borders_left() } else { identical(self, old self) }
 
   dividing = @borders.filter(border => @divides(border, pairs))
@@ -85,7 +96,7 @@ fn groups(zone_count: Size, erased: [(Zone, Zone)]) -> List<Zone> {
     if border.0 < zone_count and border.1 < zone_count { is_within_a_group(border, result) }
   }
 
-  claim every group in 0..group_count(result) { result.has(group) }
+  claim has_no_empty_group(result)
   claim if erased.is_empty() {
     every zone, group in result { group == zone }
   }
@@ -100,10 +111,11 @@ fn groups(zone_count: Size, erased: [(Zone, Zone)]) -> List<Zone> {
       every zone: Zone { joined.smallest_in_set(zone) == zone }
     }
 
-    _ = joined.union(a, b)
-    prove every region: Set<Zone> {
+    invariant every region: Set<Zone> {
       if is_cut_off(region, erased) { respects(joined, region) }
     }
+
+    _ = joined.union(a, b)
   }
 
   firsts = joined.labels(zone_count)

@@ -145,6 +145,10 @@ fn run_invent(options: Invent) -> Outcome {
 }
 
 fn main() -> u8 {
+  claim after cli.read<Options>(_, _, _, _, _) returned options {
+    if options.command is :check(_) { run_check called }
+  }
+
   // These are the codes that README.md gives.
   claim if run_check returned :succeeded { result == 0 }
   claim if run_check returned :flagged { result == 1 }

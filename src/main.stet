@@ -145,6 +145,7 @@ fn run_invent(options: Invent) -> Outcome {
 }
 
 fn main() -> u8 {
+  claim cli.read called
   claim after cli.read<Options>(_, _, _, _, _) returned options {
     if options.command is :check(_) { run_check called }
   }

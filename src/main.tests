@@ -63,6 +63,15 @@ test "--keep leaves a set as it is" with scenarios {
   })
 }
 
+test "nothing is merged if both sets are kept" with scenarios {
+  with_town(() => {
+    result = run_command("check wards districts counts -t 4 --keep first --keep second")
+    expect not result.stdout.contains("Suggested merges")
+    expect result.stdout.contains("Still flagged, as no merge of neighbors was found to help (2)")
+    expect result.exit_code == 3
+  })
+}
+
 test "what merging can't mend is reported, with its own exit code" with scenarios {
   with_town(() => {
     write_file("isles", strips([("Ness", "0", "1"), ("Holm", "1", "2"), ("Main", "3", "4")]))

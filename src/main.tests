@@ -72,6 +72,19 @@ test "nothing is merged if both sets are kept" with scenarios {
   })
 }
 
+test "no set that --keep names is merged, and any other may be" (kept: List<Side>) with scenarios {
+  with_town(() => {
+    options = kept.map(side => " --keep {side}").join("")
+    result = run_command("check wards districts counts -t 4{options}")
+    merges = result.stdout.lines().filter(line => line.starts_with("  ["))
+    for side in kept {
+      expect not merges.any(line => line.starts_with("  [{side}:"))
+    }
+
+    expect result.exit_code == if Side.all.all(side => kept.has(side)) { 3 } else { 1 }
+  })
+}
+
 test "what merging can't mend is reported, with its own exit code" with scenarios {
   with_town(() => {
     write_file("isles", strips([("Ness", "0", "1"), ("Holm", "1", "2"), ("Main", "3", "4")]))

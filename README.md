@@ -25,7 +25,7 @@ The report gives the very counts that are at risk, so it's as confidential as th
 | Option | |
 |-|-|
 | `-t N`, `--threshold N` | Flag counts that are above 0 and below N. It's required. |
-| `--keep first`, `--keep second` | Merge no zones of that set. Use it if the set's table is already published. |
+| `--keep first`, `--keep second` | Merge no zones of that set. Use it if the set's table is already published. With both, nothing is merged. |
 | `--all` | List every subtraction, safe or not, to show which zones fit inside which. |
 | `--name PROPERTY` | Name zones by this property. Give it twice if the sets use different ones. |
 

@@ -26,7 +26,7 @@ data Check {
   second: cli.File,      // the second set of zones, as GeoJSON
   counts: cli.File,      // CSV with the columns x, y and count
   threshold: Threshold,  // flag counts that are above 0 and below N
-  keep: Side?,           // merge no zones of this set, as when it's already published
+  keep: List<Side>,      // merge no zones of this set, as when it's already published
   all: Bool,             // also list the subtractions that are safe
   name: List<Text>,      // name zones by this property, which may be given once for each set
 }

@@ -65,21 +65,21 @@ pub fn Plan.merges(self, side: Side) -> List<Merge> {
   merges
 }
 
-// No zone of the `kept` set is merged.
+// No zone of a `kept` set is merged.
 pub fn plan(
   original: Census,
   take first: Grouping,
   take second: Grouping,
   threshold: Int,
-  kept: Side?,
+  kept: [Side],
 ) -> Plan {
   // What's said to remain is what a fresh check of the merged zones finds.
   claim result.census == original.merged(result.first.group_of, result.second.group_of)
   claim result.remaining == result.census.findings(threshold)
   claim result.remaining.is_empty() == result.census.passes(threshold)
   claim result.first.borders == old first.borders and result.second.borders == old second.borders
-  claim if kept == :first { result.first == old first }
-  claim if kept == :second { result.second == old second }
+  claim if kept.has(:first) { result.first == old first }
+  claim if kept.has(:second) { result.second == old second }
   claim terminates
 
   loop {
@@ -90,13 +90,13 @@ pub fn plan(
     proposer = Proposer {
       census: merged,
       threshold,
-      first_neighbors: mergeable_neighbors(first, kept == :first),
-      second_neighbors: mergeable_neighbors(second, kept == :second),
+      first_neighbors: mergeable_neighbors(first, kept.has(:first)),
+      second_neighbors: mergeable_neighbors(second, kept.has(:second)),
     }
 
     chosen = next_fixes(proposer, findings)
-    is_first_changed = kept != :first and first.merge(pairs_in(chosen, :first))
-    is_second_changed = kept != :second and second.merge(pairs_in(chosen, :second))
+    is_first_changed = not kept.has(:first) and first.merge(pairs_in(chosen, :first))
+    is_second_changed = not kept.has(:second) and second.merge(pairs_in(chosen, :second))
     if not (is_first_changed or is_second_changed) {
       return Plan { first, second, census: merged, remaining: findings }
     }

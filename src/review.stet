@@ -19,8 +19,8 @@ pub fn Review.verdict(self) -> Verdict {
   }
 }
 
-// No zone of the `kept` set is merged.
-pub fn Review.of(maps: Maps, counted: Census, threshold: Int, kept: Side?) -> Review {
+// No zone of a `kept` set is merged.
+pub fn Review.of(maps: Maps, counted: Census, threshold: Int, kept: [Side]) -> Review {
   claim (result.verdict() is :passes) == counted.passes(threshold)
   claim if result is :flagged(_, plan) {
     (result.verdict() is :passes_with_merges) == plan.census.passes(threshold)
@@ -38,8 +38,10 @@ pub fn Review.of(maps: Maps, counted: Census, threshold: Int, kept: Side?) -> Re
       and plan.second.borders == maps.second.subdivision.neighbors()
   }
 
-  claim if result is :flagged(_, plan) and kept is some(side) {
-    every zone, group in plan.groups(side).group_of { group == zone }
+  claim if result is :flagged(_, plan) {
+    every side in kept {
+      every zone, group in plan.groups(side).group_of { group == zone }
+    }
   }
 
   findings = counted.findings(threshold)

@@ -195,6 +195,25 @@ test "a zone that sticks out by less than a float can tell isn't inside" with sc
   })
 }
 
+// Gives a zone of `polygons` other properties in place of its name.
+fn with_properties(zones: Str, name: Str, properties: Str) -> Text {
+  zones.replace("\"name\":\"{name}\"", properties)
+}
+
+test "a second --name is for the second set, even if that has the first property too"
+    with scenarios {
+  with_town(() => {
+    var tracts = strips([("a", "0", "2")]), blocks = strips([("a", "0", "0.9"), ("b", "0.9", "2")])
+    tracts = with_properties(tracts, "a", `"TRACT":"T1"`)
+    blocks = with_properties(blocks, "a", `"TRACT":"T1","BLOCK":"B1"`)
+    blocks = with_properties(blocks, "b", `"TRACT":"T1","BLOCK":"B2"`)
+    write_file("tracts", tracts)
+    write_file("blocks", blocks)
+    expect run_command("check tracts blocks counts -t 45 --name TRACT --name BLOCK").stdout
+      .contains("[second: B1 + B2], with 93 people")
+  })
+}
+
 fn refused(message: Str) -> CommandResult {
   CommandResult { exit_code: 2, stderr: "sliver: {message}\n" }
 }

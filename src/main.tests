@@ -214,6 +214,34 @@ test "a second --name is for the second set, even if that has the first property
   })
 }
 
+// A zone's value for each property says whose it is, as in "Ash code".
+fn labeled(zones: Str, name: Str, properties: [Text]) -> Text {
+  members = properties.map(property => "\"{property}\":\"{name} {property}\"")
+  with_properties(zones, name, members.join(","))
+}
+
+test "each set is named by the property that was chosen for it, or is refused" with scenarios {
+  chosen = each(["code"], ["title"], ["code", "title"], ["title", "code"], ["code", "code"])
+  (first, second) = (chosen[0], chosen[chosen.size - 1])
+  of_county: List<Text> = each(["code"], ["title"], ["code", "title"])
+  of_birch: List<Text> = each(["code"], ["title"], ["code", "title"])
+  with_town(() => {
+    write_file("county", labeled(strips([("County", "0", "2")]), "County", of_county))
+    parishes = labeled(strips([("Ash", "0", "1"), ("Birch", "1", "2")]), "Ash", ["code", "title"])
+    write_file("parishes", labeled(parishes, "Birch", of_birch))
+
+    options = chosen.map(property => " --name {property}").join("")
+    result = run_command("check county parishes counts -t 1 --all{options}")
+    if of_county.has(first) and of_birch.has(second) {
+      expect result.stdout.contains(
+        "[first: County {first}] minus [second: Ash {second} + Birch {second}]"
+      )
+    } else {
+      expect result.exit_code == 2 and result.stderr.contains("has no property")
+    }
+  })
+}
+
 fn refused(message: Str) -> CommandResult {
   CommandResult { exit_code: 2, stderr: "sliver: {message}\n" }
 }

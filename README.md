@@ -27,7 +27,7 @@ The report gives the very counts that are at risk, so it's as confidential as th
 | `-t N`, `--threshold N` | Flag counts that are above 0 and below N. It's required. |
 | `--keep first`, `--keep second` | Merge no zones of that set. Use it if the set's table is already published. With both, nothing is merged. |
 | `--all` | List every subtraction, safe or not, to show which zones fit inside which. |
-| `--name PROPERTY` | Name zones by this property. Give it twice if the sets use different ones. |
+| `--name PROPERTY` | Name zones by this property. If it's given twice, the second is for the second set. |
 
 It exits with 0 if every check passes, 1 if they pass only with the merges, 3 if something is still
 flagged after them, and 2 if the input can't be used.

@@ -6,9 +6,9 @@ import ./numerals { Numeral, Position }
 pub data Outline { corners: List<Position>, is_hole: Bool }
 pub data Feature { name: Text, outlines: List<Outline> }
 
-// A zone is named by the first of `name_properties` that it has. If that list is empty, it's named
-// by its property "name" or "id", its own id or its position.
-pub fn read_features(source: [u8], name_properties: [Text]) -> List<Feature> {
+// Every zone is named by `name_property`. If that's none, a zone is named by its property "name" or
+// "id", its own id or its position.
+pub fn read_features(source: [u8], name_property: Str?) -> List<Feature> {
   document = json.parse(source)
   if document.at("type").as_text() != "FeatureCollection" {
     fail document.at("type").error("must be FeatureCollection")
@@ -16,7 +16,7 @@ pub fn read_features(source: [u8], name_properties: [Text]) -> List<Feature> {
 
   var features = List<Feature>(), names = Set<Text>()
   for index, node in document.at("features").items() {
-    name = printf.replace_control_chars(name_of(node, index, name_properties))
+    name = printf.replace_control_chars(name_of(node, index, name_property))
     if not names.add(name) {
       fail node.error("has the name of an earlier zone. Choose another property with --name")
     }
@@ -28,20 +28,17 @@ pub fn read_features(source: [u8], name_properties: [Text]) -> List<Feature> {
   features
 }
 
-fn name_of(feature: Node, index: Size, name_properties: [Text]) -> Text {
+fn name_of(feature: Node, index: Size, name_property: Str?) -> Text {
   properties = feature.at("properties")
-  if name_properties.is_empty() {
-    return label(properties.at("name"))
-      else label(properties.at("id"))
-      else label(feature.at("id"))
-      else "#{index + 1}"
+  if name_property is some(property) {
+    return label(properties.at(property))
+      else fail properties.error("has no property that --name asks for")
   }
 
-  for property in name_properties {
-    if label(properties.at(property)) is some(name) { return name }
-  }
-
-  fail properties.error("has no property that --name asks for")
+  label(properties.at("name"))
+    else label(properties.at("id"))
+    else label(feature.at("id"))
+    else "#{index + 1}"
 }
 
 fn label(node: Node) -> Text? {

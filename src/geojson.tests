@@ -6,12 +6,12 @@ fn collection(features: [Text]) -> Text {
 
 fn feature(members: Str, geometry: Str = triangle) -> Text { "\{{members}\"geometry\":{geometry}}" }
 
-fn names(features: [Text], properties: [Text] = []) -> List<Text> {
-  read_features(collection(features), properties).map(zone => zone.name)
+fn names(features: [Text], property: Str? = none) -> List<Text> {
+  read_features(collection(features), property).map(zone => zone.name)
 }
 
-fn refusal(source: Str, properties: [Text] = []) -> Text {
-  _ = read_features(source, properties) catch e { return "{e}" }
+fn refusal(source: Str, property: Str? = none) -> Text {
+  _ = read_features(source, property) catch e { return "{e}" }
   "accepted"
 }
 
@@ -22,13 +22,13 @@ test "a zone is named by a property, its id or its position" {
     feature(`"id":"E01","properties":null,`),
     feature(""),
   ]) == ["Mill\u{fffd}End", "2", "E01", "#4"]
-  expect names([feature(`"properties":{"name":"a","WARD":"b"},`)], ["GEOID", "WARD"]) == ["b"]
+  expect names([feature(`"properties":{"name":"a","WARD":"b"},`)], "WARD") == ["b"]
 }
 
 test "each part of a MultiPolygon has its own holes, and no digit is lost" {
   geometry = `{"type":"MultiPolygon","coordinates":[[[[0,0],[9,0],[0,9]],[[1,1],[2,1],[1,2]]],`
     + `[[[20.000000000000000001,0,5],[29,0,5],[20,9,5]]]]}`
-  outlines = read_features(collection([feature("", geometry)]), [])[0].outlines
+  outlines = read_features(collection([feature("", geometry)]), none)[0].outlines
   expect outlines.map(outline => outline.is_hole) == [false, true, false]
   expect outlines[2].corners[0].x == Numeral { units: 20_000_000_000_000_000_001, places: 18 }
 }
@@ -40,8 +40,7 @@ test "a file that isn't a set of zones is refused, with the place at fault" {
     == `"features[0].geometry": must be a Polygon or a MultiPolygon`
   expect refusal(collection([feature("", triangle.replace("[1,0]", "[1]"))]))
     == `"features[0].geometry.coordinates[0][1][1]": must be a number`
-  expect refusal(collection([feature("")]), ["WARD"])
-    .contains("has no property that --name asks for")
+  expect refusal(collection([feature("")]), "WARD").contains("has no property that --name asks for")
   expect refusal(collection([feature(`"id":1,`), feature(`"id":"1",`)]))
     .contains("has the name of an earlier zone")
 }

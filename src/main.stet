@@ -20,6 +20,7 @@ type Command =
   | invent(Invent)  // print made-up counts for a grid of points
 
 type Threshold = Int where it >= 1, "must be 1 or more"
+type Properties = List<Text> where it.size <= 2, "can only be given once for each set"
 
 data Check {
   first: cli.File,       // the first set of zones, as GeoJSON
@@ -28,7 +29,7 @@ data Check {
   threshold: Threshold,  // flag counts that are above 0 and below N
   keep: List<Side>,      // merge no zones of this set, as when it's already published
   all: Bool,             // also list the subtractions that are safe
-  name: List<Text>,      // name zones by this property, which may be given once for each set
+  name: Properties,      // name zones by this property. A second one is for the second set
 }
 
 data Invent {
@@ -37,7 +38,7 @@ data Invent {
   spacing: Text,     // the distance between points, in the units of the coordinates
   most: Size = 5,    // put from 0 to N people at each point
   seed: u64 = 1,     // the same seed gives the same counts
-  name: List<Text>,  // name zones by this property, which may be given once for each set
+  name: Properties,  // name zones by this property. A second one is for the second set
 }
 
 Options is cli.Cli { command as "COMMAND" }
@@ -67,9 +68,9 @@ table Outcome   | exit_code: u8 {
 
 data BadInput { message: Text }
 
-fn read_zones(file: cli.File, name_properties: [Text]) -> List<Feature> {
+fn read_zones(file: cli.File, name_property: Str?) -> List<Feature> {
   source = io.read(file.path())
-  geojson.read_features(source, name_properties) catch e {
+  geojson.read_features(source, name_property) catch e {
     fail BadInput { message: "{file.path()}: {e}" }
   }
 }
@@ -106,8 +107,8 @@ fn run_check(options: Check) -> Outcome {
     }
   }
 
-  first = read_zones(options.first, options.name)
-  second = read_zones(options.second, options.name)
+  first = read_zones(options.first, options.name.first())
+  second = read_zones(options.second, options.name.last())
   points = read_counts(options.counts)
   maps = Maps.new(first, second, points.map(count => count.position.places()).max() else 0)
   counted = maps.take_census(points)
@@ -132,8 +133,8 @@ fn run_invent(options: Invent) -> Outcome {
   if step.units <= 0 { fail BadInput { message: "--spacing must be above 0" } }
 
   maps = Maps.new(
-    read_zones(options.first, options.name),
-    read_zones(options.second, options.name),
+    read_zones(options.first, options.name.first()),
+    read_zones(options.second, options.name.last()),
     step.places,
   )
   spacing = maps.scale.coordinate(step) catch e {

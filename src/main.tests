@@ -292,6 +292,8 @@ test "files and options that can't be used are refused" with scenarios {
     expect run_command("check counts districts counts -t 5").exit_code == 2
     expect run_command("check wards districts counts -t 0").exit_code == 2
     expect run_command("check wards districts counts").exit_code == 2
+    expect run_command("check wards districts counts -t 5 --name a --name b --name c")
+      == refused("--name: can only be given once for each set (see --help)")
   })
 }
 

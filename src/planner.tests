@@ -211,3 +211,10 @@ test "an enclave can only join the zone around it" {
   ])
   expect merges(plan_for(cells, 5, width: 4), :first) == [[0, 1]]
 }
+
+test "a sliver isn't mended by merging the subtracted zone with one where nobody lives" {
+  cells = cells_of("abbccddee", "aabcddeef", [9, 9, 0, 9, 2, 9, 9, 9, 9])
+  expect census_of(cells).findings(5)
+    == [Subtraction { side: :first, outer: [2], inner: [2], left: 2 }]
+  expect merges(plan_for(cells, 5), :second) == [[2, 3]]
+}

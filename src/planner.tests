@@ -218,3 +218,15 @@ test "a sliver isn't mended by merging the subtracted zone with one where nobody
     == [Subtraction { side: :first, outer: [2], inner: [2], left: 2 }]
   expect merges(plan_for(cells, 5), :second) == [[2, 3]]
 }
+
+// Or else the tables would have the same numbers as before, which would give away the same people.
+test "on a map with no gaps, every merge adds two counts together" (seed: u64, kept: Side?) {
+  land = Land.new(each(Shape.all), seed, has_gaps: false)
+  counted = census_of(land.cells)
+  result = land.plan(kept)
+  for side in Side.all {
+    for merge in result.merges(side) {
+      expect merge.zones.all(zone => counted.table_of(side).people[zone] < merge.people)
+    }
+  }
+}

@@ -36,4 +36,6 @@
   input is refused if one doesn't.
 - Zones that are small by themselves are merged first. Then the merges that clear the most findings
   are preferred, and among those, the ones whose zones have the fewest people.
+- A merge joins people with other people, through empty zones if need be. Merging with empty land
+  alone is a last resort, where gaps in the map cut a sliver off from anyone it could join.
 - The same input always gives the same report.

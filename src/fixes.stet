@@ -20,19 +20,30 @@ fn Proposer.neighbors(self, side: Side, zone: Zone) -> [Zone] {
 
 fn Proposer.people(self, side: Side, zone: Zone) -> Int { @census.table_of(side).people[zone] }
 
+// A fix joins two of these if it can. Merging with empty land may stop a zone from fitting, but the
+// same counts would be published, and subtracting them would give the same people.
+fn Proposer.populated(self, side: Side, zones: [Zone]) -> List<Zone> {
+  zones.filter(zone => @people(side, zone) > 0)
+}
+
 // Merges of two zones that clear the finding. If there are none, others that change its count.
 pub fn Proposer.fixes_for(self, finding: Subtraction) -> List<Fix> {
   if finding.inner.is_empty() { return @small_zone_fixes(finding.side, finding.outer[0]) }
 
   pairs = @outer_pairs(finding) + @inner_pairs(finding)
   if not pairs.is_empty() { return pairs }
-  chains = listed(@outer_chain(finding)) + listed(@inner_chain(finding))
+  starts = @populated(finding.side, finding.outer)
+  chains = listed(@outer_chain(finding, starts)) + listed(@inner_chain(finding))
   if not chains.is_empty() { return chains }
+
+  // Gaps in the map may leave no way on but to merge with empty land.
+  last_resorts = listed(@outer_chain(finding, finding.outer)) + listed(@chain_out_of(finding))
+  if not last_resorts.is_empty() { return last_resorts }
 
   // Neither set can change the count alone. But a merge further away may split some people between
   // the land that the outer zones can reach and the rest, and give the next round a goal.
   within_reach = @census.subtract(finding.side, @reachable(finding.side, finding.outer))
-  listed(@inner_chain(within_reach))
+  listed(@inner_chain(within_reach) else @chain_out_of(within_reach))
 }
 
 fn listed(take fix: Fix?) -> List<Fix> {
@@ -43,7 +54,7 @@ fn listed(take fix: Fix?) -> List<Fix> {
 fn pair(side: Side, a: Zone, b: Zone) -> Fix { Fix { side, chain: [min(a, b), max(a, b)] } }
 
 fn Proposer.small_zone_fixes(self, side: Side, zone: Zone) -> List<Fix> {
-  populated = @neighbors(side, zone).filter(neighbor => @people(side, neighbor) > 0)
+  populated = @populated(side, @neighbors(side, zone))
   if populated.is_empty() {
     return listed(@shortest_chain(side, [zone], other => @people(side, other) > 0))
   }
@@ -57,8 +68,8 @@ fn Proposer.outer_pairs(self, finding: Subtraction) -> List<Fix> {
   side = finding.side
   outer = Set.of(finding.outer)
   var fixes = List<Fix>()
-  for zone in finding.outer {
-    for neighbor in @neighbors(side, zone) {
+  for zone in @populated(side, finding.outer) {
+    for neighbor in @populated(side, @neighbors(side, zone)) {
       if not outer.has(neighbor) and @is_safe_with(finding, outer, [neighbor]) {
         fixes.push(pair(side, zone, neighbor))
       }
@@ -90,9 +101,9 @@ fn Proposer.inner_pairs(self, finding: Subtraction) -> List<Fix> {
   outer = Set.of(finding.outer)
   inner = Set.of(finding.inner)
   var fixes = List<Fix>()
-  for zone in finding.inner {
+  for zone in @populated(side, finding.inner) {
     if is_risky(finding.left + @people(side, zone), @threshold) { continue }
-    for neighbor in @neighbors(side, zone) {
+    for neighbor in @populated(side, @neighbors(side, zone)) {
       if inner.has(neighbor) { continue }
       overlaps = @census.table_of(side).overlaps[neighbor]
       added = overlaps.filter_map(other => other).filter(other => not outer.has(other))
@@ -114,13 +125,13 @@ fn Proposer.straddling(self, finding: Subtraction) -> List<Zone> {
 }
 
 // A chain heads for people, since one that stops in empty land only moves the sliver's edge.
-fn Proposer.outer_chain(self, finding: Subtraction) -> Fix? {
+fn Proposer.outer_chain(self, finding: Subtraction, starts: [Zone]) -> Fix? {
   side = finding.side
   beyond = @census.zones_overlapping(side.other(), @straddling(finding))
-  @shortest_chain(side, finding.outer, zone => @people(side, zone) > 0 and beyond.has(zone))
+  @shortest_chain(side, starts, zone => @people(side, zone) > 0 and beyond.has(zone))
     else @shortest_chain(
       side,
-      finding.outer,
+      starts,
       zone => @people(side, zone) > 0 and @splits_people(side, zone),
     )
 }
@@ -138,9 +149,16 @@ fn Proposer.inner_chain(self, finding: Subtraction) -> Fix? {
   side = finding.side.other()
   inner = Set.of(finding.inner)
   straddling = Set.of(@straddling(finding))
-  populated = finding.inner.filter(zone => @people(side, zone) > 0)
-  @shortest_chain(side, populated, zone => straddling.has(zone))
-    else @shortest_chain(side, populated, zone => not inner.has(zone))
+  starts = @populated(side, finding.inner)
+  @shortest_chain(side, starts, zone => straddling.has(zone))
+    else @shortest_chain(side, starts, zone => not inner.has(zone) and @people(side, zone) > 0)
+}
+
+// Joins the inner zones' people to any zone that doesn't fit, even an empty one.
+fn Proposer.chain_out_of(self, finding: Subtraction) -> Fix? {
+  side = finding.side.other()
+  inner = Set.of(finding.inner)
+  @shortest_chain(side, @populated(side, finding.inner), zone => not inner.has(zone))
 }
 
 // A search ends because no zone waits in it twice. A Size has room for them all.

@@ -1,0 +1,59 @@
+#!/usr/bin/env python3
+"""A map whose zones differ greatly in size should take about as long as one of even blocks.
+
+Runs are compared by the processor time that they use, so a slow or busy machine doesn't matter.
+"""
+import json
+import os
+import resource
+import subprocess
+
+BLOCKS = 240  # along each side, and each is 10 wide
+SLACK = 5  # how many times as long as the even map a run may take
+
+
+def box(west, south, east, north):
+    return [[west, south], [east, south], [east, north], [west, north]]
+
+
+def write_zones(path, zones):
+    features = [{"geometry": {"type": "MultiPolygon", "coordinates": parts}} for parts in zones]
+    with open(path, "w") as file:
+        file.write(json.dumps({"type": "FeatureCollection", "features": features}))
+
+
+def write_counts(path, rows):
+    with open(path, "w") as file:
+        file.write("x,y,count\n")
+        file.writelines(f"{x},{y},{people}\n" for x, y, people in rows)
+
+
+def run(arguments):
+    before = resource.getrusage(resource.RUSAGE_CHILDREN).ru_utime
+    command = [os.environ["PROGRAM"], *arguments.split()]
+    result = subprocess.run(command, capture_output=True, text=True, timeout=120)
+    seconds = resource.getrusage(resource.RUSAGE_CHILDREN).ru_utime - before
+    print(f"{arguments}: {seconds:.1f} s", flush=True)
+    return result, seconds
+
+
+def run_within(even_seconds, arguments):
+    result, seconds = run(arguments)
+    assert seconds <= SLACK * even_seconds, f"{seconds / even_seconds:.0f} times as long"
+    return result
+
+
+size = 10 * BLOCKS
+blocks = [(x, y) for x in range(0, size, 10) for y in range(0, size, 10)]
+write_zones("blocks", [[[box(x, y, x + 10, y + 10)]] for x, y in blocks])
+
+# Each town is four blocks and a sliver of two more. One zone has all of the land between them.
+towns = [(x, y) for x in range(10, size, 40) for y in range(10, size, 40)]
+outlines = [box(x, y, x + 21, y + 20) for x, y in towns]
+write_zones("towns", [[[box(0, 0, size, size), *outlines]], *([[town]] for town in outlines)])
+slivers = [(x + 20.5, y + 3, 2) for x, y in towns]
+write_counts("counts", [(x + 5, y + 5, 20) for x, y in blocks] + slivers)
+
+_, even_check = run("check blocks blocks counts -t 10")
+result = run_within(even_check, "check towns blocks counts -t 10")
+assert result.returncode == 1 and f"Flagged ({len(towns):,})" in result.stdout

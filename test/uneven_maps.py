@@ -3,8 +3,10 @@
 
 Runs are compared by the processor time that they use, so a slow or busy machine doesn't matter.
 """
+import itertools
 import json
 import os
+import random
 import resource
 import subprocess
 
@@ -47,13 +49,27 @@ size = 10 * BLOCKS
 blocks = [(x, y) for x in range(0, size, 10) for y in range(0, size, 10)]
 write_zones("blocks", [[[box(x, y, x + 10, y + 10)]] for x, y in blocks])
 
-# Each town is four blocks and a sliver of two more. One zone has all of the land between them.
-towns = [(x, y) for x in range(10, size, 40) for y in range(10, size, 40)]
-outlines = [box(x, y, x + 21, y + 20) for x, y in towns]
-write_zones("towns", [[[box(0, 0, size, size), *outlines]], *([[town]] for town in outlines)])
-slivers = [(x + 20.5, y + 3, 2) for x, y in towns]
-write_counts("counts", [(x + 5, y + 5, 20) for x, y in blocks] + slivers)
 
-_, even_check = run("check blocks blocks counts -t 10")
-result = run_within(even_check, "check towns blocks counts -t 10")
+# Each town is four blocks, give or take a sliver. One zone has all of the land between them.
+towns = [(x, y) for x in range(10, size, 40) for y in range(10, size, 40)]
+for path, width in [("wide", 21), ("narrow", 19)]:
+    outlines = [box(x, y, x + width, y + 20) for x, y in towns]
+    write_zones(path, [[[box(0, 0, size, size), *outlines]], *([[town]] for town in outlines)])
+
+rng = random.Random(1)
+slivers = [(x + across, y + 3, 2) for x, y in towns for across in [19.5, 20.5]]
+write_counts("full", [(x + 5, y + 5, 20) for x, y in blocks] + slivers)
+write_counts("patchy", [(x + 5, y + 5, rng.choice([0, 20])) for x, y in blocks] + slivers)
+
+_, even_check = run("check blocks blocks full -t 10")
+assert run_within(even_check, "check wide blocks full -t 2").returncode == 0
+result = run_within(even_check, "check wide blocks full -t 10")
 assert result.returncode == 1 and f"Flagged ({len(towns):,})" in result.stdout
+
+# The large zone is on each side of a subtraction, and is merged or is kept.
+for path, counts in itertools.product(["wide", "narrow"], ["full", "patchy"]):
+    assert run_within(even_check, f"check blocks {path} {counts} -t 10").returncode == 1
+    for kept in ["first", "second"]:
+        result = run_within(even_check, f"check {path} blocks {counts} -t 10 --keep {kept}")
+        # Some patchy towns and blocks have only the people of a sliver, so can't pass if kept.
+        assert result.returncode == (1 if counts == "full" else 3)

@@ -1,5 +1,5 @@
 // The two tables that would be published, and what can be learned by subtracting them.
-part proofs/census, proofs/disclosure
+part remainders, proofs/census, proofs/disclosure, proofs/remainders
 
 import ./grouping
 import ./overlay { Piece }
@@ -236,6 +236,9 @@ fn Census.zones_inside(self, side: Side, group: [Zone]) -> List<Zone> {
 pub fn Census.subtract(self, side: Side, group: [Zone]) -> Subtraction {
   claim result.side == side and result.outer == group and @is_remainder(result)
   claim if is_increasing(group) { @is_real(result) } by { remainder_is_real(self, result) }
+  claim if is_increasing(group) { result.left == @left_in(side, group) } by {
+    remainder_is_left_in(self, result)
+  }
 
   inner = @zones_inside(side, group)
   left = @table_of(side).people_in(group) - @table_of(side.other()).people_in(inner)
@@ -249,7 +252,7 @@ pub spec fn is_cover(pieces: [Piece], side: Side, zone: Zone, group: [Zone]) -> 
 }
 
 // The smallest group of the other side's zones that a zone fits inside, unless it sticks out.
-fn Census.cover_of(self, side: Side, zone: Zone) -> List<Zone>? {
+pub fn Census.cover_of(self, side: Side, zone: Zone) -> List<Zone>? {
   claim (result is none) == meets(@pieces, side, zone, none)
   claim if result is some(group) { is_cover(@pieces, side, zone, group) }
 
@@ -345,7 +348,7 @@ fn Census.risky_remainders(self, side: Side, threshold: Int) -> List<Subtraction
   claim every found in result { @is_real(found) }
 
   claim every group in @covering_groups(side) {
-    if 0 < @subtract(side, group).left < threshold { result.has(@subtract(side, group)) }
+    if 0 < @left_in(side, group) < threshold { result.has(@subtract(side, group)) }
   }
 
   claim result.is_empty()
@@ -353,8 +356,13 @@ fn Census.risky_remainders(self, side: Side, threshold: Int) -> List<Subtraction
 
   var risky = List<Subtraction>()
   groups = @covering_groups(side)
+  remainders = Remainders.new(self, side)
   for at, group in groups {
     invariant risky.is_empty() or any zone: Zone { @has_risky_cover(side.other(), zone, threshold) }
+    invariant every done in groups[..at] {
+      if 0 < @left_in(side, done) < threshold { risky.has(@subtract(side, done)) }
+    }
+
     invariant if risky.is_empty() {
       every done in groups[..at] {
         every zone: Zone {
@@ -365,16 +373,14 @@ fn Census.risky_remainders(self, side: Side, threshold: Int) -> List<Subtraction
       }
     }
 
-    subtraction = @subtract(side, group)
+    left = remainders.left_in(group)
     prove every zone: Zone {
-      if is_cover(@pieces, side.other(), zone, group) {
-        subtraction.left == @left_around(side.other(), zone)
-      }
+      if is_cover(@pieces, side.other(), zone, group) { left == @left_around(side.other(), zone) }
     } by {
-      remainder_of_cover(self, subtraction, zone)
+      remainder_of_cover(self, side, group, zone)
     }
 
-    if is_risky(subtraction.left, threshold) { risky.push(subtraction) }
+    if is_risky(left, threshold) { risky.push(@subtract(side, group)) }
   }
 
   risky
@@ -424,7 +430,7 @@ pub fn Census.findings(self, threshold: Int) -> List<Subtraction> {
   // Nothing risky is missed.
   claim every side: Side {
     every group in @covering_groups(side) {
-      if 0 < @subtract(side, group).left < threshold { result.has(@subtract(side, group)) }
+      if 0 < @left_in(side, group) < threshold { result.has(@subtract(side, group)) }
     }
   }
 

@@ -1,17 +1,39 @@
 // Proposes merges that would help with one finding. Nothing here has to be right for the result to
 // be safe, since the planner checks the merged zones afresh.
-import ./census { Census, Side, Subtraction, is_risky }
+import ./census { Census, Remainders, Side, Subtraction, is_risky }
 import ./subdivision { Zone }
 
 // Zones of one set to merge, each a neighbor of the next.
 pub data Fix { side: Side, chain: List<Zone> }
 
-// A set that mustn't change has no neighbors here.
-pub data Proposer {
-  census: read Census,
-  threshold: Int,
+// Zones of one set, and the people who are left in them once all that fits is subtracted.
+data Region { zones: Set<Zone>, left: Int, overlap_count: Int }
+
+pub type Proposer {
+  pub readonly census: read Census,
+  pub readonly threshold: Int,
   first_neighbors: List<List<Zone>>,
   second_neighbors: List<List<Zone>>,
+  first_remainders: Remainders,
+  second_remainders: Remainders,
+  covers: Map<(Side, Zone), Region?> = Map(),  // Those that have been worked out so far.
+}
+
+// A set that mustn't change has no neighbors here.
+pub fn Proposer.new(
+  census: Census,
+  threshold: Int,
+  take first_neighbors: List<List<Zone>>,
+  take second_neighbors: List<List<Zone>>,
+) -> Proposer {
+  Proposer {
+    census,
+    threshold,
+    first_neighbors,
+    second_neighbors,
+    first_remainders: Remainders.new(census, :first),
+    second_remainders: Remainders.new(census, :second),
+  }
 }
 
 fn Proposer.neighbors(self, side: Side, zone: Zone) -> [Zone] {
@@ -27,7 +49,7 @@ fn Proposer.populated(self, side: Side, zones: [Zone]) -> List<Zone> {
 }
 
 // Merges of two zones that clear the finding. If there are none, others that change its count.
-pub fn Proposer.fixes_for(self, finding: Subtraction) -> List<Fix> {
+pub fn Proposer.fixes_for(edit self, finding: Subtraction) -> List<Fix> {
   if finding.inner.is_empty() { return @small_zone_fixes(finding.side, finding.outer[0]) }
 
   pairs = @outer_pairs(finding) + @inner_pairs(finding)
@@ -63,14 +85,33 @@ fn Proposer.small_zone_fixes(self, side: Side, zone: Zone) -> List<Fix> {
   (if enough.is_empty() { populated } else { enough }).map(neighbor => pair(side, zone, neighbor))
 }
 
+fn Proposer.region(self, side: Side, zones: [Zone]) -> Region {
+  remainders = if side is :first { @first_remainders } else { @second_remainders }
+  Region {
+    zones: Set.of(zones),
+    left: remainders.left_in(zones),
+    overlap_count: zones.sum(zone => Int(@census.table_of(side).overlaps[zone].size)),
+  }
+}
+
+// Whether two regions would leave a safe remainder as one. Only the smaller is gone through, since
+// the other may be most of the map, and lie beside every finding.
+fn Proposer.is_safe_together(self, side: Side, a: Region, b: Region) -> Bool {
+  larger = if a.overlap_count < b.overlap_count { b } else { a }
+  smaller = if a.overlap_count < b.overlap_count { a } else { b }
+  added = smaller.zones.keys().filter(zone => not larger.zones.has(zone))
+  not is_risky(larger.left + @census.gain(side, larger.zones, added), @threshold)
+}
+
 // An outer zone takes in a neighbor, so that the sliver closes or more people are left in it.
 fn Proposer.outer_pairs(self, finding: Subtraction) -> List<Fix> {
   side = finding.side
-  outer = Set.of(finding.outer)
+  outer = @region(side, finding.outer)
   var fixes = List<Fix>()
   for zone in @populated(side, finding.outer) {
     for neighbor in @populated(side, @neighbors(side, zone)) {
-      if not outer.has(neighbor) and @is_safe_with(finding, outer, [neighbor]) {
+      if outer.zones.has(neighbor) { continue }
+      if @is_safe_together(side, outer, @region(side, [neighbor])) {
         fixes.push(pair(side, zone, neighbor))
       }
     }
@@ -79,35 +120,17 @@ fn Proposer.outer_pairs(self, finding: Subtraction) -> List<Fix> {
   fixes
 }
 
-// Whether a finding's remainder would be safe if these zones were added to its `outer` ones.
-fn Proposer.is_safe_with(self, finding: Subtraction, outer: Set<Zone>, added: [Zone]) -> Bool {
-  side = finding.side
-  others = @census.table_of(side.other())
-  additions = Set.of(added)
-  newly_inside = @census.zones_overlapping(side, added).keys().filter(other => {
-    others.overlaps[other].all(
-      overlap => overlap is some(zone) and (outer.has(zone) or additions.has(zone))
-    )
-  })
-
-  gain = @census.table_of(side).people_in(added) - others.people_in(newly_inside)
-  not is_risky(finding.left + gain, @threshold)
-}
-
 // An inner zone joins one that doesn't fit, so that its people are no longer subtracted. That's no
 // use if it leaves as few people in the larger group that covers them both.
-fn Proposer.inner_pairs(self, finding: Subtraction) -> List<Fix> {
+fn Proposer.inner_pairs(edit self, finding: Subtraction) -> List<Fix> {
   side = finding.side.other()
-  outer = Set.of(finding.outer)
+  outer = @region(finding.side, finding.outer)
   inner = Set.of(finding.inner)
   var fixes = List<Fix>()
   for zone in @populated(side, finding.inner) {
     if is_risky(finding.left + @people(side, zone), @threshold) { continue }
     for neighbor in @populated(side, @neighbors(side, zone)) {
-      if inner.has(neighbor) { continue }
-      overlaps = @census.table_of(side).overlaps[neighbor]
-      added = overlaps.filter_map(other => other).filter(other => not outer.has(other))
-      if overlaps.has(none) or @is_safe_with(finding, outer, added) {
+      if not inner.has(neighbor) and @is_safe_with_cover(outer, side, neighbor) {
         fixes.push(pair(side, zone, neighbor))
       }
     }
@@ -116,19 +139,33 @@ fn Proposer.inner_pairs(self, finding: Subtraction) -> List<Fix> {
   fixes
 }
 
+// Whether a region of the other set would be safe if it grew to cover a zone, or never can cover
+// it.
+fn Proposer.is_safe_with_cover(edit self, outer: Region, side: Side, zone: Zone) -> Bool {
+  if not @covers.has((side, zone)) {
+    @covers[(side, zone)] = @census.cover_of(side, zone).map(zones => @region(side.other(), zones))
+  }
+
+  cover = @covers[(side, zone)] else return true
+  @is_safe_together(side.other(), outer, cover)
+}
+
 // The zones of the other set that a finding's people may belong to.
-fn Proposer.straddling(self, finding: Subtraction) -> List<Zone> {
+fn Proposer.straddling(self, finding: Subtraction) -> Set<Zone> {
   @census.zones_overlapping(finding.side, finding.outer)
     .difference(Set.of(finding.inner))
-    .keys()
     .filter(other => @people(finding.side.other(), other) > 0)
 }
 
 // A chain heads for people, since one that stops in empty land only moves the sliver's edge.
 fn Proposer.outer_chain(self, finding: Subtraction, starts: [Zone]) -> Fix? {
   side = finding.side
-  beyond = @census.zones_overlapping(side.other(), @straddling(finding))
-  @shortest_chain(side, starts, zone => @people(side, zone) > 0 and beyond.has(zone))
+  overlaps = @census.table_of(side).overlaps
+  straddling = @straddling(finding)
+  @shortest_chain(side, starts, zone => {
+    @people(side, zone) > 0
+      and overlaps[zone].any(overlap => overlap is some(other) and straddling.has(other))
+  })
     else @shortest_chain(
       side,
       starts,
@@ -148,7 +185,7 @@ fn Proposer.splits_people(self, side: Side, zone: Zone) -> Bool {
 fn Proposer.inner_chain(self, finding: Subtraction) -> Fix? {
   side = finding.side.other()
   inner = Set.of(finding.inner)
-  straddling = Set.of(@straddling(finding))
+  straddling = @straddling(finding)
   starts = @populated(side, finding.inner)
   @shortest_chain(side, starts, zone => straddling.has(zone))
     else @shortest_chain(side, starts, zone => not inner.has(zone) and @people(side, zone) > 0)

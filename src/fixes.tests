@@ -5,16 +5,12 @@ import ./strips { borders_of, cells_of, census_of }
 fn fixes(first: Str, second: Str, people: [Size]) -> List<Fix> {
   cells = cells_of(first, second, people)
   counted = census_of(cells)
-  proposer = Proposer {
-    census: counted,
-    threshold: 5,
-    first_neighbors: Grouping.new(counted.table_of(:first).people.size, borders_of(cells, :first))
-      .neighbors(),
-    second_neighbors: Grouping.new(
-      counted.table_of(:second).people.size,
-      borders_of(cells, :second),
-    ).neighbors(),
-  }
+  var proposer = Proposer.new(
+    counted,
+    5,
+    Grouping.new(counted.table_of(:first).people.size, borders_of(cells, :first)).neighbors(),
+    Grouping.new(counted.table_of(:second).people.size, borders_of(cells, :second)).neighbors(),
+  )
 
   proposer.fixes_for(counted.findings(5)[0])
 }

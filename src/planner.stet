@@ -87,14 +87,14 @@ pub fn plan(
 
     merged = original.merged(first.group_of, second.group_of)
     findings = merged.findings(threshold)
-    proposer = Proposer {
-      census: merged,
+    var proposer = Proposer.new(
+      merged,
       threshold,
-      first_neighbors: mergeable_neighbors(first, kept.has(:first)),
-      second_neighbors: mergeable_neighbors(second, kept.has(:second)),
-    }
+      mergeable_neighbors(first, kept.has(:first)),
+      mergeable_neighbors(second, kept.has(:second)),
+    )
 
-    chosen = next_fixes(proposer, findings)
+    chosen = next_fixes(edit proposer, findings)
     is_first_changed = not kept.has(:first) and first.merge(pairs_in(chosen, :first))
     is_second_changed = not kept.has(:second) and second.merge(pairs_in(chosen, :second))
     if not (is_first_changed or is_second_changed) {
@@ -122,7 +122,7 @@ data Candidate { fix: Fix, findings: List<Size>, people: Int }
 
 // The best come first: those that help the most findings, then those that merge the fewest zones,
 // and then those that blur the fewest people's counts.
-fn candidates(proposer: Proposer, findings: [Subtraction]) -> List<Candidate> {
+fn candidates(edit proposer: Proposer, findings: [Subtraction]) -> List<Candidate> {
   var proposed = Map<Fix, List<Size>>()
   for at, finding in findings {
     for fix in proposer.fixes_for(finding) { proposed.get_or_insert(fix, []).push(at) }
@@ -139,19 +139,20 @@ fn candidates(proposer: Proposer, findings: [Subtraction]) -> List<Candidate> {
 
 // Small zones go first. They have to be merged whatever else is, and until they are, a merge that
 // clears one remainder tends to leave the same few people in another.
-fn next_fixes(proposer: Proposer, findings: [Subtraction]) -> List<Fix> {
-  for_small_zones = choose_fixes(proposer, findings.filter(finding => finding.inner.is_empty()))
+fn next_fixes(edit proposer: Proposer, findings: [Subtraction]) -> List<Fix> {
+  for_small_zones =
+    choose_fixes(edit proposer, findings.filter(finding => finding.inner.is_empty()))
   if not for_small_zones.is_empty() { return for_small_zones }
 
   // Outer zones that are still too small expose their people with or without a subtraction.
-  choose_fixes(proposer, findings.filter(finding => {
+  choose_fixes(edit proposer, findings.filter(finding => {
     proposer.census.table_of(finding.side).people_in(finding.outer) >= proposer.threshold
   }))
 }
 
 // A finding changes only if a zone that it names is merged. So once one is, the finding waits for
 // the next round, which may show that it's gone.
-fn choose_fixes(proposer: Proposer, findings: [Subtraction]) -> List<Fix> {
+fn choose_fixes(edit proposer: Proposer, findings: [Subtraction]) -> List<Fix> {
   var naming = Map<(Side, Zone), List<Size>>()
   for at, finding in findings {
     for zone in finding.outer { naming.get_or_insert((finding.side, zone), []).push(at) }
@@ -161,7 +162,7 @@ fn choose_fixes(proposer: Proposer, findings: [Subtraction]) -> List<Fix> {
   }
 
   // Merging a zone twice in a round is a last resort, or a row of small zones would all become one.
-  ranked = candidates(proposer, findings)
+  ranked = candidates(edit proposer, findings)
   var chosen = List<Fix>(), changed = Set<Size>(), merged = Set<(Side, Zone)>()
   for may_merge_twice in [false, true] {
     for candidate in ranked {

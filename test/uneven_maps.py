@@ -60,16 +60,21 @@ rng = random.Random(1)
 slivers = [(x + across, y + 3, 2) for x, y in towns for across in [19.5, 20.5]]
 write_counts("full", [(x + 5, y + 5, 20) for x, y in blocks] + slivers)
 write_counts("patchy", [(x + 5, y + 5, rng.choice([0, 20])) for x, y in blocks] + slivers)
+write_counts("bare", [(x + 15, y + 5, 20) for x, y in towns] + slivers)
 
 _, even_check = run("check blocks blocks full -t 10")
 assert run_within(even_check, "check wide blocks full -t 2").returncode == 0
 result = run_within(even_check, "check wide blocks full -t 10")
 assert result.returncode == 1 and f"Flagged ({len(towns):,})" in result.stdout
 
+# A zone that has only the people of a sliver can't pass if it's kept.
+has_tiny_zones = {("wide", "patchy", "first")} | set(
+    itertools.product(["wide", "narrow"], ["patchy", "bare"], ["second"])
+)
+
 # The large zone is on each side of a subtraction, and is merged or is kept.
-for path, counts in itertools.product(["wide", "narrow"], ["full", "patchy"]):
+for path, counts in itertools.product(["wide", "narrow"], ["full", "patchy", "bare"]):
     assert run_within(even_check, f"check blocks {path} {counts} -t 10").returncode == 1
     for kept in ["first", "second"]:
         result = run_within(even_check, f"check {path} blocks {counts} -t 10 --keep {kept}")
-        # Some patchy towns and blocks have only the people of a sliver, so can't pass if kept.
-        assert result.returncode == (1 if counts == "full" else 3)
+        assert result.returncode == (3 if (path, counts, kept) in has_tiny_zones else 1)

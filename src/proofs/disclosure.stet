@@ -2,12 +2,11 @@
 // either in a checked remainder, or in a zone that's left over whole. Both have enough people.
 part of census
 
-proof fn remainder_of_cover(census: Census, found: Subtraction, zone: Zone) {
-  require census.is_remainder(found), census.is_real(found)
-  require is_cover(census.pieces, found.side.other(), zone, found.outer)
-  claim found.left == census.left_around(found.side.other(), zone)
+proof fn remainder_of_cover(census: Census, side: Side, group: [Zone], zone: Zone) {
+  require is_cover(census.pieces, side.other(), zone, group)
+  claim census.left_in(side, group) == census.left_around(side.other(), zone)
 
-  homes_meet(census, found.side.other())
+  homes_meet(census, side.other())
 }
 
 proof fn homes_meet(census: Census, side: Side) {

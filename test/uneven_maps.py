@@ -1,5 +1,5 @@
 #!/usr/bin/env python3
-"""A map whose zones differ greatly in size should take about as long as one of even blocks.
+"""A map whose zones differ greatly in size, or lie far apart, should take as long as an even one.
 
 Runs are compared by the processor time that they use, so a slow or busy machine doesn't matter.
 """
@@ -78,3 +78,10 @@ for path, counts in itertools.product(["wide", "narrow"], ["full", "patchy", "ba
     for kept in ["first", "second"]:
         result = run_within(even_check, f"check {path} blocks {counts} -t 10 --keep {kept}")
         assert result.returncode == (3 if (path, counts, kept) in has_tiny_zones else 1)
+
+# The same land, in one piece and as two islands that are far apart.
+write_zones("square", [[[box(0, 0, 1000, 1000)]]])
+write_zones("isles", [[[box(0, 0, 1000, 500)], [box(12000, 12000, 13000, 12500)]]])
+_, even_invent = run("invent square square --spacing 1")
+result = run_within(even_invent, "invent isles isles --spacing 1")
+assert result.stdout.count("\n") == 1 + 2 * 1001 * 501

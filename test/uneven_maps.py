@@ -79,9 +79,17 @@ for path, counts in itertools.product(["wide", "narrow"], ["full", "patchy", "ba
         result = run_within(even_check, f"check {path} blocks {counts} -t 10 --keep {kept}")
         assert result.returncode == (3 if (path, counts, kept) in has_tiny_zones else 1)
 
-# The same land, in one piece and as two islands that are far apart.
+# Each has about as much land as the square, in a far larger box. Beside that box, only one set
+# has gaps.
+spread_out = {
+    "isles": ([[box(0, 0, 1000, 500)], [box(12000, 12000, 13000, 12500)]], 2 * 1001 * 501),
+    "coast": ([[[[0, 0], [80, 0], [12580, 12500], [12500, 12500]]]], 81 * 12501),
+    "atoll": ([[box(0, 0, 12500, 12500), box(20, 20, 12480, 12480)]], 12501**2 - 12459**2),
+}
 write_zones("square", [[[box(0, 0, 1000, 1000)]]])
-write_zones("isles", [[[box(0, 0, 1000, 500)], [box(12000, 12000, 13000, 12500)]]])
+write_zones("box", [[[box(0, 0, 13000, 12500)]]])
 _, even_invent = run("invent square square --spacing 1")
-result = run_within(even_invent, "invent isles isles --spacing 1")
-assert result.stdout.count("\n") == 1 + 2 * 1001 * 501
+for path, (parts, points) in spread_out.items():
+    write_zones(path, [parts])
+    for sets in [f"{path} {path}", f"{path} box", f"box {path}"]:
+        assert run_within(even_invent, f"invent {sets} --spacing 1").stdout.count("\n") == 1 + points

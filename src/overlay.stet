@@ -1,6 +1,6 @@
 // Lays one set over the other, to learn which zones overlap and where each point belongs.
 import ./crossings
-import ./plane { Point }
+import ./plane { Coordinate, Point }
 import ./scanner { Scanner }
 import ./subdivision { Subdivision, Zone }
 
@@ -39,6 +39,12 @@ pub fn Locator.home_of(edit self, point: Point) -> Piece {
     first: pieces.filter_map(piece => piece.first).first(),
     second: pieces.filter_map(piece => piece.second).first(),
   }
+}
+
+// Whether one of the sets has no zone, from the point that was last asked about due north to `y`.
+// It may be false even so, near a corner.
+pub fn Locator.is_gap_up_to(self, y: Coordinate) -> Bool {
+  @first.is_bare_up_to(y) or @second.is_bare_up_to(y)
 }
 
 // Every piece that has any area, however little. A piece has corners, and each is a corner of one

@@ -98,6 +98,24 @@ fn Tiling.zone_at(self, tenths_x: Int, tenths_y: Int) -> Zone? {
   @owners[2 * cell + if is_upper { 1 } else { 0 }]
 }
 
+test "a gap holds no point that's in both sets" (seed: u64) {
+  var rng = random.new(seed)
+  first = Tiling.new(edit rng).subdivision()
+  second = Tiling.new(edit rng).subdivision()
+  var locator = Locator.new(first, second)
+  for x in -2..=30 by 2 {
+    var gap_end = -3
+    for y in -2..=30 {
+      home = locator.home_of(point(x, y))
+      for end in y..=30 {
+        if locator.is_gap_up_to(end) { gap_end = max(gap_end, end) }
+      }
+
+      if y <= gap_end { expect home.first is none or home.second is none }
+    }
+  }
+}
+
 test "pieces and homes are those found by probing all around each point" (seed: u64) {
   var rng = random.new(seed)
   first = Tiling.new(edit rng)

@@ -1,5 +1,5 @@
 // Finds the zones of one set that surround a point.
-import ./plane { Point, Vector }
+import ./plane { Coordinate, Point, Vector }
 import ./subdivision { Border, Subdivision, Zone }
 
 // A border as seen from a point on it, with the zone that's counterclockwise of it.
@@ -50,6 +50,11 @@ fn Scanner.reaching(self, point: Point) -> (Size, Size) {
   (low, high)
 }
 
+// The zone that's above this many of the open borders, and below the rest.
+fn Scanner.zone_over(self, count: Size) -> Zone? {
+  if count == 0 { none } else { @borders[@open[count - 1]].above }
+}
+
 fn Scanner.starting_at(self, point: Point) -> [Border] {
   ahead = @borders[@started..]
   ahead[..ahead.find_where(border => border.line.from != point) else ahead.size]
@@ -78,12 +83,23 @@ pub fn Scanner.look_around(edit self, point: Point) -> Surroundings {
     if border.line.to != point { spokes.push(leaving(border)) }
   }
 
-  if spokes.is_empty() {
-    return :within(if low == 0 { none } else { @borders[@open[low - 1]].above })
-  }
+  if spokes.is_empty() { return :within(@zone_over(low)) }
 
   spokes.sort_with((a, b) => a.direction.is_before(b.direction))
   :on_borders(spokes)
+}
+
+// Whether there's no zone, and no corner, from the point that was last asked about due north to
+// `y`.
+pub fn Scanner.is_bare_up_to(self, y: Coordinate) -> Bool {
+  start = @last_asked else panic("no point has been asked about")
+  end = Point { x: start.x, y }
+  if @corners_ahead.first() is some(corner) and corner <= end { return false }
+
+  (low, _) = @reaching(start)
+  if @zone_over(low) is not none { return false }
+  next = @open.get(low) else return true
+  @borders[next].line.side_of(end) is :right
 }
 
 fn leaving(border: Border) -> Spoke {

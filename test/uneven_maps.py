@@ -92,4 +92,6 @@ _, even_invent = run("invent square square --spacing 1")
 for path, (parts, points) in spread_out.items():
     write_zones(path, [parts])
     for sets in [f"{path} {path}", f"{path} box", f"box {path}"]:
-        assert run_within(even_invent, f"invent {sets} --spacing 1").stdout.count("\n") == 1 + points
+        # Each column has gaps to cross, which the square's don't, and that doubles the time.
+        result = run_within(2 * even_invent, f"invent {sets} --spacing 1")
+        assert result.stdout.count("\n") == 1 + points

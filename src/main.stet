@@ -88,6 +88,17 @@ fn read_counts(file: cli.File) -> List<Count> {
 }
 
 fn run_check(options: Check) -> Outcome {
+  // Each set is read from its own file, so neither is checked against itself, or kept for the
+  // other.
+  claim before Maps.new(first_zones, second_zones, _) {
+    (any read_zones(file, _) returned zones {
+      identical(file, options.first) and zones == first_zones
+    })
+      and any read_zones(file, _) returned zones {
+        identical(file, options.second) and zones == second_zones
+      }
+  }
+
   // What's reviewed is the census of all the counts that were read, with the options as given.
   claim before Maps.take_census(_, rows) { last read_counts returned read and rows == read }
   claim before Review.of(maps, counted, threshold, kept) {

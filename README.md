@@ -54,16 +54,21 @@ both sets. The same `--seed` gives the same counts.
 - The smallest group of zones that covers a zone of the other set, minus all that fit inside it.
 - Each zone's own count.
 
-Other sums of several zones minus several others aren't tried, nor is any third table. The merges
-are chosen greedily, and needn't be the fewest.
+A pass, with or without merges, doesn't rule out these ways to find a few people:
+
+- Subtracting a zone that sticks out only where nobody lives, as into the sea or a park.
+- Other sums of several zones minus several others.
+- Using a third table.
+
+The merges are chosen greedily, and needn't be the fewest.
 
 ## What's proved
 
-The proofs start from the files as they've been read, and take the geometry's answers as given:
+The proofs start from the options and files as they've been read, and take the geometry's answers as given:
 which zones overlap, which border lies between which zones, and which zone a point is in. They stop
 at the results, before those are put into words.
 
-- Coordinates are brought to one scale with nothing rounded, and which side of a line a point is on
+- Bringing a coordinate to the common scale rounds nothing, and which side of a line a point is on
   is decided exactly.
 - Each row of the counts reaches each table once, in the zone that was found for its point. A zone's
   count is the people who live in it, and each table adds up to the file's total.
@@ -71,8 +76,8 @@ at the results, before those are put into words.
   who really live in what's left.
 - Each of the checks above is made, and is flagged if its count is above zero and below the
   threshold. No count outside that range is flagged.
-- If every check passes, no subtraction with a single zone on either side leaves a count in that
-  range, even if it takes away only some of the zones that fit.
+- If every check passes, no subtraction of zones that wholly fit, with a single zone on either
+  side, leaves a count in that range. That holds even if it takes away only some of them.
 - After merges, the same people are counted, each in the zone that theirs has joined. Merged zones
   overlap, or stick out, just where their parts did. So the three points above hold for them too.
 - The suggested merges are just those that were recounted and checked, each with its right count.
@@ -93,8 +98,11 @@ at the results, before those are put into words.
   It's compared with plain models on generated maps, and test/against_model.py compares the whole
   program with one that clips triangles in exact fractions.
 - That the merging succeeds on connected maps of the same land, unless their total or a zone of the
-  kept set is too small. It's tried on generated rows and grids of cells.
-- Reading the files, and that good input is accepted and bad input refused.
+  kept set is too small. It's tried on generated rows and grids of cells, and so is the rule that
+  each merge on such a map adds two counts together.
+- Reading the options and the files, handing each set's polygons to the geometry, and that good input
+  is accepted and bad input refused.
 - Wording the report, with its names, numbers and closing sentence, and `invent`.
 - Size and speed: test/large_map.py runs 40,000 zones and 640,000 points. A check of 250,000 zones
-  and 4 million points took about 7 seconds and 700 MB.
+  and 4 million points took about 7 seconds and 700 MB. test/uneven_maps.py times one zone around
+  thousands of towns, and islands that are far apart.

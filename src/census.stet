@@ -236,9 +236,7 @@ fn Census.zones_inside(self, side: Side, group: [Zone]) -> List<Zone> {
 pub fn Census.subtract(self, side: Side, group: [Zone]) -> Subtraction {
   claim result.side == side and result.outer == group and @is_remainder(result)
   claim if is_increasing(group) { @is_real(result) } by { remainder_is_real(self, result) }
-  claim if is_increasing(group) { result.left == @left_in(side, group) } by {
-    remainder_is_left_in(self, result)
-  }
+  claim if is_increasing(group) { result.left == @left_in(side, group) }
 
   inner = @zones_inside(side, group)
   left = @table_of(side).people_in(group) - @table_of(side.other()).people_in(inner)

@@ -72,7 +72,6 @@ fn Census.holder_of(self, side: Side, zone: Zone) -> Zone? {
   }
 
   overlaps = @table_of(side).overlaps[zone]
-  prove every other: Zone? { meets(@pieces, side, zone, other) == overlaps.has(other) }
   first = try overlaps.first()
   if overlaps.all(other => other == first) { first } else { none }
 }
@@ -81,9 +80,7 @@ pub fn Remainders.new(census: Census, side: Side) -> Remainders {
   claim identical(result.census, census) and result.side == side
 
   var alone = census.table_of(side).people.map(people => Int(people))
-  proof nothing_taken(census, side)
   for other, people in census.table_of(side.other()).people {
-    invariant alone.size == census.table_of(side).people.size
     invariant every zone in 0..alone.size { alone[zone] == census.left_so_far(side, zone, other) }
 
     prove every zone in 0..alone.size {
@@ -113,7 +110,6 @@ pub fn Remainders.left_in(self, group: [Zone]) -> Int {
   start = Set.of([largest])
   rest = group.filter(zone => zone != largest)
   proof still_increasing(group, largest)
-  proof left_in_same_zones(@census, @side, start.keys(), [largest])
   proof left_in_same_zones(@census, @side, start.keys() + rest, group)
   @alone[largest] + @census.gain(@side, start, rest)
 }

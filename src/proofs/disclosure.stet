@@ -5,8 +5,6 @@ part of census
 proof fn remainder_of_cover(census: Census, side: Side, group: [Zone], zone: Zone) {
   require is_cover(census.pieces, side.other(), zone, group)
   claim census.left_in(side, group) == census.left_around(side.other(), zone)
-
-  homes_meet(census, side.other())
 }
 
 proof fn homes_meet(census: Census, side: Side) {
@@ -38,7 +36,7 @@ proof fn wider_remainder_is_safe(
   claim left_over(census.residents, side, outer, inner) >= threshold
 
   spec left = left_over(census.residents, side, outer, inner)
-  passed_zone_is_large(census, threshold, side, row)
+  passed_zone_is_large(census, threshold, side, row)  // So a zone that's left whole is enough.
   prove every other in census.residents {
     if is_in_cover(census.pieces, side.other(), other.home(side.other()), held) {
       meets(census.pieces, side.other(), held, other.home(side))

@@ -1,21 +1,9 @@
 // Why a remainder can be counted a part of its group at a time.
 part of census
 
-proof fn remainder_is_left_in(census: Census, found: Subtraction) {
-  require census.is_remainder(found), is_increasing(found.outer)
-  claim found.left == census.left_in(found.side, found.outer)
-
-  remainder_is_real(census, found)
-}
-
 proof fn left_in_same_zones(census: Census, side: Side, a: [Zone], b: [Zone]) {
   require every zone: Zone { a.has(zone) == b.has(zone) }
   claim census.left_in(side, a) == census.left_in(side, b)
-
-  prove every zone: Zone {
-    fits_inside(census.pieces, side.other(), zone, a)
-      == fits_inside(census.pieces, side.other(), zone, b)
-  }
 }
 
 // Whether `inner` is just the zones that overlap an added one, and fit inside the grown group.
@@ -45,35 +33,8 @@ proof fn left_in_grown(census: Census, side: Side, group: [Zone], added: [Zone],
 
   published_is_real(census.table_of(side), side, census.residents, added)
   published_is_real(census.table_of(side.other()), side.other(), census.residents, inner)
-  homes_meet(census, side.other())
-  prove every zone: Zone {
-    inner.has(zone)
-      == (fits_inside(census.pieces, side.other(), zone, group + added)
-        and not fits_inside(census.pieces, side.other(), zone, group))
-  } by {
-    newly_fits(census.pieces, side, group, added, inner, zone)
-  }
 
   left_in_difference(census, side, group, added, group + added, inner)
-}
-
-proof fn newly_fits(
-  pieces: [Piece],
-  side: Side,
-  group: [Zone],
-  added: [Zone],
-  inner: [Zone],
-  zone: Zone,
-) {
-  require every outer in added { not group.has(outer) }
-  require lists_newly_inside(pieces, side, group, added, inner)
-  claim inner.has(zone)
-    == (fits_inside(pieces, side.other(), zone, group + added)
-      and not fits_inside(pieces, side.other(), zone, group))
-
-  prove every outer: Zone {
-    meets(pieces, side, outer, zone) == meets(pieces, side.other(), zone, outer)
-  }
 }
 
 proof fn left_in_difference(
@@ -106,12 +67,6 @@ spec fn Census.left_so_far(self, side: Side, zone: Zone, end: Int) -> Int {
     is_taken = other < end and fits_inside(@pieces, side.other(), other, [zone])
     if row.home(side) == zone and not is_taken { row.people } else { 0 }
   })
-}
-
-proof fn nothing_taken(census: Census, side: Side) {
-  claim every zone, people in census.table_of(side).people {
-    people == census.left_so_far(side, zone, 0)
-  }
 }
 
 proof fn one_more_taken(census: Census, side: Side, zone: Zone, other: Zone) {

@@ -1,5 +1,5 @@
 // The two tables that would be published, and what can be learned by subtracting them.
-part remainders, proofs/census, proofs/disclosure, proofs/remainders
+part remainders, shares, proofs/census, proofs/disclosure, proofs/remainders
 
 import ./grouping
 import ./overlay { Piece }
@@ -20,7 +20,7 @@ pub fn Side.zone_of(self, piece: Piece) -> Zone? {
 // The people on one line of the counts, and the zone of each set that they count in.
 pub data Residents { line: Size, first: Zone, second: Zone, people: Size }
 
-pub spec fn Residents.home(self, side: Side) -> Zone {
+pub fn Residents.home(self, side: Side) -> Zone {
   if side is :first { @first } else { @second }
 }
 
@@ -98,16 +98,22 @@ fn overlaps_of(side: Side, zone_count: Size, pieces: [Piece]) -> List<List<Zone?
   overlaps
 }
 
-pub data Table { people: List<Size>, overlaps: List<List<Zone?>> }
+pub data Table {
+  people: List<Size>,
+  overlaps: List<List<Zone?>>,
+  shares: List<List<Size>>,  // Where each zone's shares are, among those of the census.
+}
 
-fn Table.new(side: Side, take people: List<Size>, pieces: [Piece]) -> Table {
+fn Table.new(side: Side, take people: List<Size>, pieces: [Piece], shares: [Residents]) -> Table {
   overlaps = overlaps_of(side, people.size, pieces)
-  Table { people, overlaps }
+  positions = positions_of(side, people.size, shares)
+  Table { people, overlaps, shares: positions }
 }
 
 pub type Census {
   pub readonly pieces: List<Piece>,
   pub readonly residents: ProofOnly<List<Residents>>,  // Who the tables are about.
+  pub readonly shares: List<Residents>,  // The same people, in a row for each piece that has any.
   first: Table,
   second: Table,
 }
@@ -132,9 +138,10 @@ pub fn Census.new(
     result.table_of(side).people.sum() == residents.sum(row => row.people)
   }
 
-  first = Table.new(:first, tally(first_zones, :first, residents), pieces)
-  second = Table.new(:second, tally(second_zones, :second, residents), pieces)
-  Census { pieces, residents: proof_only(residents), first, second }
+  shares = gathered(residents)
+  first = Table.new(:first, tally(first_zones, :first, residents), pieces, shares)
+  second = Table.new(:second, tally(second_zones, :second, residents), pieces, shares)
+  Census { pieces, residents: proof_only(residents), shares, first, second }
 }
 
 pub fn Census.table_of(self, side: Side) -> read Table {
@@ -534,13 +541,18 @@ pub fn Census.merged(self, first: [Zone], second: [Zone]) -> Census {
     second: piece.second.map(zone => second[zone]),
   })).keys()
 
-  first_table = Table.new(:first, @first.merged_people(first), pieces)
-  second_table = Table.new(:second, @second.merged_people(second), pieces)
+  shares = gathered(@shares.map(share => {
+    Residents { ..share, first: first[share.first], second: second[share.second] }
+  }))
+
+  first_table = Table.new(:first, @first.merged_people(first), pieces, shares)
+  second_table = Table.new(:second, @second.merged_people(second), pieces, shares)
   proof tally_of_groups(@first.people, first_table.people, :first, @residents, first, second)
   proof tally_of_groups(@second.people, second_table.people, :second, @residents, first, second)
   Census {
     pieces,
     residents: proof_only(moved(@residents, first, second)),
+    shares,
     first: first_table,
     second: second_table,
   }

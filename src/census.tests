@@ -107,6 +107,23 @@ test "no subtraction with one zone on either side exposes people unnoticed" (see
   }
 }
 
+fn people_by_piece(counted: Census) -> List<(Zone, Zone, Size)> {
+  counted.shares.map(share => (share.first, share.second, share.people))
+}
+
+test "the shares are the pieces that have people, in file order" {
+  counted = census_of(cells_of("bbaabc", "abbaaa", [1, 2, 3, 0, 4, 0]))
+  expect people_by_piece(counted) == [(0, 1, 3), (1, 0, 5), (1, 1, 2)]
+}
+
+test "going by the people, a zone is subtracted wherever its empty land is" {
+  counted = census_of(cells_of(".aaaabb", "aabccca", [0, 9, 0, 2, 1, 9, 0]))
+  found = counted.subtract_people(:first, [0])
+  expect found == Subtraction { side: :first, outer: [0], inner: [0], left: 3 }
+  expect counted.shares_left(found).map(at => counted.shares[at].people) == [3]
+  expect counted.subtract(:first, [0]).inner == [1]
+}
+
 test "merging zones gives the census of the merged map" (seed: u64) {
   cells = random_cells(seed)
   first: List<Zone> = [0, 1, 0, 2]
@@ -120,5 +137,6 @@ test "merging zones gives the census of the merged map" (seed: u64) {
   merged = census_of(cells).merged(first, second)
   expected = census_of(merged_cells)
   expect merged.pieces == expected.pieces
+  expect people_by_piece(merged) == people_by_piece(expected)
   expect merged.first == expected.first and merged.second == expected.second
 }

@@ -1,0 +1,53 @@
+// Subtraction that goes by where people live, and ignores empty land. A share is all the people of
+// one piece.
+part of census
+
+// The shares in file order, by first zone and then by second. Each keeps the line of one of its
+// rows.
+fn gathered(rows: [Residents]) -> List<Residents> {
+  var shares = List<Residents>(), positions = Map<(Zone, Zone), Size>()
+  for row in rows {
+    if row.people == 0 { continue }
+    if positions.get((row.first, row.second)) is some(at) {
+      shares[at].people += row.people
+    } else {
+      positions[(row.first, row.second)] = shares.size
+      shares.push(row)
+    }
+  }
+
+  shares.sort_by(share => (share.first, share.second))
+  shares
+}
+
+fn positions_of(side: Side, zone_count: Size, shares: [Residents]) -> List<List<Size>> {
+  var positions = List.filled(zone_count, List<Size>())
+  for at, share in shares { positions[share.home(side)].push(at) }
+  positions
+}
+
+// The positions of a group's shares.
+fn Census.shares_in(self, side: Side, group: [Zone]) -> List<Size> {
+  group.flat_map(zone => @table_of(side).shares[zone])
+}
+
+// Takes away from a group of zones each zone of the other side whose people all live in it. Zones
+// where nobody lives make no difference, and aren't named.
+fn Census.subtract_people(self, side: Side, group: [Zone]) -> Subtraction {
+  members = Set.of(group)
+  others = @table_of(side.other())
+  near = Set.of(@shares_in(side, group).map(at => @shares[at].home(side.other())))
+  inner = near.keys()
+    .filter(zone => others.shares[zone].all(at => members.has(@shares[at].home(side))))
+    .sorted()
+
+  left = @table_of(side).people_in(group) - others.people_in(inner)
+  Subtraction { side, outer: group, inner, left }
+}
+
+// The positions of the shares that are in a remainder.
+pub fn Census.shares_left(self, found: Subtraction) -> List<Size> {
+  inner = Set.of(found.inner)
+  @shares_in(found.side, found.outer)
+    .filter(at => not inner.has(@shares[at].home(found.side.other())))
+}

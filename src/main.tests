@@ -326,6 +326,70 @@ test "larger groups are listed last, each with the fewest people that hold its p
   })
 }
 
+test "a zone that sticks out only where nobody lives is subtracted" with scenarios {
+  first = boxes(["West 0 0 40 10", "East 40 0 80.000001 10"])
+  second = boxes(["Ash -0.000001 0 38 10", "Birch 38 0 80 10"])
+  rows: List<Text> = ["20,5,40", "39,5,3", "60,5,50"]
+  expect_check(first, second, rows, "-t 10 --keep first", CommandResult {
+    exit_code: 1,
+    stdout: """
+      2 zones in the first set and 2 in the second, 93 people at 3 points, threshold 10
+
+      Flagged (1):
+        3 people in [first: West] minus [second: Ash] (43 - 40), ignoring empty land
+
+      Suggested merges (1):
+        [second: Ash + Birch], with 93 people
+
+      With these merges, every check passes.
+
+      """,
+  })
+}
+
+test "an empty zone isn't named in such a line, but may link the parts of a merge" with scenarios {
+  first = boxes(["West 0 0 40 10", "East 40 0 81 10"])
+  second = boxes(["Ash -1 0 30 10", "Park 30 0 38 10", "Birch 38 0 80 10"])
+  rows: List<Text> = ["20,5,40", "35,5,0", "39,5,3", "60,5,50"]
+  expect_check(first, second, rows, "-t 10 --keep first", CommandResult {
+    exit_code: 1,
+    stdout: """
+      2 zones in the first set and 3 in the second, 93 people at 4 points, threshold 10
+
+      Flagged (1):
+        3 people in [first: West] minus [second: Ash] (43 - 40), ignoring empty land
+
+      Suggested merges (1):
+        [second: Ash + Park + Birch], with 93 people
+
+      With these merges, every check passes.
+
+      """,
+  })
+}
+
+test "a piece that's in one line doesn't get another, though it's in other remainders"
+    with scenarios {
+  first = boxes(["North 0 10 30 21", "Harbor 0 -1 10 10", "South 10 -1 30 10", "East 30 -1 61 21"])
+  second = boxes(["Ash -1 11 20 20", "Birch -1 0 20 11", "Cedar 20 0 60 20"])
+  rows: List<Text> = ["10,15,40", "10,10.5,5", "5,5,12", "15,5,18", "25,15,2", "45,10,50"]
+  expect_check(first, second, rows, "-t 10 --keep first --keep second", CommandResult {
+    exit_code: 3,
+    stdout: """
+      4 zones in the first set and 3 in the second, 127 people at 6 points, threshold 10
+
+      Flagged (2):
+        5 people in [second: Birch] minus [first: Harbor + South] (35 - 30), ignoring empty land
+        2 people in [second: Cedar] minus [first: East] (52 - 50), ignoring empty land
+
+      Still flagged, as no merge of neighbors was found to help (2):
+        5 people in [second: Birch] minus [first: Harbor + South] (35 - 30), ignoring empty land
+        2 people in [second: Cedar] minus [first: East] (52 - 50), ignoring empty land
+
+      """,
+  })
+}
+
 // Gives a zone of `polygons` other properties in place of its name.
 fn with_properties(zones: Str, name: Str, properties: Str) -> Text {
   zones.replace("\"name\":\"{name}\"", properties)

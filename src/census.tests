@@ -107,6 +107,60 @@ test "no subtraction with one zone on either side exposes people unnoticed" (see
   }
 }
 
+fn home_of(cell: Cell, side: Side) -> Zone? {
+  if side is :first { cell.first } else { cell.second }
+}
+
+fn holds(found: Subtraction, cell: Cell) -> Bool {
+  home_of(cell, found.side) is some(outer)
+    and home_of(cell, found.side.other()) is some(inner)
+    and found.outer.has(outer)
+    and not found.inner.has(inner)
+}
+
+// Tries every group of zones that have people, less the zones whose people all live in it.
+fn all_risky(inhabited: [Cell], threshold: Int) -> List<Subtraction> {
+  var risky = List<Subtraction>()
+  for side in Side.all {
+    for outer in List.filled_by(1 << zone_count, zones_in) {
+      if outer.any(zone => land(inhabited, side, [zone]).is_empty()) { continue }
+      inner = zones_in((1 << zone_count) - 1).filter(zone => {
+        homes = land(inhabited, side.other(), [zone])
+        not homes.is_empty() and land(inhabited, side, outer).has_all(homes)
+      })
+
+      if left_over(inhabited, side, outer, inner) is some(left) and 0 < left < threshold {
+        risky.push(Subtraction { side, outer, inner, left })
+      }
+    }
+  }
+
+  risky
+}
+
+type Threshold = Int where 1 <= it <= 20
+
+test "those who are flagged are just those in a small zone or any group's risky remainder" (
+  seed: u64,
+  threshold: Threshold,
+) {
+  cells = random_cells(seed)
+  inhabited = cells.filter(cell => cell.people > 0)
+  found = census_of(cells).findings(threshold)
+  risky = all_risky(inhabited, threshold)
+  for cell in inhabited {
+    is_in_small_zone = Side.all.any(side => {
+      inhabited
+          .filter(other => home_of(other, side) == home_of(cell, side))
+          .sum(other => other.people)
+        < threshold
+    })
+
+    expect found.any(finding => holds(finding, cell))
+      == (is_in_small_zone or risky.any(other => holds(other, cell)))
+  }
+}
+
 fn people_by_piece(counted: Census) -> List<(Zone, Zone, Size)> {
   counted.shares.map(share => (share.first, share.second, share.people))
 }

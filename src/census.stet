@@ -1,8 +1,11 @@
 // The two tables that would be published, and what can be learned by subtracting them.
 part remainders, shares, proofs/census, proofs/disclosure, proofs/remainders
 
+import ./cuts { Cut, CutFinder }
 import ./grouping
+import ./guess { Edge }
 import ./overlay { Piece }
+import ./routes { Node }
 import ./subdivision { Zone }
 
 pub type Side = first | second
@@ -239,6 +242,12 @@ fn Census.zones_inside(self, side: Side, group: [Zone]) -> List<Zone> {
   inner
 }
 
+// Whether a subtracted zone has land outside the group, where nobody lives.
+pub fn Census.ignores_empty_land(self, found: Subtraction) -> Bool {
+  members = Set.of(found.outer)
+  not found.inner.all(zone => @stays_within(found.side.other(), zone, members))
+}
+
 // Takes away from a group of zones each zone of the other side that's wholly inside it.
 pub fn Census.subtract(self, side: Side, group: [Zone]) -> Subtraction {
   claim result.side == side and result.outer == group and @is_remainder(result)
@@ -423,8 +432,8 @@ fn Census.small_zones(self, side: Side, threshold: Int) -> List<Subtraction> {
   small
 }
 
-// The risky remainders, and the zones that are too small with nothing subtracted.
-pub fn Census.findings(self, threshold: Int) -> List<Subtraction> {
+// The covers' risky remainders, and the zones that are too small with nothing subtracted.
+fn Census.first_findings(self, threshold: Int) -> List<Subtraction> {
   claim result.is_empty() == @passes(threshold)
 
   // Nothing safe is flagged.
@@ -453,6 +462,12 @@ pub fn Census.findings(self, threshold: Int) -> List<Subtraction> {
     + @small_zones(:first, threshold)
     + @risky_remainders(:second, threshold)
     + @small_zones(:second, threshold)
+}
+
+// What's flagged, in the order that it's listed.
+pub fn Census.findings(self, threshold: Int) -> List<Subtraction> {
+  first = @first_findings(threshold)
+  first + @further_findings(first, threshold)
 }
 
 // The harm itself. If every check passes, then no subtraction that has a single zone on either side

@@ -84,8 +84,13 @@ fn left_over(cells: [Cell], side: Side, outer: [Zone], inner: [Zone]) -> Int? {
 
 test "each finding gives the people who really live in what's left" (seed: u64) {
   cells = random_cells(seed)
-  for finding in census_of(cells).findings(4) {
-    expect left_over(cells, finding.side, finding.outer, finding.inner) == finding.left
+  counted = census_of(cells)
+  for finding in counted.findings(4) {
+    // Only a line that says so may subtract a zone that sticks out, and only where nobody lives.
+    by_land = left_over(cells, finding.side, finding.outer, finding.inner)
+    expect by_land == if counted.ignores_empty_land(finding) { none } else { finding.left }
+    inhabited = cells.filter(cell => cell.people > 0)
+    expect left_over(inhabited, finding.side, finding.outer, finding.inner) == finding.left
     expect 1 <= finding.left <= 3
   }
 }
@@ -159,6 +164,26 @@ test "those who are flagged are just those in a small zone or any group's risky 
     expect found.any(finding => holds(finding, cell))
       == (is_in_small_zone or risky.any(other => holds(other, cell)))
   }
+}
+
+test "further lines follow the pieces, each with the fewest people and then zones" (
+  seed: u64,
+  threshold: Threshold,
+) {
+  cells = random_cells(seed)
+  inhabited = cells.filter(cell => cell.people > 0)
+  risky = all_risky(inhabited, threshold)
+  counted = census_of(cells)
+  var expected = counted.first_findings(threshold)
+  for cell in inhabited.sorted_by(cell => Side.all.filter_map(side => home_of(cell, side))) {
+    if expected.any(line => holds(line, cell)) { continue }
+    holding = risky.filter(other => holds(other, cell))
+    best =
+      holding.min_by(other => (other.left, other.outer.size + other.inner.size, Int(other.side)))
+    if best is some(line) { expected.push(line) }
+  }
+
+  expect counted.findings(threshold) == expected
 }
 
 fn people_by_piece(counted: Census) -> List<(Zone, Zone, Size)> {

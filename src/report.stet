@@ -24,7 +24,9 @@ fn Named.describe(self, subtraction: Subtraction) -> Text {
 
   whole = @census.table_of(side).people_in(subtraction.outer)
   part = @census.table_of(side.other()).people_in(subtraction.inner)
-  "{outer} minus [{@sum_of(side.other(), subtraction.inner)}] ({whole.with_commas()} - {part.with_commas()})"
+  caveat = if @census.ignores_empty_land(subtraction) { ", ignoring empty land" } else { "" }
+  "{outer} minus [{@sum_of(side.other(), subtraction.inner)}] "
+    + "({whole.with_commas()} - {part.with_commas()}){caveat}"
 }
 
 fn section(title: Str, lines: [Text]) -> Text {
@@ -38,7 +40,7 @@ pub fn Named.summary(self, point_count: Size, threshold: Int) -> Text {
     + "{total} at {point_count.with_noun("point")}, threshold {threshold.with_commas()}\n"
 }
 
-// Every subtraction that's checked, risky or not.
+// The subtraction of each zone's cover, risky or not.
 pub fn Named.all_subtractions(self) -> Text {
   var lines = List<Text>()
   for side in Side.all {

@@ -51,3 +51,51 @@ pub fn Census.shares_left(self, found: Subtraction) -> List<Size> {
   @shares_in(found.side, found.outer)
     .filter(at => not inner.has(@shares[at].home(found.side.other())))
 }
+
+// The zones of both sets are the nodes of one graph, whose edges are the shares. A remainder is
+// then a cut that no edge enters. One side of it is a group of the first set with all that's
+// subtracted from it, and the other is a group of the second set that leaves the same people.
+pub fn Census.node_of(self, side: Side, zone: Zone) -> Node {
+  if side is :first { zone } else { @first.people.size + zone }
+}
+
+pub fn Census.node_count(self) -> Size { @first.people.size + @second.people.size }
+
+pub fn Census.edges(self) -> List<Edge> {
+  @shares.map(share => Edge {
+    from: @node_of(:first, share.first),
+    to: @node_of(:second, share.second),
+    people: share.people,
+  })
+}
+
+fn Census.remainder_of(self, cut: Cut) -> Subtraction {
+  offset = @first.people.size
+  if cut.is_upstream {
+    @subtract_people(:first, cut.nodes.filter(node => node < offset).sorted())
+  } else {
+    @subtract_people(:second, cut.nodes.filter_map(node => Zone.of(node - offset)).sorted())
+  }
+}
+
+// A finding for each share that's in a risky remainder of any group, but in no finding before it.
+fn Census.further_findings(self, listed: [Subtraction], threshold: Int) -> List<Subtraction> {
+  var is_listed = List.filled(@shares.size, false)
+  for found in listed {
+    for at in @shares_left(found) { is_listed[at] = true }
+  }
+
+  var further = List<Subtraction>(), finder = CutFinder.new(@node_count(), @edges(), threshold)
+  for at in 0..@shares.size {
+    if is_listed[at] { continue }
+    found = @remainder_of(finder.smallest_cut(at) else continue)
+    for held in @shares_left(found) { is_listed[held] = true }
+    if not (is_listed[at] and is_risky(found.left, threshold)) {
+      panic("a share's smallest cut isn't a risky remainder that holds it")
+    }
+
+    further.push(found)
+  }
+
+  further
+}

@@ -4,6 +4,8 @@
 The two sets are drawn on one crooked lattice. Some of the second set's corners are moved, by a lot
 or by less than a float can tell, and some of its cells are cut along the other diagonal.
 """
+import collections
+import functools
 import itertools
 import json
 import os
@@ -93,18 +95,29 @@ def zone_at(zones, point):
             return name
 
 
+@functools.cache
+def shared_area(a, b):
+    return area(clip(list(a), list(b)))
+
+
+def covers_of(inner, outer):
+    """The outer zones that each inner zone overlaps, unless it sticks out of them all."""
+    covers = {}
+    for name, triangles in inner.items():
+        shared = {
+            other: sum(shared_area(tuple(t), tuple(u)) for t in triangles for u in parts)
+            for other, parts in outer.items()
+        }
+        if sum(shared.values()) == sum(map(area, triangles)):
+            covers[name] = frozenset(other for other in shared if shared[other] > 0)
+    return covers
+
+
 def subtractions(sets, points):
     """Each zone's covering group, with all that fits inside it and the people who are left."""
     found = set()
     for side, outer, inner in zip(SIDES, sets, sets[::-1]):
-        covers = {}
-        for name, triangles in inner.items():
-            shared = {
-                other: sum(area(clip(t, u)) for t in triangles for u in parts)
-                for other, parts in outer.items()
-            }
-            if sum(shared.values()) == sum(map(area, triangles)):
-                covers[name] = frozenset(other for other in shared if shared[other] > 0)
+        covers = covers_of(inner, outer)
         homes = [(zone_at(outer, point), zone_at(inner, point), n) for point, n in points]
         for group in covers.values():
             inside = frozenset(name for name in covers if covers[name] <= group)
@@ -123,18 +136,80 @@ def risky(sets, points, checked, threshold):
     return {found for found in checked | alone if 0 < found[3] < threshold}
 
 
+def risky_groups(pieces, threshold):
+    """Tries every group of zones that have people, less the zones whose people all live in it."""
+    for at, side in enumerate(SIDES):
+        people, homes = [collections.Counter(), collections.Counter()], {}
+        for piece, n in pieces.items():
+            people[0][piece[at]] += n
+            people[1][piece[1 - at]] += n
+            homes.setdefault(piece[1 - at], set()).add(piece[at])
+        groups = [(frozenset(), 0)]
+        for name, n in people[0].items():
+            groups += [(group | {name}, total + n) for group, total in groups]
+        for group, total in groups:
+            inside = [name for name in homes if homes[name] <= group]
+            left = total - sum(people[1][name] for name in inside)
+            if 0 < left < threshold:
+                yield side, group, frozenset(inside), left
+
+
+def further(sets, points, listed, threshold):
+    """The lines that follow those of the covers and the small zones, in their order."""
+    pieces = collections.Counter()
+    for point, n in points:
+        if n:
+            pieces[tuple(zone_at(zones, point) for zones in sets)] += n
+
+    def holds(found, piece):
+        at = SIDES.index(found[0])
+        return piece[at] in found[1] and piece[1 - at] not in found[2]
+
+    lines, every = [], list(risky_groups(pieces, threshold))
+    for piece in itertools.product(*sets):
+        if piece in pieces and not any(holds(found, piece) for found in [*listed, *lines]):
+            holding = [found for found in every if holds(found, piece)]
+            lines += sorted(holding, key=lambda f: (f[3], len(f[1]) + len(f[2]), f[0]))[:1]
+    return lines
+
+
 def section(report, title):
     match = re.search(rf"^{title}.*:\n((  .*\n)*)", report, re.MULTILINE)
     return match[1].splitlines() if match else []
 
 
 def read_subtractions(report, title):
-    found = set()
+    found = []
     for line in section(report, title):
         sums = re.findall(r"\[(\w+): (.*?)\]", line) + [(None, "")]
         outer, inner = (frozenset(re.findall(r"z\d+", names)) for _, names in sums[:2])
-        found.add((sums[0][0], outer, inner, int(line.split()[0])))
+        found.append((sums[0][0], outer, inner, int(line.split()[0])))
     return found
+
+
+def check_list(report, title, sets, points, threshold, members):
+    """Checks the lines under a title, where `members` has the parts of each merged zone."""
+    first = risky(sets, points, subtractions(sets, points), threshold)
+    more = further(sets, points, first, threshold)
+
+    def unmerged(found):
+        side, outer, inner, left = found
+        other = SIDES[1 - SIDES.index(side)]
+        outer = frozenset(part for name in outer for part in members[side, name])
+        inner = frozenset(part for name in inner for part in members[other, name])
+        return side, outer, inner, left
+
+    def sticks_out(side, outer, inner, _):
+        covers = covers_of(sets[1 - SIDES.index(side)], sets[SIDES.index(side)])
+        return not all(name in covers and covers[name] <= outer for name in inner)
+
+    shown = read_subtractions(report, title)
+    assert set(shown[: len(first)]) == set(map(unmerged, first))
+    assert shown[len(first) :] == list(map(unmerged, more))
+    caveats = [line.endswith(", ignoring empty land") for line in section(report, title)]
+    assert caveats == [False] * len(first) + [sticks_out(*found) for found in more]
+    further_lines.extend(more)
+    return shown
 
 
 def people_in(zones, names, points):
@@ -145,7 +220,7 @@ def people_in(zones, names, points):
 def check_working(report, sets, points):
     """Each flagged subtraction shows the two counts that would be published."""
     for line in section(report, "Flagged"):
-        shown = re.search(r"minus .* \((\d+) - (\d+)\)$", line)
+        shown = re.search(r"minus .* \((\d+) - (\d+)\)(?:, ignoring empty land)?$", line)
         assert shown or line.endswith(", with nothing subtracted"), line
         if shown:
             assert list(map(int, shown.groups())) == [
@@ -171,10 +246,10 @@ def check(rng, sets, options):
     command = [os.environ["PROGRAM"], "check", *SIDES, "counts", "--all", *options]
     run = subprocess.run(command, capture_output=True, text=True)
     assert run.stderr == "", run.stderr
-    return run.returncode, run.stdout
+    return run.returncode, re.sub(r"(?<=\d),(?=\d)", "", run.stdout)
 
 
-def try_map(seed):
+def try_map(seed, counts):
     rng = random.Random(seed)
     unit = 10**PLACES
     lattice = {
@@ -191,7 +266,7 @@ def try_map(seed):
     rng.shuffle(sets)
 
     grid = itertools.product(range(-2 * unit, 4 * unit, unit * 3 // 10), repeat=2)
-    points = [(p, rng.choice([0, 1, 1, 2])) for p in grid if all(zone_at(z, p) for z in sets)]
+    points = [(p, rng.choice(counts)) for p in grid if all(zone_at(z, p) for z in sets)]
     with open("counts", "w") as file:
         file.write("x,y,count\n")
         file.writelines(f"{decimal(x)},{decimal(y)},{n}\n" for (x, y), n in points)
@@ -199,13 +274,11 @@ def try_map(seed):
     threshold = rng.choice([2, 5, 15, 30])
     options = ["-t", str(threshold), *rng.choice([[], [], ["--keep", "first"]])]
     code, report = check(rng, sets, options)
-    expected = subtractions(sets, points)
-    flagged = risky(sets, points, expected, threshold)
-    assert read_subtractions(report, "Subtractions") == expected
-    assert read_subtractions(report, "Flagged") == flagged
+    members = {(side, name): [name] for side, zones in zip(SIDES, sets) for name in zones}
+    assert set(read_subtractions(report, "Subtractions")) == subtractions(sets, points)
+    flagged = check_list(report, "Flagged", sets, points, threshold, members)
     check_working(report, sets, points)
 
-    members = {(side, name): [name] for side, zones in zip(SIDES, sets) for name in zones}
     for line in section(report, "Suggested merges"):
         side, listed, count = re.fullmatch(r"  \[(\w+): (.*)\], with (\d+) \w+", line).groups()
         zones, names = sets[SIDES.index(side)], listed.split(" + ")
@@ -214,15 +287,7 @@ def try_map(seed):
         merge(zones, names)
         members[side, names[0]] = names
 
-    def unmerged(side, names):
-        return frozenset(member for name in names for member in members[side, name])
-
-    remaining = risky(sets, points, subtractions(sets, points), threshold)
-    assert len(section(report, "Still flagged")) == len(remaining)
-    assert read_subtractions(report, "Still flagged") == {
-        (side, unmerged(side, outer), unmerged(SIDES[1 - SIDES.index(side)], inner), left)
-        for side, outer, inner, left in remaining
-    }
+    remaining = check_list(report, "Still flagged", sets, points, threshold, members)
     assert code == (3 if remaining else 1 if flagged else 0)
     verdicts = {0: ["Every check passes."], 1: ["With these merges, every check passes."], 3: []}
     assert [line for line in report.splitlines() if "passes" in line] == verdicts[code]
@@ -230,8 +295,11 @@ def try_map(seed):
     return code
 
 
-codes = set()
+codes, further_lines = set(), []
 for seed in range(int(os.environ.get("MAPS", 30))):
     print("map", seed)
-    codes.add(try_map(seed))
+    codes.add(try_map(seed, [0, 1, 1, 2]))
+    if seed % 2 == 0:
+        codes.add(try_map(seed, [0] * 8 + [1, 1, 30, 30, 30]))  # much empty land, few small zones
 assert codes == {0, 1, 3}, f"the maps should reach every outcome, but gave only {codes}"
+assert further_lines, "some map should have a sliver that no cover shows"

@@ -390,6 +390,25 @@ test "a piece that's in one line doesn't get another, though it's in other remai
   })
 }
 
+test "a sliver that a gap cuts off stays flagged, and isn't merged with empty land" with scenarios {
+  first = boxes(["West 0 0 40 10", "East 40 0 81 10"])
+  second = boxes(["Park -10 0 0 10", "Ash 0 0 30 10", "Birch 38 0 80 10"])
+  rows: List<Text> = ["20,5,40", "39,5,3", "60,5,50"]
+  expect_check(first, second, rows, "-t 10 --keep first", CommandResult {
+    exit_code: 3,
+    stdout: """
+      2 zones in the first set and 3 in the second, 93 people at 3 points, threshold 10
+
+      Flagged (1):
+        3 people in [first: West] minus [second: Ash] (43 - 40)
+
+      Still flagged, as no merge of neighbors was found to help (1):
+        3 people in [first: West] minus [second: Ash] (43 - 40)
+
+      """,
+  })
+}
+
 // Gives a zone of `polygons` other properties in place of its name.
 fn with_properties(zones: Str, name: Str, properties: Str) -> Text {
   zones.replace("\"name\":\"{name}\"", properties)

@@ -220,8 +220,7 @@ test "a sliver isn't mended by merging the subtracted zone with one where nobody
 }
 
 // Or else the tables would have the same numbers as before, which would give away the same people.
-test "on a map with no gaps, every merge adds two counts together" (seed: u64, kept: Side?) {
-  land = Land.new(each(Shape.all), seed, has_gaps: false)
+fn expect_two_counts_in_each_merge(land: Land, kept: Side?) {
   counted = census_of(land.cells)
   result = land.plan(kept)
   for side in Side.all {
@@ -229,4 +228,19 @@ test "on a map with no gaps, every merge adds two counts together" (seed: u64, k
       expect merge.zones.all(zone => counted.table_of(side).people[zone] < merge.people)
     }
   }
+}
+
+test "every merge adds two counts together" (seed: u64, kept: Side?) {
+  expect_two_counts_in_each_merge(
+    Land.new(each(Shape.all), seed, has_gaps: each(false, true)),
+    kept,
+  )
+}
+
+test "a sliver that a gap cuts off gets no merge, whether people live behind it or not" {
+  behind = each(0, 9)
+  cells = cells_of(each("aaaaabb", "ccaaabb", ".caaabb"), "aab.ccc", [0, behind, 9, 0, 2, 9, 9])
+  result = plan_for(cells, 5, :first)
+  expect merges(result, :second) == []
+  expect result.remaining == census_of(cells).findings(5)
 }

@@ -1,5 +1,6 @@
 // Merges neighboring zones, a round at a time, until the checks pass or no merge would help.
 import ./census { Census, Side, Subtraction, living_in }
+import ./clusters { Clusters }
 import ./fixes { Fix, Proposer }
 import ./grouping { Grouping, lists_group }
 import ./subdivision { Zone }
@@ -87,14 +88,14 @@ pub fn plan(
 
     merged = original.merged(first.group_of, second.group_of)
     findings = merged.findings(threshold)
-    var proposer = Proposer.new(
-      merged,
+    proposer = Proposer {
+      census: merged,
       threshold,
-      mergeable_neighbors(first, kept.has(:first)),
-      mergeable_neighbors(second, kept.has(:second)),
-    )
+      first_neighbors: mergeable_neighbors(first, kept.has(:first)),
+      second_neighbors: mergeable_neighbors(second, kept.has(:second)),
+    }
 
-    chosen = next_fixes(edit proposer, findings)
+    chosen = next_fixes(proposer, findings)
     is_first_changed = not kept.has(:first) and first.merge(pairs_in(chosen, :first))
     is_second_changed = not kept.has(:second) and second.merge(pairs_in(chosen, :second))
     if not (is_first_changed or is_second_changed) {
@@ -110,8 +111,9 @@ fn mergeable_neighbors(groups: Grouping, is_kept: Bool) -> List<List<Zone>> {
 fn pairs_in(chosen: [Fix], side: Side) -> Set<(Zone, Zone)> {
   var pairs = Set<(Zone, Zone)>()
   for fix in chosen {
-    if fix.side != side { continue }
-    for at in 1..fix.chain.size { pairs.add((fix.chain[at - 1], fix.chain[at])) }
+    for border in fix.borders {
+      if border.side == side { pairs.add((border.low, border.high)) }
+    }
   }
 
   pairs
@@ -122,56 +124,72 @@ data Candidate { fix: Fix, findings: List<Size>, people: Int }
 
 // The best come first: those that help the most findings, then those that merge the fewest zones,
 // and then those that blur the fewest people's counts.
-fn candidates(edit proposer: Proposer, findings: [Subtraction]) -> List<Candidate> {
+fn candidates(
+  counted: Census,
+  findings: [Subtraction],
+  fixes_for: fn(Subtraction) -> List<Fix>,
+) -> List<Candidate> {
   var proposed = Map<Fix, List<Size>>()
   for at, finding in findings {
-    for fix in proposer.fixes_for(finding) { proposed.get_or_insert(fix, []).push(at) }
+    for fix in fixes_for(finding) { proposed.get_or_insert(fix, []).push(at) }
   }
 
   proposed
-    .map((fix, by) => Candidate {
-      fix,
-      findings: by,
-      people: proposer.census.table_of(fix.side).people_in(fix.chain),
-    })
-    .sorted_by(candidate => (-candidate.findings.size, candidate.fix.chain.size, candidate.people))
+    .map((fix, by) => Candidate { fix, findings: by, people: fix.people(counted) })
+    .sorted_by(
+      candidate => (-candidate.findings.size, candidate.fix.borders.size, candidate.people)
+    )
 }
 
 // Small zones go first. They have to be merged whatever else is, and until they are, a merge that
 // clears one remainder tends to leave the same few people in another.
-fn next_fixes(edit proposer: Proposer, findings: [Subtraction]) -> List<Fix> {
-  for_small_zones =
-    choose_fixes(edit proposer, findings.filter(finding => finding.inner.is_empty()))
+fn next_fixes(proposer: Proposer, findings: [Subtraction]) -> List<Fix> {
+  counted = proposer.census
+  small_zones = findings.filter(finding => finding.inner.is_empty())
+  for_small_zones = choose_fixes(counted, small_zones, finding => {
+    proposer.small_zone_fixes(finding.side, finding.outer[0])
+  })
+
   if not for_small_zones.is_empty() { return for_small_zones }
 
   // Outer zones that are still too small expose their people with or without a subtraction.
-  choose_fixes(edit proposer, findings.filter(finding => {
-    proposer.census.table_of(finding.side).people_in(finding.outer) >= proposer.threshold
-  }))
+  slivers = findings.filter(finding => {
+    counted.table_of(finding.side).people_in(finding.outer) >= proposer.threshold
+  })
+
+  if slivers.is_empty() { return [] }
+  clusters = Clusters.new(proposer, findings)
+  choose_fixes(counted, slivers, finding => clusters.fixes_for(finding))
 }
 
-// A finding changes only if a zone that it names is merged. So once one is, the finding waits for
-// the next round, which may show that it's gone.
-fn choose_fixes(edit proposer: Proposer, findings: [Subtraction]) -> List<Fix> {
-  var naming = Map<(Side, Zone), List<Size>>()
+// A finding changes only if a zone that it names is merged with one that it doesn't. So once one
+// is, the finding waits for the next round, which may show that it's gone.
+fn choose_fixes(
+  counted: Census,
+  findings: [Subtraction],
+  fixes_for: fn(Subtraction) -> List<Fix>,
+) -> List<Fix> {
+  var naming = List.filled(counted.node_count(), List<Size>())
   for at, finding in findings {
-    for zone in finding.outer { naming.get_or_insert((finding.side, zone), []).push(at) }
-    for zone in finding.inner {
-      naming.get_or_insert((finding.side.other(), zone), []).push(at)
-    }
+    for zone in finding.outer { naming[counted.node_of(finding.side, zone)].push(at) }
+    for zone in finding.inner { naming[counted.node_of(finding.side.other(), zone)].push(at) }
   }
 
   // Merging a zone twice in a round is a last resort, or a row of small zones would all become one.
-  ranked = candidates(edit proposer, findings)
+  ranked = candidates(counted, findings, fixes_for)
   var chosen = List<Fix>(), changed = Set<Size>(), merged = Set<(Side, Zone)>()
   for may_merge_twice in [false, true] {
     for candidate in ranked {
       if candidate.findings.all(at => changed.has(at)) { continue }
-      zones = candidate.fix.chain.map(zone => (candidate.fix.side, zone))
+      zones = candidate.fix.zones()
       if not may_merge_twice and zones.any(zone => merged.has(zone)) { continue }
       chosen.push(candidate.fix)
-      for zone in zones {
-        if merged.add(zone) and naming.get(zone) is some(named_by) { changed.extend(named_by) }
+      merged.extend(zones)
+      for border in candidate.fix.borders {
+        low = Set.of(naming[counted.node_of(border.side, border.low)])
+        high = Set.of(naming[counted.node_of(border.side, border.high)])
+        changed.add_all(low.difference(high))
+        changed.add_all(high.difference(low))
       }
     }
   }

@@ -191,6 +191,40 @@ test "the planner doesn't give up where merging everything would pass" (seed: u6
   }
 }
 
+// The lines of the cells whose people are in a finding.
+fn flagged_lines(counted: Census, threshold: Int, cells: [Cell], groups: [List<Zone>]) -> Set<Int> {
+  merged = counted.merged(groups[0], groups[1])
+  is_held = merged.shares_held(merged.findings(threshold))
+  var lines = Set<Int>()
+  for line, cell in cells {
+    if cell.people == 0 { continue }
+    home = (cell.first.map(zone => groups[0][zone]), cell.second.map(zone => groups[1][zone]))
+    if merged.shares.find_where(share => home.0 == share.first and home.1 == share.second)
+          is some(at)
+        and is_held[at] {
+      lines.add(line)
+    }
+  }
+
+  lines
+}
+
+test "whoever is still flagged would be even if everything were merged" (seed: u64, kept: Side?) {
+  land = Land.new(each(Shape.all), seed, has_gaps: true)
+  counted = census_of(land.cells)
+  result = land.plan(kept)
+  planned = Side.all.map(side => result.groups(side).group_of)
+  whole = Side.all.map(side => all_merged(result.groups(side), kept == side))
+  expect flagged_lines(counted, land.threshold, land.cells, planned)
+    == flagged_lines(counted, land.threshold, land.cells, whole)
+}
+
+test "one merge clears two slivers that add up to the threshold" {
+  // The second set's middle zone reaches a little way into both of the first set's northern zones.
+  cells = cells_of("aabb" + "cccc", "abbc" + "bbbb", [9, 3, 2, 9, 9, 9, 9, 9])
+  expect merges(plan_for(cells, 5, :second, width: 4), :first) == [[0, 1]]
+}
+
 test "an island that needs a merge in each set gets both" {
   result = plan_for(cells_of("a.bc.c", "a.ba.c", [9, 0, 7, 1, 0, 8]), 6)
   expect merges(result, :first) == [[1, 2]] and merges(result, :second) == [[0, 1]]

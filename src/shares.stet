@@ -52,6 +52,16 @@ pub fn Census.shares_left(self, found: Subtraction) -> List<Size> {
     .filter(at => not inner.has(@shares[at].home(found.side.other())))
 }
 
+// Whether each share is in any of these remainders.
+pub fn Census.shares_held(self, remainders: [Subtraction]) -> List<Bool> {
+  var is_held = List.filled(@shares.size, false)
+  for found in remainders {
+    for at in @shares_left(found) { is_held[at] = true }
+  }
+
+  is_held
+}
+
 // The zones of both sets are the nodes of one graph, whose edges are the shares. A remainder is
 // then a cut that no edge enters. One side of it is a group of the first set with all that's
 // subtracted from it, and the other is a group of the second set that leaves the same people.
@@ -80,11 +90,7 @@ fn Census.remainder_of(self, cut: Cut) -> Subtraction {
 
 // A finding for each share that's in a risky remainder of any group, but in no finding before it.
 fn Census.further_findings(self, listed: [Subtraction], threshold: Int) -> List<Subtraction> {
-  var is_listed = List.filled(@shares.size, false)
-  for found in listed {
-    for at in @shares_left(found) { is_listed[at] = true }
-  }
-
+  var is_listed = @shares_held(listed)
   var further = List<Subtraction>(), finder = CutFinder.new(@node_count(), @edges(), threshold)
   for at in 0..@shares.size {
     if is_listed[at] { continue }

@@ -4,7 +4,9 @@
 // other.
 import graph { UnionFind }
 import ./census { Census, Side, Subtraction }
+import ./cuts { CutFinder }
 import ./fixes { Border, Fix, Proposer }
+import ./guess { Edge }
 import ./routes { Node }
 
 // What a cluster has in common with another.
@@ -69,6 +71,44 @@ pub fn Clusters.fixes_for(self, finding: Subtraction) -> List<Fix> {
   in_one_set = [finding.side, finding.side.other()].filter_map(side => @way_round(slivers, [side]))
   if not in_one_set.is_empty() { return in_one_set }
   [@way_round(slivers, Side.all) else return []]
+}
+
+// The clusters of a border's two zones.
+fn Clusters.sides_of(self, border: Border) -> (Node, Node) {
+  (
+    @cluster_of[@census.node_of(border.side, border.low)],
+    @cluster_of[@census.node_of(border.side, border.high)],
+  )
+}
+
+// Of the other fixes, in their order, each that goes straight across a sliver that would still be
+// exposed. One finding may have dozens of slivers, and would otherwise take as many rounds.
+pub fn Clusters.still_needed(self, chosen: [Fix], others: [Fix]) -> List<Fix> {
+  var edges = List<Edge>(), slivers = Map<(Node, Node), Size>()
+  for from, links in @links {
+    for to, link in links {
+      if link.people <= 0 { continue }
+      slivers[(min(from, to), max(from, to))] = edges.size
+      edges.push(Edge { from, to, people: link.people })
+    }
+  }
+
+  for border in chosen.flat_map(fix => fix.borders) {
+    (from, to) = @sides_of(border)
+    edges.push(Edge { from, to, people: @threshold })
+  }
+
+  var finder = CutFinder.new(@links.size, edges, @threshold), needed = List<Fix>()
+  for fix in others {
+    [border] = fix.borders else continue
+    (a, b) = @sides_of(border)
+    if slivers.get((min(a, b), max(a, b))) is some(id) and finder.smallest_cut(id) is not none {
+      finder.close(id)
+      needed.push(fix)
+    }
+  }
+
+  needed
 }
 
 // The clusters of a share's two zones.

@@ -33,6 +33,12 @@ pub fn CutFinder.new(node_count: Size, take edges: List<Edge>, threshold: Int) -
   finder
 }
 
+// From now on, it's as if the edge's two nodes were merged.
+pub fn CutFinder.close(edit self, id: Size) {
+  @guess.fill(id)
+  @settle([id])
+}
+
 // Makes each of these edges, from the last, the link between its clusters, or joins them if it's
 // full.
 fn CutFinder.settle(edit self, take waiting: List<Size>) {

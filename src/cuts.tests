@@ -49,6 +49,20 @@ test "each edge's cut is the best of them all, whatever was asked before" (seed:
   }
 }
 
+test "once an edge is closed, the cuts are those of a graph in which it's full" (seed: u64) {
+  var rng = random.new(seed), edges = random_edges(edit rng)
+  threshold = 1 + rng.below(20)
+  var finder = CutFinder.new(node_count, edges, threshold)
+  for id in 0..edges.size {
+    found = finder.smallest_cut(id).map(cut => Cut { ..cut, nodes: cut.nodes.sorted() })
+    expect found == model(edges, edges[id], threshold)
+    if rng.below(3) == 0 {
+      finder.close(id)
+      edges[id].people = threshold
+    }
+  }
+}
+
 // Each edge needs a route all the way round. Going round for each would take minutes.
 test "a long ring is gone round only a few times" {
   size = 50_000

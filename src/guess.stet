@@ -110,6 +110,12 @@ pub fn Guess.shift(edit self, id: Size, route: [Size], people: People) {
   @edges[id].people += people
 }
 
+// Fills an edge, and supposes from now on that it's really full.
+pub fn Guess.fill(edit self, id: Size) {
+  @edges[id].people += @threshold
+  @truth = proof_only(@truth.with_item_at(id, @edges[id]))
+}
+
 // Makes one cluster of the two that a full edge is between. `gone` is the one that joins the other.
 pub fn Guess.join(edit self, id: Size, gone: Node) {
   require @is_full(id), gone == @ends(id).0 or gone == @ends(id).1

@@ -146,9 +146,9 @@ fn candidates(
 fn next_fixes(proposer: Proposer, findings: [Subtraction]) -> List<Fix> {
   counted = proposer.census
   small_zones = findings.filter(finding => finding.inner.is_empty())
-  for_small_zones = choose_fixes(counted, small_zones, finding => {
+  for_small_zones = choose_fixes(counted, small_zones, candidates(counted, small_zones, finding => {
     proposer.small_zone_fixes(finding.side, finding.outer[0])
-  })
+  }))
 
   if not for_small_zones.is_empty() { return for_small_zones }
 
@@ -159,16 +159,14 @@ fn next_fixes(proposer: Proposer, findings: [Subtraction]) -> List<Fix> {
 
   if slivers.is_empty() { return [] }
   clusters = Clusters.new(proposer, findings)
-  choose_fixes(counted, slivers, finding => clusters.fixes_for(finding))
+  ranked = candidates(counted, slivers, finding => clusters.fixes_for(finding))
+  chosen = choose_fixes(counted, slivers, ranked)
+  chosen + clusters.still_needed(chosen, ranked.map(candidate => candidate.fix))
 }
 
 // A finding changes only if a zone that it names is merged with one that it doesn't. So once one
 // is, the finding waits for the next round, which may show that it's gone.
-fn choose_fixes(
-  counted: Census,
-  findings: [Subtraction],
-  fixes_for: fn(Subtraction) -> List<Fix>,
-) -> List<Fix> {
+fn choose_fixes(counted: Census, findings: [Subtraction], ranked: [Candidate]) -> List<Fix> {
   var naming = List.filled(counted.node_count(), List<Size>())
   for at, finding in findings {
     for zone in finding.outer { naming[counted.node_of(finding.side, zone)].push(at) }
@@ -176,7 +174,6 @@ fn choose_fixes(
   }
 
   // Merging a zone twice in a round is a last resort, or a row of small zones would all become one.
-  ranked = candidates(counted, findings, fixes_for)
   var chosen = List<Fix>(), changed = Set<Size>(), merged = Set<(Side, Zone)>()
   for may_merge_twice in [false, true] {
     for candidate in ranked {

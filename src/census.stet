@@ -407,7 +407,7 @@ pub spec fn Census.is_whole_zone(self, found: Subtraction) -> Bool {
     and @table_of(found.side).people.get(found.outer[0]) == found.left
 }
 
-fn Census.small_zones(self, side: Side, threshold: Int) -> List<Subtraction> {
+pub fn Census.small_zones(self, side: Side, threshold: Int) -> List<Subtraction> {
   claim every found in result { 0 < found.left < threshold and @is_whole_zone(found) }
   claim every found in result { @is_real(found) } by { whole_zone_is_real(self, found) }
 

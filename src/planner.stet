@@ -87,7 +87,6 @@ pub fn plan(
     decreases first.borders_left() + second.borders_left()
 
     merged = original.merged(first.group_of, second.group_of)
-    findings = merged.findings(threshold)
     proposer = Proposer {
       census: merged,
       threshold,
@@ -95,13 +94,22 @@ pub fn plan(
       second_neighbors: mergeable_neighbors(second, kept.has(:second)),
     }
 
-    chosen = next_fixes(proposer, findings)
-    is_first_changed = not kept.has(:first) and first.merge(pairs_in(chosen, :first))
-    is_second_changed = not kept.has(:second) and second.merge(pairs_in(chosen, :second))
-    if not (is_first_changed or is_second_changed) {
+    // Small zones go first. They have to be merged whatever else is, and until they are, a merge
+    // that clears one remainder tends to leave the same few people in another.
+    if apply(fixes_for_small_zones(proposer), edit first, edit second, kept) { continue }
+
+    findings = merged.findings(threshold)
+    if not apply(fixes_for_remainders(proposer, findings), edit first, edit second, kept) {
       return Plan { first, second, census: merged, remaining: findings }
     }
   }
+}
+
+// Returns false if nothing was merged.
+fn apply(chosen: [Fix], edit first: Grouping, edit second: Grouping, kept: [Side]) -> Bool {
+  is_first_changed = not kept.has(:first) and first.merge(pairs_in(chosen, :first))
+  is_second_changed = not kept.has(:second) and second.merge(pairs_in(chosen, :second))
+  is_first_changed or is_second_changed
 }
 
 fn mergeable_neighbors(groups: Grouping, is_kept: Bool) -> List<List<Zone>> {
@@ -141,16 +149,16 @@ fn candidates(
     )
 }
 
-// Small zones go first. They have to be merged whatever else is, and until they are, a merge that
-// clears one remainder tends to leave the same few people in another.
-fn next_fixes(proposer: Proposer, findings: [Subtraction]) -> List<Fix> {
+fn fixes_for_small_zones(proposer: Proposer) -> List<Fix> {
   counted = proposer.census
-  small_zones = findings.filter(finding => finding.inner.is_empty())
-  for_small_zones = choose_fixes(counted, small_zones, candidates(counted, small_zones, finding => {
-    proposer.small_zone_fixes(finding.side, finding.outer[0])
-  }))
+  small = Side.all.flat_map(side => counted.small_zones(side, proposer.threshold))
+  ranked =
+    candidates(counted, small, found => proposer.small_zone_fixes(found.side, found.outer[0]))
+  choose_fixes(counted, small, ranked)
+}
 
-  if not for_small_zones.is_empty() { return for_small_zones }
+fn fixes_for_remainders(proposer: Proposer, findings: [Subtraction]) -> List<Fix> {
+  counted = proposer.census
 
   // Outer zones that are still too small expose their people with or without a subtraction.
   slivers = findings.filter(finding => {

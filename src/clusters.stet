@@ -8,6 +8,7 @@ import ./cuts { CutFinder }
 import ./fixes { Border, Fix, Proposer }
 import ./guess { Edge }
 import ./routes { Node }
+import ./subdivision { Zone }
 
 // What a cluster has in common with another.
 data Link {
@@ -56,10 +57,16 @@ pub fn Clusters.new(proposer: Proposer, findings: [Subtraction]) -> Clusters {
   Clusters { census: counted, threshold: proposer.threshold, cluster_of, links }
 }
 
+fn Clusters.cluster(self, side: Side, zone: Zone) -> Node {
+  @cluster_of[@census.node_of(side, zone)]
+}
+
 // Merges of two zones that clear some of a finding's people. If there are none, others that change
 // its count. If there are none of those either, no merging would.
 pub fn Clusters.fixes_for(self, finding: Subtraction) -> List<Fix> {
-  slivers = Set.of(@census.shares_left(finding).map(at => @ends_of(at)))
+  shares = @census.shares_left(finding).map(at => @census.shares[at])
+  slivers =
+    Set.of(shares.map(share => (@cluster(:first, share.first), @cluster(:second, share.second))))
   var clearing = Set<Border>()
   for (from, to) in slivers { clearing.extend(@borders_clearing(from, to)) }
   if not clearing.is_empty() {
@@ -71,14 +78,6 @@ pub fn Clusters.fixes_for(self, finding: Subtraction) -> List<Fix> {
   in_one_set = [finding.side, finding.side.other()].filter_map(side => @way_round(slivers, [side]))
   if not in_one_set.is_empty() { return in_one_set }
   [@way_round(slivers, Side.all) else return []]
-}
-
-// The clusters of a border's two zones.
-fn Clusters.sides_of(self, border: Border) -> (Node, Node) {
-  (
-    @cluster_of[@census.node_of(border.side, border.low)],
-    @cluster_of[@census.node_of(border.side, border.high)],
-  )
 }
 
 // Of the other fixes, in their order, each that goes straight across a sliver that would still be
@@ -94,14 +93,14 @@ pub fn Clusters.still_needed(self, chosen: [Fix], others: [Fix]) -> List<Fix> {
   }
 
   for border in chosen.flat_map(fix => fix.borders) {
-    (from, to) = @sides_of(border)
+    (from, to) = (@cluster(border.side, border.low), @cluster(border.side, border.high))
     edges.push(Edge { from, to, people: @threshold })
   }
 
   var finder = CutFinder.new(@links.size, edges, @threshold), needed = List<Fix>()
   for fix in others {
-    [border] = fix.borders else continue
-    (a, b) = @sides_of(border)
+    populated = fix.zones().filter(((side, zone)) => @census.table_of(side).people[zone] > 0)
+    [a, b] = populated.map(((side, zone)) => @cluster(side, zone)) else continue
     if slivers.get((min(a, b), max(a, b))) is some(id) and finder.smallest_cut(id) is not none {
       finder.close(id)
       needed.push(fix)
@@ -109,15 +108,6 @@ pub fn Clusters.still_needed(self, chosen: [Fix], others: [Fix]) -> List<Fix> {
   }
 
   needed
-}
-
-// The clusters of a share's two zones.
-fn Clusters.ends_of(self, at: Size) -> (Node, Node) {
-  share = @census.shares[at]
-  (
-    @cluster_of[@census.node_of(:first, share.first)],
-    @cluster_of[@census.node_of(:second, share.second)],
-  )
 }
 
 // A sliver is cleared if its two clusters are joined, or if one is joined to a third cluster, whose

@@ -1,9 +1,9 @@
 // The two tables that would be published, and what can be learned by subtracting them.
-part remainders, shares, proofs/census, proofs/disclosure, proofs/remainders
+part remainders, shares, proofs/census, proofs/disclosure, proofs/remainders, proofs/shares
 
 import ./cuts { Cut, CutFinder }
 import ./grouping
-import ./guess { Edge }
+import ./guess { Edge, Region, is_safe, is_small_cut, outflow }
 import ./overlay { Piece }
 import ./routes { Node }
 import ./subdivision { Zone }
@@ -126,6 +126,11 @@ pub type Census {
   claim is_tally(@first.people, :first, @residents)
     and is_tally(@second.people, :second, @residents)
   claim has_homes(@pieces, @residents)
+  claim is_tally(@first.people, :first, @shares) and is_tally(@second.people, :second, @shares)
+  claim has_same_homes(@shares, @residents) and every share in @shares { share.people > 0 }
+  claim @first.shares.size == @first.people.size and @second.shares.size == @second.people.size
+  claim lists_shares(@first.shares, :first, @shares)
+  claim lists_shares(@second.shares, :second, @shares)
 
 pub fn Census.new(
   take pieces: List<Piece>,
@@ -344,8 +349,8 @@ pub spec fn Census.has_risky_cover(self, side: Side, zone: Zone, threshold: Int)
   not meets(@pieces, side, zone, none) and 0 < @left_around(side, zone) < threshold
 }
 
-// What it means that every check passes, in terms of the land and the people alone.
-pub spec fn Census.passes(self, threshold: Int) -> Bool {
+// Whether every zone and every cover is safe, in terms of the land and the people alone.
+pub spec fn Census.passes_first_checks(self, threshold: Int) -> Bool {
   opaque
   every side: Side {
     every zone: Zone {
@@ -353,6 +358,51 @@ pub spec fn Census.passes(self, threshold: Int) -> Bool {
         and not @has_risky_cover(side, zone, threshold)
     }
   }
+}
+
+// Whether everyone who lives in the inner zones also lives in the outer ones.
+pub spec fn lives_within(residents: [Residents], side: Side, outer: [Zone], inner: [Zone]) -> Bool {
+  every row in residents {
+    if row.people > 0 and inner.has(row.home(side.other())) { outer.has(row.home(side)) }
+  }
+}
+
+// The harm itself: subtracting some zones from some others singles out a few people.
+pub spec fn Census.exposes(self, side: Side, outer: [Zone], inner: [Zone], threshold: Int) -> Bool {
+  opaque
+  lives_within(@residents, side, outer, inner)
+    and 0 < left_over(@residents, side, outer, inner) < threshold
+}
+
+// What it means that every check passes. It's about groups of any size, whichever of the zones that
+// fit are taken away, so it covers a small zone too.
+pub spec fn Census.passes(self, threshold: Int) -> Bool {
+  opaque
+  every side: Side {
+    every outer: List<Zone> {
+      every inner: List<Zone> { not @exposes(side, outer, inner, threshold) }
+    }
+  }
+}
+
+pub spec fn Residents.is_left(self, side: Side, outer: [Zone], inner: [Zone]) -> Bool {
+  @people > 0 and outer.has(@home(side)) and not inner.has(@home(side.other()))
+}
+
+// Whether some subtraction singles out a few people, among whom are this row's.
+pub spec fn Census.exposes_row(self, row: Residents, threshold: Int) -> Bool {
+  opaque
+  any side: Side {
+    any outer: List<Zone> {
+      any inner: List<Zone> {
+        @exposes(side, outer, inner, threshold) and row.is_left(side, outer, inner)
+      }
+    }
+  }
+}
+
+pub spec fn is_flagged(row: Residents, findings: [Subtraction]) -> Bool {
+  any found in findings { row.is_left(found.side, found.outer, found.inner) }
 }
 
 pub fn is_risky(people: Int, threshold: Int) -> Bool { 0 < people < threshold }
@@ -434,7 +484,7 @@ pub fn Census.small_zones(self, side: Side, threshold: Int) -> List<Subtraction>
 
 // The covers' risky remainders, and the zones that are too small with nothing subtracted.
 fn Census.first_findings(self, threshold: Int) -> List<Subtraction> {
-  claim result.is_empty() == @passes(threshold)
+  claim result.is_empty() == @passes_first_checks(threshold)
 
   // Nothing safe is flagged.
   claim every found in result { 0 < found.left < threshold }
@@ -466,25 +516,26 @@ fn Census.first_findings(self, threshold: Int) -> List<Subtraction> {
 
 // What's flagged, in the order that it's listed.
 pub fn Census.findings(self, threshold: Int) -> List<Subtraction> {
+  claim result.is_empty() == @passes(threshold) by { passes_just_if_empty(self, result, threshold) }
+
+  // Each count is small, and is just the people who live in what's left.
+  claim every found in result { 0 < found.left < threshold and @is_real(found) }
+  claim every found in result {
+    @is_remainder(found) or @is_whole_zone(found) or @is_remainder_of_people(found)
+  }
+
+  // Everyone who is exposed is in a flagged remainder.
+  claim every row in @residents {
+    if @exposes_row(row, threshold) { is_flagged(row, result) }
+  } by {
+    share_stands_for_row(self, result, row, threshold)
+  }
+
+  // The covers and the small zones are all there, and come first.
+  claim every at, found in @first_findings(threshold) { result.get(at) == found }
+
   first = @first_findings(threshold)
   first + @further_findings(first, threshold)
-}
-
-// The harm itself. If every check passes, then no subtraction that has a single zone on either side
-// singles out a few people, whichever of the zones that fit are taken away.
-pub proof fn pass_exposes_nobody(
-  census: Census,
-  threshold: Int,
-  side: Side,
-  outer: [Zone],
-  inner: [Zone],
-) {
-  require census.passes(threshold)
-  require outer.size == 1 or inner.size <= 1
-  require every zone in inner { fits_inside(census.pieces, side.other(), zone, outer) }
-  claim not (0 < left_over(census.residents, side, outer, inner) < threshold)
-
-  no_small_subtraction(census, threshold, side, outer, inner)
 }
 
 // The same people, each in the group that their zone has joined.
@@ -564,6 +615,9 @@ pub fn Census.merged(self, first: [Zone], second: [Zone]) -> Census {
   second_table = Table.new(:second, @second.merged_people(second), pieces, shares)
   proof tally_of_groups(@first.people, first_table.people, :first, @residents, first, second)
   proof tally_of_groups(@second.people, second_table.people, :second, @residents, first, second)
+  proof tally_of_groups(@first.people, first_table.people, :first, @shares, first, second)
+  proof tally_of_groups(@second.people, second_table.people, :second, @shares, first, second)
+  proof still_same_homes(shares, @shares, @residents, first, second)
   Census {
     pieces,
     residents: proof_only(moved(@residents, first, second)),

@@ -1,5 +1,5 @@
-// Why the checks that are made also cover the subtractions that aren't. Whoever is left over is
-// either in a checked remainder, or in a zone that's left over whole. Both have enough people.
+// Why the findings leave nobody out. A subtraction that exposes people is a small cut, and each
+// share either is flagged or leaves no such cut.
 part of census
 
 proof fn remainder_of_cover(census: Census, side: Side, group: [Zone], zone: Zone) {
@@ -13,69 +13,150 @@ proof fn homes_meet(census: Census, side: Side) {
   }
 }
 
-proof fn passed_zone_is_large(census: Census, threshold: Int, side: Side, row: Residents) {
-  require census.passes(threshold), census.residents.has(row), row.people > 0
-  claim living_in(census.residents, side, row.home(side)) >= threshold
+// Whether a zone is on the first set's side of a subtraction, which is where its people lead from.
+spec fn is_upstream(zone_side: Side, zone: Int, side: Side, outer: [Zone], inner: [Zone]) -> Bool {
+  opaque
+  named = if zone_side == side { outer } else { inner }
+  named.any(other => other == zone) == (side is :first)
 }
 
-// `held` is an inner zone whose cover holds them all, and `row` is someone who is left over.
-proof fn wider_remainder_is_safe(
-  census: Census,
-  threshold: Int,
-  side: Side,
-  outer: [Zone],
-  inner: [Zone],
-  held: Zone,
-  row: Residents,
-) {
-  require census.passes(threshold)
-  require fits_inside(census.pieces, side.other(), held, outer)
-  require every zone in inner { is_in_cover(census.pieces, side.other(), zone, held) }
-  require census.residents.has(row), row.people > 0
-  require outer.has(row.home(side)), not inner.has(row.home(side.other()))
-  claim left_over(census.residents, side, outer, inner) >= threshold
-
-  spec left = left_over(census.residents, side, outer, inner)
-  passed_zone_is_large(census, threshold, side, row)  // So a zone that's left whole is enough.
-  prove every other in census.residents {
-    if is_in_cover(census.pieces, side.other(), other.home(side.other()), held) {
-      meets(census.pieces, side.other(), held, other.home(side))
-    }
-  }
-
-  if not meets(census.pieces, side.other(), held, row.home(side)) {
-    // The row's outer zone is beyond the cover, so all of that zone is left.
-    prove living_in(census.residents, side, row.home(side)) <= left
-  } else if is_in_cover(census.pieces, side.other(), row.home(side.other()), held) {
-    // Its other zone fits but wasn't taken away, so all of that zone is left.
-    prove living_in(census.residents, side.other(), row.home(side.other())) <= left
+spec fn Census.region_of(self, side: Side, outer: [Zone], inner: [Zone]) -> Region {
+  opaque
+  offset = @first.people.size
+  nodes = range_list(0, offset + @second.people.size).filter(node => if node < offset {
+    is_upstream(:first, node, side, outer, inner)
   } else {
-    // It's in the cover's remainder, which was checked.
-    prove not census.has_risky_cover(side.other(), held, threshold)
-    prove row.people <= census.left_around(side.other(), held) <= left
-  }
+    is_upstream(:second, node - offset, side, outer, inner)
+  })
+
+  Region { nodes }
 }
 
-proof fn no_small_subtraction(
+proof fn share_in_region(
   census: Census,
-  threshold: Int,
+  share: Residents,
   side: Side,
   outer: [Zone],
   inner: [Zone],
 ) {
-  require census.passes(threshold)
-  require outer.size == 1 or inner.size <= 1
-  require every zone in inner { fits_inside(census.pieces, side.other(), zone, outer) }
-  claim not (0 < left_over(census.residents, side, outer, inner) < threshold)
+  require census.shares.has(share)
+  claim census.region_of(side, outer, inner).has(share.first)
+    == if side is :first { outer.has(share.first) } else { not inner.has(share.first) }
+  claim census.region_of(side, outer, inner).has(census.first.people.size + share.second)
+    == if side is :first { inner.has(share.second) } else { not outer.has(share.second) }
 
-  spec someone = census.residents.first_where(
-    row => row.people > 0 and outer.has(row.home(side)) and not inner.has(row.home(side.other()))
-  )
-  if someone is some(row) {
-    if inner.first() is some(held) {
-      wider_remainder_is_safe(census, threshold, side, outer, inner, held, row)
-    } else {
-      passed_zone_is_large(census, threshold, side, row)
+  spec offset = census.first.people.size
+  prove share.first < offset and share.second < census.second.people.size
+  prove range_list(0, offset + census.second.people.size)[share.first] == share.first
+  prove range_list(0, offset + census.second.people.size)[offset + share.second]
+    == offset + share.second
+  prove census.region_of(side, outer, inner).has(share.first)
+    == is_upstream(:first, share.first, side, outer, inner)
+  prove census.region_of(side, outer, inner).has(offset + share.second)
+    == is_upstream(:second, share.second, side, outer, inner)
+}
+
+proof fn exposed_share_is_not_safe(
+  census: Census,
+  edges: [Edge],
+  at: Size,
+  side: Side,
+  outer: [Zone],
+  inner: [Zone],
+  threshold: Int,
+) {
+  require census.has_edges(edges), at < edges.size
+  require census.exposes(side, outer, inner, threshold),
+    census.shares[at].is_left(side, outer, inner)
+  claim not is_safe(edges, edges[at], threshold)
+
+  spec region = census.region_of(side, outer, inner)
+  prove every id, share in census.shares {
+    region.has(edges[id].from)
+        == (if side is :first { outer.has(share.first) } else { not inner.has(share.first) })
+      and region.has(edges[id].to)
+        == (if side is :first { inner.has(share.second) } else { not outer.has(share.second) })
+  } by {
+    share_in_region(census, share, side, outer, inner)
+  }
+
+  shares_leave_as_many(census, side, outer, inner)
+  prove outflow(edges, region) == left_over(census.shares, side, outer, inner)
+  prove is_small_cut(edges, region, threshold)
+}
+
+proof fn safe_share_is_not_exposed(census: Census, edges: [Edge], at: Size, threshold: Int) {
+  require census.has_edges(edges), at < edges.size, is_safe(edges, edges[at], threshold)
+  claim not census.exposes_row(census.shares[at], threshold)
+
+  prove every side: Side {
+    every outer: List<Zone> {
+      every inner: List<Zone> {
+        if census.exposes(side, outer, inner, threshold)
+            and census.shares[at].is_left(side, outer, inner) {
+          not is_safe(edges, edges[at], threshold)
+        }
+      }
     }
+  } by {
+    exposed_share_is_not_safe(census, edges, at, side, outer, inner, threshold)
+  }
+}
+
+spec fn Census.flags_exposed_shares(self, findings: [Subtraction], threshold: Int) -> Bool {
+  every share in @shares {
+    if @exposes_row(share, threshold) { is_flagged(share, findings) }
+  }
+}
+
+proof fn share_stands_for_row(
+  census: Census,
+  findings: [Subtraction],
+  row: Residents,
+  threshold: Int,
+) {
+  require census.flags_exposed_shares(findings, threshold), census.residents.has(row)
+  claim if census.exposes_row(row, threshold) { is_flagged(row, findings) }
+}
+
+proof fn passes_just_if_empty(census: Census, findings: [Subtraction], threshold: Int) {
+  require census.flags_exposed_shares(findings, threshold)
+  require every found in findings { 0 < found.left < threshold and census.is_real(found) }
+  require every found in findings {
+    census.is_remainder(found)
+      or census.is_whole_zone(found)
+      or census.is_remainder_of_people(found)
+  }
+
+  claim findings.is_empty() == census.passes(threshold)
+
+  if findings.first() is some(found) {
+    homes_meet(census, found.side.other())
+    prove census.exposes(found.side, found.outer, found.inner, threshold)
+  } else {
+    prove every side: Side {
+      every outer: List<Zone> {
+        every inner: List<Zone> { not census.exposes(side, outer, inner, threshold) }
+      }
+    } by {
+      someone_is_exposed(census, side, outer, inner, threshold)
+    }
+  }
+}
+
+proof fn someone_is_exposed(
+  census: Census,
+  side: Side,
+  outer: List<Zone>,
+  inner: List<Zone>,
+  threshold: Int,
+) {
+  claim if census.exposes(side, outer, inner, threshold) {
+    any share in census.shares { census.exposes_row(share, threshold) }
+  }
+
+  if census.exposes(side, outer, inner, threshold) {
+    shares_leave_as_many(census, side, outer, inner)
+    prove any share in census.shares { share.is_left(side, outer, inner) }
   }
 }

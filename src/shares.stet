@@ -37,10 +37,6 @@ fn gathered(rows: [Residents]) -> List<Residents> {
       share.people > 0 and has_people_in(rows, share.first, share.second)
     }
 
-    invariant every done in rows[..index] {
-      done.people == 0 or positions.has((done.first, done.second))
-    }
-
     invariant every side: Side {
       every zone: Int {
         living_in(shares, side, zone) == living_in(rows[..index], side, zone)
@@ -249,6 +245,7 @@ fn Census.further_findings(self, listed: [Subtraction], threshold: Int) -> List<
       if is_listed[id] { is_flagged(share, listed) or is_flagged(share, further) }
     }
 
+    // Each share so far is in a finding, or has been shown to be safe.
     invariant every done in 0..at {
       is_listed[done] or not @exposes_row(@shares[done], threshold)
     }

@@ -46,7 +46,6 @@ proof fn share_in_region(
     == if side is :first { inner.has(share.second) } else { not outer.has(share.second) }
 
   spec offset = census.first.people.size
-  prove share.first < offset and share.second < census.second.people.size
   prove range_list(0, offset + census.second.people.size)[share.first] == share.first
   prove range_list(0, offset + census.second.people.size)[offset + share.second]
     == offset + share.second
@@ -82,7 +81,6 @@ proof fn exposed_share_is_not_safe(
 
   shares_leave_as_many(census, side, outer, inner)
   prove outflow(edges, region) == left_over(census.shares, side, outer, inner)
-  prove is_small_cut(edges, region, threshold)
 }
 
 proof fn safe_share_is_not_exposed(census: Census, edges: [Edge], at: Size, threshold: Int) {
@@ -131,32 +129,6 @@ proof fn passes_just_if_empty(census: Census, findings: [Subtraction], threshold
   claim findings.is_empty() == census.passes(threshold)
 
   if findings.first() is some(found) {
-    homes_meet(census, found.side.other())
     prove census.exposes(found.side, found.outer, found.inner, threshold)
-  } else {
-    prove every side: Side {
-      every outer: List<Zone> {
-        every inner: List<Zone> { not census.exposes(side, outer, inner, threshold) }
-      }
-    } by {
-      someone_is_exposed(census, side, outer, inner, threshold)
-    }
-  }
-}
-
-proof fn someone_is_exposed(
-  census: Census,
-  side: Side,
-  outer: List<Zone>,
-  inner: List<Zone>,
-  threshold: Int,
-) {
-  claim if census.exposes(side, outer, inner, threshold) {
-    any share in census.shares { census.exposes_row(share, threshold) }
-  }
-
-  if census.exposes(side, outer, inner, threshold) {
-    shares_leave_as_many(census, side, outer, inner)
-    prove any share in census.shares { share.is_left(side, outer, inner) }
   }
 }

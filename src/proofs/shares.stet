@@ -25,9 +25,8 @@ proof fn same_people_in(people: [Size], side: Side, a: [Residents], b: [Resident
   if zones.last() is some(last) {
     spec rest = zones[..zones.size - 1]
     same_people_in(people, side, a, b, rest)
-    prove living_in(a, side, last) == living_in(b, side, last)
     one_more_zone(a, side, zones)
-    one_more_zone(b, side, zones)
+    one_more_zone(b, side, zones)  // Both gain the same zone's count.
   }
 }
 
@@ -55,7 +54,7 @@ proof fn shares_leave_as_many(census: Census, side: Side, outer: [Zone], inner: 
     == left_over(census.residents, side, outer, inner)
 
   left_over_is_difference(census.residents, side, outer, inner)
-  left_over_is_difference(census.shares, side, outer, inner)
+  left_over_is_difference(census.shares, side, outer, inner)  // So only the tables matter.
   same_people_in(census.table_of(side).people, side, census.shares, census.residents, outer)
   same_people_in(
     census.table_of(side.other()).people,

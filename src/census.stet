@@ -166,7 +166,7 @@ pub fn Table.people_in(self, zones: [Zone]) -> Int {
 pub data Subtraction { side: Side, outer: List<Zone>, inner: List<Zone>, left: Int }
 
 // The zones of the other side that overlap a group of this side's zones.
-pub fn Census.zones_overlapping(self, side: Side, group: [Zone]) -> Set<Zone> {
+fn Census.zones_overlapping(self, side: Side, group: [Zone]) -> Set<Zone> {
   claim every other: Zone {
     result.has(other) == any zone in group { meets(@pieces, side, zone, other) }
   }
@@ -271,7 +271,7 @@ pub spec fn is_cover(pieces: [Piece], side: Side, zone: Zone, group: [Zone]) -> 
 }
 
 // The smallest group of the other side's zones that a zone fits inside, unless it sticks out.
-pub fn Census.cover_of(self, side: Side, zone: Zone) -> List<Zone>? {
+fn Census.cover_of(self, side: Side, zone: Zone) -> List<Zone>? {
   claim (result is none) == meets(@pieces, side, zone, none)
   claim if result is some(group) { is_cover(@pieces, side, zone, group) }
 
@@ -288,7 +288,7 @@ pub spec fn Census.covers_a_zone(self, side: Side, group: [Zone]) -> Bool {
   }
 }
 
-// The groups of this side's zones that are checked: the cover of each zone of the other side.
+// The groups of this side's zones that are checked first: the cover of each zone of the other side.
 pub fn Census.covering_groups(self, side: Side) -> List<List<Zone>> {
   claim every group in result { is_increasing(group) and @covers_a_zone(side, group) }
   claim every zone in 0..@table_of(side.other()).overlaps.size {
@@ -405,7 +405,7 @@ pub spec fn is_flagged(row: Residents, findings: [Subtraction]) -> Bool {
   any found in findings { row.is_left(found.side, found.outer, found.inner) }
 }
 
-pub fn is_risky(people: Int, threshold: Int) -> Bool { 0 < people < threshold }
+fn is_risky(people: Int, threshold: Int) -> Bool { 0 < people < threshold }
 
 fn Census.risky_remainders(self, side: Side, threshold: Int) -> List<Subtraction> {
   claim every found in result { 0 < found.left < threshold and @is_remainder(found) }

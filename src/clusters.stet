@@ -148,7 +148,8 @@ fn Clusters.way_round(self, slivers: Set<(Node, Node)>, sides: [Side]) -> Fix? {
     link = @links[stops[at - 1]][stops[at]]
     if link.people != 0 { continue }
     choices = link.borders.filter(border => sides.has(border.side))
-    borders.push(try choices.min_by(border => Fix { borders: [border] }.people(@census)))
+    smallest = choices.min_by(border => Fix { borders: [border] }.people(@census))
+    borders.push(smallest else panic("the route crossed a link that has nothing to cross by"))
   }
 
   Fix { borders }

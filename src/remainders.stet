@@ -46,7 +46,7 @@ fn Census.stays_within_both(self, side: Side, zone: Zone, a: Set<Zone>, b: Set<Z
 }
 
 // How many more people are left in a group, once zones that it doesn't have are added to it.
-pub fn Census.gain(self, side: Side, group: Set<Zone>, added: [Zone]) -> Int {
+fn Census.gain(self, side: Side, group: Set<Zone>, added: [Zone]) -> Int {
   claim if is_increasing(added) and every zone in added { not group.has(zone) } {
     result == @left_in(side, group.keys() + added) - @left_in(side, group.keys())
   } by {
@@ -58,7 +58,7 @@ pub fn Census.gain(self, side: Side, group: Set<Zone>, added: [Zone]) -> Int {
 }
 
 // The remainders of one side's groups.
-pub type Remainders {
+type Remainders {
   census: read Census,
   side: Side,
   alone: List<Int>,  // What's left in each zone, less those that fit inside it alone.
@@ -76,7 +76,7 @@ fn Census.holder_of(self, side: Side, zone: Zone) -> Zone? {
   if overlaps.all(other => other == first) { first } else { none }
 }
 
-pub fn Remainders.new(census: Census, side: Side) -> Remainders {
+fn Remainders.new(census: Census, side: Side) -> Remainders {
   claim identical(result.census, census) and result.side == side
 
   var alone = census.table_of(side).people.map(people => Int(people))
@@ -102,7 +102,7 @@ pub fn Remainders.new(census: Census, side: Side) -> Remainders {
 }
 
 // It starts from the zone that overlaps the most others, and so never has to look at those.
-pub fn Remainders.left_in(self, group: [Zone]) -> Int {
+fn Remainders.left_in(self, group: [Zone]) -> Int {
   claim if is_increasing(group) { result == @census.left_in(@side, group) }
 
   overlaps = @census.table_of(@side).overlaps

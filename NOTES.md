@@ -38,5 +38,6 @@ all live in that group are subtracted. It's risky if it's above zero and below t
   input is refused if one doesn't.
 - Zones that are small by themselves are merged first. Then the merges that clear the most findings
   are preferred, and among those, the ones whose zones have the fewest people.
-- A sliver that gaps cut off from other people stays flagged.
+- No merge is suggested for a remainder that would keep the same people whatever was merged. One that
+  only raises a count is still suggested, even if the count stays flagged.
 - The same input always gives the same report.

@@ -26,7 +26,7 @@ The report gives the very counts that are at risk, so it's as confidential as th
 |-|-|
 | `-t N`, `--threshold N` | Flag counts that are above 0 and below N. It's required. |
 | `--keep first`, `--keep second` | Merge no zones of that set. Use it if the set's table is already published. With both, nothing is merged. |
-| `--all` | List every subtraction, safe or not, to show which zones fit inside which. |
+| `--all` | List the subtraction of every cover, safe or not, to show which zones fit inside which. |
 | `--name PROPERTY` | Name zones by this property. If it's given twice, the second is for the second set. |
 
 It exits with 0 if every check passes, 1 if they pass only with the merges, 3 if something is still
@@ -45,22 +45,37 @@ both sets. The same `--seed` gives the same counts.
 - **The counts** are CSV with the columns `x`, `y` and `count`. A point that has people must be in
   both sets.
 - **Coordinates** are exact decimals on a plane, in the same system in all three files. Nothing is
-  rounded or snapped, so a zone that sticks out by a hair isn't inside. If borders that are meant to
-  be the same were drawn apart, align them first.
+  rounded or snapped, so a zone that sticks out by a hair isn't inside. It's still subtracted if
+  nobody lives in that part.
 
 ## What's checked, in both directions
 
-- Each zone, minus all the zones of the other set that fit inside it.
-- The smallest group of zones that covers a zone of the other set, minus all that fit inside it.
-- Each zone's own count.
+Take any group of one set's zones, of any size, touching or not, and subtract the other set's zones
+whose people all live in it. What's left is a remainder. It's risky if it's above 0 and below the
+threshold. The flagged lines are, in this order:
 
-A pass, with or without merges, doesn't rule out these ways to find a few people:
+1. For each set, the covers and then the small zones. A cover is the smallest group around a zone of
+   the other set, and all the zones whose land fits inside it are subtracted.
+2. A line for each piece that's in a risky remainder, but in no line so far. A piece is the land that
+   two zones share, one of each set, and they're taken in file order. The line is the remainder with
+   the fewest people that holds the piece, then with the fewest zones, and then with its group in the
+   first set. It names no zone where nobody lives. It ends `, ignoring empty land` if a subtracted
+   zone's land doesn't all fit in the group.
 
-- Subtracting a zone that sticks out only where nobody lives, as into the sea or a park.
-- Other sums of several zones minus several others.
-- Using a third table.
+**A pass, with or without merges, rules out** a small zone, and a risky remainder of any group, even
+for someone who knows just which land is empty.
 
-The merges are chosen greedily, and needn't be the fewest.
+**It doesn't rule out:**
+
+- Using a third table, or knowing how many live somewhere from another source.
+- Estimates. If people live on both sides of a mismatch, subtracting gives the difference between two
+  counts, or a bound on one, and that isn't flagged however small it is.
+- Learning that nobody lives somewhere, since a count of 0 isn't flagged.
+- Anything about other counts than those given, such as real ones after a check of invented ones.
+
+Merges are suggested until nothing is flagged or no merge helps. Each merged zone has at least two
+parts with people, which empty zones may link. A sliver that gaps cut off stays flagged. The merges are
+chosen greedily, and needn't be the fewest.
 
 ## What's proved
 
@@ -72,14 +87,16 @@ at the results, before those are put into words.
   is decided exactly.
 - Each row of the counts reaches each table once, in the zone that was found for its point. A zone's
   count is the people who live in it, and each table adds up to the file's total.
-- A subtraction takes away just the zones that wholly fit, each once. Its remainder is the people
-  who really live in what's left.
-- Each of the checks above is made, and is flagged if its count is above zero and below the
-  threshold. No count outside that range is flagged.
-- If every check passes, no subtraction of zones that wholly fit, with a single zone on either
-  side, leaves a count in that range. That holds even if it takes away only some of them.
+- A cover's subtraction takes away just the zones that wholly fit, and a further line's just those
+  whose people all live in the group, each once. Every flagged count is the people who really live in
+  what's left.
+- Each cover and each zone is checked, and is flagged if its count is above zero and below the
+  threshold.
+- Everyone in a risky remainder, of any group, is in the remainder of a flagged line.
+- Every check passes just if no zone is small and no group has a risky remainder. That holds even if
+  only some of the zones that fit are subtracted.
 - After merges, the same people are counted, each in the zone that theirs has joined. Merged zones
-  overlap, or stick out, just where their parts did. So the three points above hold for them too.
+  overlap, or stick out, just where their parts did. So the four points above hold for them too.
 - The suggested merges are just those that were recounted and checked, each with its right count.
   Each is connected by borders between its own zones, and a kept set has none.
 - If `check` gets to the end of its report, it exits with 0 just if every check passes, with 1 just
@@ -90,6 +107,9 @@ at the results, before those are put into words.
 ## What's checked as it runs
 
 - Every border has a length, so a corner can't make two zones neighbors.
+- Each further line's count is above zero and below the threshold, and it holds its piece. Each move
+  of the search that clears the other pieces is valid. If either weren't, the program would stop with
+  a panic and print no report. For the other lines, the range is proved.
 - Indexes and sums are in range. That the program never panics isn't proved.
 
 ## What's only tested
@@ -97,12 +117,16 @@ at the results, before those are put into words.
 - The geometry: which zones overlap, which share a length of border, and which zone a point is in.
   It's compared with plain models on generated maps, and test/against_model.py compares the whole
   program with one that clips triangles in exact fractions.
+- Which further lines are listed, in what order, and which end `, ignoring empty land`. They're
+  compared with models that try every group.
 - That the merging succeeds on connected maps of the same land, unless their total or a zone of the
-  kept set is too small. It's tried on generated rows and grids of cells, and so is the rule that
-  each merge on such a map adds two counts together.
+  kept set is too small. It's tried on generated rows and grids of cells. So are the rules that each
+  merged zone has two parts with people, and that whoever stays flagged would after any merges.
 - Reading the options and the files, handing each set's polygons to the geometry, and that good input
   is accepted and bad input refused.
 - Wording the report, with its names, numbers and closing sentence, and `invent`.
 - Size and speed: test/large_map.py runs 40,000 zones and 640,000 points. A check of 250,000 zones
   and 4 million points took about 7 seconds and 700 MB. test/uneven_maps.py times one zone around
-  thousands of towns, and islands that are far apart.
+  thousands of towns, and islands that are far apart. test/redrawn_wards.py times hundreds of
+  slivers between districts, at thresholds of 10 and 1,000. With 230,000 wards those took 8 seconds,
+  or 26 where each line names tens of thousands of zones.

@@ -23,7 +23,11 @@ pub fn Side.zone_of(self, piece: Piece) -> Zone? {
 // The people on one line of the counts, and the zone of each set that they count in.
 pub data Residents { line: Size, first: Zone, second: Zone, people: Size }
 
-pub fn Residents.home(self, side: Side) -> Zone {
+fn Residents.zone_in(self, side: Side) -> Zone {
+  if side is :first { @first } else { @second }
+}
+
+pub spec fn Residents.home(self, side: Side) -> Zone {
   if side is :first { @first } else { @second }
 }
 

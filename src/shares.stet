@@ -69,7 +69,7 @@ fn positions_of(side: Side, zone_count: Size, shares: [Residents]) -> List<List<
   claim result.size == zone_count and lists_shares(result, side, shares)
 
   var positions = List.filled(zone_count, List<Size>())
-  for at, share in shares { positions[share.home(side)].push(at) }
+  for at, share in shares { positions[share.zone_in(side)].push(at) }
   positions
 }
 
@@ -96,7 +96,7 @@ fn Census.lives_only_in(self, side: Side, zone: Zone, group: Set<Zone>) -> Bool 
 
   positions = @table_of(side).shares[zone]
   prove every at, share in @shares { positions.has(at) == (share.home(side) == zone) }
-  positions.all(at => group.has(@shares[at].home(side.other())))
+  positions.all(at => group.has(@shares[at].zone_in(side.other())))
 }
 
 // The zones of the other side whose people all live in a group of this side's zones.
@@ -110,7 +110,7 @@ fn Census.zones_living_in(self, side: Side, group: [Zone]) -> List<Zone> {
 
   members = Set.of(group)
   positions = @shares_in(side, group)
-  homes = positions.map(at => @shares[at].home(side.other()))
+  homes = positions.map(at => @shares[at].zone_in(side.other()))
   near = Set.of(homes)
   prove every at, share in @shares {
     if group.has(share.home(side)) { positions.has(at) and near.has(share.home(side.other())) }
@@ -166,7 +166,7 @@ pub fn Census.shares_left(self, found: Subtraction) -> List<Size> {
 
   inner = Set.of(found.inner)
   @shares_in(found.side, found.outer)
-    .filter(at => not inner.has(@shares[at].home(found.side.other())))
+    .filter(at => not inner.has(@shares[at].zone_in(found.side.other())))
 }
 
 // Whether each share is in any of these remainders.

@@ -257,7 +257,15 @@ fn Census.further_findings(self, listed: [Subtraction], threshold: Int) -> List<
     }
 
     found = @remainder_of(cut)
-    for held in @shares_left(found) { is_listed[held] = true }
+    spec before = is_listed
+    for held in @shares_left(found) {
+      // The prover is slow to see for itself that no share is taken off the list.
+      invariant is_listed.size == before.size
+        and every id, was in before { is_listed[id] or not was }
+
+      is_listed[held] = true
+    }
+
     if not (is_listed[at] and is_risky(found.left, threshold)) {
       panic("a share's smallest cut isn't a risky remainder that holds it")
     }

@@ -1,7 +1,10 @@
 # Notes
 
 ## Open questions
-None.
+- Is a suggested zone's name "taken" if the zone that had it is itself merged away? It's taken only if
+  two released zones of one set would have it, which is the rule for the board's own merges.
+- A zone's name goes into the CSV files as it is, so that merges.csv reads back. A spreadsheet may run
+  one that starts with `=` as a formula. Should such a name be refused? It isn't.
 
 ## Rules that must always hold
 A remainder is what's left of any group of one set's zones, once the other set's zones whose people
@@ -14,9 +17,16 @@ all live in that group are subtracted. It's risky if it's above zero and below t
 4. The smallest group that covers each zone is always checked. There, a zone is subtracted only if all
    of its land fits, however thin the part that sticks out, and always if it does.
 5. Each point counts once in each boundary set, even on a border or a corner.
-6. Only zones of one set that share a length of border are merged. A corner isn't enough.
-7. At least two parts of each merged zone have people. Empty zones may link them.
+6. Whoever chose a merge, its parts are in one set, and are connected by lengths of border between
+   themselves. A corner isn't enough.
+7. At least two parts of each suggested merge have people. Empty zones may link them. The board's own
+   merges needn't have people.
 8. The merging ends.
+9. A release is written only if it has no small zone and no risky remainder, and it gives no count but
+   those of its zones.
+10. Each released zone has exactly the land and the people of its parts, so `check` passes the released
+    boundaries with the same counts file.
+11. A release appears whole or not at all, and replaces nothing. The program writes no other file.
 
 ## Other rules
 - A zone is flagged by itself if its own count is small.
@@ -40,4 +50,13 @@ all live in that group are subtracted. It's risky if it's above zero and below t
   are preferred, and among those, the ones whose zones have the fewest people.
 - No merge is suggested for a remainder that would keep the same people whatever was merged. One that
   only raises a count is still suggested, even if the count stays flagged.
-- The same input always gives the same report.
+- The same input always gives the same report, and the same release.
+- The merges file's columns may be in any order or case, and others are ignored. Names are matched
+  exactly, spaces included, once control characters are replaced as they are in a zone's name.
+- A merged zone may take the name of any zone that's merged away, such as one of its parts.
+- `release` refuses a suggested name that's taken with no report, even if something is still flagged.
+- The folder that holds FOLDER has to exist. A file or a link named FOLDER counts as existing.
+- The report is printed before the release is written, so nothing is released if printing it fails. If
+  only the last sync or the `Released` line fails, the exit code is 2 and the whole release stays.
+- An outline keeps every corner of its set that lies along it, even on a straight stretch, so that
+  neighbors still match. Coordinates are written as plain decimals (`1.50e1` as `15`), without heights.

@@ -1,6 +1,7 @@
 // Turns one set's polygons into borders that meet only at their ends, and refuses polygons that
 // overlap. It sweeps the corners in Point's order, so a border that runs due north counts as
 // leaning a little to the east, and "above" is always on the left of its line.
+import ./grouping
 import ./plane { Point, Segment }
 
 // A zone's position in its set.
@@ -149,6 +150,18 @@ pub fn Subdivision.of(zones: [List<Ring>]) -> Subdivision {
   }
 
   Subdivision { zone_count: zones.size, corners, borders }
+}
+
+// The same land, given the group of each zone. The borders within a group are gone.
+pub fn Subdivision.merged(self, group_of: [Zone]) -> Subdivision {
+  borders = @borders
+    .map(border => Border {
+      line: border.line,
+      below: border.below.map(zone => group_of[zone]),
+      above: border.above.map(zone => group_of[zone]),
+    })
+    .filter(border => border.below != border.above)
+  Subdivision { zone_count: grouping.group_count(group_of), corners: @corners, borders }
 }
 
 pub spec fn Border.is_between(self, pair: (Zone, Zone)) -> Bool {

@@ -1,4 +1,6 @@
+import random
 import ./shapes { box, hole, point, ring }
+import ./tilings { Tiling }
 
 fn neighbors_of(zones: [List<Ring>]) -> List<(Zone, Zone)> { Subdivision.of(zones).neighbors() }
 
@@ -82,4 +84,14 @@ test "rectangles are refused if they overlap, and are neighbors if their sides m
   }
 
   expect neighbors_of(zones) == expected.sorted()
+}
+
+test "merging zones gives the set that drawing them as one would" (seed: u64) {
+  var rng = random.new(seed)
+  tiling = Tiling.new(edit rng)
+  set = tiling.subdivision()
+  count = 1 + rng.below(set.zone_count)
+  group_of = List.filled_by(set.zone_count, zone => Zone(zone % count))
+  owners = tiling.owners.map(owner => owner.map(zone => group_of[zone]))
+  expect set.merged(group_of) == Tiling { ..tiling, owners }.subdivision()
 }

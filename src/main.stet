@@ -6,6 +6,7 @@ import ./census { Side }
 import ./counts { BadCounts, Count }
 import ./geojson { Feature }
 import ./invention
+import ./merges { BadMerges }
 import ./numerals { Numeral }
 import ./report { Named }
 import ./review { Review }
@@ -28,6 +29,7 @@ data Check {
   counts: cli.File,      // CSV with the columns x, y and count
   threshold: Threshold,  // flag counts that are above 0 and below N
   keep: List<Side>,      // merge no zones of this set, as when it's already published
+  merges: cli.File?,     // make these merges first: CSV with the columns set, zone and merged
   all: Bool,             // also list the subtractions that are safe
   name: Properties,      // name zones by this property. A second one is for the second set
 }
@@ -49,6 +51,7 @@ Check is cli.Cli {
   counts as "COUNTS"
   threshold as "-t --threshold N"
   keep as "--keep"
+  merges as "--merges FILE"
   name as "--name PROPERTY"
 }
 
@@ -80,6 +83,18 @@ fn read_counts(file: cli.File) -> List<Count> {
   counts.read_counts(text) catch e {
     reason = match e {
       BadCounts(bad) => bad.message
+      csv.ParseError(malformed) => "{malformed}"
+    }
+
+    fail BadInput { message: "{file.path()}: {reason}" }
+  }
+}
+
+fn with_merges(maps: Maps, file: cli.File, kept: [Side]) -> Maps {
+  text = io.read_text(file.path())
+  merges.apply(maps, merges.read_rows(text), kept) catch e {
+    reason = match e {
+      BadMerges(bad) => bad.message
       csv.ParseError(malformed) => "{malformed}"
     }
 
@@ -121,7 +136,8 @@ fn run_check(options: Check) -> Outcome {
   first = read_zones(options.first, options.name.first())
   second = read_zones(options.second, options.name.last())
   points = read_counts(options.counts)
-  maps = Maps.new(first, second, points.map(count => count.position.places()).max() else 0)
+  var maps = Maps.new(first, second, points.map(count => count.position.places()).max() else 0)
+  if options.merges is some(file) { maps = with_merges(maps, file, options.keep) }
   counted = maps.take_census(points)
   named = Named { census: counted, first_names: maps.first.names, second_names: maps.second.names }
 

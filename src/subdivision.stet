@@ -161,7 +161,7 @@ pub fn Subdivision.merged(self, group_of: [Zone]) -> Subdivision {
       above: border.above.map(zone => group_of[zone]),
     })
     .filter(border => border.below != border.above)
-  Subdivision { zone_count: grouping.group_count(group_of), corners: @corners, borders }
+  Subdivision { zone_count: grouping.group_count(group_of), corners: copy @corners, borders }
 }
 
 pub spec fn Border.is_between(self, pair: (Zone, Zone)) -> Bool {

@@ -6,7 +6,7 @@ import ./grouping { Grouping }
 import ./numerals { Places, Position, Scale, TooWide }
 import ./overlay { Locator, Piece }
 import ./plane { Point }
-import ./subdivision { Flaw, Ring, Subdivision }
+import ./subdivision { Flaw, Ring, Subdivision, Zone }
 
 pub table Input | title: Str {
   first         | "the first set"
@@ -20,6 +20,20 @@ pub data ZoneSet { names: List<Text>, subdivision: Subdivision }
 
 pub fn ZoneSet.unmerged(self) -> Grouping {
   Grouping.new(@subdivision.zone_count, @subdivision.neighbors())
+}
+
+pub data NameTaken { name: Text }
+
+// Makes each group one zone, in the place of its earliest part. `name_of` names those that have
+// several parts.
+pub fn ZoneSet.merged(self, groups: Grouping, name_of: fn([Zone]) -> Text) -> ZoneSet {
+  var names = Set<Text>()
+  for parts in groups.members() {
+    name = if parts.size > 1 { name_of(parts) } else { copy @names[parts[0]] }
+    if not names.add(name) { fail NameTaken { name } }
+  }
+
+  ZoneSet { names: names.keys(), subdivision: @subdivision.merged(groups.group_of) }
 }
 
 pub data Maps { scale: Scale, first: ZoneSet, second: ZoneSet }

@@ -61,6 +61,8 @@ fn Scanner.starting_at(self, point: Point) -> [Border] {
 }
 
 fn Scanner.advance_to(edit self, point: Point) {
+  if @last_asked is some(last) and point < last { panic("points have to be scanned in order") }
+  @last_asked = point
   while @corners_ahead.first() is some(corner) and corner < point {
     (low, high) = @reaching(corner)
     count = @starting_at(corner).size
@@ -71,10 +73,7 @@ fn Scanner.advance_to(edit self, point: Point) {
 }
 
 pub fn Scanner.look_around(edit self, point: Point) -> Surroundings {
-  if @last_asked is some(last) and point < last { panic("points have to be scanned in order") }
-  @last_asked = point
   @advance_to(point)
-
   (low, high) = @reaching(point)
   var spokes = @starting_at(point).map(leaving)
   for index in @open[low..high] {
@@ -87,6 +86,13 @@ pub fn Scanner.look_around(edit self, point: Point) -> Surroundings {
 
   spokes.sort_with((a, b) => a.direction.is_before(b.direction))
   :on_borders(spokes)
+}
+
+// The position in the set of the nearest border that passes below a point.
+pub fn Scanner.border_below(edit self, point: Point) -> Size? {
+  @advance_to(point)
+  (low, _) = @reaching(point)
+  @open.get(low - 1)
 }
 
 // Whether there's no zone, and no corner, from the point that was last asked about due north to

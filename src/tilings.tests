@@ -30,7 +30,8 @@ pub fn Tiling.new(edit rng: random.Rng, cells: Size = 3) -> Tiling {
   Tiling { cells, origin, rises, owners }
 }
 
-pub fn Tiling.subdivision(self) -> Subdivision {
+// Each zone's halves, counterclockwise.
+pub fn Tiling.triangles(self) -> List<List<Ring>> {
   var zones = List<List<Ring>>()
   for half, owner in @owners {
     zone = owner else continue
@@ -51,8 +52,10 @@ pub fn Tiling.subdivision(self) -> Subdivision {
     zones[zone].push(outline)
   }
 
-  Subdivision.of(zones)
+  zones
 }
+
+pub fn Tiling.subdivision(self) -> Subdivision { Subdivision.of(@triangles()) }
 
 // The coordinates are in tenths.
 pub fn Tiling.zone_at(self, tenths_x: Int, tenths_y: Int) -> Zone? {

@@ -1,14 +1,19 @@
-// Reads a boundary set from a GeoJSON FeatureCollection, which has one feature for each zone.
+// Reads and writes a boundary set as a GeoJSON FeatureCollection, with one feature for each zone.
 import json { Node }
 import printf
-import ./numerals { Numeral, Position }
+import ./numerals { Numeral, Position, Scale }
+import ./outlines { Polygon }
+import ./plane { Point }
 
 pub data Outline { corners: List<Position>, is_hole: Bool }
 pub data Feature { name: Text, outlines: List<Outline> }
 
+// `crs` is the JSON of the member of that name.
+pub data Collection { features: List<Feature>, crs: Text? }
+
 // Every zone is named by `name_property`. If that's none, a zone is named by its property "name" or
 // "id", its own id or its position.
-pub fn read_features(source: [u8], name_property: Str?) -> List<Feature> {
+pub fn read_collection(source: [u8], name_property: Str?) -> Collection {
   document = json.parse(source)
   if document.at("type").as_text() != "FeatureCollection" {
     fail document.at("type").error("must be FeatureCollection")
@@ -25,7 +30,7 @@ pub fn read_features(source: [u8], name_property: Str?) -> List<Feature> {
   }
 
   if features.is_empty() { fail document.at("features").error("has no zones") }
-  features
+  Collection { features, crs: document.root().get("crs").map(crs => crs.json()) }
 }
 
 fn name_of(feature: Node, index: Size, name_property: Str?) -> Text {
@@ -74,4 +79,32 @@ fn position(node: Node) -> Position {
 fn numeral(node: Node) -> Numeral {
   :number(text) = node.value() else fail node.error("must be a number")
   Numeral.parse(text) catch e { fail node.error("{e.message}") }
+}
+
+// A collection of features that `feature_text` wrote, each on a line of its own.
+pub fn collection_text(features: [Text], crs: Str?) -> Text {
+  member = if crs is some(value) { "\"crs\":{value}," } else { "" }
+  `{"type":"FeatureCollection",` + member + "\"features\":[\n" + features.join(",\n") + "\n]}\n"
+}
+
+pub fn feature_text(name: Str, count: Size, land: [Polygon], scale: Scale) -> Text {
+  parts = land.map(part => polygon_text(part, scale))
+  geometry = if parts is [only] {
+    `{"type":"Polygon","coordinates":` + only + "}"
+  } else {
+    `{"type":"MultiPolygon","coordinates":[` + parts.join(",") + "]}"
+  }
+
+  properties = json.object().put("name", name).put("count", count).finish()
+  `{"type":"Feature","properties":` + properties + `,"geometry":` + geometry + "}"
+}
+
+fn polygon_text(part: Polygon, scale: Scale) -> Text {
+  holes = part.holes.map(hole => ",{ring_text(hole, scale)}")
+  "[{ring_text(part.shell, scale)}{holes.join("")}]"
+}
+
+fn ring_text(corners: [Point], scale: Scale) -> Text {
+  positions = corners.map(corner => "[{scale.show(corner.x)},{scale.show(corner.y)}]")
+  "[{positions.join(",")},{positions[0]}]"
 }

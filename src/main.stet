@@ -4,7 +4,7 @@ import io
 import system
 import ./census { Side }
 import ./counts { BadCounts, Count }
-import ./geojson { Feature }
+import ./geojson { Collection }
 import ./invention
 import ./merges { BadMerges }
 import ./numerals { Numeral }
@@ -71,9 +71,9 @@ table Outcome   | exit_code: u8 {
 
 data BadInput { message: Text }
 
-fn read_zones(file: cli.File, name_property: Str?) -> List<Feature> {
+fn read_zones(file: cli.File, name_property: Str?) -> Collection {
   source = io.read(file.path())
-  geojson.read_features(source, name_property) catch e {
+  geojson.read_collection(source, name_property) catch e {
     fail BadInput { message: "{file.path()}: {e}" }
   }
 }

@@ -1,7 +1,7 @@
 // Puts the three inputs on one scale, and works out the two tables that they'd lead to.
 import ./census { Census, Residents, Side }
 import ./counts { Count }
-import ./geojson { Feature }
+import ./geojson { Collection, Feature }
 import ./grouping { Grouping }
 import ./numerals { Places, Position, Scale, TooWide }
 import ./overlay { Locator, Piece }
@@ -16,7 +16,7 @@ pub table Input | title: Str {
 
 pub data Refusal { input: Input, message: Text }
 
-pub data ZoneSet { names: List<Text>, subdivision: Subdivision }
+pub data ZoneSet { names: List<Text>, subdivision: Subdivision, crs: Text? }
 
 pub fn ZoneSet.unmerged(self) -> Grouping {
   Grouping.new(@subdivision.zone_count, @subdivision.neighbors())
@@ -33,14 +33,17 @@ pub fn ZoneSet.merged(self, groups: Grouping, name_of: fn([Zone]) -> Text) -> Zo
     if not names.add(name) { fail NameTaken { name } }
   }
 
-  ZoneSet { names: names.keys(), subdivision: @subdivision.merged(groups.group_of) }
+  ZoneSet { names: names.keys(), subdivision: @subdivision.merged(groups.group_of), crs: @crs }
 }
 
 pub data Maps { scale: Scale, first: ZoneSet, second: ZoneSet }
 
 // The scale has room for every corner, and for other numbers that have up to `places` places.
-pub fn Maps.new(first: [Feature], second: [Feature], places: Places) -> Maps {
-  scale = Scale { places: max(places, max(most_places(first), most_places(second))) }
+pub fn Maps.new(first: Collection, second: Collection, places: Places) -> Maps {
+  scale = Scale {
+    places: max(places, max(most_places(first.features), most_places(second.features))),
+  }
+
   Maps { scale, first: zone_set(:first, first, scale), second: zone_set(:second, second, scale) }
 }
 
@@ -61,9 +64,9 @@ fn point_of(input: Input, position: Position, scale: Scale) -> Point {
   scale.point(position) catch e { fail Refusal { input, message: e.message() } }
 }
 
-fn zone_set(input: Input, features: [Feature], scale: Scale) -> ZoneSet {
-  names = features.map(feature => feature.name)
-  zones = features.map(feature => feature.outlines.map(outline => Ring {
+fn zone_set(input: Input, source: Collection, scale: Scale) -> ZoneSet {
+  names = source.features.map(feature => feature.name)
+  zones = source.features.map(feature => feature.outlines.map(outline => Ring {
     corners: outline.corners.map(corner => point_of(input, corner, scale)),
     is_hole: outline.is_hole,
   }))
@@ -72,7 +75,7 @@ fn zone_set(input: Input, features: [Feature], scale: Scale) -> ZoneSet {
     fail Refusal { input, message: describe(flaw, names, scale) }
   }
 
-  ZoneSet { names, subdivision }
+  ZoneSet { names, subdivision, crs: source.crs }
 }
 
 fn describe(flaw: Flaw, names: [Text], scale: Scale) -> Text {

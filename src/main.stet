@@ -2,12 +2,13 @@ import cli
 import csv
 import io
 import system
-import ./census { Side }
+import ./census { Census, Side }
 import ./counts { BadCounts, Count }
 import ./geojson { Collection }
 import ./invention
 import ./merges { BadMerges }
 import ./numerals { Numeral }
+import ./release { Release }
 import ./report { Named }
 import ./review { Review }
 import ./survey { Maps, Refusal }
@@ -17,8 +18,9 @@ import ./survey { Maps, Refusal }
 data Options { command: Command }
 
 type Command =
-  | check(Check)    // flag risky remainders, and suggest merges
-  | invent(Invent)  // print made-up counts for a grid of points
+  | check(Check)                 // flag risky remainders, and suggest merges
+  | release(Check, Destination)  // make the merges, and write the zones and their tables
+  | invent(Invent)               // print made-up counts for a grid of points
 
 type Threshold = Int where it >= 1, "must be 1 or more"
 type Properties = List<Text> where it.size <= 2, "can only be given once for each set"
@@ -32,6 +34,10 @@ data Check {
   merges: cli.File?,     // make these merges first: CSV with the columns set, zone and merged
   all: Bool,             // also list the subtractions that are safe
   name: Properties,      // name zones by this property. A second one is for the second set
+}
+
+data Destination {
+  out: cli.File,  // the folder to create
 }
 
 data Invent {
@@ -54,6 +60,8 @@ Check is cli.Cli {
   merges as "--merges FILE"
   name as "--name PROPERTY"
 }
+
+Destination is cli.Cli { out as "--out FOLDER" }
 
 Invent is cli.Cli {
   first as "FIRST"
@@ -102,7 +110,9 @@ fn with_merges(maps: Maps, file: cli.File, kept: [Side]) -> Maps {
   }
 }
 
-fn run_check(options: Check) -> Outcome {
+data Checked { maps: Maps, counted: Census, review: Review, report: Text }
+
+fn check_files(options: Check) -> Checked {
   // Each set is read from its own file, so neither is checked against itself, or kept for the
   // other.
   claim before Maps.new(first_zones, second_zones, _) {
@@ -124,15 +134,6 @@ fn run_check(options: Check) -> Outcome {
       }
   }
 
-  claim if succeeds {
-    any Review.of(_, counted, _, _) returned review {
-      (result is :succeeded) == counted.passes(options.threshold)
-        and (result is :flagged)
-          == (review is :flagged(_, plan) and plan.census.passes(options.threshold))
-        and result is not :failed
-    }
-  }
-
   first = read_zones(options.first, options.name.first())
   second = read_zones(options.second, options.name.last())
   points = read_counts(options.counts)
@@ -144,12 +145,46 @@ fn run_check(options: Check) -> Outcome {
   var text = named.summary(points.size, options.threshold)
   if options.all { text += named.all_subtractions() }
   review = Review.of(maps, counted, options.threshold, options.keep)
-  io.write_stdout(text + named.results(review))
-  match review.verdict() {
+  text += named.results(review)
+  Checked { maps, counted, review, report: text }
+}
+
+fn run_check(options: Check) -> Outcome {
+  claim if succeeds {
+    any Review.of(_, counted, _, _) returned review {
+      (result is :succeeded) == counted.passes(options.threshold)
+        and (result is :flagged)
+          == (review is :flagged(_, plan) and plan.census.passes(options.threshold))
+        and result is not :failed
+    }
+  }
+
+  checked = check_files(options)
+  io.write_stdout(checked.report)
+  match checked.review.verdict() {
     :passes => :succeeded
     :passes_with_merges => :flagged
     :still_flagged => :still_flagged
   }
+}
+
+fn run_release(options: Check, out: cli.File) -> Outcome {
+  if io.exists(out.path()) { fail BadInput { message: "{out.path()}: already exists" } }
+
+  Checked { maps, counted, review, report: text } = check_files(options)
+  ready = Release.of(maps, counted, review) else {
+    io.write_stdout(text + "\nNothing was released.\n")
+    return :still_flagged
+  }
+
+  io.write_stdout(text)
+  ready.save(out.path()) catch e {
+    fail BadInput { message: "couldn't write {out.path()}: {e}" }
+  }
+
+  zones = report.zone_counts(ready.maps.first.names, ready.maps.second.names)
+  io.write_stdout("\nReleased {zones}.\n")
+  :succeeded
 }
 
 fn run_invent(options: Invent) -> Outcome {
@@ -187,10 +222,12 @@ fn main() -> u8 {
   options = cli.read<Options>("sliver") catch e { return cli.report(e) }
   outcome = match options.command {
     :check(check) => run_check(check)
+    :release(check, destination) => run_release(check, destination.out)
     :invent(invent) => run_invent(invent)
   } catch e {
     message = match e {
       BadInput(bad) => bad.message
+      release.BadName(bad) => bad.message
       Refusal(refusal) => "in {refusal.input.title}: {refusal.message}"
       io.Error(error) => "{error.unquoted()}"
     }

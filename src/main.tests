@@ -1,5 +1,5 @@
 // These tests run the real main on a simulated machine.
-import server/scenarios { CommandResult, run_command, write_file }
+import server/scenarios { CommandResult, main_host, read_file, run_command, write_file }
 
 // Each zone is a name and the corners of its ring.
 fn polygons(zones: [(Text, Text)]) -> Text {
@@ -596,6 +596,234 @@ test "a merges file is refused with the set or zone at fault" with scenarios {
     write_file("ours", each("", "zone,merged\n"))
     expect run_command("check first second counts -t 10 --merges ours")
       == refused("ours: the header has no column set")
+  })
+}
+
+// Birch has a sliver of West, with 3 people in it.
+fn with_county(scene: fn()) {
+  scenarios.run(main, autostart: false, () => {
+    write_file("first", boxes(["West 0 0 40 10", "Central 40 0 70 10", "East 70 0 100 10"]))
+    write_file("second", boxes(["Ash 0 0 38 10", "Birch 38 0 70 10", "Cedar 70 0 100 10"]))
+    write_file("counts", "x,y,count\n20,5,40\n39,5,3\n50,5,50\n85,5,30\n")
+    scene()
+  })
+}
+
+const county_flags = """
+  3 zones in the first set and 3 in the second, 123 people at 4 points, threshold 10
+
+  Flagged (2):
+    3 people in [first: West] minus [second: Ash] (43 - 40)
+    3 people in [second: Birch] minus [first: Central] (53 - 50)
+
+  """
+
+fn files_on_disk() -> List<Text> { main_host().edit_disk(disk => disk.files.keys().sorted()) }
+
+const released_names: List<Text> = [
+  "first.csv", "first.geojson", "merges.csv", "second.csv", "second.geojson",
+]
+
+fn released_in(folder: Str) -> List<Text> {
+  released_names.map(name => read_file("{folder}/{name}") else panic("{folder} has no {name}"))
+}
+
+test "a release has the merged zones, passes, and is made again from its merges" with scenarios {
+  with_county(() => {
+    expect run_command("release first second counts -t 10 --keep first --out out")
+      == CommandResult {
+        stdout: """
+          {county_flags}
+          Suggested merges (1):
+            [second: Ash + Birch], with 93 people
+
+          With these merges, every check passes.
+
+          Released 3 zones in the first set and 2 in the second.
+
+          """,
+      }
+
+    expect files_on_disk()
+      == ["counts", "first"] + released_names.map(name => "out/{name}") + ["second"]
+    expect read_file("out/first.csv") == "name,count\nWest,43\nCentral,50\nEast,30\n"
+    expect read_file("out/second.csv") == "name,count\nAsh + Birch,93\nCedar,30\n"
+    expect read_file("out/merges.csv")
+      == "set,zone,merged\nsecond,Ash,Ash + Birch\nsecond,Birch,Ash + Birch\n"
+
+    summary = "3 zones in the first set and 2 in the second, 123 people at 4 points, threshold 10"
+    expect run_command("check out/first.geojson out/second.geojson counts -t 10 --all")
+      == CommandResult {
+        stdout: """
+          {summary}
+
+          Subtractions (4):
+            0 people in [first: West + Central] minus [second: Ash + Birch] (93 - 93)
+            0 people in [first: East] minus [second: Cedar] (30 - 30)
+            0 people in [second: Ash + Birch] minus [first: West + Central] (93 - 93)
+            0 people in [second: Cedar] minus [first: East] (30 - 30)
+
+          Every check passes.
+
+          """,
+      }
+
+    expect run_command(
+      "release first second counts -t 10 --keep first --merges out/merges.csv --out again"
+    )
+      == CommandResult {
+        stdout: """
+          {summary}
+
+          Every check passes.
+
+          Released 3 zones in the first set and 2 in the second.
+
+          """,
+      }
+
+    expect released_in("again") == released_in("out")
+  })
+}
+
+test "a suggestion merges the board's zone further, and its hole stays a hole" with scenarios {
+  far = "50.000000000000000002"
+  scenarios.run(main, autostart: false, () => {
+    write_file("first", boxes(["West 0 0 29.25 30", "Far 29.25 0 {far} 30"]))
+    write_file("second", polygons([
+      ("North", "[0,15],[10,15],[10,20],[20,20],[20,15],[30,15],[30,30],[0,30],[0,15]"),
+      ("Town", "[10,10],[20,10],[20,20],[10,20],[10,10]"),
+      ("South", "[0,0],[30,0],[30,15],[20,15],[20,10],[10,10],[10,15],[0,15],[0,0]"),
+      ("Shore", "[30,0],[{far},0],[{far},30],[30,30],[30,0]"),
+    ]))
+    write_file(
+      "counts",
+      "x,y,count\n5,15,20\n10,15,11\n15,15,12\n20,15,14\n15,5,2\n29.5,5,4\n50.000000000000000001,15,50\n",
+    )
+    write_merges([`second,South,"Ring, outer"`, `second,North,"Ring, outer"`])
+    expect run_command("release first second counts -t 10 --keep first --merges ours --out out")
+      == CommandResult {
+        stdout: """
+          2 zones in the first set and 3 in the second, 113 people at 7 points, threshold 10
+
+          Flagged (2):
+            4 people in [first: Far] minus [second: Shore] (54 - 50)
+            4 people in [second: Ring, outer + Town] minus [first: West] (63 - 59)
+
+          Suggested merges (1):
+            [second: Ring, outer + Shore], with 90 people
+
+          With these merges, every check passes.
+
+          Released 2 zones in the first set and 2 in the second.
+
+          """,
+      }
+
+    expect read_file("out/merges.csv") == """
+      set,zone,merged
+      second,North,"Ring, outer + Shore"
+      second,South,"Ring, outer + Shore"
+      second,Shore,"Ring, outer + Shore"
+
+      """
+    expect read_file("out/second.geojson") is some(text)
+      and text.contains(
+        `"Polygon","coordinates":[[[0,0],[30,0],[FAR,0],[FAR,30],[30,30],[0,30],[0,15],[0,0]],`.replace(
+          "FAR",
+          far,
+        ) + "[[20,10],[10,10],[10,15],[10,20],[20,20],[20,15],[20,10]]]"
+      )
+    expect run_command("check out/first.geojson out/second.geojson counts -t 10 --all")
+      == CommandResult {
+        stdout: """
+          2 zones in the first set and 2 in the second, 113 people at 7 points, threshold 10
+
+          Subtractions (4):
+            36 people in [first: West] minus [second: Town] (59 - 23)
+            0 people in [first: West + Far] minus [second: Ring, outer + Shore + Town] (113 - 113)
+            36 people in [second: Ring, outer + Shore] minus [first: Far] (90 - 54)
+            0 people in [second: Ring, outer + Shore + Town] minus [first: West + Far] (113 - 113)
+
+          Every check passes.
+
+          """,
+      }
+  })
+}
+
+test "nothing is released while something is flagged" with scenarios {
+  with_county(() => {
+    expect run_command("release first second counts -t 10 --keep first --keep second --out out")
+      == CommandResult {
+        exit_code: 3,
+        stdout: """
+          {county_flags}
+          Still flagged, as no merge of neighbors was found to help (2):
+            3 people in [first: West] minus [second: Ash] (43 - 40)
+            3 people in [second: Birch] minus [first: Central] (53 - 50)
+
+          Nothing was released.
+
+          """,
+      }
+
+    expect files_on_disk() == ["counts", "first", "second"]
+  })
+}
+
+test "a folder that exists is refused, and left as it is" with scenarios {
+  options = each("", " --keep first --keep second")
+  with_county(() => {
+    write_file("published/first.csv", "name,count\nWest,41\n")
+    for out in ["published", "counts"] {
+      expect run_command("release first second counts -t 10 --out {out}{options}")
+        == refused("{out}: already exists")
+    }
+
+    expect files_on_disk() == ["counts", "first", "published/first.csv", "second"]
+    expect read_file("published/first.csv") == "name,count\nWest,41\n"
+  })
+}
+
+test "a suggested name is refused if another released zone has it" with scenarios {
+  with_county(() => {
+    zones = boxes(["Ash 0 0 38 10", "Birch 38 0 70 10", "Cedar 70 0 80 10", "Elm 80 0 100 10"])
+    write_file("second", zones.replace("Cedar", "Ash + Birch"))
+    expect run_command("release first second counts -t 10 --keep first --out out") == refused(
+      "a suggested zone's name, Ash + Birch, is taken in the second set. Give it another with --merges"
+    )
+    expect files_on_disk() == ["counts", "first", "second"]
+
+    write_merges(["second,Ash + Birch,Rest", "second,Elm,Rest"])
+    expect run_command(
+      "release first second counts -t 10 --keep first --merges ours --out out"
+    ).exit_code == 0
+    expect read_file("out/second.csv") == "name,count\nAsh + Birch,93\nRest,30\n"
+  })
+}
+
+test "each set keeps its crs, its odd names and its empty zones, and nothing else" with scenarios {
+  with_county(() => {
+    write_file(
+      "first",
+      boxes(["All 0 0 100 10"]).replace(`"features"`, `"crs":[1],"pop":3,"features"`),
+    )
+    var zones = boxes(["Ash 0 0 38 10", "Birch 38 0 40 10", "Cedar 40 0 100 10", "Sea 0 10 9 20"])
+    zones = with_properties(zones, "Ash", `"pop":40,"name":" \"A\",\n"`)
+    write_file("second", with_properties(zones, "Birch", `"pop":3`))
+    expect run_command("release first second counts -t 10 --out out").stdout
+      .ends_with("\n\nReleased 1 zone in the first set and 3 in the second.\n")
+    expect read_file("out/second.csv")
+      == "name,count\n\" \"\"A\"\",\u{fffd} + #2\",43\nCedar,80\nSea,0\n"
+    expect released_in("out").map(text => text.contains(`"crs":[1]`))
+      == [false, true, false, false, false]
+    expect not released_in("out").any(text => text.contains("pop"))
+
+    expect run_command(
+      "release first second counts -t 10 --merges out/merges.csv --out again"
+    ).exit_code == 0
+    expect released_in("again") == released_in("out")
   })
 }
 

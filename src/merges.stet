@@ -1,4 +1,4 @@
-// The board's own merges, as CSV with the columns set, zone and merged.
+// Merges as CSV with the columns set, zone and merged: the board's own, and those of a release.
 import csv
 import printf
 import ./census { Side }
@@ -97,4 +97,22 @@ fn apply_to_set(set: ZoneSet, side: Side, rows: [Row]) -> ZoneSet {
   set.merged(groups, parts => copy listed[parts[0]].merged) catch taken {
     fail BadMerges { message: "two zones of the {side} set would be named {taken.name}" }
   }
+}
+
+// The file that turns the input into these maps.
+pub fn file_for(maps: Maps) -> Text {
+  var writer = csv.Writer.for_programs(',', line_ending: :lf)
+  writer.write_row(["set", "zone", "merged"])
+  for side in Side.all {
+    set = maps.set_of(side)
+    var part_counts = List.filled(set.names.size, 0)
+    for original in set.originals { part_counts[original.zone] += 1 }
+    for original in set.originals {
+      if part_counts[original.zone] > 1 {
+        writer.write_row([side.name, original.name, set.names[original.zone]])
+      }
+    }
+  }
+
+  writer.take_text()
 }

@@ -85,8 +85,8 @@ pub fn polygons_of(set: Subdivision) -> List<List<Polygon>> {
   // For each bank that has been walked, its polygon's position among those of its zone.
   var polygon_on: List<Size?> = List.filled(next.size, none)
 
-  // The borders are in order, so each walk starts at its first corner, and the walk around a
-  // stretch of land comes before those within it.
+  // The borders are in order, so each walk starts on a border that leaves its first corner, and the
+  // walk around a stretch of land comes before those within it.
   for start in 0..next.size {
     zone = zone_on(set, start) else continue
     if polygon_on[start] is not none { continue }

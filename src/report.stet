@@ -33,10 +33,13 @@ fn section(title: Str, lines: [Text]) -> Text {
   "\n{title} ({lines.size.with_commas()}):\n" + lines.map(line => "  {line}\n").join("")
 }
 
+pub fn zone_counts(first: [Text], second: [Text]) -> Text {
+  "{first.size.with_noun("zone")} in the first set and {second.size.with_commas()} in the second"
+}
+
 pub fn Named.summary(self, point_count: Size, threshold: Int) -> Text {
-  first = @first_names.size.with_noun("zone")
   total = people(@census.table_of(:first).people.sum(count => Int(count)))
-  "{first} in the first set and {@second_names.size.with_commas()} in the second, "
+  "{zone_counts(@first_names, @second_names)}, "
     + "{total} at {point_count.with_noun("point")}, threshold {threshold.with_commas()}\n"
 }
 

@@ -16,7 +16,15 @@ pub table Input | title: Str {
 
 pub data Refusal { input: Input, message: Text }
 
-pub data ZoneSet { names: List<Text>, subdivision: Subdivision, crs: Text? }
+// A zone as its file had it, and the zone that it's now all or a part of.
+pub data Original { name: Text, zone: Zone }
+
+pub data ZoneSet {
+  names: List<Text>,
+  subdivision: Subdivision,
+  originals: List<Original>,
+  crs: Text?,
+}
 
 pub fn ZoneSet.unmerged(self) -> Grouping {
   Grouping.new(@subdivision.zone_count, @subdivision.neighbors())
@@ -33,10 +41,22 @@ pub fn ZoneSet.merged(self, groups: Grouping, name_of: fn([Zone]) -> Text) -> Zo
     if not names.add(name) { fail NameTaken { name } }
   }
 
-  ZoneSet { names: names.keys(), subdivision: @subdivision.merged(groups.group_of), crs: @crs }
+  ZoneSet {
+    names: names.keys(),
+    subdivision: @subdivision.merged(groups.group_of),
+    originals: @originals.map(original => Original {
+      ..original,
+      zone: groups.group_of[original.zone],
+    }),
+    crs: @crs,
+  }
 }
 
 pub data Maps { scale: Scale, first: ZoneSet, second: ZoneSet }
+
+pub fn Maps.set_of(self, side: Side) -> read ZoneSet {
+  if side is :first { @first } else { @second }
+}
 
 // The scale has room for every corner, and for other numbers that have up to `places` places.
 pub fn Maps.new(first: Collection, second: Collection, places: Places) -> Maps {
@@ -75,7 +95,8 @@ fn zone_set(input: Input, source: Collection, scale: Scale) -> ZoneSet {
     fail Refusal { input, message: describe(flaw, names, scale) }
   }
 
-  ZoneSet { names, subdivision, crs: source.crs }
+  originals = List.filled_by(names.size, zone => Original { name: names[zone], zone })
+  ZoneSet { names, subdivision, originals, crs: source.crs }
 }
 
 fn describe(flaw: Flaw, names: [Text], scale: Scale) -> Text {

@@ -827,6 +827,42 @@ test "each set keeps its crs, its odd names and its empty zones, and nothing els
   })
 }
 
+test "a failure to write leaves nothing, and never says Released" with scenarios {
+  fault: scenarios.DiskFault = each(:full, :error, :error_after(1), :error_after(3))
+  with_county(() => {
+    scenarios.set_disk_fault(fault)
+    result = run_command("release first second counts -t 10 --out out")
+    expect result.exit_code == 2 and result.stderr.starts_with("sliver: couldn't write out: ")
+    expect result.stdout == run_command("check first second counts -t 10").stdout
+    expect files_on_disk() == ["counts", "first", "second"]
+  })
+}
+
+test "a release that's interrupted as it's written leaves nothing" with scenarios {
+  with_county(() => {
+    scenarios.set_disk_fault(:slow(100ms))
+    running = scenarios.start_command("release first second counts -t 10 --out out")
+    scenarios.wait(150ms)
+    running.signal(each(:int, :term, :hup))
+    expect running.wait_for_exit(10s) is some(code) and code != 0
+    expect files_on_disk() == ["counts", "first", "second"]
+    expect not running.stdout().contains("Released")
+  })
+}
+
+test "a release is whole or missing after a kill, a power loss or a failing disk" with scenarios {
+  with_county(() => scenarios.check_all_or_nothing("release first second counts -t 10 --out out"))
+}
+
+test "of two releases to one folder, just one is made" with scenarios {
+  with_county(() => {
+    scenarios.check_concurrent(
+      "release first second counts -t 10 --keep first --out out",
+      "release first second counts -t 10 --keep second --out out",
+    )
+  })
+}
+
 test "invent covers the land that both sets cover, and nothing else" with scenarios {
   with_town(() => {
     write_file("isles", strips([("Ness", "-0.9", "0.1"), ("Holm", "1.4", "3")]))

@@ -1,6 +1,7 @@
 // What the public gets: the zones after every merge, with their counts.
 import csv
 import file_trees
+import sockets
 import system
 import ./census { Census, Side }
 import ./geojson
@@ -84,7 +85,11 @@ fn Release.files(self) -> List<(Text, Text)> {
 pub fn Release.save(self, folder: Path) {
   files = @files()
   options = system.TreeOptions { max_total_bytes: Size.largest(), mode: 0o666 }
-  file_trees.save_tree_with(folder, options, tree => {
-    for (name, text) in files { tree.add_file(name, fill: add => add(text)) }
+
+  // A signal would otherwise leave the unfinished files in a hidden folder beside this one.
+  _ = sockets.until_signal([:int, :term, :hup], 5s, () => {
+    file_trees.save_tree_with(folder, options, tree => {
+      for (name, text) in files { tree.add_file(name, fill: add => add(text)) }
+    })
   })
 }

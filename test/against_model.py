@@ -5,12 +5,14 @@ The two sets are drawn on one crooked lattice. Some of the second set's corners 
 or by less than a float can tell, and some of its cells are cut along the other diagonal.
 """
 import collections
+import csv
 import functools
 import itertools
 import json
 import os
 import random
 import re
+import shutil
 import subprocess
 from fractions import Fraction
 
@@ -240,13 +242,124 @@ def merge(zones, names):
         waiting.remove(beside[0])
 
 
+def run(command, paths, options):
+    arguments = [os.environ["PROGRAM"], command, *paths, "counts", "--all", *options]
+    result = subprocess.run(arguments, capture_output=True, text=True)
+    assert result.stderr == "", result.stderr
+    return result.returncode, re.sub(r"(?<=\d),(?=\d)", "", result.stdout)
+
+
 def check(rng, sets, options):
     for side, zones in zip(SIDES, sets):
         write_zones(rng, side, zones)
-    command = [os.environ["PROGRAM"], "check", *SIDES, "counts", "--all", *options]
-    run = subprocess.run(command, capture_output=True, text=True)
-    assert run.stderr == "", run.stderr
-    return run.returncode, re.sub(r"(?<=\d),(?=\d)", "", run.stdout)
+    return run("check", SIDES, options)
+
+
+def joined(zones, names):
+    """Puts the zones that are given one name together, in the place of the earliest."""
+    merged = {}
+    for name, triangles in zones.items():
+        merged.setdefault(names[name], []).extend(triangles)
+    return merged
+
+
+def board_names(rng, zones, merge_count):
+    """Each zone's name after a few merges of neighbors."""
+    names = {name: name for name in zones}
+    owners = {edge: name for name in zones for edge in outline(zones[name])}
+    pairs = [(owners[a, b], owners[b, a]) for a, b in sorted(owners) if (b, a) in owners]
+    for at, (a, b) in enumerate(rng.sample(pairs, min(merge_count, len(pairs)))):
+        merging = {names[a], names[b]}
+        names = {name: f"m{at}" if now in merging else now for name, now in names.items()}
+    return names
+
+
+def merge_rows(names_by_set):
+    return [
+        [side, name, now]
+        for side, names in zip(SIDES, names_by_set)
+        for name, now in names.items()
+        if now != name
+    ]
+
+
+def stretches(triangles):
+    """The outline of each stretch of land."""
+    found = []
+    for triangle in triangles:
+        beside = [part for part in found if any((b, a) in outline(part) for a, b in edges(triangle))]
+        found = [part for part in found if part not in beside] + [sum(beside, [triangle])]
+    return sorted(sorted(outline(part)) for part in found)
+
+
+def check_land(geometry, triangles):
+    polygons = geometry["coordinates"]
+    if geometry["type"] == "Polygon":
+        polygons = [polygons]
+    assert geometry["type"] == ("Polygon" if len(polygons) == 1 else "MultiPolygon")
+
+    outlines = []
+    for polygon in polygons:
+        rings = [[tuple(n * 10**PLACES for n in corner) for corner in ring] for ring in polygon]
+        for at, ring in enumerate(rings):
+            assert ring[0] == ring[-1] and len(set(ring)) == len(ring) - 1
+            assert (area(ring) > 0) == (at == 0)
+        outlines.append(sorted(edge for ring in rings for edge in edges(ring[:-1])))
+    assert sorted(outlines) == stretches(triangles)
+
+
+def take_release():
+    files = {}
+    for name in os.listdir("out"):
+        with open(f"out/{name}") as file:
+            files[name] = file.read()
+    shutil.rmtree("out")
+    return files
+
+
+def try_release(rng, sets, points, options):
+    """Makes some merges as the board, and compares the release with the model's zones."""
+    names_by_set = [
+        board_names(rng, zones, 0 if side in options else rng.randrange(5))
+        for side, zones in zip(SIDES, sets)
+    ]
+    rows = merge_rows(names_by_set)
+    with open("ours", "w") as file:
+        csv.writer(file).writerows([["set", "zone", "merged"], *rng.sample(rows, len(rows))])
+
+    code, report = check(rng, list(map(joined, sets, names_by_set)), options)
+    assert check(rng, sets, [*options, "--merges", "ours"]) == (code, report)
+    released = run("release", SIDES, [*options, "--merges", "ours", "--out", "out"])
+    if code == 3:
+        assert released == (3, f"{report}\nNothing was released.\n") and not os.path.exists("out")
+        return
+
+    for side, listed in re.findall(r"(?m)^  \[(\w+): (.*)\], with", report):
+        names = names_by_set[SIDES.index(side)]
+        names.update({name: listed for name in names if names[name] in listed.split(" + ")})
+    final = list(map(joined, sets, names_by_set))
+    first = f"{len(final[0])} zone{'s' * (len(final[0]) > 1)}"
+    ending = f"\nReleased {first} in the first set and {len(final[1])} in the second.\n"
+    assert released == (0, report + ending)
+    assert run("check", [f"out/{side}.geojson" for side in SIDES], options)[0] == 0
+
+    files = take_release()
+    assert len(files) == 5
+    assert list(csv.reader(files["merges.csv"].splitlines()))[1:] == merge_rows(names_by_set)
+    for side, zones in zip(SIDES, final):
+        counts = [{"name": name, "count": people_in(zones, [name], points)} for name in zones]
+        lines = [f"{zone['name']},{zone['count']}" for zone in counts]
+        assert files[f"{side}.csv"].splitlines() == ["name,count", *lines]
+        features = json.loads(files[f"{side}.geojson"], parse_float=Fraction)["features"]
+        assert [feature["properties"] for feature in features] == counts
+        for feature, triangles in zip(features, zones.values()):
+            check_land(feature["geometry"], triangles)
+            shapes.add(feature["geometry"]["type"])
+
+    with open("ours", "w") as file:
+        file.write(files["merges.csv"])
+    code, report = run("release", SIDES, [*options, "--merges", "ours", "--out", "out"])
+    assert code == 0 and "Flagged" not in report and take_release() == files
 
 
 def try_map(seed, counts):
@@ -273,6 +386,7 @@ def try_map(seed, counts):
 
     threshold = rng.choice([2, 5, 15, 30])
     options = ["-t", str(threshold), *rng.choice([[], [], ["--keep", "first"]])]
+    try_release(random.Random(seed), sets, points, options)
     code, report = check(rng, sets, options)
     members = {(side, name): [name] for side, zones in zip(SIDES, sets) for name in zones}
     assert set(read_subtractions(report, "Subtractions")) == subtractions(sets, points)
@@ -295,7 +409,7 @@ def try_map(seed, counts):
     return code
 
 
-codes, further_lines = set(), []
+codes, further_lines, shapes = set(), [], set()
 for seed in range(int(os.environ.get("MAPS", 30))):
     print("map", seed)
     codes.add(try_map(seed, [0, 1, 1, 2]))
@@ -303,3 +417,4 @@ for seed in range(int(os.environ.get("MAPS", 30))):
         codes.add(try_map(seed, [0] * 8 + [1, 1, 30, 30, 30]))  # much empty land, few small zones
 assert codes == {0, 1, 3}, f"the maps should reach every outcome, but gave only {codes}"
 assert further_lines, "some map should have a sliver that no cover shows"
+assert shapes == {"Polygon", "MultiPolygon"}, f"the releases had only {shapes}"

@@ -1,5 +1,6 @@
 #!/usr/bin/env python3
-"""Runs both commands on a large map of blocks, under tracts and under a shifted copy of itself."""
+"""Runs each command on a large map of blocks, under tracts and under a shifted copy of itself."""
+import filecmp
 import json
 import os
 import random
@@ -64,6 +65,22 @@ for options in ["-t 10", "-t 5 --keep first", "-t 2000"]:
     assert f"{people:,} people at {len(rows):,} points" in report
     assert report.endswith("With these merges, every check passes.\n")
     print(*(line for line in report.splitlines() if line.endswith("):")))
+
+# The board pairs up all of the blocks, and the suggestions merge them further.
+with open("pairs", "w") as file:
+    file.write("set,zone,merged\n")
+    for i in range(BLOCKS):
+        file.writelines(f"second,{i}/{j},{i}/{j // 2} pair\n" for j in range(BLOCKS))
+
+for at, (threshold, merges) in enumerate([(10, ""), (2000, "--merges pairs")]):
+    release = f"release tracts blocks counts -t {threshold}"
+    out, again = f"out{at}", f"again{at}"
+    assert run(f"{release} {merges} --out {out}", "report")[0] == 0
+    released = f"{out}/first.geojson {out}/second.geojson"
+    code, report = run(f"check {released} counts -t {threshold}", "report")
+    assert code == 0 and f"{people:,} people" in report
+    assert run(f"{release} --merges {out}/merges.csv --out {again}", "report")[0] == 0
+    assert len(filecmp.cmpfiles(out, again, os.listdir(out), shallow=False)[0]) == 5
 
 # No zone fits in any other here, so merging for a high threshold or a few people goes a long way.
 shift = 0.3 * BLOCK_DEGREES

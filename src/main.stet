@@ -134,6 +134,14 @@ fn check_files(options: Check) -> Checked {
       }
   }
 
+  claim if succeeds {
+    any Review.of(maps, counted, _, _) returned review {
+      identical(result.maps, maps)
+        and identical(result.counted, counted)
+        and identical(result.review, review)
+    }
+  }
+
   first = read_zones(options.first, options.name.first())
   second = read_zones(options.second, options.name.last())
   points = read_counts(options.counts)
@@ -169,6 +177,33 @@ fn run_check(options: Check) -> Outcome {
 }
 
 fn run_release(options: Check, out: cli.File) -> Outcome {
+  // What's written is safe at the threshold that was asked for, and is what was reviewed.
+  claim never uses files except [files.read, Release.save]
+  claim before Release.save(ready, _) { ready.census.passes(options.threshold) }
+  claim before Release.save(ready, _) {
+    any Review.of(_, counted, _, _) returned review {
+      if review is :flagged(_, plan) {
+        ready.census == counted.merged(plan.first.group_of, plan.second.group_of)
+      } else {
+        identical(ready.census, counted)
+      }
+    }
+  }
+
+  claim if succeeds {
+    if result is :succeeded {
+      Release.save returned _
+    } else {
+      result is :still_flagged and not Release.save called
+    }
+  }
+
+  claim if succeeds {
+    any Review.of(_, _, _, _) returned review {
+      (result is :still_flagged) == (review.verdict() is :still_flagged)
+    }
+  }
+
   if io.exists(out.path()) { fail BadInput { message: "{out.path()}: already exists" } }
 
   Checked { maps, counted, review, report: text } = check_files(options)
@@ -208,9 +243,16 @@ fn run_invent(options: Invent) -> Outcome {
 }
 
 fn main() -> u8 {
+  claim never uses files except [files.read, run_release]
   claim cli.read called
   claim after cli.read<Options>(_, _, _, _, _) returned options {
     if options.command is :check(_) { run_check called }
+  }
+
+  claim before run_release(check, _) {
+    any cli.read<Options>(_, _, _, _, _) returned options {
+      options.command is :release(given, _) and identical(given, check)
+    }
   }
 
   // These are the codes that README.md gives.
@@ -218,6 +260,9 @@ fn main() -> u8 {
   claim if run_check returned :flagged { result == 1 }
   claim if run_check returned :still_flagged { result == 3 }
   claim if run_check failed _ { result == 2 }
+  claim if run_release returned :succeeded { result == 0 }
+  claim if run_release returned :still_flagged { result == 3 }
+  claim if run_release failed _ { result == 2 }
 
   options = cli.read<Options>("sliver") catch e { return cli.report(e) }
   outcome = match options.command {

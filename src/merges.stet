@@ -41,6 +41,10 @@ fn column(reader: csv.Reader, name: Str) -> Size {
 
 // The maps as if the boundary files had held the merged zones.
 pub fn apply(maps: Maps, rows: [Row], kept: [Side]) -> Maps {
+  claim if succeeds {
+    every side in kept { result.set_of(side) == maps.set_of(side) }
+  }
+
   if rows.first_where(row => kept.has(row.side)) is some(row) {
     fail refusal(row.line, "merged zone {row.merged} is in the {row.side} set, which is kept")
   }
@@ -71,6 +75,8 @@ fn rows_by_zone(set: ZoneSet, side: Side, rows: [Row]) -> Map<Zone, Row> {
 }
 
 fn apply_to_set(set: ZoneSet, side: Side, rows: [Row]) -> ZoneSet {
+  claim if succeeds and not rows.any(row => row.side == side) { result == set }
+
   listed = rows_by_zone(set, side, rows)
   if listed.is_empty() { return set }
 

@@ -3,7 +3,7 @@ import csv
 import file_trees
 import sockets
 import system
-import ./census { Census, Side }
+import ./census { Census, Side, living_in }
 import ./geojson
 import ./merges
 import ./outlines
@@ -17,6 +17,21 @@ pub data BadName { message: Text }
 
 // Makes the merges that a review of these maps suggests. It's none if something is still flagged.
 pub fn Release.of(take maps: Maps, take counted: Census, review: Review) -> Release? {
+  proved require review.merges_within(maps)
+  claim if succeeds { (result is none) == (review.verdict() is :still_flagged) }
+
+  // The land and the people are gathered into the same groups.
+  claim if succeeds and result is some(ready) {
+    if review is :flagged(_, plan) {
+      identical(ready.census, plan.census) and every side: Side {
+        ready.maps.set_of(side).subdivision
+          == (old maps).set_of(side).subdivision.merged(plan.groups(side).group_of)
+      }
+    } else {
+      identical(ready.census, old counted) and ready.maps == old maps
+    }
+  }
+
   :flagged(_, plan) = review else return Release { maps, census: counted }
   merged = Maps {
     scale: maps.scale,
@@ -29,6 +44,8 @@ pub fn Release.of(take maps: Maps, take counted: Census, review: Review) -> Rele
 }
 
 fn with_suggestions(maps: Maps, plan: Plan, side: Side) -> ZoneSet {
+  proved require plan.groups(side).borders == maps.set_of(side).subdivision.neighbors()
+
   set = maps.set_of(side)
   set.merged(
     plan.groups(side),
@@ -45,6 +62,12 @@ fn with_suggestions(maps: Maps, plan: Plan, side: Side) -> ZoneSet {
 data Entry { name: Text, count: Size }
 
 fn Release.entries(self, side: Side) -> List<Entry> {
+  claim result.size == @census.table_of(side).people.size
+  claim every zone, entry in result {
+    entry.name == @maps.set_of(side).names[zone]
+      and entry.count == living_in(@census.residents, side, zone)
+  }
+
   names = @maps.set_of(side).names
   people = @census.table_of(side).people
   if names.size != people.size { panic("the map and the table have different zones") }

@@ -19,6 +19,16 @@ pub fn Review.verdict(self) -> Verdict {
   }
 }
 
+// Whether any merges that it suggests are across the borders of these maps.
+pub spec fn Review.merges_within(self, maps: Maps) -> Bool {
+  if self is :flagged(_, plan) {
+    plan.first.borders == maps.first.subdivision.neighbors()
+      and plan.second.borders == maps.second.subdivision.neighbors()
+  } else {
+    true
+  }
+}
+
 // No zone of a `kept` set is merged.
 pub fn Review.of(maps: Maps, counted: Census, threshold: Int, kept: [Side]) -> Review {
   claim (result.verdict() is :passes) == counted.passes(threshold)
@@ -33,11 +43,7 @@ pub fn Review.of(maps: Maps, counted: Census, threshold: Int, kept: [Side]) -> R
   }
 
   // Each set is merged across its own borders, and a kept set not at all.
-  claim if result is :flagged(_, plan) {
-    plan.first.borders == maps.first.subdivision.neighbors()
-      and plan.second.borders == maps.second.subdivision.neighbors()
-  }
-
+  claim result.merges_within(maps)
   claim if result is :flagged(_, plan) {
     every side in kept {
       every zone, group in plan.groups(side).group_of { group == zone }

@@ -1,6 +1,7 @@
 // Turns one set's polygons into borders that meet only at their ends, and refuses polygons that
 // overlap. It sweeps the corners in Point's order, so a border that runs due north counts as
 // leaning a little to the east, and "above" is always on the left of its line.
+import ./census { joins }
 import ./grouping
 import ./plane { Point, Segment }
 
@@ -152,8 +153,22 @@ pub fn Subdivision.of(zones: [List<Ring>]) -> Subdivision {
   Subdivision { zone_count: zones.size, corners, borders }
 }
 
+// Whether a border has the same line as another, with the groups of that one's zones beside it.
+pub spec fn Border.is_from(self, original: Border, group_of: [Zone]) -> Bool {
+  @line == original.line
+    and joins(original.below, @below, group_of)
+    and joins(original.above, @above, group_of)
+}
+
 // The same land, given the group of each zone. The borders within a group are gone.
 pub fn Subdivision.merged(self, group_of: [Zone]) -> Subdivision {
+  claim result.zone_count == grouping.group_count(group_of)
+  claim every border: Border {
+    result.borders.has(border)
+      == (border.below != border.above
+        and any original in @borders { border.is_from(original, group_of) })
+  }
+
   borders = @borders
     .map(border => Border {
       line: border.line,

@@ -35,6 +35,13 @@ pub data NameTaken { name: Text }
 // Makes each group one zone, in the place of its earliest part. `name_of` names those that have
 // several parts.
 pub fn ZoneSet.merged(self, groups: Grouping, name_of: fn([Zone]) -> Text) -> ZoneSet {
+  // By the claims of Grouping, each group is then connected by its own lengths of border.
+  proved require groups.borders == @subdivision.neighbors()
+  claim if succeeds { result.subdivision == @subdivision.merged(groups.group_of) }
+  claim if succeeds {
+    every at, name in result.names { not result.names[..at].has(name) }
+  }
+
   var names = Set<Text>()
   for parts in groups.members() {
     name = if parts.size > 1 { name_of(parts) } else { copy @names[parts[0]] }

@@ -180,6 +180,10 @@ fn run_release(options: Check, out: cli.File) -> Outcome {
   // What's written is safe at the threshold that was asked for, and is what was reviewed.
   claim never uses files except [files.read, Release.save]
   claim before Release.save(ready, _) { ready.census.passes(options.threshold) }
+  claim before Release.of(released, _, _) {
+    any Review.of(reviewed, _, _, _) returned _ { identical(released, reviewed) }
+  }
+
   claim before Release.save(ready, _) {
     any Review.of(_, counted, _, _) returned review {
       if review is :flagged(_, plan) {
@@ -247,6 +251,10 @@ fn main() -> u8 {
   claim cli.read called
   claim after cli.read<Options>(_, _, _, _, _) returned options {
     if options.command is :check(_) { run_check called }
+  }
+
+  claim after cli.read<Options>(_, _, _, _, _) returned options {
+    if options.command is :release(_, _) { run_release called }
   }
 
   claim before run_release(check, _) {

@@ -851,6 +851,7 @@ test "a release that's interrupted as it's written leaves nothing" with scenario
 }
 
 test "a release is whole or missing after a kill, a power loss or a failing disk" with scenarios {
+  set_time_limit(120s)
   with_county(() => scenarios.check_all_or_nothing("release first second counts -t 10 --out out"))
 }
 

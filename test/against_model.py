@@ -287,7 +287,8 @@ def stretches(triangles):
     """The outline of each stretch of land."""
     found = []
     for triangle in triangles:
-        beside = [part for part in found if any((b, a) in outline(part) for a, b in edges(triangle))]
+        facing = {(b, a) for a, b in edges(triangle)}
+        beside = [part for part in found if facing & outline(part)]
         found = [part for part in found if part not in beside] + [sum(beside, [triangle])]
     return sorted(sorted(outline(part)) for part in found)
 

@@ -79,7 +79,7 @@ for path, counts in itertools.product(["wide", "narrow"], ["full", "patchy", "ba
         result = run_within(even_check, f"check {path} blocks {counts} -t 10 --keep {kept}")
         assert result.returncode == (3 if (path, counts, kept) in has_tiny_zones else 1)
 
-# The large zone's outline has a hole for each town. A release also has to trace and write the zones.
+# The large zone's outline has a hole for each town. A release has more to do than a check.
 assert run_within(2 * even_check, "release wide blocks full -t 2 --out out").returncode == 0
 with open("out/first.geojson") as file:
     assert len(json.load(file)["features"][0]["geometry"]["coordinates"]) == 1 + len(towns)

@@ -2,7 +2,8 @@
 
 Two harmless census tables can expose a few households when a zone of one nearly matches a group of
 zones in the other. `sliver` works out exactly which zones fit inside which, subtracts their counts,
-flags the small remainders, and suggests neighboring zones to merge until none is left.
+flags the small remainders, and suggests neighboring zones to merge until none is left. It can then
+write the merged zones and their tables for the public.
 
 ## Running it
 
@@ -26,11 +27,32 @@ The report gives the very counts that are at risk, so it's as confidential as th
 |-|-|
 | `-t N`, `--threshold N` | Flag counts that are above 0 and below N. It's required. |
 | `--keep first`, `--keep second` | Merge no zones of that set. Use it if the set's table is already published. With both, nothing is merged. |
+| `--merges FILE` | Make the board's own merges first. The report is as if the boundary files had held those zones. |
 | `--all` | List the subtraction of every cover, safe or not, to show which zones fit inside which. |
 | `--name PROPERTY` | Name zones by this property. If it's given twice, the second is for the second set. |
 
 It exits with 0 if every check passes, 1 if they pass only with the merges, 3 if something is still
 flagged after them, and 2 if the input can't be used.
+
+`release` takes the same options and prints the same report. It makes the board's merges and then the
+suggested ones, which are named by their parts, as in `Ash + Cedar`.
+
+    $ tmp/main release example/wards.geojson example/districts.geojson example/counts.csv -t 10 --out tmp/public
+    ...
+    Released 3 zones in the first set and 4 in the second.
+
+If every check then passes, it creates the folder and exits with 0. If something is still flagged, it
+says `Nothing was released.` and exits with 3. It exits with 2 if the folder exists, a suggested name
+is taken, the input can't be used or writing fails.
+
+| File | |
+|-|-|
+| first.csv, second.csv | The `name` and `count` of every zone, in order. |
+| first.geojson, second.geojson | The outline of each zone, with only those two properties, and the input's `crs`. |
+| merges.csv | Each original zone that was merged. Given as `--merges`, it makes the same five files. |
+
+The folder appears whole or not at all. Only `kill -9`, a crash or a disk that refuses the cleanup can
+leave unfinished files, in a private folder `.partial-tree-of-NAME` beside it, which the next try removes.
 
 With no real counts to hand, `invent` makes some up, from 0 to `--most` at each grid point that's in
 both sets. The same `--seed` gives the same counts.
@@ -44,6 +66,10 @@ both sets. The same `--seed` gives the same counts.
   Zones may have holes and gaps between them, but those of one set mustn't overlap.
 - **The counts** are CSV with the columns `x`, `y` and `count`. A point that has people must be in
   both sets.
+- **The board's merges** are CSV with the columns `set` (`first` or `second`), `zone` and `merged`. Rows
+  with the same `set` and `merged` make one zone of that name, in the place of its earliest part. It
+  needs two parts or more, connected by lengths of border, in a set that isn't kept. They needn't have
+  people. No zone may be listed twice, and no two zones of a set may be left with one name.
 - **Coordinates** are exact decimals on a plane, in the same system in all three files. Nothing is
   rounded or snapped, so a zone that sticks out by a hair isn't inside. It's still subtracted if
   nobody lives in that part.
@@ -71,9 +97,10 @@ for someone who knows just which land is empty.
 - Estimates. If people live on both sides of a mismatch, subtracting gives the difference between two
   counts, or a bound on one, and that isn't flagged however small it is.
 - Learning that nobody lives somewhere, since a count of 0 isn't flagged.
+- Guessing from a release's merges that a part, or a sliver beside it, has few people.
 - Anything about other counts than those given, such as real ones after a check of invented ones.
 
-Merges are suggested until nothing is flagged or no merge helps. Each merged zone has at least two
+Merges are suggested until nothing is flagged or no merge helps. Each suggestion has at least two
 parts with people, which empty zones may link. A sliver that gaps cut off stays flagged. The merges are
 chosen greedily, and needn't be the fewest.
 
@@ -81,7 +108,8 @@ chosen greedily, and needn't be the fewest.
 
 The proofs start from the options and files as they've been read, and take the geometry's answers as given:
 which zones overlap, which border lies between which zones, and which zone a point is in. They stop
-at the results, before those are put into words.
+at the results, before those are put into words or files. The board's merges are made before the points
+are placed, so a zone below may be one of those.
 
 - Bringing a coordinate to the common scale rounds nothing, and which side of a line a point is on
   is decided exactly.
@@ -95,13 +123,21 @@ at the results, before those are put into words.
 - Everyone in a risky remainder, of any group, is in the remainder of a flagged line.
 - Every check passes just if no zone is small and no group has a risky remainder. That holds even if
   only some of the zones that fit are subtracted.
-- After merges, the same people are counted, each in the zone that theirs has joined. Merged zones
+- After suggested merges, the same people are counted, each in the zone that theirs has joined. Merged zones
   overlap, or stick out, just where their parts did. So the four points above hold for them too.
 - The suggested merges are just those that were recounted and checked, each with its right count.
   Each is connected by borders between its own zones, and a kept set has none.
 - If `check` gets to the end of its report, it exits with 0 just if every check passes, with 1 just
   if they pass only after the merges, and otherwise with 3. If it refuses the input, or writing the
   report fails, it exits with 2.
+- Whoever chose a merge, its parts are connected by borders between themselves. Merging erases just the
+  borders within a merged zone, moves none, and leaves no two zones of a set with one name. The board's
+  merges don't change a kept set.
+- `release` writes only zones that pass at the threshold that was given. They're the zones that were
+  checked, with the suggested merges made, and each one's count is the people who live in it.
+- `release` exits with 0 only after its folder is saved. If it gets to its end with something still
+  flagged, it has written no file and exits with 3. If it fails, it exits with 2. No other command
+  writes a file.
 - The merging ends. It stops at the first round that merges nothing.
 
 ## What's checked as it runs
@@ -121,12 +157,18 @@ at the results, before those are put into words.
   compared with models that try every group.
 - That the merging succeeds on connected maps of the same land, unless their total or a zone of the
   kept set is too small. It's tried on generated rows and grids of cells. So are the rules that each
-  merged zone has two parts with people, and that whoever stays flagged would after any merges.
+  suggestion has two parts with people, and that whoever stays flagged would after any merges.
+- That the board's merges are the ones in its file, and give the report that redrawn files would.
+- The five files: tracing the outlines, pairing each with its name and count, that nothing else is in
+  them, that `check` passes them, and that merges.csv makes them again. test/against_model.py compares
+  them with its own merged triangles.
+- That a release is whole or missing after a kill, a power loss, a failing disk or a second run at the
+  same time, on a simulated machine.
 - Reading the options and the files, handing each set's polygons to the geometry, and that good input
   is accepted and bad input refused.
 - Wording the report, with its names, numbers and closing sentence, and `invent`.
 - Size and speed: test/large_map.py runs 40,000 zones and 640,000 points. A check of 250,000 zones
-  and 4 million points took about 7 seconds and 700 MB. test/uneven_maps.py times one zone around
-  thousands of towns, and islands that are far apart. test/redrawn_wards.py times hundreds of
-  slivers between districts, at thresholds of 10 and 1,000. With 230,000 wards those took 8 seconds,
-  or 26 where each line names tens of thousands of zones.
+  and 4 million points took 7 to 9 seconds and 700 MB, and a release 1 or 2 seconds more.
+  test/uneven_maps.py times one zone around thousands of towns, and islands that are far apart.
+  test/redrawn_wards.py times hundreds of slivers between districts, at thresholds of 10 and 1,000.
+  With 230,000 wards those took 8 seconds, or 26 where each line names tens of thousands of zones.

@@ -12,6 +12,10 @@ code=0
 sed -n '/^    3 zones/,/every check passes/s/^    //p' "$project/README.md" > shown
 grep . report | diff shown -
 
+"$PROGRAM" release "$wards" "$districts" "$project/example/counts.csv" -t 10 --out public > report
+grep -qxF "    $(tail -n 1 report)" "$project/README.md"
+"$PROGRAM" check public/first.geojson public/second.geojson "$project/example/counts.csv" -t 10
+
 "$PROGRAM" invent "$wards" "$districts" --spacing 4 --most 2 > made-up.csv
 code=0
 "$PROGRAM" check "$wards" "$districts" made-up.csv -t 20 --keep second > report || code=$?

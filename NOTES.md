@@ -1,10 +1,10 @@
 # Notes
 
 ## Open questions
-- Is a suggested zone's name "taken" if the zone that had it is itself merged away? It's taken only if
-  two released zones of one set would have it, which is the rule for the board's own merges.
-- A zone's name goes into the CSV files as it is, so that merges.csv reads back. A spreadsheet may run
-  one that starts with `=` as a formula. Should such a name be refused? It isn't.
+- What if rounding by `--decimals` would put people in another zone, or in none? The ticket doesn't say,
+  and rule 10 forbids it. So the release is refused, even if the counts would come out the same.
+- May rounding drop an empty islet or a hole that shrinks to nothing? It doesn't. `check` refuses a ring
+  with no area, so the release is refused.
 
 ## Rules that must always hold
 A remainder is what's left of any group of one set's zones, once the other set's zones whose people
@@ -25,8 +25,11 @@ all live in that group are subtracted. It's risky if it's above zero and below t
 9. A release is written only if it has no small zone and no risky remainder, and it gives no count but
    those of its zones.
 10. Each released zone has exactly the land and the people of its parts, so `check` passes the released
-    boundaries with the same counts file.
+    boundaries with the same counts file. `--decimals` rounds the land's corners, but never changes
+    which zones anyone counts in.
 11. A release appears whole or not at all, and replaces nothing. The program writes no other file.
+12. With `--decimals N`, every released coordinate is one of the input's, rounded to N places. Without
+    it, nothing is rounded.
 
 ## Other rules
 - A zone is flagged by itself if its own count is small.
@@ -60,3 +63,7 @@ all live in that group are subtracted. It's risky if it's above zero and below t
   only the last sync or the `Released` line fails, the exit code is 2 and the whole release stays.
 - An outline keeps every corner of its set that lies along it, even on a straight stretch, so that
   neighbors still match. Coordinates are written as plain decimals (`1.50e1` as `15`), without heights.
+- Rounded outlines are held to the rules for the input's zones, and the 37 digits. A refusal to round
+  prints no report. If something is still flagged, nothing is rounded and the exit code is 3.
+- Rounded land is outlined afresh, so that no ring passes through a point twice. A spike that's left
+  with no width is dropped, and land that's pinched apart becomes separate polygons of its zone.

@@ -3,7 +3,7 @@ import ./plane { Coordinate, Point, max_digits }
 
 pub type Places = Int where 0 <= it <= max_digits
 
-// The number `units` / 10^`places`, with as few places as it can have.
+// The number `units` / 10^`places`.
 pub data Numeral { units: Coordinate, places: Places }
 
 pub table Misread | message: Literal {
@@ -24,7 +24,7 @@ fn times_power_of_ten(units: Coordinate, exponent: Size) -> Coordinate? {
   product
 }
 
-// Reads a decimal such as -12.5 or 1.25e-3.
+// Reads a decimal such as -12.5 or 1.25e-3, and gives it as few places as it can have.
 pub fn Numeral.parse(text: Str) -> Numeral {
   (mantissa, exponent_text) = text.cut(if text.has('E') { 'E' } else { 'e' })
   exponent = (exponent_text else "0").to_int() else fail Misread.not_a_number
@@ -83,6 +83,16 @@ pub fn Scale.point(self, position: Position) -> Point {
   claim if succeeds { @is_at(result, position) }
 
   Point { x: @coordinate(position.x), y: @coordinate(position.y) }
+}
+
+// The nearest number that has at most this many places. An exact half goes away from zero.
+pub fn Scale.rounded(self, coordinate: Coordinate, places: Places) -> Numeral {
+  if places >= @places { return Numeral { units: coordinate, places: @places } }
+
+  // A step of 10^37 isn't a Coordinate, but half of it is.
+  half_step = times_power_of_ten(5, @places - places - 1) else panic("a scale has too many places")
+  steps = (coordinate.abs() + half_step) / (2 * half_step)
+  Numeral { units: if coordinate < 0 { -steps } else { steps }, places }
 }
 
 pub fn Scale.show(self, coordinate: Coordinate) -> Text {

@@ -28,3 +28,26 @@ test "a coordinate reads back as it's shown" (coordinate: Coordinate, scale: Sca
 test "any text is read or refused" (text: Text) {
   _ = Numeral.parse(text) catch _ { return }
 }
+
+fn rounded(text: Str, places: Places) -> Text {
+  number = Numeral.parse(text)
+  nearest = Scale { places: number.places }.rounded(number.units, places)
+  Scale { places: nearest.places }.show(nearest.units)
+}
+
+test "a number goes to the nearest, and an exact half away from zero" {
+  expect rounded("10.005", 2) == "10.01"
+  expect rounded("-10.5", 0) == "-11"
+  expect rounded("2.5", 0) == "3"
+  expect rounded("10.00499999999999999999999", 2) == "10"
+  expect rounded("-122.41941550000001", 6) == "-122.419416"
+  expect rounded("99.996", 2) == "100"
+  expect rounded("-0.4", 0) == "0"
+  expect rounded("1.25", each(2, 15)) == "1.25"
+}
+
+test "the longest numbers can be rounded" {
+  expect rounded("-0." + "9".repeat(37), each(0, 15)) == "-1"
+  expect rounded("9".repeat(36) + ".5", 0) == "1" + "0".repeat(36)
+  expect rounded("9".repeat(37), 15) == "9".repeat(37)
+}

@@ -164,6 +164,16 @@ fn Maps.grid_of(self, counts: [Count]) -> List<GridPoint> {
   grid
 }
 
+// Each line that has people, with the zones that they count in, in the order of their points.
+pub fn Maps.homes_of(self, counts: [Count]) -> List<(Size, Piece)> {
+  var locator = Locator.new(@first.subdivision, @second.subdivision), homes = List<(Size, Piece)>()
+  for at in @grid_of(counts) {
+    if at.people > 0 { homes.push((at.line, locator.home_of(at.point))) }
+  }
+
+  homes
+}
+
 pub fn Maps.take_census(self, counts: [Count]) -> Census {
   // The people of each line are residents once, and nobody else is.
   claim if succeeds {

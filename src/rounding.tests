@@ -1,0 +1,105 @@
+import ./counts
+
+// Each zone is the rings of a Polygon, and is named A, B and so on.
+fn zones(polygons: [Text]) -> Collection {
+  features = List.filled_by(polygons.size, at => {
+    `{"id":"NAME","geometry":{"type":"Polygon","coordinates":[RINGS]}}`
+      .replace("NAME", "ABC"[at..at + 1])
+      .replace("RINGS", polygons[at])
+  })
+
+  geojson.read_collection(
+    `{"type":"FeatureCollection","features":[` + features.join(",") + "]}",
+    none,
+  )
+}
+
+const county = "[[-50,-50],[50,-50],[50,50],[-50,50]]"
+
+// The coordinates of each zone of the first set once it's rounded to whole numbers, or the reason
+// that it can't be.
+fn outcome(first: [Text], rows: Str = "0,0,0", second: Str = county) -> List<Text> {
+  points = counts.read_counts("x,y,count\n{rows}")
+  places = points.map(count => count.position.places()).max() else 0
+  maps = rounded(Maps.new(zones(first), zones([second]), places), 0, points) catch BadRounding(e) {
+    return [e.message]
+  }
+
+  outlines.polygons_of(maps.first.subdivision).map(land => {
+    (_, coordinates) = geojson.feature_text("", 0, land, maps.scale).cut_text(`"coordinates":`)
+    "{(coordinates else panic("a feature has no coordinates")).trim_suffix("}}")}"
+  })
+}
+
+test "corners that become one point are written once, even the last and the first" {
+  expect outcome(["[[0.1,0.1],[4.6,0],[5.2,0.3],[5,5],[0.2,0.4]]"])
+    == ["[[[0,0],[5,0],[5,5],[0,0]]]"]
+}
+
+test "neighbors still match where one had a corner on the other's side" {
+  expect outcome(["[[0,0],[9,3],[0,3]]", "[[4.5,1.5],[6,0],[9,3]]"])
+    == ["[[[0,0],[5,2],[9,3],[0,3],[0,0]]]", "[[[5,2],[6,0],[9,3],[5,2]]]"]
+}
+
+test "no ring is left passing through a point twice" {
+  spiked = "[[0,0],[4,0],[4,1.9],[9,2],[4,2.1],[4,4],[0,4]]"
+  expect outcome([spiked]) == ["[[[0,0],[4,0],[4,2],[4,4],[0,4],[0,0]]]"]
+
+  waisted = "[[0,0],[4,0],[2.1,2],[4,4],[0,4],[1.9,2]]"
+  expect outcome([waisted]) == ["[[[[0,0],[4,0],[2,2],[0,0]]],[[[0,4],[2,2],[4,4],[0,4]]]]"]
+}
+
+test "a thin zone that's turned over still runs counterclockwise" {
+  expect outcome(["[[0,0],[4,0.45],[9,0.6]]"]) == ["[[[0,0],[4,0],[9,1],[0,0]]]"]
+}
+
+test "a zone or a hole that shrinks to nothing is refused, though nobody lives there" {
+  flat = "in the first set, zone B has a ring that crosses itself or has no area"
+  for second in [
+    "[[1,1],[1.2,1],[1,1.2]]",
+    "[[1,1],[9,1],[9,1.2],[1,1.2]]",
+    "[[1,1],[9,1],[9,9],[1,9]],[[4,4],[4.2,4],[4,4.2]]",
+  ] {
+    expect outcome(["[[-9,0],[-1,0],[-1,9]]", second]) == [flat]
+  }
+
+  expect outcome(["[[0,0],[9,0],[9,9],[0,9]],[[0.1,0.1],[8.9,0.1],[8.9,8.9],[0.1,8.9]]"])
+    == ["in the first set, zone A has no area"]
+}
+
+test "zones that would overlap or cross themselves are refused" {
+  expect outcome(["[[0,0],[9,3],[0,3]]", "[[4.4,0],[9,0],[4.8,1.55]]"])
+    == ["in the first set, zones A and B overlap, near (4, 0)"]
+  expect outcome(["[[0,0],[9,0],[9,3]],[[4,1],[7,1],[4.8,1.55]]"])
+    == ["in the first set, zone A crosses itself, covers itself or has a stray hole, near (4, 1)"]
+}
+
+const halves: List<Text> = [
+  "[[0,0],[4.6,0],[4.6,9.4],[0,9.4]]", "[[4.6,0],[9,0],[9,9.4],[4.6,9.4]]",
+]
+
+test "nobody may change zones, or be left outside" {
+  expect outcome(halves, "1,1,20\n" + each("4.8,1,1", "4.6,1,1", "8,9.2,1"))
+    == ["in the first set, zone B would lose the people on line 3 of the counts"]
+  expect outcome([county], "1,9.2,1", second: halves[0])
+    == ["in the second set, zone A would lose the people on line 2 of the counts"]
+}
+
+test "a border may pass over empty points, and come to rest on people who stay in their zone" {
+  expect outcome(halves, "4.8,1,0\n8,9.2,0\n5,1,7\n4.59,1,7\n1,9,7")
+    == ["[[[0,0],[5,0],[5,9],[0,9],[0,0]]]", "[[[5,0],[9,0],[9,9],[5,9],[5,0]]]"]
+}
+
+test "people may not trade places, though the counts would stay the same" {
+  slanted: List<Text> = ["[[0,0],[4.6,0],[4.4,9],[0,9]]", "[[4.6,0],[9,0],[9,9],[4.4,9]]"]
+  expect outcome(slanted, "4.8,0.1,5\n4.2,8.9,5")
+    == ["in the first set, zone A would lose the people on line 3 of the counts"]
+}
+
+test "a corner may round up to 38 digits only if the counts don't need its places" {
+  wide: List<Text> = ["[[1e-35,0],[99.5,0],[0,9]]"]
+  expect outcome(wide, "1,1,5") == ["[[[0,0],[100,0],[0,9],[0,0]]]"]
+  expect outcome(wide, "1,1e-35,5") == [
+    "in the first set, 100 needs more than 37 digits beside another coordinate's 35 decimal places",
+  ]
+}

@@ -11,6 +11,7 @@ import ./numerals { Numeral }
 import ./release { Release }
 import ./report { Named }
 import ./review { Review }
+import ./rounding { Decimals }
 import ./survey { Maps, Refusal }
 
 // Finds small populations that could be exposed by subtracting counts published for two sets of
@@ -37,7 +38,8 @@ data Check {
 }
 
 data Destination {
-  out: cli.File,  // the folder to create
+  out: cli.File,        // the folder to create
+  decimals: Decimals?,  // round the released coordinates to N decimal places
 }
 
 data Invent {
@@ -61,7 +63,7 @@ Check is cli.Cli {
   name as "--name PROPERTY"
 }
 
-Destination is cli.Cli { out as "--out FOLDER" }
+Destination is cli.Cli { out as "--out FOLDER", decimals as "--decimals N" }
 
 Invent is cli.Cli {
   first as "FIRST"
@@ -110,7 +112,7 @@ fn with_merges(maps: Maps, file: cli.File, kept: [Side]) -> Maps {
   }
 }
 
-data Checked { maps: Maps, counted: Census, review: Review, report: Text }
+data Checked { maps: Maps, points: List<Count>, counted: Census, review: Review, report: Text }
 
 fn check_files(options: Check) -> Checked {
   // Each set is read from its own file, so neither is checked against itself, or kept for the
@@ -154,7 +156,7 @@ fn check_files(options: Check) -> Checked {
   if options.all { text += named.all_subtractions() }
   review = Review.of(maps, counted, options.threshold, options.keep)
   text += named.results(review)
-  Checked { maps, counted, review, report: text }
+  Checked { maps, points, counted, review, report: text }
 }
 
 fn run_check(options: Check) -> Outcome {
@@ -176,7 +178,7 @@ fn run_check(options: Check) -> Outcome {
   }
 }
 
-fn run_release(options: Check, out: cli.File) -> Outcome {
+fn run_release(options: Check, out: cli.File, decimals: Decimals?) -> Outcome {
   // What's written is safe at the threshold that was asked for, and is what was reviewed.
   claim never uses files except [files.read, Release.save]
   claim before Release.save(ready, _) { ready.census.passes(options.threshold) }
@@ -210,10 +212,16 @@ fn run_release(options: Check, out: cli.File) -> Outcome {
 
   if io.exists(out.path()) { fail BadInput { message: "{out.path()}: already exists" } }
 
-  Checked { maps, counted, review, report: text } = check_files(options)
-  ready = Release.of(maps, counted, review) else {
+  Checked { maps, points, counted, review, report: text } = check_files(options)
+  var ready = Release.of(maps, counted, review) else {
     io.write_stdout(text + "\nNothing was released.\n")
     return :still_flagged
+  }
+
+  if decimals is some(places) {
+    ready.round(places, points) catch rounding.BadRounding(bad) {
+      fail BadInput { message: "can't round to --decimals {places}: {bad.message}" }
+    }
   }
 
   io.write_stdout(text)
@@ -257,7 +265,7 @@ fn main() -> u8 {
     if options.command is :release(_, _) { run_release called }
   }
 
-  claim before run_release(check, _) {
+  claim before run_release(check, _, _) {
     any cli.read<Options>(_, _, _, _, _) returned options {
       options.command is :release(given, _) and identical(given, check)
     }
@@ -275,7 +283,7 @@ fn main() -> u8 {
   options = cli.read<Options>("sliver") catch e { return cli.report(e) }
   outcome = match options.command {
     :check(check) => run_check(check)
-    :release(check, destination) => run_release(check, destination.out)
+    :release(check, destination) => run_release(check, destination.out, destination.decimals)
     :invent(invent) => run_invent(invent)
   } catch e {
     message = match e {

@@ -4,11 +4,13 @@ import file_trees
 import sockets
 import system
 import ./census { Census, Side, living_in }
+import ./counts { Count }
 import ./geojson
 import ./merges
 import ./outlines
 import ./planner { Plan }
 import ./review { Review }
+import ./rounding { Decimals }
 import ./survey { Maps, ZoneSet }
 
 pub type Release { pub readonly maps: Maps, pub readonly census: Census }
@@ -56,6 +58,11 @@ fn with_suggestions(maps: Maps, plan: Plan, side: Side) -> ZoneSet {
         + "Give it another with --merges",
     }
   }
+}
+
+// `counts` are those that the census was taken from.
+pub fn Release.round(edit self, decimals: Decimals, counts: [Count]) {
+  @maps = rounding.rounded(@maps, decimals, counts)
 }
 
 // All that's said of a zone, apart from its land.

@@ -48,8 +48,8 @@ pub fn rounded(maps: Maps, decimals: Decimals, counts: [Count]) -> Maps {
   }
 
   refuse_moves(maps, redrawn, counts)
-  redrawn.first.originals = maps.first.originals
-  redrawn.second.originals = maps.second.originals
+  redrawn.first.originals = copy maps.first.originals
+  redrawn.second.originals = copy maps.second.originals
   redrawn
 }
 

@@ -51,11 +51,10 @@ fn edges_of(zones: [List<Ring>]) -> List<Edge> {
 
 // The zone that's reached from `below` by going over edges that all lie along one line.
 fn zone_above(below: Zone?, edges: [Edge], near: Point) -> Zone? {
-  var zones = edges.map(edge => edge.zone), above: Zone? = none
-  if below is some(zone) { zones.push(zone) }
-  for zone in zones {
-    depth_below = if below == zone { 1 } else { 0 }
-    depth = depth_below + edges.sum(edge => if edge.zone == zone { edge.rise } else { 0 })
+  var depths = Map<Zone, Int>(), above: Zone? = none
+  for edge in edges { depths.get_or_insert(edge.zone, 0) += edge.rise }
+  if below is some(zone) { depths.increment(zone) }
+  for zone, depth in depths {
     if depth == 0 { continue }
     if depth != 1 { fail Flaw.tangled(zone, near) }
     if above is some(other) and other != zone { fail overlap_of(zone, other, near) }

@@ -84,6 +84,14 @@ assert run_within(2 * even_check, "release wide blocks full -t 2 --out out").ret
 with open("out/first.geojson") as file:
     assert len(json.load(file)["features"][0]["geometry"]["coordinates"]) == 1 + len(towns)
 
+# Rounding puts the teeth of this comb, one for each block, all on one line.
+teeth = [5 + at / 10**6 for at in range(len(blocks))]
+comb = [corner for x in teeth for corner in [[x, 5], [x, 9], [x + 1e-7, 9], [x + 1e-7, 5]]]
+write_zones("comb", [[[[[0, 0], [0, 5], *comb, [10, 5], [10, 0]]]]])
+write_counts("one", [(1, 1, 20)])
+result = run_within(2 * even_check, "release comb blocks one -t 2 --decimals 0 --out combed")
+assert result.returncode == 0
+
 # Each has about as much land as the square, in a far larger box. Beside that box, only one set
 # has gaps.
 spread_out = {

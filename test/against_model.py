@@ -9,6 +9,7 @@ import csv
 import functools
 import itertools
 import json
+import math
 import os
 import random
 import re
@@ -318,6 +319,72 @@ def take_release():
     return files
 
 
+def rounded(zones, places):
+    step = 10 ** (PLACES - places)
+
+    def nearest(n):
+        low = n - n % step
+        return min(low, low + step, key=lambda near: (abs(near - n), -abs(near)))
+
+    return {
+        name: [[tuple(map(nearest, corner)) for corner in triangle] for triangle in triangles]
+        for name, triangles in zones.items()
+    }
+
+
+def home_of(sets, point):
+    """A point's two zones: the first land in both sets, turning around it from due east."""
+
+    def touches(triangle):
+        return all(cross(a, b, point) >= 0 for a, b in edges(triangle))
+
+    around = [{name: list(filter(touches, zones[name])) for name in zones} for zones in sets]
+    corners = {corner for zones in around for ts in zones.values() for t in ts for corner in t}
+    ways = {(1, 0)} | {(x - point[0], y - point[1]) for x, y in corners - {point}}
+    tiny = Fraction(1, 10 ** (5 * PLACES))
+    for x, y in sorted(ways, key=lambda way: math.atan2(way[1], way[0]) % math.tau):
+        near = (point[0] + tiny * (x - tiny * y), point[1] + tiny * (y + tiny * x))
+        home = [zone_at(zones, near) for zones in around]
+        if all(home):
+            return home
+    return [next((name for name in zones if zones[name]), None) for zones in around]
+
+
+def try_rounding(places, final, points, options, files):
+    """Releases the zones of `files` again with fewer places, which may move nobody."""
+    drawn = [rounded(zones, places) for zones in final]
+    moved = {
+        (side, zone_at(exact, point), line)
+        for line, (point, n) in enumerate(points, 2)
+        if n
+        for side, exact, now in zip(SIDES, final, home_of(drawn, point))
+        if zone_at(exact, point) != now
+    }
+    roundings.add(bool(moved))
+    arguments = [*SIDES, "counts", *options, "--decimals", str(places), "--out", "out"]
+    command = [os.environ["PROGRAM"], "release", *arguments]
+    result = subprocess.run(command, capture_output=True, text=True)
+    if moved:
+        assert result.returncode == 2 and result.stdout == "" and not os.path.exists("out")
+        blamed = re.search(r"the (\w+) set, zone (.*) would lose .* line (\d+)", result.stderr)
+        assert (blamed[1], blamed[2], int(blamed[3])) in moved
+        return
+
+    assert result.returncode == 0, result.stderr
+    assert run("check", [f"out/{side}.geojson" for side in SIDES], options[:2])[0] == 0
+    released = take_release()
+    assert released.keys() == files.keys()
+    assert all(released[name] == files[name] for name in files if name.endswith(".csv"))
+    for side, zones in zip(SIDES, drawn):
+        features, exact = (
+            json.loads(texts[f"{side}.geojson"], parse_float=Fraction)["features"]
+            for texts in [released, files]
+        )
+        assert [zone["properties"] for zone in features] == [zone["properties"] for zone in exact]
+        for feature, triangles in zip(features, zones.values()):
+            check_land(feature["geometry"], triangles)
+
+
 def try_release(rng, sets, points, options):
     """Makes some merges as the board, and compares the release with the model's zones."""
     names_by_set = [
@@ -361,6 +428,9 @@ def try_release(rng, sets, points, options):
         file.write(files["merges.csv"])
     code, report = run("release", SIDES, [*options, "--merges", "ours", "--out", "out"])
     assert code == 0 and "Flagged" not in report and take_release() == files
+
+    for places in [rng.randrange(3), rng.randrange(3, 16)]:
+        try_rounding(places, final, points, [*options, "--merges", "ours"], files)
 
 
 def try_map(seed, counts):
@@ -410,7 +480,7 @@ def try_map(seed, counts):
     return code
 
 
-codes, further_lines, shapes = set(), [], set()
+codes, further_lines, shapes, roundings = set(), [], set(), set()
 for seed in range(int(os.environ.get("MAPS", 30))):
     print("map", seed)
     codes.add(try_map(seed, [0, 1, 1, 2]))
@@ -419,3 +489,4 @@ for seed in range(int(os.environ.get("MAPS", 30))):
 assert codes == {0, 1, 3}, f"the maps should reach every outcome, but gave only {codes}"
 assert further_lines, "some map should have a sliver that no cover shows"
 assert shapes == {"Polygon", "MultiPolygon"}, f"the releases had only {shapes}"
+assert roundings == {True, False}, "rounding should move people on some maps, and not on others"

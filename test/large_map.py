@@ -82,6 +82,14 @@ for at, (threshold, merges) in enumerate([(10, ""), (2000, "--merges pairs")]):
     assert run(f"{release} --merges {out}/merges.csv --out {again}", "report")[0] == 0
     assert len(filecmp.cmpfiles(out, again, os.listdir(out), shallow=False)[0]) == 5
 
+# Rounding to 12 places moves nobody, and rounding to 4 moves many.
+release = "release tracts blocks counts -t 10 --out rounded --decimals"
+assert run(f"{release} 4", "report") == (2, "") and not os.path.exists("rounded")
+assert run(f"{release} 12", "report")[0] == 0
+same, different, _ = filecmp.cmpfiles("out0", "rounded", os.listdir("out0"), shallow=False)
+assert len(same) == 3 and sorted(different) == ["first.geojson", "second.geojson"]
+assert run("check rounded/first.geojson rounded/second.geojson counts -t 10", "report")[0] == 0
+
 # No zone fits in any other here, so merging for a high threshold or a few people goes a long way.
 shift = 0.3 * BLOCK_DEGREES
 shifted = {at: [n + shift * is_inland(*at) for n in point] for at, point in square.items()}

@@ -137,6 +137,10 @@ fn check_files(options: Check) -> Checked {
   }
 
   claim if succeeds {
+    any read_counts returned read { result.points == read }
+  }
+
+  claim if succeeds {
     any Review.of(maps, counted, _, _) returned review {
       identical(result.maps, maps)
         and identical(result.counted, counted)
@@ -194,6 +198,12 @@ fn run_release(options: Check, out: cli.File, decimals: Decimals?) -> Outcome {
         identical(ready.census, counted)
       }
     }
+  }
+
+  // It's rounded just if that was asked for, and is then tried on all the counts that were read.
+  claim before Release.save(_, _) { (Release.round returned _) == (decimals is not none) }
+  claim before Release.round(_, places, rows) {
+    decimals == places and any read_counts returned read { rows == read }
   }
 
   claim if succeeds {
@@ -265,9 +275,11 @@ fn main() -> u8 {
     if options.command is :release(_, _) { run_release called }
   }
 
-  claim before run_release(check, _, _) {
+  claim before run_release(check, _, decimals) {
     any cli.read<Options>(_, _, _, _, _) returned options {
-      options.command is :release(given, _) and identical(given, check)
+      options.command is :release(given, destination)
+        and identical(given, check)
+        and destination.decimals == decimals
     }
   }
 

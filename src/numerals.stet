@@ -85,8 +85,18 @@ pub fn Scale.point(self, position: Position) -> Point {
   Point { x: @coordinate(position.x), y: @coordinate(position.y) }
 }
 
-// The nearest number that has at most this many places. An exact half goes away from zero.
+// Whether a number is the nearest to a coordinate, of those that have at most this many places. An
+// exact half goes away from zero.
+pub spec fn Scale.rounds_to(self, coordinate: Coordinate, places: Places, number: Numeral) -> Bool {
+  step = 10.power(@places - number.places)
+  error = number.units * step - coordinate
+  number.places == min(places, @places)
+    and if coordinate >= 0 { -step < 2 * error <= step } else { -step <= 2 * error < step }
+}
+
 pub fn Scale.rounded(self, coordinate: Coordinate, places: Places) -> Numeral {
+  claim @rounds_to(coordinate, places, result)
+
   if places >= @places { return Numeral { units: coordinate, places: @places } }
 
   // A step of 10^37 isn't a Coordinate, but half of it is.

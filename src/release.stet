@@ -62,6 +62,16 @@ fn with_suggestions(maps: Maps, plan: Plan, side: Side) -> ZoneSet {
 
 // `counts` are those that the census was taken from.
 pub fn Release.round(edit self, decimals: Decimals, counts: [Count]) {
+  claim identical(@census, old @census)
+  claim if succeeds {
+    any rounding.rounded(maps, places, rows) returned redrawn {
+      identical(maps, old @maps)
+        and places == decimals
+        and rows == counts
+        and identical(@maps, redrawn)
+    }
+  }
+
   @maps = rounding.rounded(@maps, decimals, counts)
 }
 

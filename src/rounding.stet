@@ -6,13 +6,18 @@ import ./geojson { Collection, Feature, Outline }
 import ./numerals { Position, Scale }
 import ./outlines
 import ./plane { Point }
-import ./survey { Maps, ZoneSet }
+import ./survey { Home, Maps, ZoneSet }
 
 pub type Decimals = Int where 0 <= it <= 15, "must be a whole number from 0 to 15"
 
 pub data BadRounding { message: Text }
 
 fn rounded_ring(corners: [Point], scale: Scale, decimals: Decimals) -> List<Position> {
+  claim result.size == corners.size and every at, corner in corners {
+    scale.rounds_to(corner.x, decimals, result[at].x)
+      and scale.rounds_to(corner.y, decimals, result[at].y)
+  }
+
   corners.map(corner => Position {
     x: scale.rounded(corner.x, decimals),
     y: scale.rounded(corner.y, decimals),
@@ -39,6 +44,17 @@ fn rounded_zones(set: ZoneSet, scale: Scale, decimals: Decimals) -> Collection {
 
 // The same zones with their corners rounded, on the scale that `check` would read them on.
 pub fn rounded(maps: Maps, decimals: Decimals, counts: [Count]) -> Maps {
+  // Each line's people count in the same two zones as they did.
+  claim if succeeds {
+    any Maps.homes_of(exact, rows) returned homes {
+      identical(exact, maps)
+        and rows == counts
+        and any Maps.homes_of(drawn, same_rows) returned now {
+          identical(drawn, result) and same_rows == counts and now == homes
+        }
+    }
+  }
+
   var redrawn = Maps.new(
     rounded_zones(maps.first, maps.scale, decimals),
     rounded_zones(maps.second, maps.scale, decimals),
@@ -47,22 +63,25 @@ pub fn rounded(maps: Maps, decimals: Decimals, counts: [Count]) -> Maps {
     fail BadRounding { message: "in {refusal.input.title}, {refusal.message}" }
   }
 
-  refuse_moves(maps, redrawn, counts)
   redrawn.first.originals = copy maps.first.originals
   redrawn.second.originals = copy maps.second.originals
+
+  (were, are) = (maps.homes_of(counts), redrawn.homes_of(counts))
+  if were != are { fail first_move(maps, were, are) }
   redrawn
 }
 
-fn refuse_moves(exact: Maps, redrawn: Maps, counts: [Count]) {
-  homes = redrawn.homes_of(counts)
-  for at, (line, home) in exact.homes_of(counts) {
+fn first_move(maps: Maps, were: [Home], are: [Home]) -> BadRounding {
+  for at, was in were {
     for side in Side.all {
-      if side.zone_of(homes[at].1) == side.zone_of(home) { continue }
-      zone = side.zone_of(home) else panic("the census has people who are in no zone")
-      fail BadRounding {
-        message: "in the {side} set, zone {exact.set_of(side).names[zone]} would lose the people "
-          + "on line {line} of the counts",
+      zone = side.zone_of(was.piece) else panic("the census has people who are in no zone")
+      if side.zone_of(are[at].piece) == zone { continue }
+      return BadRounding {
+        message: "in the {side} set, zone {maps.set_of(side).names[zone]} would lose the people "
+          + "on line {was.line} of the counts",
       }
     }
   }
+
+  panic("the two maps have different lines of counts")
 }

@@ -138,6 +138,12 @@ fn Maps.grid_of(self, counts: [Count]) -> List<GridPoint> {
   }
 
   claim if succeeds {
+    every count in counts {
+      any at in result { at.line == count.line and at.people == count.people }
+    }
+  }
+
+  claim if succeeds {
     result.sum(at => at.people) == counts.sum(count => count.people)
   }
 
@@ -164,11 +170,45 @@ fn Maps.grid_of(self, counts: [Count]) -> List<GridPoint> {
   grid
 }
 
-// Each line that has people, with the zones that they count in, in the order of their points.
-pub fn Maps.homes_of(self, counts: [Count]) -> List<(Size, Piece)> {
-  var locator = Locator.new(@first.subdivision, @second.subdivision), homes = List<(Size, Piece)>()
-  for at in @grid_of(counts) {
-    if at.people > 0 { homes.push((at.line, locator.home_of(at.point))) }
+// A line of the counts, and the zones that its people count in.
+pub data Home { line: Size, piece: Piece }
+
+// The home of each line that has people, in the order of their points.
+pub fn Maps.homes_of(self, counts: [Count]) -> List<Home> {
+  claim if succeeds {
+    every count in counts {
+      if count.people > 0 {
+        any home in result { home.line == count.line }
+      }
+    }
+  }
+
+  claim if succeeds {
+    every home in result {
+      any Locator.home_of(_, point) returned piece {
+        piece == home.piece and @is_on_line(point, counts, home.line)
+      }
+    }
+  }
+
+  var locator = Locator.new(@first.subdivision, @second.subdivision), homes = List<Home>()
+  grid = @grid_of(counts)
+  for index, at in grid {
+    invariant every done in grid[..index] {
+      if done.people > 0 {
+        any home in homes { home.line == done.line }
+      }
+    }
+
+    invariant every home in homes {
+      any Locator.home_of(_, point) returned piece {
+        piece == home.piece and @is_on_line(point, counts, home.line)
+      }
+    }
+
+    if at.people > 0 {
+      homes.push(Home { line: at.line, piece: locator.home_of(at.point) })
+    }
   }
 
   homes

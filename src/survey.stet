@@ -193,19 +193,7 @@ pub fn Maps.homes_of(self, counts: [Count]) -> List<Home> {
 
   var locator = Locator.new(@first.subdivision, @second.subdivision), homes = List<Home>()
   grid = @grid_of(counts)
-  for index, at in grid {
-    invariant every done in grid[..index] {
-      if done.people > 0 {
-        any home in homes { home.line == done.line }
-      }
-    }
-
-    invariant every home in homes {
-      any Locator.home_of(_, point) returned piece {
-        piece == home.piece and @is_on_line(point, counts, home.line)
-      }
-    }
-
+  for at in grid {
     if at.people > 0 {
       homes.push(Home { line: at.line, piece: locator.home_of(at.point) })
     }

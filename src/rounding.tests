@@ -1,3 +1,4 @@
+import random
 import ./counts
 
 // Each zone is the rings of a Polygon, and is named A, B and so on.
@@ -102,4 +103,38 @@ test "a corner may round up to 38 digits only if the counts don't need its place
   expect outcome(wide, "1,1e-35,5") == [
     "in the first set, 100 needs more than 37 digits beside another coordinate's 35 decimal places",
   ]
+}
+
+// A jagged ring around (0, 0), with its corners in tenths.
+fn star(edit rng: random.Rng) -> Text {
+  ways = [(2, 0), (2, 1), (1, 2), (0, 2), (-1, 2), (-2, 1)]
+  var corners = List<Text>()
+  for sign in [1, -1] {
+    for (x, y) in ways {
+      reach = sign * (1 + rng.below(12))
+      corners.push("[{reach * x}e-1,{reach * y}e-1]")
+    }
+  }
+
+  "[{corners.join(",")}]"
+}
+
+test "whatever is written is read back with the same people in each zone" (seed: u64) {
+  var rng = random.new(seed)
+  isle = star(edit rng)
+  points = counts.read_counts("x,y,count\n{rng.below(40) - 20}e-1,{rng.below(40) - 20}e-1,1")
+  exact = Maps.new(zones([isle, "{county},{isle}"]), zones([county]), 1)
+  maps = rounded(exact, 0, points) catch BadRounding(_) { return }
+
+  var features = List<Text>()
+  for zone, land in outlines.polygons_of(maps.first.subdivision) {
+    features.push(geojson.feature_text("{zone}", 0, land, maps.scale))
+    for ring in land.flat_map(part => [part.shell] + part.holes) {
+      expect Set.of(ring).size == ring.size
+    }
+  }
+
+  written = geojson.read_collection(geojson.collection_text(features, none), none)
+  expect Maps.new(written, zones([county]), 1).take_census(points).shares
+    == exact.take_census(points).shares
 }

@@ -43,13 +43,28 @@ suggested ones, which are named by their parts, as in `Ash + Cedar`.
 
 If every check then passes, it creates the folder and exits with 0. If something is still flagged, it
 says `Nothing was released.` and exits with 3. It exits with 2 if the folder exists, a suggested name
-is taken, the input can't be used or writing fails.
+is taken, the input can't be used or rounded as asked, or writing fails. A suggested name is taken only
+if two released zones of one set would have it.
 
 | File | |
 |-|-|
 | first.csv, second.csv | The `name` and `count` of every zone, in order. |
 | first.geojson, second.geojson | The outline of each zone, with only those two properties, and the input's `crs`. |
 | merges.csv | Each original zone that was merged. Given as `--merges`, it makes the same five files. |
+
+Names go into the CSV files unchanged, even one that starts with `=`, which a spreadsheet may run.
+
+The outlines have exactly the input's coordinates, unless `--decimals N` rounds them to N places, from
+0 to 15. Each goes to the nearest, an exact half goes away from zero, and corners that become one point
+are written once. The report, the CSV files and the `crs` don't change. Rounding moves borders, so it's
+refused, with exit 2 and no report, if:
+
+- A point that has people would count in another released zone, or in none. The counts would then no
+  longer be those of the outlines, and `check` might not pass them. One such point is enough.
+- `check` would refuse the rounded zones, as when two overlap, or a zone, an islet or a hole is left
+  with no area.
+
+The message names the zone at fault. More places will usually do.
 
 The folder appears whole or not at all. Only `kill -9`, a crash or a disk that refuses the cleanup can
 leave unfinished files, in a private folder `.partial-tree-of-NAME` beside it, which the next try removes.
@@ -71,8 +86,8 @@ both sets. The same `--seed` gives the same counts.
   needs two parts or more, connected by lengths of border, in a set that isn't kept. They needn't have
   people. No zone may be listed twice, and no two zones of a set may be left with one name.
 - **Coordinates** are exact decimals on a plane, in the same system in all three files. Nothing is
-  rounded or snapped, so a zone that sticks out by a hair isn't inside. It's still subtracted if
-  nobody lives in that part.
+  rounded or snapped for the checks, so a zone that sticks out by a hair isn't inside. It's still
+  subtracted if nobody lives in that part.
 
 ## What's checked, in both directions
 
@@ -135,6 +150,9 @@ are placed, so a zone below may be one of those.
   merges don't change a kept set.
 - `release` writes only zones that pass at the threshold that was given. They're the zones that were
   checked, with the suggested merges made, and each one's count is the people who live in it.
+- A release is rounded just if `--decimals` is given, and its counts stay as they were. Rounding a
+  ring takes each coordinate to the nearest, and an exact half away from zero. That every outline goes
+  through this, at the places that were asked for, is only tested.
 - `release` exits with 0 only after its folder is saved. If it gets to its end with something still
   flagged, it has written no file and exits with 3. If it fails, it exits with 2. No other command
   writes a file.
@@ -146,6 +164,9 @@ are placed, so a zone below may be one of those.
 - Each further line's count is above zero and below the threshold, and it holds its piece. Each move
   of the search that clears the other pieces is valid. If either weren't, the program would stop with
   a panic and print no report. For the other lines, the range is proved.
+- Before a rounded release is written, its zones are surveyed like the input's, and every point that has
+  people is placed again. It's refused unless each is in the same two zones. That this comparison is
+  always made, and leaves out no line that has people, is proved.
 - Indexes and sums are in range. That the program never panics isn't proved.
 
 ## What's only tested
@@ -162,6 +183,8 @@ are placed, so a zone below may be one of those.
 - The five files: tracing the outlines, pairing each with its name and count, that nothing else is in
   them, that `check` passes them, and that merges.csv makes them again. test/against_model.py compares
   them with its own merged triangles.
+- That `--decimals` writes only the input's coordinates, rounded, and isn't refused without cause. The
+  same model rounds its triangles, and works out who would move.
 - That a release is whole or missing after a kill, a power loss, a failing disk or a second run at the
   same time, on a simulated machine.
 - Reading the options and the files, handing each set's polygons to the geometry, and that good input
@@ -169,6 +192,7 @@ are placed, so a zone below may be one of those.
 - Wording the report, with its names, numbers and closing sentence, and `invent`.
 - Size and speed: test/large_map.py runs 40,000 zones and 640,000 points. A check of 250,000 zones
   and 4 million points took 7 to 9 seconds and 700 MB, and a release 1 or 2 seconds more.
+  With `--decimals`, it took 12 to 15 seconds and 850 MB.
   test/uneven_maps.py times one zone around thousands of towns, and islands that are far apart.
   test/redrawn_wards.py times hundreds of slivers between districts, at thresholds of 10 and 1,000.
   With 230,000 wards those took 8 seconds, or 26 where each line names tens of thousands of zones.

@@ -192,7 +192,7 @@ are placed, so a zone below may be one of those.
 - Wording the report, with its names, numbers and closing sentence, and `invent`.
 - Size and speed: test/large_map.py runs 40,000 zones and 640,000 points. A check of 250,000 zones
   and 4 million points took 7 to 9 seconds and 700 MB, and a release 1 or 2 seconds more.
-  With `--decimals`, it took 12 to 15 seconds and 850 MB.
+  With `--decimals`, it took 10 to 15 seconds and 850 MB.
   test/uneven_maps.py times one zone around thousands of towns, and islands that are far apart.
   test/redrawn_wards.py times hundreds of slivers between districts, at thresholds of 10 and 1,000.
   With 230,000 wards those took 8 seconds, or 26 where each line names tens of thousands of zones.

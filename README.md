@@ -97,8 +97,8 @@ threshold. The flagged lines are, in this order:
 
 1. For each set, the covers and then the small zones. A cover is the smallest group around a zone of
    the other set, and all the zones whose land fits inside it are subtracted.
-2. A line for each piece that's in a risky remainder, but in no line so far. A piece is the land that
-   two zones share, one of each set, and they're taken in file order. The line is the remainder with
+2. A further line for each piece that's in a risky remainder, but in no line so far. A piece is the land
+   that two zones share, one of each set, and they're taken in file order. The line is the remainder with
    the fewest people that holds the piece, then with the fewest zones, and then with its group in the
    first set. It names no zone where nobody lives. It ends `, ignoring empty land` if a subtracted
    zone's land doesn't all fit in the group.
@@ -121,42 +121,59 @@ chosen greedily, and needn't be the fewest.
 
 ## What's proved
 
-The proofs start from the options and files as they've been read, and take the geometry's answers as given:
-which zones overlap, which border lies between which zones, and which zone a point is in. They stop
-at the results, before those are put into words or files. The board's merges are made before the points
-are placed, so a zone below may be one of those.
+The proofs cover the counting, the subtracting and the merging. They don't cover reading the options and
+files, or putting the results into the report and the released files. They also trust the geometry to say
+which zones overlap, which are neighbors, and which zone a point is in. All of that is only tested. A zone
+below may be one that the board merged.
 
-- Bringing a coordinate to the common scale rounds nothing, and which side of a line a point is on
-  is decided exactly.
-- Each row of the counts reaches each table once, in the zone that was found for its point. A zone's
+**Counting**
+
+- Putting a coordinate on the scale that the three files share rounds nothing. Which side of a straight
+  line a point is on is decided exactly.
+- Each row of the counts is counted once in each set, in the zone that was found for its point. A zone's
   count is the people who live in it, and each table adds up to the file's total.
-- A cover's subtraction takes away just the zones that wholly fit, and a further line's just those
-  whose people all live in the group, each once. Every flagged count is the people who really live in
-  what's left.
-- Each cover and each zone is checked, and is flagged if its count is above zero and below the
-  threshold.
+
+**Flagging**
+
+- Each cover and each zone is flagged if its count is above zero and below the threshold. A cover's
+  count is what's left after its subtraction.
 - Everyone in a risky remainder, of any group, is in the remainder of a flagged line.
-- Every check passes just if no zone is small and no group has a risky remainder. That holds even if
-  only some of the zones that fit are subtracted.
-- After suggested merges, the same people are counted, each in the zone that theirs has joined. Merged zones
-  overlap, or stick out, just where their parts did. So the four points above hold for them too.
-- The suggested merges are just those that were recounted and checked, each with its right count.
-  Each is connected by borders between its own zones, and a kept set has none.
-- If `check` gets to the end of its report, it exits with 0 just if every check passes, with 1 just
-  if they pass only after the merges, and otherwise with 3. If it refuses the input, or writing the
-  report fails, it exits with 2.
-- Whoever chose a merge, its parts are connected by borders between themselves. Merging erases just the
-  borders within a merged zone, moves none, and leaves no two zones of a set with one name. The board's
-  merges don't change a kept set.
-- `release` writes only zones that pass at the threshold that was given. They're the zones that were
-  checked, with the suggested merges made, and each one's count is the people who live in it.
-- A release is rounded just if `--decimals` is given, and its counts stay as they were. Rounding a
-  ring takes each coordinate to the nearest, and an exact half away from zero. That every outline goes
-  through this, at the places that were asked for, is only tested.
-- `release` exits with 0 only after its folder is saved. If it gets to its end with something still
-  flagged, it has written no file and exits with 3. If it fails, it exits with 2. No other command
-  writes a file.
-- The merging ends. It stops at the first round that merges nothing.
+- Every flagged count is the people who really live in what's left. A cover loses exactly the zones
+  whose land fits inside it, and a further line's group exactly those whose people all live in it.
+  No zone is subtracted twice.
+- Every check passes exactly when no zone is small and no group has a risky remainder. Subtracting
+  only some of the zones that fit can't then expose anyone either.
+
+**Merging**
+
+- The parts of every merge, suggested or the board's, are connected by borders between themselves.
+- Merging erases only the borders inside a merged zone, moves none, and leaves no two zones of a set
+  with one name.
+- After the suggested merges, the same people are counted, each in the zone that theirs has joined.
+  Merged zones overlap, or stick out, just where their parts did. The rules for flagging hold for them too.
+- The suggested merges are exactly those that were checked, and each has its right count.
+- No merge is suggested in a kept set. The step that makes the board's merges leaves a kept set alone
+  too, but that it's told of `--keep` is only tested.
+- The merging ends, though nothing is proved about how long it takes.
+
+**Releasing**
+
+- Only counts that pass at the given threshold are handed on to be written. They're those of the zones
+  that were checked, with the suggested merges made, and each is the people who live in its zone.
+- Rounding runs exactly when `--decimals` is given, and changes no count. It takes a coordinate to the
+  nearest, and an exact half away from zero. That every outline is rounded, to the places that were
+  asked for, is only tested.
+- `release` writes no file if something is still flagged. No other command writes a file at all.
+
+**Exit codes**
+
+- When `check` finishes, it exits with 0 if every check passes, with 1 if they pass only after the merges,
+  and otherwise with 3.
+- When `release` finishes, it exits with 3 if something is still flagged. It exits with 0 only after the
+  step that saves the folder has run and reported no error. That the folder is then there, whole and
+  under the name that was asked for, is only tested.
+- If either stops with an error, it exits with 2. That bad input or a failed write is noticed as an
+  error isn't proved.
 
 ## What's checked as it runs
 

@@ -95,3 +95,88 @@ I saw each of these. They follow from the rules, or could be meant.
 - **Should noise from a mapping program refuse a whole map?** One corner at `6.123233995736766e-17`,
   with another at 500000, breaks the limit of 37 digits. Neighbors whose shared side is at 10 in one
   and 9.999999999999998 in the other overlap. Both exit 2 and say why, but nothing here can mend them.
+
+## 2027-01-07, a second review, at f389dfd
+
+Three more bugs: one of speed, and two small ones. I too found no wrong count, and no pass that exposes
+anyone. The code hasn't changed since the review above, so its bugs stand.
+
+### What I tried
+
+- About 120,000 sets of arbitrary rings, most of them invalid, against exact winding numbers. No bad set
+  was accepted. In a rerun of 35,000, each sound set that was refused had edges that cross, as a spike's do.
+- 2,400 pairs of the accepted sets, with slanted borders and coordinates of up to 32 digits. `invent`'s
+  points, `--all`, people on borders, and the released land and counts all agreed with a separate model.
+- 1,000 releases with the board's merges and odd names (quotes, commas, ` + `, spaces at the ends). Each
+  merges.csv made the same five files again.
+- Odd `--out` paths, a link or files at `.partial-tree-of-NAME`, a limit on file size, `nohup`, and
+  signals during the write. Odd numerals, long rows, and the largest threshold.
+- The time for 5,400 checks of 1,600 towns in rural zones, and for blocks parted by streets, 230,000 wards
+  in shuffled order (32 seconds at most), and outlines with 2.5 million corners a set (40 seconds).
+  40,000 long diagonal strips took 36 seconds, and level ones 1.5, but I know of no such real map.
+
+### Bugs, worst first
+
+**1. One sliver takes over a minute when both sets have towns in open country.** The sets are town limits
+before and after each town grew a little. Two people live in the land that one town gained, and nobody in
+the rest of it. This script writes the files, given the number of towns along a side:
+
+```python
+import json, sys
+n = int(sys.argv[1])
+def box(x, y, w, h): return [[x, y], [x+w, y], [x+w, y+h], [x, y+h]]
+towns = [(x, y) for x in range(10, 40 * n, 40) for y in range(10, 40 * n, 40)]
+for path, width in [("first", 20), ("second", 21)]:
+    rings = [box(x, y, width, 20) for x, y in towns]
+    polygons = [[box(0, 0, 40 * n, 40 * n), *rings]] + [[r] for r in rings]
+    zones = [{"geometry": {"type": "Polygon", "coordinates": p}} for p in polygons]
+    json.dump({"type": "FeatureCollection", "features": zones}, open(path, "w"))
+with open("counts", "w") as out:
+    print("x,y,count\n30.5,15,2", file=out)
+    for x, y in towns: print(f"{x+5},{y+5},500\n{x+25},{y+25},20", file=out)
+```
+
+`check first second counts -t 10` should take seconds. The ticket in 06df578 asks for that at README.md's
+sizes, and README.md gives 7 to 9 for 250,000 zones. One run at a time, it took:
+
+| Towns | `-t 10` | Its report | `-t 2`, which passes | `-t 2 --all` |
+|-|-|-|-|-|
+| 3,600 | 0.6 s | 0.3 MB | 0.1 s | 0.4 s |
+| 14,400 | 8 s | 1.2 MB | 0.4 s | 4 s |
+| 40,000 | 65 s | 3.3 MB | 0.9 s | 32 s |
+
+The time grows with the square of the towns, so only a very large map is hurt. Unlike the slow cases in
+the review above, the report is small: no line names more than four zones, and one merge mends it all.
+
+**2. An overlap can be reported at the wrong end of the map.** Give the first set these two polygons:
+
+    [[[0,0],[1000,0],[1000,11],[0,0]]]
+    [[[0,10],[1000,10],[1000,20],[0,20],[0,10]]]
+
+They overlap only east of x = 909, so the message should point there. `check` rightly exits 2, but says
+`zones #1 and #2 overlap, near (0, 10)`. The two zones are farthest apart there, and someone who goes to
+mend a long straight border finds nothing wrong.
+
+**3. `Ctrl-\` leaves unfinished files behind.** Release test/large_map.py's `tracts` and `blocks`, and send
+SIGQUIT just after `.partial-tree-of-NAME` appears. Nothing should be left, as after Ctrl-C: README.md says
+that only `kill -9`, a crash or a disk can leave files. The folder stayed, with 13 MB in it. It also stays
+after SIGXCPU, from a limit on processor time. It's private, and the next try removes it.
+
+### For the owner to decide
+
+I saw each of these. They follow from the rules, or could be meant.
+
+- **Is `--decimals 6` of use if it's refused on ordinary maps?** This is the first open question in
+  NOTES.md. I made six counties with test/large_map.py at `BLOCKS=50`, each with 2,500 blocks and 40,401
+  points. All six were refused at the ticket's six places, because some point would change zones. Its map
+  of 40,000 blocks needed nine places.
+- **Should a suggested name be shortened when it has thousands of parts?** merges.csv repeats the whole name
+  for each part. Releasing bug 1's files at `-t 1000` wrote a merges.csv of 200 MB for 3,600 towns, and of
+  3.4 GB for 14,400, whose outlines are 2 MB a set. Reading that back by `--merges` took 8 GB of memory.
+  A grid of 250,000 blocks, with 1 to 4 people in a tenth of them, gave 1.2 GB at that threshold.
+- **Should README.md warn against publishing two releases of the same counts?** Release the example at
+  `-t 10`, and again with `--keep second`. Both exit 0. One has West at 113, and the other has Ash at 47 and
+  Birch at 63, which gives the 3 people away. README.md names this gap only as "a third table".
+- **Should a release of invented counts say that they're invented?** With the example's zones and
+  `invent --spacing 1`, `release -t 10` merges nothing and exits 0. Nothing in the folder tells it from a
+  real release, and the example's own counts expose 3 people on those outlines. README.md names this gap.

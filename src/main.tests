@@ -1079,3 +1079,27 @@ test "invented counts repeat for a seed, and can be checked" with scenarios {
     expect run_command("check wards districts counts -t 1").stdout.contains("at 231 points")
   })
 }
+
+// Two sets that agree, so that every check passes.
+fn with_three_wards(scene: fn()) {
+  scenarios.run(main, autostart: false, () => {
+    write_file("first", boxes(["West 0 0 10 10", "Central 10 0 20 10", "East 20 0 30 10"]))
+    write_file("second", boxes(["Ash 0 0 10 10", "Birch 10 0 20 10", "Cedar 20 0 30 10"]))
+    write_file("counts", "x,y,count\n5,5,20\n15,5,30\n25,5,40\n")
+    scene()
+  })
+}
+
+test "a second merges file or threshold is refused" with scenarios {
+  with_three_wards(() => {
+    write_file("wards", "set,zone,merged\nfirst,West,Inner\nfirst,Central,Inner\n")
+    write_file("districts", "set,zone,merged\nsecond,Birch,Wood\nsecond,Cedar,Wood\n")
+    expect run_command(
+      "release first second counts -t 10 --merges wards --merges districts --out out"
+    ) == refused("--merges was given twice (see --help)")
+    expect files_on_disk() == ["counts", "districts", "first", "second", "wards"]
+
+    expect run_command("check first second counts -t 25 --threshold 10")
+      == refused("--threshold was given twice (see --help)")
+  })
+}

@@ -1103,3 +1103,47 @@ test "a second merges file or threshold is refused" with scenarios {
       == refused("--threshold was given twice (see --help)")
   })
 }
+
+// It goes by the help, so an option that's added later is tried too.
+test "any option that takes a value is refused a second, unless the help says that it repeats"
+    with scenarios {
+  (command, operands, required) = each(
+    ("check", "first second counts", ["--threshold"][..]),
+    ("release", "first second counts", ["--threshold", "--out"][..]),
+    ("invent", "first second", ["--spacing"][..]),
+  )
+  with_three_wards(() => {
+    write_file("1", "set,zone,merged\n")
+    write_file("2", "set,zone,merged\n")
+    var tried = 0
+    for line in run_command("{command} --help").stdout.lines() {
+      if not line.starts_with("  -") or line.contains("(can be repeated)") { continue }
+      usage = line.trim().cut_text("  ").0.words().map(word => word.trim_suffix(","))
+      names = usage.filter(word => word.starts_with("-"))
+      if names.size == usage.size { continue }
+
+      long = names[names.size - 1]
+      others = required.filter(other => other != long).map(other => " {other} 7").join("")
+      for first in names {
+        for second in names {
+          for twice in ["{first} 1 {second} 2", "{first} 1 {second} 1", "{first} 1 {long}=2"] {
+            expect run_command("{command} {twice} {operands}{others}")
+              == refused("{long} was given twice (see --help)")
+          }
+        }
+      }
+
+      tried += 1
+    }
+
+    expect tried >= 2
+    expect files_on_disk() == ["1", "2", "counts", "first", "second"]
+  })
+}
+
+test "--all and --keep may be repeated, which changes nothing" with scenarios {
+  with_town(() => {
+    expect run_command("check wards districts counts -t 4 --all --all --keep first --keep first")
+      == run_command("check wards districts counts -t 4 --all --keep first")
+  })
+}

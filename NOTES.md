@@ -30,6 +30,7 @@ all live in that group are subtracted. It's risky if it's above zero and below t
 11. A release appears whole or not at all, and replaces nothing. The program writes no other file.
 12. With `--decimals N`, every released coordinate is one of the input's, rounded to N places. Without
     it, nothing is rounded.
+13. No value given on the command line is silently replaced by another.
 
 ## Other rules
 - A zone is flagged by itself if its own count is small.

@@ -31,6 +31,9 @@ The report gives the very counts that are at risk, so it's as confidential as th
 | `--all` | List the subtraction of every cover, safe or not, to show which zones fit inside which. |
 | `--name PROPERTY` | Name zones by this property. If it's given twice, the second is for the second set. |
 
+Only `--keep`, `--name` and `--all` may be repeated. In any command, another option is refused if it's
+given twice, even with the same value.
+
 It exits with 0 if every check passes, 1 if they pass only with the merges, 3 if something is still
 flagged after them, and 2 if the input can't be used.
 

@@ -292,7 +292,7 @@ fn main() -> u8 {
   claim if run_release returned :still_flagged { result == 3 }
   claim if run_release failed _ { result == 2 }
 
-  options = cli.read<Options>("sliver") catch e { return cli.report(e) }
+  options = cli.read<Options>("sliver", reject_repeats: true) catch e { return cli.report(e) }
   outcome = match options.command {
     :check(check) => run_check(check)
     :release(check, destination) => run_release(check, destination.out, destination.decimals)

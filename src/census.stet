@@ -1,9 +1,11 @@
 // The two tables that would be published, and what can be learned by subtracting them.
 part remainders, shares, proofs/census, proofs/disclosure, proofs/remainders, proofs/shares
 
-import ./cuts { Cut, CutFinder }
+import ./cuts { CutFinder }
+import ./fronts { Cut }
 import ./grouping
 import ./guess { Edge, Region, is_safe, is_small_cut, outflow }
+import ./members { Members }
 import ./overlay { Piece }
 import ./routes { Node }
 import ./subdivision { Zone }
@@ -191,7 +193,7 @@ fn Census.zones_overlapping(self, side: Side, group: [Zone]) -> Set<Zone> {
   found
 }
 
-fn Census.stays_within(self, side: Side, zone: Zone, group: Set<Zone>) -> Bool {
+fn Census.stays_within(self, side: Side, zone: Zone, group: Members) -> Bool {
   claim result == every other: Zone? {
     if meets(@pieces, side, zone, other) { other is some(outer) and group.has(outer) }
   }
@@ -237,7 +239,7 @@ fn Census.zones_inside(self, side: Side, group: [Zone]) -> List<Zone> {
     result.has(zone) == fits_inside(@pieces, side.other(), zone, group)
   }
 
-  members = Set.of(group)
+  members = Members.of(group)
   near = @zones_overlapping(side, group)
   prove every zone: Zone {
     near.has(zone) == any outer in group { meets(@pieces, side.other(), zone, outer) }
@@ -253,7 +255,7 @@ fn Census.zones_inside(self, side: Side, group: [Zone]) -> List<Zone> {
 
 // Whether a subtracted zone has land outside the group, where nobody lives.
 pub fn Census.ignores_empty_land(self, found: Subtraction) -> Bool {
-  members = Set.of(found.outer)
+  members = Members.of(found.outer)
   not found.inner.all(zone => @stays_within(found.side.other(), zone, members))
 }
 

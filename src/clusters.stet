@@ -101,7 +101,7 @@ pub fn Clusters.still_needed(self, chosen: [Fix], others: [Fix]) -> List<Fix> {
   for fix in others {
     populated = fix.zones().filter(((side, zone)) => @census.table_of(side).people[zone] > 0)
     [a, b] = populated.map(((side, zone)) => @cluster(side, zone)) else continue
-    if slivers.get((min(a, b), max(a, b))) is some(id) and finder.smallest_cut(id) is not none {
+    if slivers.get((min(a, b), max(a, b))) is some(id) and finder.is_exposed(id) {
       finder.close(id)
       needed.push(fix)
     }

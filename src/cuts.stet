@@ -1,6 +1,7 @@
 // Finds the smallest cut that an edge leaves, by moving as many people into that edge as will go.
 // This is a maximum flow that stops at the threshold. The moves are kept from one edge to the next,
 // and clusters are searched as single nodes, so most searches take only a few steps.
+import ./fronts { Cut, Link, Links, Search }
 import ./guess { Edge, Guess, is_safe }
 import ./routes { Node }
 
@@ -8,12 +9,10 @@ pub type CutFinder {
   pub readonly guess: Guess,
 
   // The edge between each two clusters. If there are several, one has all of their people.
-  links: List<Map<Node, Size>>,
+  links: Links,
   clusters_left: Size,
+  search: Search,
 }
-
-// The nodes on one side of a cut: the one that its edges lead from, or the one that they lead to.
-pub data Cut { is_upstream: Bool, nodes: List<Node> }
 
 pub fn CutFinder.new(node_count: Size, take edges: List<Edge>, threshold: Int) -> CutFinder {
   claim result.guess.truth == old edges and result.guess.threshold == threshold
@@ -25,8 +24,9 @@ pub fn CutFinder.new(node_count: Size, take edges: List<Edge>, threshold: Int) -
 
   var finder = CutFinder {
     guess: Guess.new(node_count, edges, threshold),
-    links: List.filled(node_count, Map<Node, Size>()),
+    links: List.filled(node_count, Map<Node, Link>()),
     clusters_left: node_count,
+    search: Search.new(node_count),
   }
 
   finder.settle(waiting)
@@ -49,20 +49,20 @@ fn CutFinder.settle(edit self, take waiting: List<Size>) {
 
     (from, to) = @guess.ends(id)
     if from == to { continue }
-    if not @guess.is_full(id) and @links[from].get(to) is some(twin) and twin != id {
-      @guess.shift(id, [twin], @room_along(id, [twin]))
+    if not @guess.is_full(id) and @links[from].get(to) is some(twin) and twin.id != id {
+      @guess.shift(id, [twin.id], @room_along(id, [twin.id]))
     }
 
     if not @guess.is_full(id) {
-      @links[from][to] = id
-      @links[to][from] = id
+      @links[from][to] = Link { id, is_incoming: false }
+      @links[to][from] = Link { id, is_incoming: true }
       continue
     }
 
     gone = if @bulk_of(from) < @bulk_of(to) { from } else { to }
     for other, link in replace(edit @links[gone], Map()) {
       @links[other].swap_remove(gone)
-      waiting.push(link)
+      waiting.push(link.id)
     }
 
     @guess.join(id, gone)
@@ -86,9 +86,29 @@ fn CutFinder.room_along(self, id: Size, route: [Size]) -> Int {
   room
 }
 
-// Whether a route that makes up for moves into one edge can go along a link, from this end of it.
-fn CutFinder.can_cross(self, id: Size, here: Node, link: Size) -> Bool {
-  link != id and (@guess.edges[link].people > 0 or @guess.ends(link).1 == here)
+// Moves people into an edge until it's safe or no route is left, or the search has tried more than
+// `most_links`. Returns the edges that changed, which have to be passed to `join_full`.
+fn CutFinder.fill_up(edit self, id: Size, most_links: Int = Size.largest()) -> List<Size> {
+  claim @guess.truth == old @guess.truth and @guess.threshold == old @guess.threshold
+
+  @settle([id])
+  @search.restart(@guess, id)
+  var changed: List<Size> = [id]
+  while not @guess.hides(id) and @search.links_tried() <= most_links {
+    decreases @guess.threshold - @guess.edges[id].people
+
+    route = @search.next_route(@links, @guess.edges) else break
+    room = @room_along(id, route)
+    if room <= 0 { panic("the route has no room") }
+    @guess.shift(id, route, room)
+    changed.extend(route)
+  }
+
+  changed
+}
+
+fn CutFinder.join_full(edit self, changed: [Size]) {
+  @settle(changed.filter(id => @guess.is_full(id)))
 }
 
 // The cut with the fewest people that an edge leaves, unless that has the threshold or more.
@@ -97,58 +117,41 @@ pub fn CutFinder.smallest_cut(edit self, id: Size) -> Cut? {
   claim if result is none { is_safe(@guess.truth, @guess.truth[id], @guess.threshold) }
 
   if @guess.hides(id) { return none }
-  @settle([id])
-  var changed = Set.of([id]), cut: Cut? = none
-  while not @guess.hides(id) {
-    decreases @guess.threshold - @guess.edges[id].people
-
-    (from, to) = @guess.ends(id)
-    stops = routes.find_route(
-      @links,
-      [from],
-      [to],
-      (here, _, link) => @can_cross(id, here, link),
-    ) else {
-      cut = @smaller_side(id)
-      break
-    }
-
-    route = List.filled_by(stops.size - 1, at => @links[stops[at]][stops[at + 1]])
-    room = @room_along(id, route)
-    if room <= 0 { panic("the route has no room") }
-    @guess.shift(id, route, room)
-    changed.extend(route)
+  changed = @fill_up(id)
+  if @guess.hides(id) {
+    @follow(changed)
+    return none
   }
 
-  @settle(changed.keys().filter(link => @guess.is_full(link)))
+  cut = @search.smaller_side(@links, @guess)
+  @join_full(changed)
   cut
 }
 
-// Once no route is left, the nodes that a route could start with are one side of a smallest cut,
-// and those that it could end with are one side of another. No such cut has a smaller side. The
-// larger may be most of the map, so both are searched only up to a limit, which doubles.
-fn CutFinder.smaller_side(self, id: Size) -> Cut {
-  (from, to) = @guess.ends(id)
-  for power in 0..=56 {
-    upstream = @side_within(1 << power, from, (here, _, link) => @can_cross(id, here, link))
-    downstream = @side_within(1 << power, to, (_, there, link) => @can_cross(id, there, link))
-    sides = [(true, upstream), (false, downstream)].filter_map(((is_upstream, side)) => {
-      Cut { is_upstream, nodes: try side }
-    })
+// The people who filled one edge have crowded the edges on their way to it, so those are the
+// cheapest to fill next. This goes on to the fullest, for as long as it turns out to be safe.
+fn CutFinder.follow(edit self, take changed: List<Size>) {
+  claim @guess.truth == old @guess.truth and @guess.threshold == old @guess.threshold
 
-    if sides.min_by(side => side.nodes.size) is some(smaller) { return smaller }
+  @join_full(changed)
+  for _ in 0..copy @clusters_left {
+    open = changed.filter(id => not @guess.hides(id))
+    fullest = open.max_by(id => @guess.edges[id].people) else return
+    changed = @fill_up(fullest)
+    @join_full(changed)
+    if not @guess.hides(fullest) { return }
   }
-
-  panic("no side of the cut was found")
 }
 
-fn CutFinder.side_within(
-  self,
-  limit: Int,
-  start: Node,
-  can_cross: fn(Node, Node, Size) -> Bool,
-) -> List<Node>? {
-  members = @guess.members
-  clusters = try routes.reach_within(@links, start, limit, node => members[node].size, can_cross)
-  clusters.flat_map(cluster => members[cluster])
+// Whether an edge leaves any cut that has fewer people than the threshold.
+pub fn CutFinder.is_exposed(edit self, id: Size) -> Bool {
+  if not @guess.hides(id) { @join_full(@fill_up(id, most_links: @clusters_left / 4)) }
+  if @guess.hides(id) { return false }
+
+  // The smallest cut may be dozens of searches away, and at a high threshold the nearest will do.
+  // That takes one search, but of up to the whole graph, so it isn't tried first.
+  @search.restart(@guess, id, least: @guess.threshold)
+  is_nearest_small = @search.next_route(@links, @guess.edges) is none
+    and @search.people_cut(@links, @guess.edges) < @guess.threshold
+  is_nearest_small or @smallest_cut(id) is not none
 }

@@ -63,6 +63,19 @@ test "once an edge is closed, the cuts are those of a graph in which it's full" 
   }
 }
 
+test "an edge is exposed just if it has a cut, whichever others were closed" (seed: u64) {
+  var rng = random.new(seed), edges = random_edges(edit rng)
+  threshold = 1 + rng.below(30)
+  var finder = CutFinder.new(node_count, edges, threshold)
+  for id in 0..edges.size {
+    expect finder.is_exposed(id) == (model(edges, edges[id], threshold) is not none)
+    if rng.below(3) == 0 {
+      finder.close(id)
+      edges[id].people = threshold
+    }
+  }
+}
+
 // Each edge needs a route all the way round. Going round for each would take minutes.
 test "a long ring is gone round only a few times" {
   size = 50_000

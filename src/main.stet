@@ -157,9 +157,9 @@ fn check_files(options: Check) -> Checked {
   named = Named { census: counted, first_names: maps.first.names, second_names: maps.second.names }
 
   var text = named.summary(points.size, options.threshold)
-  if options.all { text += named.all_subtractions() }
+  if options.all { named.add_all_subtractions(edit text) }
   review = Review.of(maps, counted, options.threshold, options.keep)
-  text += named.results(review)
+  named.add_results(edit text, review)
   Checked { maps, points, counted, review, report: text }
 }
 

@@ -66,9 +66,11 @@ pub fn Plan.merges(self, side: Side) -> List<Merge> {
   merges
 }
 
-// No zone of a `kept` set is merged.
+// `flagged` is the findings of the original, which guide the first round. No zone of a `kept` set
+// is merged.
 pub fn plan(
   original: Census,
+  flagged: [Subtraction],
   take first: Grouping,
   take second: Grouping,
   threshold: Int,
@@ -97,6 +99,12 @@ pub fn plan(
     // Small zones go first. They have to be merged whatever else is, and until they are, a merge
     // that clears one remainder tends to leave the same few people in another.
     if apply(fixes_for_small_zones(proposer), edit first, edit second, kept) { continue }
+
+    is_unmerged = first.erased.is_empty() and second.erased.is_empty()
+    if is_unmerged
+        and apply(fixes_for_remainders(proposer, flagged), edit first, edit second, kept) {
+      continue
+    }
 
     findings = merged.findings(threshold)
     if not apply(fixes_for_remainders(proposer, findings), edit first, edit second, kept) {
@@ -182,22 +190,35 @@ fn choose_fixes(counted: Census, findings: [Subtraction], ranked: [Candidate]) -
   }
 
   // Merging a zone twice in a round is a last resort, or a row of small zones would all become one.
-  var chosen = List<Fix>(), changed = Set<Size>(), merged = Set<(Side, Zone)>()
+  var chosen = List<Fix>(), merged = Set<(Side, Zone)>()
+  var is_changed = List.filled(findings.size, false)
   for may_merge_twice in [false, true] {
     for candidate in ranked {
-      if candidate.findings.all(at => changed.has(at)) { continue }
+      if candidate.findings.all(at => is_changed[at]) { continue }
       zones = candidate.fix.zones()
       if not may_merge_twice and zones.any(zone => merged.has(zone)) { continue }
       chosen.push(candidate.fix)
       merged.extend(zones)
       for border in candidate.fix.borders {
-        low = Set.of(naming[counted.node_of(border.side, border.low)])
-        high = Set.of(naming[counted.node_of(border.side, border.high)])
-        changed.add_all(low.difference(high))
-        changed.add_all(high.difference(low))
+        low = naming[counted.node_of(border.side, border.low)]
+        high = naming[counted.node_of(border.side, border.high)]
+        for at in in_just_one(low, high) { is_changed[at] = true }
       }
     }
   }
 
   chosen
+}
+
+// Both lists are in increasing order.
+fn in_just_one(a: [Size], b: [Size]) -> List<Size> {
+  var found = List<Size>(), in_a = 0, in_b = 0
+  while in_a < a.size and in_b < b.size {
+    (next_a, next_b) = (a[in_a], b[in_b])
+    if next_a != next_b { found.push(min(next_a, next_b)) }
+    in_a += Int(next_a <= next_b)
+    in_b += Int(next_b <= next_a)
+  }
+
+  found + a[in_a..] + b[in_b..]
 }

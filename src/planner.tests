@@ -5,7 +5,8 @@ fn plan_for(cells: [Cell], threshold: Int, kept: Side? = none, width: Size? = no
   counted = census_of(cells)
   first = Grouping.new(counted.table_of(:first).people.size, borders_of(cells, :first, width))
   second = Grouping.new(counted.table_of(:second).people.size, borders_of(cells, :second, width))
-  plan(counted, first, second, threshold, Side.all.filter(side => kept == side))
+  flagged = counted.findings(threshold)
+  plan(counted, flagged, first, second, threshold, Side.all.filter(side => kept == side))
 }
 
 fn merges(result: Plan, side: Side) -> List<List<Zone>> {

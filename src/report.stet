@@ -12,7 +12,14 @@ fn Named.names(self, side: Side) -> [Text] {
 }
 
 fn Named.sum_of(self, side: Side, zones: [Zone]) -> Text {
-  "{side}: " + zones.map(zone => @names(side)[zone]).join(" + ")
+  names = @names(side)
+  var sum = "{side}: "
+  for at, zone in zones {
+    if at > 0 { sum.add(" + ") }
+    sum.add(names[zone])
+  }
+
+  sum
 }
 
 fn people(count: Int) -> Text { count.with_noun("person", "people") }
@@ -29,8 +36,10 @@ fn Named.describe(self, subtraction: Subtraction) -> Text {
     + "({whole.with_commas()} - {part.with_commas()}){caveat}"
 }
 
-fn section(title: Str, lines: [Text]) -> Text {
-  "\n{title} ({lines.size.with_commas()}):\n" + lines.map(line => "  {line}\n").join("")
+// A section can run to gigabytes, so it's added to the report a line at a time.
+fn add_section<T>(edit report: Text, title: Str, items: [T], line_of: fn(T) -> Text) {
+  report.add("\n{title} ({items.size.with_commas()}):\n")
+  for item in items { report.add("  {line_of(item)}\n") }
 }
 
 pub fn zone_counts(first: [Text], second: [Text]) -> Text {
@@ -44,19 +53,15 @@ pub fn Named.summary(self, point_count: Size, threshold: Int) -> Text {
 }
 
 // The subtraction of each zone's cover, risky or not.
-pub fn Named.all_subtractions(self) -> Text {
-  var lines = List<Text>()
-  for side in Side.all {
-    for group in @census.covering_groups(side) {
-      lines.push(@describe(@census.subtract(side, group)))
-    }
-  }
-
-  section("Subtractions", lines)
+pub fn Named.add_all_subtractions(self, edit report: Text) {
+  covers = Side.all.flat_map(side => @census.covering_groups(side).map(group => (side, group)))
+  add_section(edit report, "Subtractions", covers, ((side, group)) => {
+    @describe(@census.subtract(side, group))
+  })
 }
 
-fn Named.findings(self, title: Str, found: [Subtraction]) -> Text {
-  section(title, found.map(finding => @describe(finding)))
+fn Named.add_findings(self, edit report: Text, title: Str, found: [Subtraction]) {
+  add_section(edit report, title, found, finding => @describe(finding))
 }
 
 // A merged zone's name is in parentheses, to set it apart from the sum that it may stand in.
@@ -68,32 +73,34 @@ fn Named.group_names(self, plan: Plan, side: Side) -> List<Text> {
 }
 
 // The merges that a plan makes in this census.
-fn Named.suggestions(self, plan: Plan) -> Text {
-  var lines = List<Text>()
-  for side in Side.all {
-    for merge in plan.merges(side) {
-      lines.push("[{@sum_of(side, merge.zones)}], with {people(merge.people)}")
-    }
-  }
-
-  if lines.is_empty() { "" } else { section("Suggested merges", lines) }
+fn Named.add_suggestions(self, edit report: Text, plan: Plan) {
+  merges = Side.all.flat_map(side => plan.merges(side).map(merge => (side, merge)))
+  if merges.is_empty() { return }
+  add_section(edit report, "Suggested merges", merges, ((side, merge)) => {
+    "[{@sum_of(side, merge.zones)}], with {people(merge.people)}"
+  })
 }
 
-fn Named.still_flagged(self, plan: Plan) -> Text {
+fn Named.add_still_flagged(self, edit report: Text, plan: Plan) {
   first_names = @group_names(plan, :first)
   second_names = @group_names(plan, :second)
   merged = Named { census: plan.census, first_names, second_names }
-  merged.findings("Still flagged, as no merge of neighbors was found to help", plan.remaining)
+  title = "Still flagged, as no merge of neighbors was found to help"
+  merged.add_findings(edit report, title, plan.remaining)
 }
 
 // What's flagged, which merges are suggested, and whether they're enough.
-pub fn Named.results(self, review: Review) -> Text {
-  :flagged(findings, plan) = review else return "\nEvery check passes.\n"
-  ending = if review.verdict() is :passes_with_merges {
-    "\nWith these merges, every check passes.\n"
-  } else {
-    @still_flagged(plan)
+pub fn Named.add_results(self, edit report: Text, review: Review) {
+  :flagged(findings, plan) = review else {
+    report.add("\nEvery check passes.\n")
+    return
   }
 
-  @findings("Flagged", findings) + @suggestions(plan) + ending
+  @add_findings(edit report, "Flagged", findings)
+  @add_suggestions(edit report, plan)
+  if review.verdict() is :passes_with_merges {
+    report.add("\nWith these merges, every check passes.\n")
+  } else {
+    @add_still_flagged(edit report, plan)
+  }
 }

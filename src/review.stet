@@ -52,8 +52,7 @@ pub fn Review.of(maps: Maps, counted: Census, threshold: Int, kept: [Side]) -> R
 
   findings = counted.findings(threshold)
   if findings.is_empty() { return :passed }
-  :flagged(
-    findings,
-    planner.plan(counted, maps.first.unmerged(), maps.second.unmerged(), threshold, kept),
-  )
+  (first, second) = (maps.first.unmerged(), maps.second.unmerged())
+  plan = planner.plan(counted, findings, first, second, threshold, kept)
+  :flagged(findings, plan)
 }

@@ -74,32 +74,5 @@ pub fn find_route<L>(
   }
 }
 
-// The nodes that can be reached from `start`, unless their sizes add up to more than `limit`.
-pub fn reach_within<L>(
-  links: [Map<Node, L>],
-  start: Node,
-  limit: Int,
-  size_of: fn(Node) -> Size,
-  can_cross: fn(Node, Node, L) -> Bool,
-) -> List<Node>? {
-  var found = Set.of([start]), waiting: List<Node> = [start], total: Int = size_of(start)
-  if total > limit { return none }
-  while waiting.pop() is some(here) {
-    decreases steps_left(found.size, waiting.size)
-
-    spec before = steps_left(found.size, waiting.size)
-    for there, link in links[here] {
-      invariant steps_left(found.size, waiting.size) == before
-
-      if not can_cross(here, there, link) or not found.add(there) { continue }
-      waiting.push(there)
-      total += size_of(there)
-      if total > limit { return none }
-    }
-  }
-
-  found.keys()
-}
-
 // A search ends because no node waits in it twice. A Size has room for them all.
 pub spec fn steps_left(reached: Int, waiting: Int) -> Int { (1 << 56) - reached + waiting }

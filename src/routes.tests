@@ -24,12 +24,6 @@ test "one-way roads lead just where a plain search says" (drawn: List<(Stop, Sto
     expect nodes.first() == 0 and nodes.last() == 7 and Set.of(nodes).size == nodes.size
     for at in 1..nodes.size { expect roads.has((nodes[at - 1], nodes[at])) }
   }
-
-  for limit in 0..=16 {
-    found = reach_within(links, 0, limit, _ => 2, (here, there, _) => roads.has((here, there)))
-    expect (found is not none) == (2 * reached.size <= limit)
-    if found is some(nodes) { expect Set.of(nodes) == reached }
-  }
 }
 
 test "a route goes from the nearest start to the nearest goal" {

@@ -89,7 +89,7 @@ pub spec fn lives_in(rows: [Residents], side: Side, zone: Zone, group: [Zone]) -
   }
 }
 
-fn Census.lives_only_in(self, side: Side, zone: Zone, group: Set<Zone>) -> Bool {
+fn Census.lives_only_in(self, side: Side, zone: Zone, group: Members) -> Bool {
   claim result == every share in @shares {
     if share.home(side) == zone { group.has(share.home(side.other())) }
   }
@@ -108,10 +108,10 @@ fn Census.zones_living_in(self, side: Side, group: [Zone]) -> List<Zone> {
     lives_in_alike(@shares, @residents, side.other(), zone, group)
   }
 
-  members = Set.of(group)
+  members = Members.of(group)
   positions = @shares_in(side, group)
   homes = positions.map(at => @shares[at].zone_in(side.other()))
-  near = Set.of(homes)
+  near = Members.of(homes)
   prove every at, share in @shares {
     if group.has(share.home(side)) { positions.has(at) and near.has(share.home(side.other())) }
   }
@@ -120,7 +120,7 @@ fn Census.zones_living_in(self, side: Side, group: [Zone]) -> List<Zone> {
     any share in @shares { share.home(side.other()) == zone }
   }
 
-  inner = near.keys().filter(zone => @lives_only_in(side.other(), zone, members)).sorted()
+  inner = near.in_order().filter(zone => @lives_only_in(side.other(), zone, members))
   prove every zone: Zone {
     if inner.has(zone) { near.has(zone) }
   }
@@ -164,7 +164,7 @@ pub fn Census.shares_left(self, found: Subtraction) -> List<Size> {
       == (at < @shares.size and @shares[at].is_left(found.side, found.outer, found.inner))
   }
 
-  inner = Set.of(found.inner)
+  inner = Members.of(found.inner)
   @shares_in(found.side, found.outer)
     .filter(at => not inner.has(@shares[at].zone_in(found.side.other())))
 }
@@ -224,7 +224,7 @@ fn Census.remainder_of(self, cut: Cut) -> Subtraction {
     }
   })
 
-  @subtract_people(side, Set.of(group).keys().sorted())
+  @subtract_people(side, Members.of(group).in_order())
 }
 
 // A finding for each share that's in a risky remainder of any group, but in no finding before it.

@@ -1147,3 +1147,53 @@ test "--all and --keep may be repeated, which changes nothing" with scenarios {
       == run_command("check wards districts counts -t 4 --all --keep first")
   })
 }
+
+test "names with a direction mark, a tab or a line break are released as they are" with scenarios {
+  with_three_wards(() => {
+    write_file("first", polygons([
+      (`West\u200f`, "[0,0],[10,0],[10,10],[0,10]"),
+      (`Old\tTown`, "[10,0],[20,0],[20,10],[10,10]"),
+      (`Old\nTown`, "[20,0],[30,0],[30,10],[20,10]"),
+    ]))
+    expect run_command("release first second counts -t 10 --out out") == CommandResult {
+      stdout: """
+        3 zones in the first set and 3 in the second, 90 people at 3 points, threshold 10
+
+        Every check passes.
+
+        Released 3 zones in the first set and 3 in the second.
+
+        """,
+    }
+
+    expect read_file("out/first.csv")
+      == "name,count\nWest\u{200f},20\nOld\tTown,30\n\"Old\nTown\",40\n"
+
+    write_merges(["first,West\u{200f},Inner", "first,Old\tTown,Inner"])
+    expect run_command(
+      "check out/first.geojson out/second.geojson counts -t 10 --merges ours --all"
+    )
+      == CommandResult {
+        stdout: """
+          2 zones in the first set and 3 in the second, 90 people at 3 points, threshold 10
+
+          Subtractions (4):
+            0 people in [first: Inner] minus [second: Ash + Birch] (50 - 50)
+            0 people in [first: Old\u{fffd}Town] minus [second: Cedar] (40 - 40)
+            0 people in [second: Ash + Birch] minus [first: Inner] (50 - 50)
+            0 people in [second: Cedar] minus [first: Old\u{fffd}Town] (40 - 40)
+
+          Every check passes.
+
+          """,
+      }
+  })
+}
+
+test "a name that no file could hold is refused, and not mended" with scenarios {
+  with_three_wards(() => {
+    write_file("first", boxes([`West\ud800 0 0 30 10`]))
+    expect run_command("release first second counts -t 10 --out out")
+      == refused(`first: "features[0].properties.name": has half of a surrogate pair`)
+  })
+}

@@ -1,4 +1,7 @@
 // These tests run the real main on a simulated machine.
+import json
+import printf
+import random
 import server/scenarios { CommandResult, main_host, read_file, run_command, write_file }
 
 // Each zone is a name and the corners of its ring.
@@ -1195,5 +1198,125 @@ test "a name that no file could hold is refused, and not mended" with scenarios 
     write_file("first", boxes([`West\ud800 0 0 30 10`]))
     expect run_command("release first second counts -t 10 --out out")
       == refused(`first: "features[0].properties.name": has half of a surrogate pair`)
+  })
+}
+
+// What a reader, a writer or a terminal might take for something else.
+const odd_letters: List<Text> = [
+  "a",
+  " ",
+  ",",
+  "\"",
+  "\\",
+  "=",
+  " + ",
+  "\t",
+  "\n",
+  "\r",
+  "\r\n",
+  "\u{0}",
+  "\u{1b}",
+  "\u{7f}",
+  "\u{85}",
+  "\u{e9}",
+  "e\u{301}",
+  "\u{200e}",
+  "\u{200f}",
+  "\u{202e}",
+  "\u{2028}",
+  "\u{feff}",
+  "\u{fffd}",
+  "\u{1f3e0}",
+]
+
+// Different names, which all have an x and little else.
+fn odd_names(count: Size, seed: u64) -> List<Text> {
+  var rng = random.new(seed), names = Set<Text>()
+  while names.size < count {
+    var letters = List.filled_by(rng.below(3), _ => copy odd_letters[rng.below(odd_letters.size)])
+    letters.insert(rng.below(letters.size + 1), "x")
+    names.add(letters.join(""))
+  }
+
+  names.keys()
+}
+
+// Each zone is 10 wide, and they're in a row.
+fn row_named(names: [Text]) -> Text {
+  polygons(List.filled_by(names.size, at => {
+    quoted = json.encode(names[at])
+    (west, east) = (10 * at, 10 * at + 10)
+    ("{quoted[1..quoted.size - 1]}", "[{west},0],[{east},0],[{east},10],[{west},10]")
+  }))
+}
+
+fn write_odd_merges(rows: [(Text, Text)]) {
+  write_merges(rows.map(((zone, merged)) => {
+    "first," + [zone, merged].map(name => `"` + name.replace(`"`, `""`) + `"`).join(",")
+  }))
+}
+
+fn released_rows(name: Str) -> List<List<Text>> {
+  text = read_file("out/{name}") else panic("{name} wasn't released")
+  var reader = csv.named_reader(text, ',')
+  reader.read_all()
+}
+
+fn released_features(name: Str) -> List<Text> {
+  document = json.parse(read_file("out/{name}") else panic("{name} wasn't released"))
+  document.at("features").list(f: feature => {
+    "{feature.at("properties").at("name").as_text() else panic("a feature has no name")}"
+  })
+}
+
+test "every name is released as it was given, and is never printed raw" (seed: u64) with scenarios {
+  [a, b, c, d, e, ours] = odd_names(6, seed) else panic("there are too few names")
+  scenarios.run(main, autostart: false, () => {
+    write_file("first", row_named([a, b, c, d, e]))
+    write_file("second", row_named([e, d, c, b, a]))
+    write_file("counts", "x,y,count\n5,5,20\n15,5,20\n25,5,20\n35,5,50\n45,5,3\n")
+    write_odd_merges([(a, ours), (b, ours)])
+    release = "release first second counts -t 10 --all"
+    result = run_command("{release} --merges ours --out out")
+    expect result.exit_code == 0
+    expect result.stdout.split('\n').all(line => line == printf.replace_control_chars(line))
+    expect result.stdout.contains(printf.replace_control_chars("[first: {d} + {e}], with 53"))
+
+    (first_end, second_end) = ("{d} + {e}", "{b} + {a}")
+    expect released_rows("first.csv") == [[ours, "40"], [c, "20"], [first_end, "53"]]
+    expect released_rows("second.csv") == [[e, "20"], [d, "20"], [c, "20"], [second_end, "53"]]
+    expect released_features("first.geojson") == [ours, c, first_end]
+    expect released_features("second.geojson") == [e, d, c, second_end]
+    expect released_rows("merges.csv") == [
+      ["first", a, ours],
+      ["first", b, ours],
+      ["first", d, first_end],
+      ["first", e, first_end],
+      ["second", b, second_end],
+      ["second", a, second_end],
+    ]
+
+    expect run_command("{release} --merges out/merges.csv --out again").exit_code == 0
+    expect released_in("again") == released_in("out")
+  })
+}
+
+test "every kind of message shows a name as the report does" with scenarios {
+  with_three_wards(() => {
+    write_file(
+      "first",
+      boxes([`A\t 0 0 15.1 10`, `B\n 15.1 0 30 10`, `A\t_+_B\n 40 0 50 10`]).replace("_", " "),
+    )
+    write_file("twice", boxes([`A\t 0 0 20 10`, `B\u200f 10 0 30 10`]))
+    write_odd_merges([("A\t", "C\r"), ("A\n", "C\r")])
+    for (options, shown) in [
+      ("first second counts -t 1 --merges ours", "has no zone \"A?\""),
+      ("first second counts -t 1 --decimals 0", "zone A? would lose"),
+      ("first second counts -t 45", "name, A? + B?, is taken"),
+      ("first twice counts -t 1", "zones A? and B? overlap"),
+    ] {
+      result = run_command("release {options} --out out")
+      expect result.exit_code == 2 and result.stderr.contains(shown.replace("?", "\u{fffd}"))
+    }
   })
 }

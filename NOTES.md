@@ -31,6 +31,7 @@ all live in that group are subtracted. It's risky if it's above zero and below t
 12. With `--decimals N`, every released coordinate is one of the input's, rounded to N places. Without
     it, nothing is rounded.
 13. No value given on the command line is silently replaced by another.
+14. No name is changed on its way into a released file.
 
 ## Other rules
 - A zone is flagged by itself if its own count is small.
@@ -42,7 +43,8 @@ all live in that group are subtracted. It's risky if it's above zero and below t
 - A point on a border counts in the first land that both sets cover, turning counterclockwise from
   due east around it. So it usually goes to the east or the north, and on the map's rim, inward.
 - A zone is named by its property `name`, its property `id`, its own `id` or its position (`#3`),
-  whichever comes first. Two zones of one set can't have the same name.
+  whichever comes first and isn't blank. Two zones of one set can't have the same name.
+- A name that has half of a surrogate pair, such as `\ud800`, is refused, since UTF-8 can't hold it.
 - A counts file is refused if it has no points, lists a point twice, or has a count that isn't a
   whole number from 0 up. The counts may add up to 2^56.
 - A zone is refused if it has no area, crosses or covers itself, or has a hole outside itself. Its
@@ -56,7 +58,7 @@ all live in that group are subtracted. It's risky if it's above zero and below t
   only raises a count is still suggested, even if the count stays flagged.
 - The same input always gives the same report, and the same release.
 - The merges file's columns may be in any order or case, and others are ignored. Names are matched
-  exactly, spaces included, once control characters are replaced as they are in a zone's name.
+  exactly, spaces and invisible characters included.
 - A merged zone may take the name of any zone that's merged away, such as one of its parts.
 - `release` refuses a suggested name that's taken with no report, even if something is still flagged.
 - The folder that holds FOLDER has to exist. A file or a link named FOLDER counts as existing.

@@ -55,7 +55,9 @@ if two released zones of one set would have it.
 | first.geojson, second.geojson | The outline of each zone, with only those two properties, and the input's `crs`. |
 | merges.csv | Each original zone that was merged. Given as `--merges`, it makes the same five files. |
 
-Names go into the CSV files unchanged, even one that starts with `=`, which a spreadsheet may run.
+Names go into all five files unchanged, even one that starts with `=`, which a spreadsheet may run. Names
+that differ in any character are different names. Reports and messages show a tab, a line break, another
+control character or a direction mark as `�`, so two names can look alike there.
 
 The outlines have exactly the input's coordinates, unless `--decimals N` rounds them to N places, from
 0 to 15. Each goes to the nearest, an exact half goes away from zero, and corners that become one point

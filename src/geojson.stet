@@ -1,6 +1,5 @@
 // Reads and writes a boundary set as a GeoJSON FeatureCollection, with one feature for each zone.
 import json { Node }
-import printf
 import ./numerals { Numeral, Position, Scale }
 import ./outlines { Polygon }
 import ./plane { Point }
@@ -21,7 +20,7 @@ pub fn read_collection(source: [u8], name_property: Str?) -> Collection {
 
   var features = List<Feature>(), names = Set<Text>()
   for index, node in document.at("features").items() {
-    name = printf.replace_control_chars(name_of(node, index, name_property))
+    name = name_of(node, index, name_property)
     if not names.add(name) {
       fail node.error("has the name of an earlier zone. Choose another property with --name")
     }
@@ -48,6 +47,9 @@ fn name_of(feature: Node, index: Size, name_property: Str?) -> Text {
 
 fn label(node: Node) -> Text? {
   match node.value() {
+    // It's read as U+FFFD, and no file in UTF-8 could give it back.
+    :text(_) if json.has_lone_surrogate(node.json()) =>
+      fail node.error("has half of a surrogate pair")
     :text(text) | :number(text) if not text.is_blank() => text
     else => none
   }

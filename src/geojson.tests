@@ -23,7 +23,7 @@ test "a zone is named by a property, its id or its position" {
     feature(`"id":1,"properties":{"id":2,"name":" "},`),
     feature(`"id":"E01","properties":null,`),
     feature(""),
-  ]) == ["Mill\u{fffd}End", "2", "E01", "#4"]
+  ]) == ["Mill\nEnd", "2", "E01", "#4"]
   expect names([feature(`"properties":{"name":"a","WARD":"b"},`)], "WARD") == ["b"]
 }
 
@@ -72,6 +72,6 @@ test "one stretch of land is written as a Polygon, and more as a MultiPolygon" {
 test "a name and a corner read back as they were written" (name: Text, at: Point, scale: Scale) {
   written = feature_text("zone {name}", 0, [Polygon { shell: [at, at], holes: [] }], scale)
   zone = read_collection(collection_text([written], none), none).features[0]
-  expect zone.name == printf.replace_control_chars("zone {name}")
+  expect zone.name == "zone {name}"
   expect scale.point(zone.outlines[0].corners[0]) == at
 }

@@ -9,7 +9,7 @@ import ./invention
 import ./merges { BadMerges }
 import ./numerals { Numeral }
 import ./release { Release }
-import ./report { Named }
+import ./report { Named, printable }
 import ./review { Review }
 import ./rounding { Decimals }
 import ./survey { Maps, Refusal }
@@ -104,7 +104,7 @@ fn with_merges(maps: Maps, file: cli.File, kept: [Side]) -> Maps {
   text = io.read_text(file.path())
   merges.apply(maps, merges.read_rows(text), kept) catch e {
     reason = match e {
-      BadMerges(bad) => bad.message
+      BadMerges(bad) => printable(bad.message)
       csv.ParseError(malformed) => "{malformed}"
     }
 
@@ -154,7 +154,7 @@ fn check_files(options: Check) -> Checked {
   var maps = Maps.new(first, second, points.map(count => count.position.places()).max() else 0)
   if options.merges is some(file) { maps = with_merges(maps, file, options.keep) }
   counted = maps.take_census(points)
-  named = Named { census: counted, first_names: maps.first.names, second_names: maps.second.names }
+  named = Named.new(counted, maps)
 
   var text = named.summary(points.size, options.threshold)
   if options.all { named.add_all_subtractions(edit text) }
@@ -230,7 +230,7 @@ fn run_release(options: Check, out: cli.File, decimals: Decimals?) -> Outcome {
 
   if decimals is some(places) {
     ready.round(places, points) catch rounding.BadRounding(bad) {
-      fail BadInput { message: "can't round to --decimals {places}: {bad.message}" }
+      fail BadInput { message: "can't round to --decimals {places}: {printable(bad.message)}" }
     }
   }
 
@@ -300,8 +300,8 @@ fn main() -> u8 {
   } catch e {
     message = match e {
       BadInput(bad) => bad.message
-      release.BadName(bad) => bad.message
-      Refusal(refusal) => "in {refusal.input.title}: {refusal.message}"
+      release.BadName(bad) => printable(bad.message)
+      Refusal(refusal) => "in {refusal.input.title}: {printable(refusal.message)}"
       io.Error(error) => "{error.unquoted()}"
     }
 

@@ -817,8 +817,7 @@ test "each set keeps its crs, its odd names and its empty zones, and nothing els
     write_file("second", with_properties(zones, "Birch", `"pop":3`))
     expect run_command("release first second counts -t 10 --out out").stdout
       .ends_with("\n\nReleased 1 zone in the first set and 3 in the second.\n")
-    expect read_file("out/second.csv")
-      == "name,count\n\" \"\"A\"\",\u{fffd} + #2\",43\nCedar,80\nSea,0\n"
+    expect read_file("out/second.csv") == "name,count\n\" \"\"A\"\",\n + #2\",43\nCedar,80\nSea,0\n"
     expect released_in("out").map(text => text.contains(`"crs":[1]`))
       == [false, true, false, false, false]
     expect not released_in("out").any(text => text.contains("pop"))

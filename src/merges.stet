@@ -1,6 +1,5 @@
 // Merges as CSV with the columns set, zone and merged: the board's own, and those of a release.
 import csv
-import printf
 import ./census { Side }
 import ./subdivision { Zone }
 import ./survey { Maps, ZoneSet }
@@ -25,10 +24,10 @@ pub fn read_rows(text: Str) -> List<Row> {
     set = reader.row[set_at].trim()
     side = Side.from_name(set)
       else fail refusal(reader.line, "the set must be first or second, not \"{set}\"")
-    zone = printf.replace_control_chars(reader.row[zone_at])
+    zone = reader.row[zone_at]
     merged = reader.row[merged_at]
     if merged.is_blank() { fail refusal(reader.line, "merged is blank for zone {zone}") }
-    rows.push(Row { line: reader.line, side, zone, merged: printf.replace_control_chars(merged) })
+    rows.push(Row { line: reader.line, side, zone, merged })
   }
 
   rows

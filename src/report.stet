@@ -1,11 +1,25 @@
 // Words the results for the review board.
+import printf
 import ./census { Census, Side, Subtraction }
 import ./planner { Plan }
 import ./review { Review }
 import ./subdivision { Zone }
+import ./survey { Maps }
 
-// A census, with a name for each of its zones.
-pub data Named { census: read Census, first_names: [Text], second_names: [Text] }
+// A name, or a message that has names in it, as it's safe to print. Names are kept exact everywhere
+// else, since they go into the released files.
+pub fn printable(text: Str) -> Text { printf.replace_control_chars(text) }
+
+// A census, with a printable name for each of its zones.
+pub type Named { census: read Census, first_names: List<Text>, second_names: List<Text> }
+
+pub fn Named.new(census: Census, maps: Maps) -> Named {
+  Named {
+    census,
+    first_names: maps.first.names.map(name => printable(name)),
+    second_names: maps.second.names.map(name => printable(name)),
+  }
+}
 
 fn Named.names(self, side: Side) -> [Text] {
   if side is :first { @first_names } else { @second_names }

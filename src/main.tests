@@ -1319,3 +1319,49 @@ test "every kind of message shows a name as the report does" with scenarios {
     }
   })
 }
+
+// One zone of several polygons, each of which is boxes: a shell, and then its holes.
+fn zone_of_boxes(name: Str, parts: [Text]) -> Text {
+  coordinates = parts.map(part => {
+    rings = part.split(',').map(ring => {
+      [west, south, east, north] = ring.words().list() else panic("{ring} isn't a box")
+      "[[{west},{south}],[{east},{south}],[{east},{north}],[{west},{north}]]"
+    })
+
+    "[{rings.join(",")}]"
+  })
+
+  `{"type":"FeatureCollection","features":[{"id":"NAME","geometry":{"type":"MultiPolygon","coordinates":[PARTS]}}]}`
+    .replace("NAME", name)
+    .replace("PARTS", coordinates.join(","))
+}
+
+test "an atoll or a moat isn't rounded away, but may be broken" with scenarios {
+  scenarios.run(main, autostart: false, () => {
+    write_file("second", boxes(["Ash 0 0 10 10"]))
+    write_file("counts", "x,y,count\n1,1,30\n")
+    release = "release first second counts -t 10 --decimals 0 --out out"
+    refusal = "can't round to --decimals 0: in the first set, zone"
+
+    write_file("first", zone_of_boxes("Reef", ["0 0 10 10", "30 0 40 10, 30.1 0.1 39.9 9.9"]))
+    expect run_command(release) == refused("{refusal} Reef would lose an islet")
+
+    write_file("first", zone_of_boxes("Castle", ["0 0 10 10, 4 4 6 6", "4.1 4.1 5.9 5.9"]))
+    expect run_command(release) == refused("{refusal} Castle would lose a lake")
+    expect files_on_disk() == ["counts", "first", "second"]
+
+    write_file("first", zone_of_boxes("Reef", ["0 0 10 10", "30 0 40 10, 30.1 0.1 38 9.9"]))
+    expect run_command(release) == CommandResult {
+      stdout: """
+        1 zone in the first set and 1 in the second, 30 people at 1 point, threshold 10
+
+        Every check passes.
+
+        Released 1 zone in the first set and 1 in the second.
+
+        """,
+    }
+
+    expect released_in("out")[1].contains("[[[38,0],[40,0],[40,10],[38,10],[38,0]]]")
+  })
+}

@@ -1,5 +1,6 @@
 import random
 import ./counts
+import ./numerals { Numeral }
 
 // Each zone is the rings of a Polygon, and is named A, B and so on.
 fn zones(polygons: [Text]) -> Collection {
@@ -137,4 +138,94 @@ test "whatever is written is read back with the same people in each zone" (seed:
   written = geojson.read_collection(geojson.collection_text(features, none), none)
   expect Maps.new(written, zones([county]), 1).take_census(points).shares
     == exact.take_census(points).shares
+}
+
+// Cells between lines that are given in tenths. Each is A's, B's or water, and all around is sea.
+data Patchwork { xs: List<Int>, ys: List<Int>, owners: Map<(Int, Int), Int> }
+
+const cells_across = 5
+
+fn random_lines(edit rng: random.Rng) -> List<Int> {
+  var lines: List<Int> = [rng.below(10)]
+  for at in 0..cells_across {
+    lines.push(lines[at] + if rng.below(3) == 0 { 2 } else { 13 })
+  }
+
+  lines
+}
+
+// Most cells go by how far they are from the rim, which makes rings within rings.
+fn Patchwork.new(seed: u64) -> Patchwork {
+  var rng = random.new(seed), owners = Map<(Int, Int), Int>()
+  layers = List.filled_by(cells_across, _ => rng.below(3))
+  noise = rng.below(5)
+  for x in 0..cells_across {
+    for y in 0..cells_across {
+      depth = min(min(x, y), cells_across - 1 - max(x, y))
+      owner = if rng.below(8) < noise { rng.below(3) } else { layers[depth] }
+      if owner < 2 { owners[(x, y)] = owner }
+    }
+  }
+
+  var (xs, ys) = (random_lines(edit rng), random_lines(edit rng))
+  if rng.below(2) == 0 { ys = copy xs }
+  Patchwork { xs, ys, owners }
+}
+
+// Each zone also has a large square far away, so that it's never left with no area at all.
+fn Patchwork.collection(self) -> Collection {
+  features = List.filled_by(2, zone => {
+    var boxes: List<(Int, Int, Int, Int)> = [(200, 100 * zone, 250, 100 * zone + 50)]
+    for (x, y), owner in @owners {
+      if owner == zone { boxes.push((@xs[x], @ys[y], @xs[x + 1], @ys[y + 1])) }
+    }
+
+    Feature {
+      name: "AB"[zone..zone + 1],
+      outlines: boxes.map(((west, south, east, north)) => Outline {
+        corners: [(west, south), (east, south), (east, north), (west, north)].map(((x, y)) => {
+          Position { x: Numeral { units: x, places: 1 }, y: Numeral { units: y, places: 1 } }
+        }),
+        is_hole: false,
+      }),
+    }
+  })
+
+  Collection { features, crs: none }
+}
+
+fn is_wide(lines: [Int], at: Int) -> Bool { (lines[at] + 5) / 10 != (lines[at + 1] + 5) / 10 }
+
+// Whether a cell is joined, by the sides of cells like it, to the sea or to one that keeps its
+// area.
+fn Patchwork.survives(self, start: (Int, Int)) -> Bool {
+  var found = Set.of([start]), waiting: List<(Int, Int)> = [start]
+  while waiting.pop() is some((x, y)) {
+    if min(x, y) < 0 or max(x, y) >= cells_across { return true }
+    if is_wide(@xs, x) and is_wide(@ys, y) { return true }
+    for beside in [(x - 1, y), (x + 1, y), (x, y - 1), (x, y + 1)] {
+      if @owners.get(beside) == @owners.get(start) and found.add(beside) { waiting.push(beside) }
+    }
+  }
+
+  false
+}
+
+test "rounding is refused just if a whole islet or lake would be gone, whatever its shape" (
+  seed: u64,
+) {
+  land = Patchwork.new(seed)
+  var is_all_kept = true
+  for x in 0..cells_across {
+    for y in 0..cells_across { is_all_kept = is_all_kept and land.survives((x, y)) }
+  }
+
+  (patches, plain) = (land.collection(), zones([county]))
+  exact = if each(true, false) { Maps.new(patches, plain, 0) } else { Maps.new(plain, patches, 0) }
+  _ = rounded(exact, 0, []) catch BadRounding(_) {
+    expect not is_all_kept
+    return
+  }
+
+  expect is_all_kept
 }

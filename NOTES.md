@@ -1,10 +1,9 @@
 # Notes
 
 ## Open questions
-- What if rounding by `--decimals` would put people in another zone, or in none? The ticket doesn't say,
-  and rule 10 forbids it. So the release is refused, even if the counts would come out the same.
-- May rounding drop an empty islet or a hole that shrinks to nothing? It doesn't. `check` refuses a ring
-  with no area, so the release is refused.
+- Is a gap that several zones surround a lake, when it's a hole in none of them? It's taken to be one,
+  since the outlines can't tell a lake on a border from a slip in drawing. So `--decimals` is refused if
+  it would close such a gap. A strait that's open to the sea may close.
 
 ## Rules that must always hold
 A remainder is what's left of any group of one set's zones, once the other set's zones whose people
@@ -25,13 +24,14 @@ all live in that group are subtracted. It's risky if it's above zero and below t
 9. A release is written only if it has no small zone and no risky remainder, and it gives no count but
    those of its zones.
 10. Each released zone has exactly the land and the people of its parts, so `check` passes the released
-    boundaries with the same counts file. `--decimals` rounds the land's corners, but never changes
-    which zones anyone counts in.
+    boundaries with the same counts file. `--decimals` rounds the land's corners, but is refused if
+    anyone would change zones, even when the counts would come out the same.
 11. A release appears whole or not at all, and replaces nothing. The program writes no other file.
 12. With `--decimals N`, every released coordinate is one of the input's, rounded to N places. Without
     it, nothing is rounded.
 13. No value given on the command line is silently replaced by another.
 14. No name is changed on its way into a released file.
+15. Rounding never drops a whole islet or lake. It's refused if one, or a hole, is left with no area.
 
 ## Other rules
 - A zone is flagged by itself if its own count is small.
@@ -68,5 +68,7 @@ all live in that group are subtracted. It's risky if it's above zero and below t
   neighbors still match. Coordinates are written as plain decimals (`1.50e1` as `15`), without heights.
 - Rounded outlines are held to the rules for the input's zones, and the 37 digits. A refusal to round
   prints no report. If something is still flagged, nothing is rounded and the exit code is 3.
+- An islet is any stretch of one released zone's land, and a lake any stretch that's in no zone and is
+  cut off from the open sea. Stretches that meet only at corners are separate.
 - Rounded land is outlined afresh, so that no ring passes through a point twice. A spike that's left
   with no width is dropped, and land that's pinched apart becomes separate polygons of its zone.

@@ -66,8 +66,9 @@ refused, with exit 2 and no report, if:
 
 - A point that has people would count in another released zone, or in none. The counts would then no
   longer be those of the outlines, and `check` might not pass them. One such point is enough.
-- `check` would refuse the rounded zones, as when two overlap, or a zone, an islet or a hole is left
-  with no area.
+- `check` would refuse the rounded zones, as when two overlap.
+- A zone, an islet or a lake would be left with no area, whatever its shape. A lake is any gap that zones
+  surround.
 
 The message names the zone at fault. More places will usually do.
 
@@ -207,6 +208,7 @@ below may be one that the board merged.
   them with its own merged triangles.
 - That `--decimals` writes only the input's coordinates, rounded, and isn't refused without cause. The
   same model rounds its triangles, and works out who would move.
+- That rounding drops no islet or lake. It's compared with a flood fill on generated grids of cells.
 - That a release is whole or missing after a kill, a power loss, a failing disk or a second run at the
   same time, on a simulated machine.
 - Reading the options and the files, handing each set's polygons to the geometry, and that good input

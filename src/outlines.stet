@@ -1,10 +1,10 @@
-// Joins a set's borders into the polygons of its zones.
+// Joins a set's borders into the polygons of its zones, and of the lakes among them.
 import ./plane { Point, Segment }
 import ./scanner { Scanner }
 import ./subdivision { Subdivision, Zone }
 
-// One stretch of land. The shell runs counterclockwise and the holes clockwise. Each ring has each
-// of its corners once, and the last joins the first.
+// The shell runs counterclockwise and the holes clockwise. Each ring has each of its corners once,
+// and the last joins the first.
 pub data Polygon { shell: List<Point>, holes: List<List<Point>> }
 
 // One side of a border. A border's upper bank has twice its position, and its lower bank the next.
@@ -76,35 +76,58 @@ fn rings_of(walk: [Point]) -> List<List<Point>> {
   rings
 }
 
-// The polygons of each zone. Land that meets only at corners is in separate ones.
-pub fn polygons_of(set: Subdivision) -> List<List<Polygon>> {
-  next = next_banks(set)
-  var polygons = List.filled(set.zone_count, List<Polygon>())
-  var scanner = Scanner.new(set)
+// A zone's land that's all of a piece, or a lake: what no zone covers, but zones surround. A lake's
+// zone is one on its shore.
+pub data Stretch { zone: Zone, is_lake: Bool, polygon: Polygon }
 
-  // For each bank that has been walked, its polygon's position among those of its zone.
-  var polygon_on: List<Size?> = List.filled(next.size, none)
+// Land or water that meets only at corners is in separate stretches.
+pub fn stretches_of(set: Subdivision) -> List<Stretch> {
+  next = next_banks(set)
+  var stretches = List<Stretch>(), scanner = Scanner.new(set)
+
+  // For each bank that has been walked, the position of its stretch, or none for the open sea.
+  var is_walked = List.filled(next.size, false)
+  var stretch_on: List<Size?> = List.filled(next.size, none)
 
   // The borders are in order, so each walk starts on a border that leaves its first corner, and the
-  // walk around a stretch of land comes before those within it.
+  // walk around a stretch comes before those within it.
   for start in 0..next.size {
-    zone = zone_on(set, start) else continue
-    if polygon_on[start] is not none { continue }
+    if is_walked[start] { continue }
 
     walk = walk_from(start, next)
-    var holes = rings_of(walk.map(bank => line_of(set, bank).from))
-    position = if holes.find_where(ring => plane.winding_of(ring) is :left) is some(outer) {
-      polygons[zone].push(Polygon { shell: holes.remove(outer), holes: [] })
-      polygons[zone].size - 1
-    } else {
-      // Nothing but land lies between a hole's first corner and the border below it.
-      below = scanner.border_below(set.borders[start / 2].line.from)
-      polygon_on[upper_bank(below else panic("a hole has no land around it"))]
-        else panic("a hole was walked before the land around it")
+    var holes = rings_of(walk.map(bank => line_of(set, bank).from)), position: Size? = none
+    if holes.find_where(ring => plane.winding_of(ring) is :left) is some(outer) {
+      position = stretches.size
+      stretches.push(Stretch {
+        zone: zone_on(set, start)
+          else zone_on(set, opposite(start))
+          else panic("a border has no zone"),
+        is_lake: zone_on(set, start) is none,
+        polygon: Polygon { shell: holes.remove(outer), holes: [] },
+      })
+    } else if scanner.border_below(set.borders[start / 2].line.from) is some(below) {
+      // Nothing but the stretch itself lies between a hole's first corner and the border below it.
+      if not is_walked[upper_bank(below)] { panic("a hole was walked before what's around it") }
+      position = stretch_on[upper_bank(below)]
     }
 
-    polygons[zone][position].holes.append(holes)
-    for bank in walk { polygon_on[bank] = position }
+    if position is some(at) {
+      stretches[at].polygon.holes.append(holes)
+    } else if zone_on(set, start) is not none {
+      panic("a hole has no land around it")
+    }
+
+    for bank in walk { (is_walked[bank], stretch_on[bank]) = (true, position) }
+  }
+
+  stretches
+}
+
+// The polygons of each zone's land.
+pub fn polygons_of(set: Subdivision) -> List<List<Polygon>> {
+  var polygons = List.filled(set.zone_count, List<Polygon>())
+  for stretch in take stretches_of(set) {
+    if not stretch.is_lake { polygons[stretch.zone].push(take stretch.polygon) }
   }
 
   polygons

@@ -55,7 +55,7 @@ fn sides_of(corners: [Point]) -> List<(Point, Point)> {
 }
 
 // The outline of each stretch of land, as the sides of its triangles that no other of them shares.
-fn stretches_of(triangles: [Ring]) -> List<List<(Point, Point)>> {
+fn plain_stretches(triangles: [Ring]) -> List<List<(Point, Point)>> {
   var owner = Map<(Point, Point), Size>(), joined = UnionFind.new()
   for at, triangle in triangles {
     for side in sides_of(triangle.corners) { owner[side] = at }
@@ -93,6 +93,6 @@ test "each polygon is the outline of one stretch of its zone's triangles" (seed:
       outlines.push(rings.flat_map(sides_of).sorted())
     }
 
-    expect outlines.sorted() == stretches_of(zones[zone])
+    expect outlines.sorted() == plain_stretches(zones[zone])
   }
 }

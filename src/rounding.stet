@@ -1,11 +1,13 @@
 // Redraws the maps with fewer decimal places. That moves borders, so the rounded zones are put
-// through the same survey as the input's, and are refused unless they hold the same people.
+// through the same survey as the input's, and are refused unless they hold the same people, and
+// have every islet and lake.
 import ./census { Side }
 import ./counts { Count }
 import ./geojson { Collection, Feature, Outline }
 import ./numerals { Position, Scale }
-import ./outlines
+import ./outlines { Polygon, Stretch }
 import ./plane { Point }
+import ./subdivision { Ring }
 import ./survey { Home, Maps, ZoneSet }
 
 pub type Decimals = Int where 0 <= it <= 15, "must be a whole number from 0 to 15"
@@ -24,22 +26,69 @@ fn rounded_ring(corners: [Point], scale: Scale, decimals: Decimals) -> List<Posi
   })
 }
 
-// The file that would hold a set's outlines, with each corner rounded.
-fn rounded_zones(set: ZoneSet, scale: Scale, decimals: Decimals) -> Collection {
-  var features = List<Feature>()
-  for zone, land in outlines.polygons_of(set.subdivision) {
-    var rings = List<Outline>()
-    for part in land {
-      rings.push(Outline { corners: rounded_ring(part.shell, scale, decimals), is_hole: false })
-      for hole in part.holes {
-        rings.push(Outline { corners: rounded_ring(hole, scale, decimals), is_hole: true })
-      }
-    }
+fn rounded_outlines(part: Polygon, scale: Scale, decimals: Decimals) -> List<Outline> {
+  [Outline { corners: rounded_ring(part.shell, scale, decimals), is_hole: false }]
+    + part.holes.map(hole => Outline {
+      corners: rounded_ring(hole, scale, decimals),
+      is_hole: true,
+    })
+}
 
-    features.push(Feature { name: set.names[zone], outlines: rings })
+// The file that would hold a set's outlines, with each corner rounded.
+fn rounded_zones(
+  set: ZoneSet,
+  stretches: [Stretch],
+  scale: Scale,
+  decimals: Decimals,
+) -> Collection {
+  var features = set.names.map(name => Feature { name, outlines: [] })
+  for stretch in stretches {
+    if stretch.is_lake { continue }
+    features[stretch.zone].outlines.append(rounded_outlines(stretch.polygon, scale, decimals))
   }
 
   Collection { features, crs: set.crs }
+}
+
+// The first stretch that's left with no area. The survey of whole zones can't tell, since a shell
+// and a hole that round to the same ring cancel out. So here each stretch is a zone of its own.
+// It's kept if it covers some place that's still its zone's land, or for a lake, that's still
+// nobody's.
+fn first_lost(stretches: [Stretch], scale: Scale, decimals: Decimals) -> Size? {
+  rings = stretches.map(
+    stretch => rounded_outlines(stretch.polygon, scale, decimals).map(outline => Ring {
+      corners: outline.corners.map(corner => Point { x: corner.x.units, y: corner.y.units }),
+      is_hole: outline.is_hole,
+    })
+  )
+
+  divides = subdivision.layers_of(rings) catch flaw {
+    :flat_ring(at) = flaw else panic("edges cross that the survey found not to")
+    return at
+  }
+
+  var is_kept = List.filled(stretches.size, false)
+  for divide in divides {
+    land = divide.above.filter(layer => not stretches[layer.zone].is_lake)
+    for layer in divide.above {
+      stretch = stretches[layer.zone]
+      depth = land.sum(other => {
+        if stretch.is_lake or stretches[other.zone].zone == stretch.zone { other.depth } else { 0 }
+      })
+
+      if layer.depth > 0 and (depth == 0) == stretch.is_lake { is_kept[layer.zone] = true }
+    }
+  }
+
+  is_kept.find(false)
+}
+
+fn refuse_loss(side: Side, stretches: [Stretch], maps: Maps, decimals: Decimals) {
+  lost = stretches[first_lost(stretches, maps.scale, decimals) else return]
+  what = if lost.is_lake { "a lake" } else { "an islet" }
+  fail BadRounding {
+    message: "in the {side} set, zone {maps.set_of(side).names[lost.zone]} would lose {what}",
+  }
 }
 
 // The same zones with their corners rounded, on the scale that `check` would read them on.
@@ -55,9 +104,11 @@ pub fn rounded(maps: Maps, decimals: Decimals, counts: [Count]) -> Maps {
     }
   }
 
+  first = outlines.stretches_of(maps.first.subdivision)
+  second = outlines.stretches_of(maps.second.subdivision)
   var redrawn = Maps.new(
-    rounded_zones(maps.first, maps.scale, decimals),
-    rounded_zones(maps.second, maps.scale, decimals),
+    rounded_zones(maps.first, first, maps.scale, decimals),
+    rounded_zones(maps.second, second, maps.scale, decimals),
     counts.map(count => count.position.places()).max() else 0,
   ) catch refusal {
     fail BadRounding { message: "in {refusal.input.title}, {refusal.message}" }
@@ -68,6 +119,8 @@ pub fn rounded(maps: Maps, decimals: Decimals, counts: [Count]) -> Maps {
 
   (were, are) = (maps.homes_of(counts), redrawn.homes_of(counts))
   if were != are { fail first_move(maps, were, are) }
+  refuse_loss(:first, first, maps, decimals)
+  refuse_loss(:second, second, maps, decimals)
   redrawn
 }
 

@@ -69,6 +69,22 @@ test "a zone or a hole that shrinks to nothing is refused, though nobody lives t
     == ["in the first set, zone A has no area"]
 }
 
+test "a lake between two zones isn't closed up, but a strait may be" {
+  east = "[[5,0],[9,0],[9,9],[5,9]]"
+  expect outcome(["[[0,0],[5,0],[4.8,4],[5,9],[0,9]]", east])
+    == ["in the first set, zone A would lose a lake"]
+  expect outcome(["[[0,0],[5,0],[4.8,9],[0,9]]", east]).size == 2
+}
+
+// Each ring keeps an area, and no two rings of one polygon come together.
+test "a thin lake isn't filled up by an islet that's rounded onto it" {
+  coast = "[[0,0],[9,1],[9,9],[0,9]],[[0.1,0.1],[8.9,1.1],[5,SHORE]]"
+  islet = "[[0,-0.3],[9,0.9],[5,0.52]]"
+  expect outcome([coast.replace("SHORE", "0.9"), islet])
+    == ["in the first set, zone A would lose a lake"]
+  expect outcome([coast.replace("SHORE", "1.9"), islet]).size == 2
+}
+
 test "zones that would overlap or cross themselves are refused" {
   expect outcome(["[[0,0],[9,3],[0,3]]", "[[4.4,0],[9,0],[4.8,1.55]]"])
     == ["in the first set, zones A and B overlap, near (4, 0)"]

@@ -68,50 +68,59 @@ fn overlap_of(a: Zone, b: Zone, near: Point) -> Flaw {
   if a == b { :tangled(a, near) } else { :overlap(min(a, b), max(a, b), near) }
 }
 
-// A border that the sweep has started and not yet finished, with the edges that lie along it.
-data OpenBorder { index: Size, edges: List<Edge> }
+// A line that meets the others only at its ends, with what's on each side of it.
+pub data Divide<T> { line: Segment, below: T, above: T }
 
-type Sweep { borders: List<Border> = [], open: List<OpenBorder> = [] }
+// A divide that the sweep has started and not yet finished, with the edges that lie along it.
+data OpenDivide { index: Size, edges: List<Edge> }
 
-// Ends the borders that reach this corner, and starts those that leave it.
-fn Sweep.visit(edit self, corner: Point, starting: [Edge]) {
-  low = @open.partition_point(open => @borders[open.index].line.side_of(corner) is :left)
+// `step_over` says what's reached by going over edges that leave a corner along one line.
+type Sweep<T> {
+  outside: T,
+  step_over: fn(T, [Edge], Point) -> T fails Flaw,
+  divides: List<Divide<T>> = [],
+  open: List<OpenDivide> = [],
+}
+
+// Ends the divides that reach this corner, and starts those that leave it.
+fn Sweep.visit<T: Copy + Owned>(edit self, corner: Point, starting: [Edge]) {
+  low = @open.partition_point(open => @divides[open.index].line.side_of(corner) is :left)
   var high = low, leaving = copy starting
-  while @open.get(high) is some(open) and @borders[open.index].line.side_of(corner) is :straight {
-    @borders[open.index].line.to = corner
+  while @open.get(high) is some(open) and @divides[open.index].line.side_of(corner) is :straight {
+    @divides[open.index].line.to = corner
     leaving.append(open.edges.filter(edge => edge.line.to != corner))
     high += 1
   }
 
-  below = if low == 0 { none } else { @borders[@open[low - 1].index].above }
-  opened = @start_borders(corner, below, leaving)
+  below = if low == 0 { @outside } else { @divides[@open[low - 1].index].above }
+  opened = @start_divides(corner, below, leaving)
   top = low + opened.size
   @open.replace_range(low, high, opened)
 
-  // Two borders that cross are always next to each other at some time before they do.
+  // Two divides that cross are always next to each other at some time before they do.
   @refuse_crossing(low, corner)
   @refuse_crossing(top, corner)
 }
 
-fn Sweep.start_borders(
+fn Sweep.start_divides<T: Copy + Owned>(
   edit self,
   corner: Point,
-  lowest: Zone?,
+  take lowest: T,
   take edges: List<Edge>,
-) -> List<OpenBorder> {
+) -> List<OpenDivide> {
   edges.sort_with((a, b) => a.line.side_of(b.line.to) is :left)
-  var opened = List<OpenBorder>(), below = lowest, rest = edges[..]
+  var opened = List<OpenDivide>(), below = lowest, rest = edges[..]
   while rest.first() is some(first) {
     count = rest.find_where(edge => first.line.side_of(edge.line.to) is :left) else rest.size
     along = rest[..count]
-    above = zone_above(below, along, corner)
+    above = @step_over(below, along, corner)
     var to = first.line.to
     for edge in along {
       if edge.line.to < to { to = edge.line.to }
     }
 
-    opened.push(OpenBorder { index: @borders.size, edges: along })
-    @borders.push(Border { line: Segment { from: corner, to }, below, above })
+    opened.push(OpenDivide { index: @divides.size, edges: along })
+    @divides.push(Divide { line: Segment { from: corner, to }, below, above })
     below = above
     rest = rest[count..]
   }
@@ -119,29 +128,54 @@ fn Sweep.start_borders(
   opened
 }
 
-// Compares the open border at this position with the one below it.
+// Compares the open divide at this position with the one below it.
 fn Sweep.refuse_crossing(self, position: Size, near: Point) {
   lower = @open.get(position - 1) else return
   upper = @open.get(position) else return
-  if @borders[lower.index].line.crosses(@borders[upper.index].line) {
+  if @divides[lower.index].line.crosses(@divides[upper.index].line) {
     fail overlap_of(lower.edges[0].zone, upper.edges[0].zone, near)
   }
 }
 
-pub fn Subdivision.of(zones: [List<Ring>]) -> Subdivision {
+fn Sweep.run<T: Copy + Owned>(take self, zones: [List<Ring>], corners: [Point]) -> List<Divide<T>> {
   edges = edges_of(zones).sorted_by(edge => edge.line.from)
-  var corners = zones.flat_map(rings => rings.flat_map(ring => ring.corners)).sorted()
-  corners.dedup()
-
-  var sweep = Sweep {}, rest = edges[..]
+  var rest = edges[..]
   for corner in corners {
     count = rest.find_where(edge => edge.line.from != corner) else rest.size
-    sweep.visit(corner, rest[..count])
+    @visit(corner, rest[..count])
     rest = rest[count..]
   }
 
+  take @divides
+}
+
+fn corners_of(zones: [List<Ring>]) -> List<Point> {
+  var corners = zones.flat_map(rings => rings.flat_map(ring => ring.corners)).sorted()
+  corners.dedup()
+  corners
+}
+
+// How many times a zone covers a place. It's below 0 in a stray hole, or a ring that's inside out.
+pub data Layer { zone: Zone, depth: Int }
+
+fn layers_above(below: List<Layer>, edges: [Edge], _near: Point) -> List<Layer> {
+  var depths = Map.of(below, layer => (layer.zone, layer.depth))
+  for edge in edges { depths.get_or_insert(edge.zone, 0) += edge.rise }
+  depths.filter_map((zone, depth) => if depth == 0 { none } else { Layer { zone, depth } })
+}
+
+// What covers each place, where zones may cover each other or themselves, but edges mustn't cross.
+pub fn layers_of(zones: [List<Ring>]) -> List<Divide<List<Layer>>> {
+  Sweep { outside: List<Layer>(), step_over: layers_above }.run(zones, corners_of(zones))
+}
+
+pub fn Subdivision.of(zones: [List<Ring>]) -> Subdivision {
+  corners = corners_of(zones)
+  divides = Sweep<Zone?> { outside: none, step_over: zone_above }.run(zones, corners)
+
   // A spike, or a seam between two parts of one zone, has the same thing on both sides.
-  var borders = take sweep.borders
+  var borders =
+    divides.map(divide => Border { line: divide.line, below: divide.below, above: divide.above })
   borders.retain(border => border.below != border.above)
 
   with_area = Set.of(borders.filter_map(border => border.above))

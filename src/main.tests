@@ -1365,3 +1365,27 @@ test "an atoll or a moat isn't rounded away, but may be broken" with scenarios {
     expect released_in("out")[1].contains("[[[38,0],[40,0],[40,10],[38,10],[38,0]]]")
   })
 }
+
+test "a long overlap or crossing is reported where it is" with scenarios {
+  scenarios.run(main, autostart: false, () => {
+    write_file("second", boxes(["Ash 0 0 995 20"]))
+    write_file("counts", "x,y,count\n500,15,30\n")
+    write_file("first", polygons([
+      ("South", "[0,0],[995,0],[995,11],[0,0]"),
+      ("North", "[0,10],[995,10],[995,20],[0,20],[0,10]"),
+    ]))
+    expect run_command("check first second counts -t 10")
+      == refused("in the first set: zones South and North overlap, near (905, 10)")
+
+    // Its larger loop is in the west, or in the east, or it crosses at one of its corners.
+    (corners, place) = each(
+      ("[0,0],[995,11],[995,10],[0,10]", "(905, 10)"),
+      ("[995,0],[0,11],[0,10],[995,10]", "(90, 10)"),
+      ("[995,0],[90,10],[0,11],[0,10],[995,10]", "(90, 10)"),
+    )
+    write_file("first", polygons([("Bow", "{corners}")]))
+    expect run_command("check first second counts -t 10") == refused(
+      "in the first set: zone Bow crosses itself, covers itself or has a stray hole, near {place}"
+    )
+  })
+}

@@ -49,6 +49,9 @@ all live in that group are subtracted. It's risky if it's above zero and below t
   whole number from 0 up. The counts may add up to 2^56.
 - A zone is refused if it has no area, crosses or covers itself, or has a hole outside itself. Its
   rings may run either way and needn't be closed, and its parts may share a border.
+- The place given for an overlap, or for a zone that crosses or covers itself, is on the fault or its
+  edge, rounded to the input's finest decimal place. Zeros at the end of a number don't count as places.
+  For a ring that crosses itself, it's where it does. If rounding caused the fault, it's on the rounded map.
 - A ring with no area is refused, and so is a spike of no width that crosses a border.
 - Written to the decimal places of the most precise one, each coordinate must fit in 37 digits. The
   input is refused if one doesn't.

@@ -117,7 +117,7 @@ data Checked { maps: Maps, points: List<Count>, counted: Census, review: Review,
 fn check_files(options: Check) -> Checked {
   // Each set is read from its own file, so neither is checked against itself, or kept for the
   // other.
-  claim before Maps.new(first_zones, second_zones, _) {
+  claim before Maps.new(first_zones, second_zones, _, _) {
     (any read_zones(file, _) returned zones {
       identical(file, options.first) and zones == first_zones
     })

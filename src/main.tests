@@ -486,7 +486,7 @@ test "a zone that makes no sense is refused by name" with scenarios {
   with_town(() => {
     write_file("bow", polygons([("Bow", "[0,0],[6,6],[6,0],[0,2]")]))
     expect run_command("check bow districts counts -t 5") == refused(
-      "in the first set: zone Bow crosses itself, covers itself or has a stray hole, near (0, 0)"
+      "in the first set: zone Bow crosses itself, covers itself or has a stray hole, near (1.5, 1.5)"
     )
 
     write_file("line", polygons([("Line", "[0,0],[1,1],[2,2]")]))

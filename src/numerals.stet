@@ -1,5 +1,5 @@
 // Coordinates as they're written, which are read as exact decimals and never as floats.
-import ./plane { Coordinate, Point, max_digits }
+import ./plane { Coordinate, Point, Spot, max_digits }
 
 pub type Places = Int where 0 <= it <= max_digits
 
@@ -105,7 +105,7 @@ pub fn Scale.rounded(self, coordinate: Coordinate, places: Places) -> Numeral {
   Numeral { units: if coordinate < 0 { -steps } else { steps }, places }
 }
 
-pub fn Scale.show(self, coordinate: Coordinate) -> Text {
+pub fn Scale.show(self, coordinate: i128) -> Text {
   sign = if coordinate < 0 { "-" } else { "" }
   digits = coordinate.abs().text().pad_start(@places + 1, '0')
   point = digits.size - @places
@@ -115,3 +115,10 @@ pub fn Scale.show(self, coordinate: Coordinate) -> Text {
 }
 
 pub fn Scale.show_point(self, point: Point) -> Text { "({@show(point.x)}, {@show(point.y)})" }
+
+// It's given to the scale's own places, or to `finest` if that's more.
+pub fn Scale.show_spot(self, spot: Spot, finest: Places) -> Text {
+  fine = Scale { places: max(@places, finest) }
+  (x, y) = spot.rounded(fine.places - @places)
+  "({fine.show(x)}, {fine.show(y)})"
+}

@@ -1,4 +1,5 @@
-// Exact geometry on whole-number coordinates. Nothing here rounds or has a tolerance.
+// Exact geometry on whole-number coordinates. Nothing here has a tolerance, and only the place that
+// a message gives is rounded.
 import big { Integer }
 
 pub const max_digits = 37
@@ -72,6 +73,32 @@ fn Segment.separates(self, a: Point, b: Point) -> Bool {
 // Whether the two pass through each other. Touching, or running along each other, isn't crossing.
 pub fn Segment.crosses(self, other: Segment) -> Bool {
   @separates(other.from, other.to) and other.separates(@from, @to)
+}
+
+// A place whose coordinates needn't be whole.
+pub type Spot = corner(Point) | crossing(Segment, Segment)
+
+fn Vector.cross(self, other: Vector) -> Integer { product(@x, other.y).sub(product(@y, other.x)) }
+
+// The nearest whole x and y, once the decimal point has been moved this many places to the right.
+pub fn Spot.rounded(self, places: Size) -> (i128, i128) {
+  (start, way, part, whole) = match self {
+    :corner(point) => (point, east, Integer.from_int(0), Integer.from_int(1))
+    :crossing(a, b) => (
+      a.from,
+      a.direction(),
+      a.from.toward(b.from).cross(b.direction()),
+      a.direction().cross(b.direction()),
+    )
+  }
+
+  nearest = [(start.x, way.x), (start.y, way.y)].map(((from, offset)) => {
+    exact = Integer.from_i128(from).mul(whole).add(Integer.from_i128(offset).mul(part))
+    exact.mul(Integer.from_int(10).pow(places)).div_rounded(whole, :half_up)?.to_i128()
+      else panic("the lines don't cross on the map")
+  })
+
+  (nearest[0], nearest[1])
 }
 
 // Which way a closed ring runs, by the sign of its area: left is counterclockwise.

@@ -18,6 +18,14 @@ test "segments cross only if they pass through each other" {
   expect not base.crosses(segment(2, 0, 6, 0))
 }
 
+test "a crossing is placed to the nearest unit, even on the longest lines" {
+  most = max_coordinate
+  expect Spot.crossing(segment(-most, -most, most, most), segment(-most, 7, most, 7)).rounded(0)
+    == (7, 7)
+  thirds = Spot.crossing(segment(-1, 0, 0, 1), segment(-1, 1, 0, -1))
+  expect thirds.rounded(0) == (-1, 0) and thirds.rounded(2) == (-67, 33)
+}
+
 test "directions are ordered counterclockwise from east" {
   compass: List<(Offset, Offset)> = [
     (1, 0),

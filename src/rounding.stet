@@ -110,6 +110,7 @@ pub fn rounded(maps: Maps, decimals: Decimals, counts: [Count]) -> Maps {
     rounded_zones(maps.first, first, maps.scale, decimals),
     rounded_zones(maps.second, second, maps.scale, decimals),
     counts.map(count => count.position.places()).max() else 0,
+    finest: maps.scale.places,
   ) catch refusal {
     fail BadRounding { message: "in {refusal.input.title}, {refusal.message}" }
   }

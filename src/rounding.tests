@@ -87,9 +87,10 @@ test "a thin lake isn't filled up by an islet that's rounded onto it" {
 
 test "zones that would overlap or cross themselves are refused" {
   expect outcome(["[[0,0],[9,3],[0,3]]", "[[4.4,0],[9,0],[4.8,1.55]]"])
-    == ["in the first set, zones A and B overlap, near (4, 0)"]
-  expect outcome(["[[0,0],[9,0],[9,3]],[[4,1],[7,1],[4.8,1.55]]"])
-    == ["in the first set, zone A crosses itself, covers itself or has a stray hole, near (4, 1)"]
+    == ["in the first set, zones A and B overlap, near (4.8, 1.6)"]
+  expect outcome(["[[0,0],[9,0],[9,3]],[[4,1],[7,1],[4.8,1.55]]"]) == [
+    "in the first set, zone A crosses itself, covers itself or has a stray hole, near (4.5, 1.5)",
+  ]
 }
 
 const halves: List<Text> = [

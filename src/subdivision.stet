@@ -3,7 +3,7 @@
 // leaning a little to the east, and "above" is always on the left of its line.
 import ./census { joins }
 import ./grouping
-import ./plane { Point, Segment }
+import ./plane { Point, Segment, Spot }
 
 // A zone's position in its set.
 pub type Zone = Size
@@ -21,8 +21,8 @@ pub type Subdivision {
 } where every border in borders { border.line.from < border.line.to }  // A corner isn't a border.
 
 pub type Flaw =
-  | overlap(Zone, Zone, near: Point)
-  | tangled(Zone, near: Point)  // It crosses or covers itself, or has a hole outside itself.
+  | overlap(Zone, Zone, near: Spot)
+  | tangled(Zone, near: Spot)  // It crosses or covers itself, or has a hole outside itself.
   | flat_ring(Zone)
   | no_area(Zone)
 
@@ -49,8 +49,9 @@ fn edges_of(zones: [List<Ring>]) -> List<Edge> {
   edges
 }
 
-// The zone that's reached from `below` by going over edges that all lie along one line.
-fn zone_above(below: Zone?, edges: [Edge], near: Point) -> Zone? {
+// The zone that's reached from `below` by going over edges that leave a corner along one line.
+fn zone_above(below: Zone?, edges: [Edge], corner: Point) -> Zone? {
+  near: Spot = :corner(corner)
   var depths = Map<Zone, Int>(), above: Zone? = none
   for edge in edges { depths.get_or_insert(edge.zone, 0) += edge.rise }
   if below is some(zone) { depths.increment(zone) }
@@ -64,7 +65,7 @@ fn zone_above(below: Zone?, edges: [Edge], near: Point) -> Zone? {
   above
 }
 
-fn overlap_of(a: Zone, b: Zone, near: Point) -> Flaw {
+fn overlap_of(a: Zone, b: Zone, near: Spot) -> Flaw {
   if a == b { :tangled(a, near) } else { :overlap(min(a, b), max(a, b), near) }
 }
 
@@ -98,8 +99,8 @@ fn Sweep.visit<T: Copy + Owned>(edit self, corner: Point, starting: [Edge]) {
   @open.replace_range(low, high, opened)
 
   // Two divides that cross are always next to each other at some time before they do.
-  @refuse_crossing(low, corner)
-  @refuse_crossing(top, corner)
+  @refuse_crossing(low)
+  @refuse_crossing(top)
 }
 
 fn Sweep.start_divides<T: Copy + Owned>(
@@ -129,11 +130,12 @@ fn Sweep.start_divides<T: Copy + Owned>(
 }
 
 // Compares the open divide at this position with the one below it.
-fn Sweep.refuse_crossing(self, position: Size, near: Point) {
+fn Sweep.refuse_crossing(self, position: Size) {
   lower = @open.get(position - 1) else return
   upper = @open.get(position) else return
-  if @divides[lower.index].line.crosses(@divides[upper.index].line) {
-    fail overlap_of(lower.edges[0].zone, upper.edges[0].zone, near)
+  (a, b) = (@divides[lower.index].line, @divides[upper.index].line)
+  if a.crosses(b) {
+    fail overlap_of(lower.edges[0].zone, upper.edges[0].zone, :crossing(a, b))
   }
 }
 
@@ -158,7 +160,7 @@ fn corners_of(zones: [List<Ring>]) -> List<Point> {
 // How many times a zone covers a place. It's below 0 in a stray hole, or a ring that's inside out.
 pub data Layer { zone: Zone, depth: Int }
 
-fn layers_above(below: List<Layer>, edges: [Edge], _near: Point) -> List<Layer> {
+fn layers_above(below: List<Layer>, edges: [Edge], _corner: Point) -> List<Layer> {
   var depths = Map.of(below, layer => (layer.zone, layer.depth))
   for edge in edges { depths.get_or_insert(edge.zone, 0) += edge.rise }
   depths.filter_map((zone, depth) => if depth == 0 { none } else { Layer { zone, depth } })
@@ -169,9 +171,35 @@ pub fn layers_of(zones: [List<Ring>]) -> List<Divide<List<Layer>>> {
   Sweep { outside: List<Layer>(), step_over: layers_above }.run(zones, corners_of(zones))
 }
 
+// Where a ring crosses itself. If that's at a corner, then more than two divides meet there, beside
+// a loop that's inside out or covered twice. A spike can do that too, but with less change of
+// depth.
+fn knot_in(ring: Ring) -> Spot? {
+  divides = layers_of([[Ring { corners: ring.corners }]]) catch Flaw.tangled(_, near) {
+    return near
+  }
+
+  var depths_at = Map<Point, List<Int>>()
+  for divide in divides {
+    depths = [divide.below, divide.above].map(layers => layers.sum(layer => layer.depth))
+    for end in [divide.line.from, divide.line.to] {
+      depths_at.get_or_insert(end, []).extend(depths)
+    }
+  }
+
+  knots =
+    depths_at.filter((_, depths) => depths.size > 4 and depths.any(depth => depth is not 0..=1))
+  knots.keys().max_by(corner => Set.of(knots[corner]).size).map(corner => Spot.corner(corner))
+}
+
 pub fn Subdivision.of(zones: [List<Ring>]) -> Subdivision {
   corners = corners_of(zones)
-  divides = Sweep<Zone?> { outside: none, step_over: zone_above }.run(zones, corners)
+  divides = Sweep<Zone?> { outside: none, step_over: zone_above }.run(
+    zones, corners,
+  ) catch Flaw.tangled(zone, :corner(corner)) {
+    // The sweep may have come to the far end of a loop, a long way from where its ring crosses.
+    fail Flaw.tangled(zone, zones[zone].filter_map(knot_in).first() else :corner(corner))
+  }
 
   // A spike, or a seam between two parts of one zone, has the same thing on both sides.
   var borders =

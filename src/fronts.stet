@@ -141,7 +141,10 @@ fn Front.fits_in(
 
     if @is_whole() { return true }
     counted = @size
-    _ = @advance(links, guess.edges, goal, other, @links_tried + slack, limit)
+    if @advance(links, guess.edges, goal, other, @links_tried + slack, limit) is not none {
+      panic("a route was left")
+    }
+
     nodes += @node_count(guess, from: counted)
   }
 

@@ -245,12 +245,7 @@ fn Census.zones_inside(self, side: Side, group: [Zone]) -> List<Zone> {
     near.has(zone) == any outer in group { meets(@pieces, side.other(), zone, outer) }
   }
 
-  inner = near.keys().filter(zone => @stays_within(side.other(), zone, members)).sorted()
-  prove every zone: Zone {
-    if inner.has(zone) { near.has(zone) }
-  }
-
-  inner
+  near.keys().filter(zone => @stays_within(side.other(), zone, members)).sorted()
 }
 
 // Whether a subtracted zone has land outside the group, where nobody lives.

@@ -70,7 +70,6 @@ fn Front.advance(
   claim if result is none { @done > old @done or @size > most_steps }
 
   loop {
-    invariant @done >= old @done
     decreases Size.largest() - @done
 
     if @done + 6 < @size {

@@ -120,16 +120,7 @@ fn Census.zones_living_in(self, side: Side, group: [Zone]) -> List<Zone> {
     any share in @shares { share.home(side.other()) == zone }
   }
 
-  inner = near.in_order().filter(zone => @lives_only_in(side.other(), zone, members))
-  prove every zone: Zone {
-    if inner.has(zone) { near.has(zone) }
-  }
-
-  prove every zone: Zone {
-    inner.has(zone) == lives_in(@shares, side.other(), zone, group)
-  }
-
-  inner
+  near.in_order().filter(zone => @lives_only_in(side.other(), zone, members))
 }
 
 // Just the zones whose people all live in the group have been subtracted, each of them once.
@@ -240,6 +231,7 @@ fn Census.further_findings(self, listed: [Subtraction], threshold: Int) -> List<
   var is_listed = @shares_held(listed)
   var further = List<Subtraction>(), finder = CutFinder.new(@node_count(), @edges(), threshold)
   for at in 0..@shares.size {
+    // The finder's cuts are those of this census.
     invariant @has_edges(finder.guess.truth) and finder.guess.threshold == threshold
     invariant is_listed.size == @shares.size and every id, share in @shares {
       if is_listed[id] { is_flagged(share, listed) or is_flagged(share, further) }

@@ -212,11 +212,34 @@ below may be one that the board merged.
 - That a release is whole or missing after a kill, a power loss, a failing disk or a second run at the
   same time, on a simulated machine.
 - Reading the options and the files, handing each set's polygons to the geometry, and that good input
-  is accepted and bad input refused.
+  is accepted and bad input refused. That includes refusing each option in the help a second value, and
+  the place that's given for an overlap or a crossing.
+- That names reach the five files unchanged. It's tried on generated names full of odd characters.
 - Wording the report, with its names, numbers and closing sentence, and `invent`.
 - Size and speed: test/large_map.py runs 40,000 zones and 640,000 points. A check of 250,000 zones
   and 4 million points took 7 to 9 seconds and 700 MB, and a release 1 or 2 seconds more.
-  With `--decimals`, it took 10 to 15 seconds and 850 MB.
+  With `--decimals`, it took 10 to 15 seconds and 900 MB.
   test/uneven_maps.py times one zone around thousands of towns, and islands that are far apart.
   test/redrawn_wards.py times hundreds of slivers between districts, at thresholds of 10 and 1,000.
-  With 230,000 wards those took 8 seconds, or 26 where each line names tens of thousands of zones.
+  With 230,000 wards those took 6 seconds, or 9 where each line names tens of thousands of zones.
+  test/shifted_zones.py times sets that are slightly out of line, as below.
+
+## Sets that are slightly out of line
+
+These are the slowest ordinary maps. With a few people in a sliver beside nearly every zone, there's a
+line for most slivers, and at a high threshold each names thousands of zones. The times are for a grid of
+squares against a copy that's moved by a tenth of a square each way, with 1 to 3 people in 70% of the slivers.
+
+| Zones in a set | `-t` | Time | Memory | Report |
+|-|-|-|-|-|
+| 10,000 | 100 | 4 s | 300 MB | 63 MB |
+| 40,000 | 10 | 1 s | 140 MB | 2 MB |
+| 40,000 | 50 | 6 s | 460 MB | 90 MB |
+| 40,000 | 100 | 60 s | 3.7 GB | 1.1 GB |
+| 40,000 | 1,000 | 50 s | 4 GB | 1.2 GB |
+| 250,000 | 10 | 9 s | 760 MB | 13 MB |
+| 250,000 | 50 | 60 s | 1.3 GB | 165 MB |
+
+So a check takes seconds while its report is under about 100 MB, and a minute or more beyond a gigabyte.
+That's the limit: at a high threshold, twice the zones give about four times the report, and it's all held
+in memory. With the zones in no order in their files, the first row took 12 seconds.

@@ -1,10 +1,7 @@
+import ./drawings { collection }
 import ./shapes { box }
 
 const triangle = `{"type":"Polygon","coordinates":[[[0,0],[1,0],[0,1],[0,0]]]}`
-
-fn collection(features: [Text]) -> Text {
-  `{"type":"FeatureCollection","features":[` + features.join(",") + "]}"
-}
 
 fn feature(members: Str, geometry: Str = triangle) -> Text { "\{{members}\"geometry\":{geometry}}" }
 

@@ -3,33 +3,16 @@ import json
 import printf
 import random
 import server/scenarios { CommandResult, main_host, read_file, run_command, write_file }
-
-// Each zone is a name and the corners of its ring.
-fn polygons(zones: [(Text, Text)]) -> Text {
-  features = zones.map(((name, corners)) => {
-    `{"properties":{"name":"NAME"},"geometry":{"type":"Polygon","coordinates":[RING]}}`
-      .replace("NAME", name)
-      .replace("RING", "[{corners}]")
-  })
-
-  `{"type":"FeatureCollection","features":[` + features.join(",") + "]}"
-}
-
-// Each zone is a name, a west side and an east side, and runs from y = 0 to y = 1.
-fn strips(zones: [(Str, Str, Str)]) -> Text {
-  polygons(zones.map(((name, west, east)) => {
-    ("{name}", "[{west},0],[{east},0],[{east},1],[{west},1],[{west},0]")
-  }))
-}
+import ./drawings { drawing }
 
 // Ash and Birch nearly fill West, and leave a sliver of Cedar in it, from x = 0.9 to x = 1.
 fn with_town(scene: fn()) {
   scenarios.run(main, autostart: false, () => {
-    write_file("wards", strips([("West", "0", "1"), ("East", "1", "2")]))
-    write_file("districts", strips([
-      ("Ash", "0", "0.5"),
-      ("Birch", "0.5", "0.9"),
-      ("Cedar", "0.9", "2"),
+    write_file("wards", drawing(["West: 0 0 1 1", "East: 1 0 2 1"]))
+    write_file("districts", drawing([
+      "Ash: 0 0 0.5 1",
+      "Birch: 0.5 0 0.9 1",
+      "Cedar: 0.9 0 2 1",
     ]))
     write_file("counts", "x,y,count\n0.25,0.5,30\n0.75,0.5,20\n0.95,0.5,3\n1.5,0.5,40\n9,9,0\n")
     scene()
@@ -90,8 +73,8 @@ test "no set that --keep names is merged, and any other may be" (kept: List<Side
 
 test "what merging can't mend is reported, with its own exit code" with scenarios {
   with_town(() => {
-    write_file("isles", strips([("Ness", "0", "1"), ("Holm", "1", "2"), ("Main", "3", "4")]))
-    write_file("county", strips([("County", "0", "4")]))
+    write_file("isles", drawing(["Ness: 0 0 1 1", "Holm: 1 0 2 1", "Main: 3 0 4 1"]))
+    write_file("county", drawing(["County: 0 0 4 1"]))
     write_file("counts", "x,y,count\n0.5,0.5,1\n1.5,0.5,2\n3.5,0.5,40\n")
     expect run_command("check isles county counts -t 5") == CommandResult {
       exit_code: 3,
@@ -115,11 +98,8 @@ test "what merging can't mend is reported, with its own exit code" with scenario
 
 test "zones that meet only at a corner aren't merged, and nothing is said to pass" with scenarios {
   with_town(() => {
-    write_file("kitty", polygons([
-      ("Ness", "[0,0],[1,0],[1,1],[0,1]"),
-      ("Holm", "[1,1],[2,1],[2,2],[1,2]"),
-    ]))
-    write_file("county", polygons([("County", "[0,0],[2,0],[2,2],[0,2]")]))
+    write_file("kitty", drawing(["Ness: [0,0],[1,0],[1,1],[0,1]", "Holm: [1,1],[2,1],[2,2],[1,2]"]))
+    write_file("county", drawing(["County: [0,0],[2,0],[2,2],[0,2]"]))
     write_file("counts", "x,y,count\n0.5,0.5,2\n1.5,1.5,40\n")
     expect run_command("check kitty county counts -t 5") == CommandResult {
       exit_code: 3,
@@ -139,8 +119,8 @@ test "zones that meet only at a corner aren't merged, and nothing is said to pas
 
 test "people where the sets only touch count in both, and can be left over" with scenarios {
   with_town(() => {
-    write_file("wards", strips([("West", "0", "1")]))
-    write_file("districts", strips([("Ash", "0", "0.5"), ("Birch", "1", "2")]))
+    write_file("wards", drawing(["West: 0 0 1 1"]))
+    write_file("districts", drawing(["Ash: 0 0 0.5 1", "Birch: 1 0 2 1"]))
     write_file("counts", "x,y,count\n1,0.5,3\n0.25,0.5,30\n")
     expect run_command("check wards districts counts -t 5").stdout.contains("""
       Flagged (2):
@@ -192,18 +172,10 @@ test "points on borders and corners count once in each set" with scenarios {
 
 test "a zone that sticks out by less than a float can tell isn't inside" with scenarios {
   with_town(() => {
-    write_file("districts", strips([("Ash", "-1e-30", "0.9"), ("Cedar", "0.9", "2")]))
+    write_file("districts", drawing(["Ash: -1e-30 0 0.9 1", "Cedar: 0.9 0 2 1"]))
     expect not run_command("check wards districts counts -t 1 --all").stdout
       .contains("minus [second: Ash")
   })
-}
-
-// Each zone is a name, and then its west, south, east and north sides.
-fn boxes(zones: [Text]) -> Text {
-  polygons(zones.map(zone => {
-    [name, west, south, east, north] = zone.words().list() else panic("{zone} isn't a box")
-    ("{name}", "[{west},{south}],[{east},{south}],[{east},{north}],[{west},{north}]")
-  }))
 }
 
 fn expect_check(first: Str, second: Str, rows: [Text], options: Str, expected: CommandResult) {
@@ -216,13 +188,13 @@ fn expect_check(first: Str, second: Str, rows: [Text], options: Str, expected: C
 }
 
 test "three zones minus three others is flagged, and merged away" with scenarios {
-  first = boxes([
-    "A 0 0 20 10", "B 20 0 40 10", "C 40 0 60 10", "D 60 0 80 10", "E 80 0 100 10",
-    "F 100 0 120 10",
+  first = drawing([
+    "A: 0 0 20 10", "B: 20 0 40 10", "C: 40 0 60 10", "D: 60 0 80 10", "E: 80 0 100 10",
+    "F: 100 0 120 10",
   ])
-  second = boxes([
-    "P 0 0 10 10", "Q 10 0 30 10", "R 30 0 58 10", "S 58 0 90 10", "T 90 0 110 10",
-    "U 110 0 120 10",
+  second = drawing([
+    "P: 0 0 10 10", "Q: 10 0 30 10", "R: 30 0 58 10", "S: 58 0 90 10", "T: 90 0 110 10",
+    "U: 110 0 120 10",
   ])
   rows: List<Text> = [
     "5,5,20", "15,5,20", "25,5,20", "35,5,20", "50,5,20", "59,5,3", "70,5,20", "85,5,20", "95,5,20",
@@ -246,13 +218,13 @@ test "three zones minus three others is flagged, and merged away" with scenarios
 }
 
 test "a sliver of two pieces gets one line, from the side with fewer zones" with scenarios {
-  first = boxes([
-    "A 0 0 20 20", "B 20 0 40 20", "C 40 0 60 10", "G 40 10 60 20", "D 60 0 80 20", "E 80 0 100 20",
-    "F 100 0 120 20",
+  first = drawing([
+    "A: 0 0 20 20", "B: 20 0 40 20", "C: 40 0 60 10", "G: 40 10 60 20", "D: 60 0 80 20",
+    "E: 80 0 100 20", "F: 100 0 120 20",
   ])
-  second = boxes([
-    "P 0 0 10 20", "Q 10 0 30 20", "R 30 0 58 20", "S 58 0 90 20", "T 90 0 110 20",
-    "U 110 0 120 20",
+  second = drawing([
+    "P: 0 0 10 20", "Q: 10 0 30 20", "R: 30 0 58 20", "S: 58 0 90 20", "T: 90 0 110 20",
+    "U: 110 0 120 20",
   ])
   rows: List<Text> = [
     "5,5,20", "15,5,20", "25,5,20", "35,5,20", "50,5,20", "59,5,4", "70,5,20", "85,5,20", "95,5,20",
@@ -274,13 +246,13 @@ test "a sliver of two pieces gets one line, from the side with fewer zones" with
 }
 
 test "small pieces pass if every remainder that holds them reaches the threshold" with scenarios {
-  first = boxes([
-    "A 0 0 20 20", "B 20 0 40 20", "C 40 0 60 10", "G 40 10 60 20", "D 60 0 80 20", "E 80 0 100 20",
-    "F 100 0 120 20",
+  first = drawing([
+    "A: 0 0 20 20", "B: 20 0 40 20", "C: 40 0 60 10", "G: 40 10 60 20", "D: 60 0 80 20",
+    "E: 80 0 100 20", "F: 100 0 120 20",
   ])
-  second = boxes([
-    "P 0 0 10 20", "Q 10 0 30 20", "R 30 0 58 20", "S 58 0 90 20", "T 90 0 110 20",
-    "U 110 0 120 20",
+  second = drawing([
+    "P: 0 0 10 20", "Q: 10 0 30 20", "R: 30 0 58 20", "S: 58 0 90 20", "T: 90 0 110 20",
+    "U: 110 0 120 20",
   ])
   rows: List<Text> = [
     "5,5,20", "15,5,20", "25,5,20", "35,5,20", "50,5,20", "59,5,4", "70,5,20", "85,5,20", "95,5,20",
@@ -298,13 +270,13 @@ test "small pieces pass if every remainder that holds them reaches the threshold
 
 test "larger groups are listed last, each with the fewest people that hold its piece"
     with scenarios {
-  first = boxes([
-    "A 0 0 20 10", "B 20 0 40 10", "C 40 0 60 10", "D 60 0 80 10", "E 80 0 100 10",
-    "F 100 0 120 10", "G 120 0 140 10", "H 140 0 160 10",
+  first = drawing([
+    "A: 0 0 20 10", "B: 20 0 40 10", "C: 40 0 60 10", "D: 60 0 80 10", "E: 80 0 100 10",
+    "F: 100 0 120 10", "G: 120 0 140 10", "H: 140 0 160 10",
   ])
-  second = boxes([
-    "P 0 0 10 10", "Q 10 0 30 10", "R 30 0 50 10", "S 50 0 70 10", "T 70 0 90 10", "U 90 0 110 10",
-    "V 110 0 130 10", "W 130 0 160 10",
+  second = drawing([
+    "P: 0 0 10 10", "Q: 10 0 30 10", "R: 30 0 50 10", "S: 50 0 70 10", "T: 70 0 90 10",
+    "U: 90 0 110 10", "V: 110 0 130 10", "W: 130 0 160 10",
   ])
   rows: List<Text> = [
     "5,5,20", "15,5,20", "25,5,20", "35,5,20", "45,5,20", "55,5,7", "65,5,20", "75,5,20", "85,5,20",
@@ -330,8 +302,8 @@ test "larger groups are listed last, each with the fewest people that hold its p
 }
 
 test "a zone that sticks out only where nobody lives is subtracted" with scenarios {
-  first = boxes(["West 0 0 40 10", "East 40 0 80.000001 10"])
-  second = boxes(["Ash -0.000001 0 38 10", "Birch 38 0 80 10"])
+  first = drawing(["West: 0 0 40 10", "East: 40 0 80.000001 10"])
+  second = drawing(["Ash: -0.000001 0 38 10", "Birch: 38 0 80 10"])
   rows: List<Text> = ["20,5,40", "39,5,3", "60,5,50"]
   expect_check(first, second, rows, "-t 10 --keep first", CommandResult {
     exit_code: 1,
@@ -351,8 +323,8 @@ test "a zone that sticks out only where nobody lives is subtracted" with scenari
 }
 
 test "an empty zone isn't named in such a line, but may link the parts of a merge" with scenarios {
-  first = boxes(["West 0 0 40 10", "East 40 0 81 10"])
-  second = boxes(["Ash -1 0 30 10", "Park 30 0 38 10", "Birch 38 0 80 10"])
+  first = drawing(["West: 0 0 40 10", "East: 40 0 81 10"])
+  second = drawing(["Ash: -1 0 30 10", "Park: 30 0 38 10", "Birch: 38 0 80 10"])
   rows: List<Text> = ["20,5,40", "35,5,0", "39,5,3", "60,5,50"]
   expect_check(first, second, rows, "-t 10 --keep first", CommandResult {
     exit_code: 1,
@@ -373,8 +345,9 @@ test "an empty zone isn't named in such a line, but may link the parts of a merg
 
 test "a piece that's in one line doesn't get another, though it's in other remainders"
     with scenarios {
-  first = boxes(["North 0 10 30 21", "Harbor 0 -1 10 10", "South 10 -1 30 10", "East 30 -1 61 21"])
-  second = boxes(["Ash -1 11 20 20", "Birch -1 0 20 11", "Cedar 20 0 60 20"])
+  first =
+    drawing(["North: 0 10 30 21", "Harbor: 0 -1 10 10", "South: 10 -1 30 10", "East: 30 -1 61 21"])
+  second = drawing(["Ash: -1 11 20 20", "Birch: -1 0 20 11", "Cedar: 20 0 60 20"])
   rows: List<Text> = ["10,15,40", "10,10.5,5", "5,5,12", "15,5,18", "25,15,2", "45,10,50"]
   expect_check(first, second, rows, "-t 10 --keep first --keep second", CommandResult {
     exit_code: 3,
@@ -394,8 +367,8 @@ test "a piece that's in one line doesn't get another, though it's in other remai
 }
 
 test "a sliver that a gap cuts off stays flagged, and isn't merged with empty land" with scenarios {
-  first = boxes(["West 0 0 40 10", "East 40 0 81 10"])
-  second = boxes(["Park -10 0 0 10", "Ash 0 0 30 10", "Birch 38 0 80 10"])
+  first = drawing(["West: 0 0 40 10", "East: 40 0 81 10"])
+  second = drawing(["Park: -10 0 0 10", "Ash: 0 0 30 10", "Birch: 38 0 80 10"])
   rows: List<Text> = ["20,5,40", "39,5,3", "60,5,50"]
   expect_check(first, second, rows, "-t 10 --keep first", CommandResult {
     exit_code: 3,
@@ -412,7 +385,7 @@ test "a sliver that a gap cuts off stays flagged, and isn't merged with empty la
   })
 }
 
-// Gives a zone of `polygons` other properties in place of its name.
+// Gives a zone of a drawing other properties in place of its name.
 fn with_properties(zones: Str, name: Str, properties: Str) -> Text {
   zones.replace("\"name\":\"{name}\"", properties)
 }
@@ -420,7 +393,7 @@ fn with_properties(zones: Str, name: Str, properties: Str) -> Text {
 test "a second --name is for the second set, even if that has the first property too"
     with scenarios {
   with_town(() => {
-    var tracts = strips([("a", "0", "2")]), blocks = strips([("a", "0", "0.9"), ("b", "0.9", "2")])
+    var tracts = drawing(["a: 0 0 2 1"]), blocks = drawing(["a: 0 0 0.9 1", "b: 0.9 0 2 1"])
     tracts = with_properties(tracts, "a", `"TRACT":"T1"`)
     blocks = with_properties(blocks, "a", `"TRACT":"T1","BLOCK":"B1"`)
     blocks = with_properties(blocks, "b", `"TRACT":"T1","BLOCK":"B2"`)
@@ -443,8 +416,8 @@ test "each set is named by the property that was chosen for it, or is refused" w
   of_county: List<Text> = each(["code"], ["title"], ["code", "title"])
   of_birch: List<Text> = each(["code"], ["title"], ["code", "title"])
   with_town(() => {
-    write_file("county", labeled(strips([("County", "0", "2")]), "County", of_county))
-    parishes = labeled(strips([("Ash", "0", "1"), ("Birch", "1", "2")]), "Ash", ["code", "title"])
+    write_file("county", labeled(drawing(["County: 0 0 2 1"]), "County", of_county))
+    parishes = labeled(drawing(["Ash: 0 0 1 1", "Birch: 1 0 2 1"]), "Ash", ["code", "title"])
     write_file("parishes", labeled(parishes, "Birch", of_birch))
 
     options = chosen.map(property => " --name {property}").join("")
@@ -465,14 +438,14 @@ fn refused(message: Str) -> CommandResult {
 
 test "input that can't be counted once in each set is refused" with scenarios {
   with_town(() => {
-    write_file("narrow", strips([("Ash", "0", "1")]))
+    write_file("narrow", drawing(["Ash: 0 0 1 1"]))
     expect run_command("check wards narrow counts -t 5") == refused(
       "in the counts: line 5: (1.5, 0.5) has people, but is in no zone of the second set"
     )
     expect run_command("check narrow wards counts -t 5")
       == refused("in the counts: line 5: (1.5, 0.5) has people, but is in no zone of the first set")
 
-    write_file("overlapping", strips([("Ash", "0", "1.01"), ("Birch", "1", "2")]))
+    write_file("overlapping", drawing(["Ash: 0 0 1.01 1", "Birch: 1 0 2 1"]))
     expect run_command("check wards overlapping counts -t 5")
       == refused("in the second set: zones Ash and Birch overlap, near (1, 0)")
 
@@ -484,12 +457,12 @@ test "input that can't be counted once in each set is refused" with scenarios {
 
 test "a zone that makes no sense is refused by name" with scenarios {
   with_town(() => {
-    write_file("bow", polygons([("Bow", "[0,0],[6,6],[6,0],[0,2]")]))
+    write_file("bow", drawing(["Bow: [0,0],[6,6],[6,0],[0,2]"]))
     expect run_command("check bow districts counts -t 5") == refused(
       "in the first set: zone Bow crosses itself, covers itself or has a stray hole, near (1.5, 1.5)"
     )
 
-    write_file("line", polygons([("Line", "[0,0],[1,1],[2,2]")]))
+    write_file("line", drawing(["Line: [0,0],[1,1],[2,2]"]))
     expect run_command("check wards line counts -t 5")
       == refused("in the second set: zone Line has a ring that crosses itself or has no area")
   })
@@ -517,9 +490,9 @@ test "files and options that can't be used are refused" with scenarios {
 // Four squares, of which NW is small, under one zone.
 fn with_quarters(scene: fn()) {
   scenarios.run(main, autostart: false, () => {
-    write_file("first", boxes(["All 0 0 20 20"]))
-    write_file("second", boxes([
-      "NW 0 10 10 20", "NE 10 10 20 20", "SW 0 0 10 10", "SE 10 0 20 10",
+    write_file("first", drawing(["All: 0 0 20 20"]))
+    write_file("second", drawing([
+      "NW: 0 10 10 20", "NE: 10 10 20 20", "SW: 0 0 10 10", "SE: 10 0 20 10",
     ]))
     write_file("counts", "x,y,count\n5,5,20\n15,5,20\n5,15,3\n15,15,20\n")
     scene()
@@ -532,7 +505,7 @@ test "the board's merges give the report of a file that held the merged zones" w
   options = each("-t 10", "-t 30 --all", "-t 30 --keep first", "-t 100")
   with_quarters(() => {
     write_merges(["second,SW,West", "second,NW,West"])
-    write_file("redrawn", boxes(["West 0 0 10 20", "NE 10 10 20 20", "SE 10 0 20 10"]))
+    write_file("redrawn", drawing(["West: 0 0 10 20", "NE: 10 10 20 20", "SE: 10 0 20 10"]))
     result = run_command("check first second counts {options} --merges ours")
     expect result.stdout.starts_with("1 zone in the first set and 3 in the second")
     expect result == run_command("check first redrawn counts {options}")
@@ -605,8 +578,8 @@ test "a merges file is refused with the set or zone at fault" with scenarios {
 // Birch has a sliver of West, with 3 people in it.
 fn with_county(scene: fn()) {
   scenarios.run(main, autostart: false, () => {
-    write_file("first", boxes(["West 0 0 40 10", "Central 40 0 70 10", "East 70 0 100 10"]))
-    write_file("second", boxes(["Ash 0 0 38 10", "Birch 38 0 70 10", "Cedar 70 0 100 10"]))
+    write_file("first", drawing(["West: 0 0 40 10", "Central: 40 0 70 10", "East: 70 0 100 10"]))
+    write_file("second", drawing(["Ash: 0 0 38 10", "Birch: 38 0 70 10", "Cedar: 70 0 100 10"]))
     write_file("counts", "x,y,count\n20,5,40\n39,5,3\n50,5,50\n85,5,30\n")
     scene()
   })
@@ -692,12 +665,12 @@ test "a release has the merged zones, passes, and is made again from its merges"
 test "a suggestion merges the board's zone further, and its hole stays a hole" with scenarios {
   far = "50.000000000000000002"
   scenarios.run(main, autostart: false, () => {
-    write_file("first", boxes(["West 0 0 29.25 30", "Far 29.25 0 {far} 30"]))
-    write_file("second", polygons([
-      ("North", "[0,15],[10,15],[10,20],[20,20],[20,15],[30,15],[30,30],[0,30],[0,15]"),
-      ("Town", "[10,10],[20,10],[20,20],[10,20],[10,10]"),
-      ("South", "[0,0],[30,0],[30,15],[20,15],[20,10],[10,10],[10,15],[0,15],[0,0]"),
-      ("Shore", "[30,0],[{far},0],[{far},30],[30,30],[30,0]"),
+    write_file("first", drawing(["West: 0 0 29.25 30", "Far: 29.25 0 {far} 30"]))
+    write_file("second", drawing([
+      "North: [0,15],[10,15],[10,20],[20,20],[20,15],[30,15],[30,30],[0,30],[0,15]",
+      "Town: [10,10],[20,10],[20,20],[10,20],[10,10]",
+      "South: [0,0],[30,0],[30,15],[20,15],[20,10],[10,10],[10,15],[0,15],[0,0]",
+      "Shore: [30,0],[{far},0],[{far},30],[30,30],[30,0]",
     ]))
     write_file(
       "counts",
@@ -791,7 +764,8 @@ test "a folder that exists is refused, and left as it is" with scenarios {
 
 test "a suggested name is refused if another released zone has it" with scenarios {
   with_county(() => {
-    zones = boxes(["Ash 0 0 38 10", "Birch 38 0 70 10", "Cedar 70 0 80 10", "Elm 80 0 100 10"])
+    zones =
+      drawing(["Ash: 0 0 38 10", "Birch: 38 0 70 10", "Cedar: 70 0 80 10", "Elm: 80 0 100 10"])
     write_file("second", zones.replace("Cedar", "Ash + Birch"))
     expect run_command("release first second counts -t 10 --keep first --out out") == refused(
       "a suggested zone's name, Ash + Birch, is taken in the second set. Give it another with --merges"
@@ -810,9 +784,10 @@ test "each set keeps its crs, its odd names and its empty zones, and nothing els
   with_county(() => {
     write_file(
       "first",
-      boxes(["All 0 0 100 10"]).replace(`"features"`, `"crs":[1],"pop":3,"features"`),
+      drawing(["All: 0 0 100 10"]).replace(`"features"`, `"crs":[1],"pop":3,"features"`),
     )
-    var zones = boxes(["Ash 0 0 38 10", "Birch 38 0 40 10", "Cedar 40 0 100 10", "Sea 0 10 9 20"])
+    var zones =
+      drawing(["Ash: 0 0 38 10", "Birch: 38 0 40 10", "Cedar: 40 0 100 10", "Sea: 0 10 9 20"])
     zones = with_properties(zones, "Ash", `"pop":40,"name":" \"A\",\n"`)
     write_file("second", with_properties(zones, "Birch", `"pop":3`))
     expect run_command("release first second counts -t 10 --out out").stdout
@@ -832,15 +807,15 @@ test "each set keeps its crs, its odd names and its empty zones, and nothing els
 // The same county, as a mapping program would export it.
 fn with_exported_county(scene: fn()) {
   with_county(() => {
-    write_file("first", boxes([
-      "West 0.001234567 0 40.126789012 10",
-      "Central 40.126789012 0 69.994999999 10",
-      "East 69.994999999 0 100.004 10",
+    write_file("first", drawing([
+      "West: 0.001234567 0 40.126789012 10",
+      "Central: 40.126789012 0 69.994999999 10",
+      "East: 69.994999999 0 100.004 10",
     ]))
-    write_file("second", boxes([
-      "Ash 0.001234567 0 38.333333333 10",
-      "Birch 38.333333333 0 69.994999999 10",
-      "Cedar 69.994999999 0 100.004 10",
+    write_file("second", drawing([
+      "Ash: 0.001234567 0 38.333333333 10",
+      "Birch: 38.333333333 0 69.994999999 10",
+      "Cedar: 69.994999999 0 100.004 10",
     ]))
     scene()
   })
@@ -884,10 +859,10 @@ test "--decimals rounds the outlines, and changes nothing else" with scenarios {
         """,
     }
 
-    write_file("rounded", boxes([
-      "West 0 0 40.13 10",
-      "Central 40.13 0 69.99 10",
-      "East 69.99 0 100 10",
+    write_file("rounded", drawing([
+      "West: 0 0 40.13 10",
+      "Central: 40.13 0 69.99 10",
+      "East: 69.99 0 100 10",
     ]))
     expect_rounded(
       "out/first.geojson",
@@ -914,10 +889,10 @@ test "--decimals rounds the outlines, and changes nothing else" with scenarios {
 
 test "halves are rounded away from zero, and no -0 or repeated corner is written" with scenarios {
   scenarios.run(main, autostart: false, () => {
-    write_file("first", boxes(["South -30 -5 30 4.49", "North -30 4.49 30 15"]))
-    write_file("second", polygons([
-      ("Left", "[-20.5,-0.4],[-10.5,-0.4],[-10.5,10.5],[-20.5,10.5],[-20.8,10.6],[-20.5,-0.4]"),
-      ("Right", "[-10.5,-0.4],[12.5,-0.4],[12.5,10.5],[-10.5,10.5],[-10.5,-0.4]"),
+    write_file("first", drawing(["South: -30 -5 30 4.49", "North: -30 4.49 30 15"]))
+    write_file("second", drawing([
+      "Left: [-20.5,-0.4],[-10.5,-0.4],[-10.5,10.5],[-20.5,10.5],[-20.8,10.6],[-20.5,-0.4]",
+      "Right: [-10.5,-0.4],[12.5,-0.4],[12.5,10.5],[-10.5,10.5],[-10.5,-0.4]",
     ]))
     write_file("counts", "x,y,count\n-15,2,11\n-15,8,12\n5,2,13\n5,8,14\n")
     summary = "2 zones in the first set and 2 in the second, 50 people at 4 points, threshold 10\n"
@@ -927,7 +902,7 @@ test "halves are rounded away from zero, and no -0 or repeated corner is written
           + "Released 2 zones in the first set and 2 in the second.\n",
       }
 
-    write_file("rounded", boxes(["Left -21 0 -11 11", "Right -11 0 13 11"]))
+    write_file("rounded", drawing(["Left: -21 0 -11 11", "Right: -11 0 13 11"]))
     expect_rounded("out/second.geojson", summary, [("Left", 23), ("Right", 27)])
     expect released_in("out")[4].contains("[[[-21,0],[-11,0],[-11,11],[-21,11],[-21,0]]]")
   })
@@ -936,15 +911,12 @@ test "halves are rounded away from zero, and no -0 or repeated corner is written
 test "a merged zone's hole is rounded with the zone that fills it" with scenarios {
   (low, high) = ("10.005", "20.675")
   scenarios.run(main, autostart: false, () => {
-    write_file("first", boxes(["West 0 0 30 30", "Far 30 0 50.5 30"]))
-    write_file("second", polygons([
-      (
-        "North",
-        "[0,15],[{low},15],[{low},{high}],[{high},{high}],[{high},15],[30,15],[30,30],[0,30]",
-      ),
-      ("Town", "[{low},{low}],[{high},{low}],[{high},{high}],[{low},{high}]"),
-      ("South", "[0,0],[30,0],[30,15],[{high},15],[{high},{low}],[{low},{low}],[{low},15],[0,15]"),
-      ("Shore", "[30,0],[50.5,0],[50.5,30],[30,30]"),
+    write_file("first", drawing(["West: 0 0 30 30", "Far: 30 0 50.5 30"]))
+    write_file("second", drawing([
+      "North: [0,15],[{low},15],[{low},{high}],[{high},{high}],[{high},15],[30,15],[30,30],[0,30]",
+      "Town: [{low},{low}],[{high},{low}],[{high},{high}],[{low},{high}]",
+      "South: [0,0],[30,0],[30,15],[{high},15],[{high},{low}],[{low},{low}],[{low},15],[0,15]",
+      "Shore: [30,0],[50.5,0],[50.5,30],[30,30]",
     ]))
     write_file("counts", "x,y,count\n5,25,20\n15,14,12\n15,5,2\n40,15,50\n")
     write_merges(["second,North,Ring", "second,South,Ring"])
@@ -956,10 +928,10 @@ test "a merged zone's hole is rounded with the zone that fills it" with scenario
       }
 
     town = "[10.01,10.01],[20.68,10.01],[20.68,20.68],[10.01,20.68]"
-    write_file("rounded", polygons([
-      ("Ring", "[0,0],[30,0],[30,30],[0,30]],[{town}"),
-      ("Town", town),
-      ("Shore", "[30,0],[50.5,0],[50.5,30],[30,30]"),
+    write_file("rounded", drawing([
+      "Ring: 0 0 30 30 less {town}",
+      "Town: {town}",
+      "Shore: [30,0],[50.5,0],[50.5,30],[30,30]",
     ]))
     expect_rounded("out/second.geojson", "3 zones in the first set and {totals}", [
       ("Ring", 22),
@@ -1057,8 +1029,8 @@ test "of two releases to one folder, just one is made" with scenarios {
 
 test "invent covers the land that both sets cover, and nothing else" with scenarios {
   with_town(() => {
-    write_file("isles", strips([("Ness", "-0.9", "0.1"), ("Holm", "1.4", "3")]))
-    write_file("county", strips([("County", "-0.8", "2")]))
+    write_file("isles", drawing(["Ness: -0.9 0 0.1 1", "Holm: 1.4 0 3 1"]))
+    write_file("county", drawing(["County: -0.8 0 2 1"]))
     expect run_command("invent isles county --spacing 0.75 --most 0") == CommandResult {
       stdout: "x,y,count\n-0.75,0,0\n-0.75,0.75,0\n0,0,0\n0,0.75,0\n1.5,0,0\n1.5,0.75,0\n",
     }
@@ -1085,8 +1057,8 @@ test "invented counts repeat for a seed, and can be checked" with scenarios {
 // Two sets that agree, so that every check passes.
 fn with_three_wards(scene: fn()) {
   scenarios.run(main, autostart: false, () => {
-    write_file("first", boxes(["West 0 0 10 10", "Central 10 0 20 10", "East 20 0 30 10"]))
-    write_file("second", boxes(["Ash 0 0 10 10", "Birch 10 0 20 10", "Cedar 20 0 30 10"]))
+    write_file("first", drawing(["West: 0 0 10 10", "Central: 10 0 20 10", "East: 20 0 30 10"]))
+    write_file("second", drawing(["Ash: 0 0 10 10", "Birch: 10 0 20 10", "Cedar: 20 0 30 10"]))
     write_file("counts", "x,y,count\n5,5,20\n15,5,30\n25,5,40\n")
     scene()
   })
@@ -1152,10 +1124,10 @@ test "--all and --keep may be repeated, which changes nothing" with scenarios {
 
 test "names with a direction mark, a tab or a line break are released as they are" with scenarios {
   with_three_wards(() => {
-    write_file("first", polygons([
-      (`West\u200f`, "[0,0],[10,0],[10,10],[0,10]"),
-      (`Old\tTown`, "[10,0],[20,0],[20,10],[10,10]"),
-      (`Old\nTown`, "[20,0],[30,0],[30,10],[20,10]"),
+    write_file("first", drawing([
+      `West\u200f: [0,0],[10,0],[10,10],[0,10]`,
+      `Old\tTown: [10,0],[20,0],[20,10],[10,10]`,
+      `Old\nTown: [20,0],[30,0],[30,10],[20,10]`,
     ]))
     expect run_command("release first second counts -t 10 --out out") == CommandResult {
       stdout: """
@@ -1194,7 +1166,7 @@ test "names with a direction mark, a tab or a line break are released as they ar
 
 test "a name that no file could hold is refused, and not mended" with scenarios {
   with_three_wards(() => {
-    write_file("first", boxes([`West\ud800 0 0 30 10`]))
+    write_file("first", drawing([`West\ud800: 0 0 30 10`]))
     expect run_command("release first second counts -t 10 --out out")
       == refused(`first: "features[0].properties.name": has half of a surrogate pair`)
   })
@@ -1240,15 +1212,6 @@ fn odd_names(count: Size, seed: u64) -> List<Text> {
   names.keys()
 }
 
-// Each zone is 10 wide, and they're in a row.
-fn row_named(names: [Text]) -> Text {
-  polygons(List.filled_by(names.size, at => {
-    quoted = json.encode(names[at])
-    (west, east) = (10 * at, 10 * at + 10)
-    ("{quoted[1..quoted.size - 1]}", "[{west},0],[{east},0],[{east},10],[{west},10]")
-  }))
-}
-
 fn write_odd_merges(rows: [(Text, Text)]) {
   write_merges(rows.map(((zone, merged)) => {
     "first," + [zone, merged].map(name => `"` + name.replace(`"`, `""`) + `"`).join(",")
@@ -1271,8 +1234,13 @@ fn released_features(name: Str) -> List<Text> {
 test "every name is released as it was given, and is never printed raw" (seed: u64) with scenarios {
   [a, b, c, d, e, ours] = odd_names(6, seed) else panic("there are too few names")
   scenarios.run(main, autostart: false, () => {
-    write_file("first", row_named([a, b, c, d, e]))
-    write_file("second", row_named([e, d, c, b, a]))
+    for (path, names) in [("first", [a, b, c, d, e]), ("second", [e, d, c, b, a])] {
+      write_file(path, drawing(List.filled_by(names.size, at => {
+        quoted = json.encode(names[at])
+        "{quoted[1..quoted.size - 1]}: {10 * at} 0 {10 * at + 10} 10"
+      })))
+    }
+
     write_file("counts", "x,y,count\n5,5,20\n15,5,20\n25,5,20\n35,5,50\n45,5,3\n")
     write_odd_merges([(a, ours), (b, ours)])
     release = "release first second counts -t 10 --all"
@@ -1302,11 +1270,8 @@ test "every name is released as it was given, and is never printed raw" (seed: u
 
 test "every kind of message shows a name as the report does" with scenarios {
   with_three_wards(() => {
-    write_file(
-      "first",
-      boxes([`A\t 0 0 15.1 10`, `B\n 15.1 0 30 10`, `A\t_+_B\n 40 0 50 10`]).replace("_", " "),
-    )
-    write_file("twice", boxes([`A\t 0 0 20 10`, `B\u200f 10 0 30 10`]))
+    write_file("first", drawing([`A\t: 0 0 15.1 10`, `B\n: 15.1 0 30 10`, `A\t + B\n: 40 0 50 10`]))
+    write_file("twice", drawing([`A\t: 0 0 20 10`, `B\u200f: 10 0 30 10`]))
     write_odd_merges([("A\t", "C\r"), ("A\n", "C\r")])
     for (options, shown) in [
       ("first second counts -t 1 --merges ours", "has no zone \"A?\""),
@@ -1320,37 +1285,21 @@ test "every kind of message shows a name as the report does" with scenarios {
   })
 }
 
-// One zone of several polygons, each of which is boxes: a shell, and then its holes.
-fn zone_of_boxes(name: Str, parts: [Text]) -> Text {
-  coordinates = parts.map(part => {
-    rings = part.split(',').map(ring => {
-      [west, south, east, north] = ring.words().list() else panic("{ring} isn't a box")
-      "[[{west},{south}],[{east},{south}],[{east},{north}],[{west},{north}]]"
-    })
-
-    "[{rings.join(",")}]"
-  })
-
-  `{"type":"FeatureCollection","features":[{"id":"NAME","geometry":{"type":"MultiPolygon","coordinates":[PARTS]}}]}`
-    .replace("NAME", name)
-    .replace("PARTS", coordinates.join(","))
-}
-
 test "an atoll or a moat isn't rounded away, but may be broken" with scenarios {
   scenarios.run(main, autostart: false, () => {
-    write_file("second", boxes(["Ash 0 0 10 10"]))
+    write_file("second", drawing(["Ash: 0 0 10 10"]))
     write_file("counts", "x,y,count\n1,1,30\n")
     release = "release first second counts -t 10 --decimals 0 --out out"
     refusal = "can't round to --decimals 0: in the first set, zone"
 
-    write_file("first", zone_of_boxes("Reef", ["0 0 10 10", "30 0 40 10, 30.1 0.1 39.9 9.9"]))
+    write_file("first", drawing(["Reef: 0 0 10 10 and 30 0 40 10 less 30.1 0.1 39.9 9.9"]))
     expect run_command(release) == refused("{refusal} Reef would lose an islet")
 
-    write_file("first", zone_of_boxes("Castle", ["0 0 10 10, 4 4 6 6", "4.1 4.1 5.9 5.9"]))
+    write_file("first", drawing(["Castle: 0 0 10 10 less 4 4 6 6 and 4.1 4.1 5.9 5.9"]))
     expect run_command(release) == refused("{refusal} Castle would lose a lake")
     expect files_on_disk() == ["counts", "first", "second"]
 
-    write_file("first", zone_of_boxes("Reef", ["0 0 10 10", "30 0 40 10, 30.1 0.1 38 9.9"]))
+    write_file("first", drawing(["Reef: 0 0 10 10 and 30 0 40 10 less 30.1 0.1 38 9.9"]))
     expect run_command(release) == CommandResult {
       stdout: """
         1 zone in the first set and 1 in the second, 30 people at 1 point, threshold 10
@@ -1368,11 +1317,11 @@ test "an atoll or a moat isn't rounded away, but may be broken" with scenarios {
 
 test "a long overlap or crossing is reported where it is" with scenarios {
   scenarios.run(main, autostart: false, () => {
-    write_file("second", boxes(["Ash 0 0 995 20"]))
+    write_file("second", drawing(["Ash: 0 0 995 20"]))
     write_file("counts", "x,y,count\n500,15,30\n")
-    write_file("first", polygons([
-      ("South", "[0,0],[995,0],[995,11],[0,0]"),
-      ("North", "[0,10],[995,10],[995,20],[0,20],[0,10]"),
+    write_file("first", drawing([
+      "South: [0,0],[995,0],[995,11],[0,0]",
+      "North: [0,10],[995,10],[995,20],[0,20],[0,10]",
     ]))
     expect run_command("check first second counts -t 10")
       == refused("in the first set: zones South and North overlap, near (905, 10)")
@@ -1383,7 +1332,7 @@ test "a long overlap or crossing is reported where it is" with scenarios {
       ("[995,0],[0,11],[0,10],[995,10]", "(90, 10)"),
       ("[995,0],[90,10],[0,11],[0,10],[995,10]", "(90, 10)"),
     )
-    write_file("first", polygons([("Bow", "{corners}")]))
+    write_file("first", drawing(["Bow: {corners}"]))
     expect run_command("check first second counts -t 10") == refused(
       "in the first set: zone Bow crosses itself, covers itself or has a stray hole, near {place}"
     )

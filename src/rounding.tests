@@ -1,22 +1,14 @@
 import random
 import ./counts
-import ./numerals { Numeral }
+import ./drawings { drawing }
 
-// Each zone is the rings of a Polygon, and is named A, B and so on.
-fn zones(polygons: [Text]) -> Collection {
-  features = List.filled_by(polygons.size, at => {
-    `{"id":"NAME","geometry":{"type":"Polygon","coordinates":[RINGS]}}`
-      .replace("NAME", "ABC"[at..at + 1])
-      .replace("RINGS", polygons[at])
-  })
-
-  geojson.read_collection(
-    `{"type":"FeatureCollection","features":[` + features.join(",") + "]}",
-    none,
-  )
+// Each zone is its land in a drawing, and is named A, B and so on.
+fn zones(lands: [Text]) -> Collection {
+  named = List.filled_by(lands.size, at => "{"ABC"[at..at + 1]}: {lands[at]}")
+  geojson.read_collection(drawing(named), none)
 }
 
-const county = "[[-50,-50],[50,-50],[50,50],[-50,50]]"
+const county = "[-50,-50],[50,-50],[50,50],[-50,50]"
 
 // The coordinates of each zone of the first set once it's rounded to whole numbers, or the reason
 // that it can't be.
@@ -34,68 +26,65 @@ fn outcome(first: [Text], rows: Str = "0,0,0", second: Str = county) -> List<Tex
 }
 
 test "corners that become one point are written once, even the last and the first" {
-  expect outcome(["[[0.1,0.1],[4.6,0],[5.2,0.3],[5,5],[0.2,0.4]]"])
-    == ["[[[0,0],[5,0],[5,5],[0,0]]]"]
+  expect outcome(["[0.1,0.1],[4.6,0],[5.2,0.3],[5,5],[0.2,0.4]"]) == ["[[[0,0],[5,0],[5,5],[0,0]]]"]
 }
 
 test "neighbors still match where one had a corner on the other's side" {
-  expect outcome(["[[0,0],[9,3],[0,3]]", "[[4.5,1.5],[6,0],[9,3]]"])
+  expect outcome(["[0,0],[9,3],[0,3]", "[4.5,1.5],[6,0],[9,3]"])
     == ["[[[0,0],[5,2],[9,3],[0,3],[0,0]]]", "[[[5,2],[6,0],[9,3],[5,2]]]"]
 }
 
 test "no ring is left passing through a point twice" {
-  spiked = "[[0,0],[4,0],[4,1.9],[9,2],[4,2.1],[4,4],[0,4]]"
+  spiked = "[0,0],[4,0],[4,1.9],[9,2],[4,2.1],[4,4],[0,4]"
   expect outcome([spiked]) == ["[[[0,0],[4,0],[4,2],[4,4],[0,4],[0,0]]]"]
 
-  waisted = "[[0,0],[4,0],[2.1,2],[4,4],[0,4],[1.9,2]]"
+  waisted = "[0,0],[4,0],[2.1,2],[4,4],[0,4],[1.9,2]"
   expect outcome([waisted]) == ["[[[[0,0],[4,0],[2,2],[0,0]]],[[[0,4],[2,2],[4,4],[0,4]]]]"]
 }
 
 test "a thin zone that's turned over still runs counterclockwise" {
-  expect outcome(["[[0,0],[4,0.45],[9,0.6]]"]) == ["[[[0,0],[4,0],[9,1],[0,0]]]"]
+  expect outcome(["[0,0],[4,0.45],[9,0.6]"]) == ["[[[0,0],[4,0],[9,1],[0,0]]]"]
 }
 
 test "a zone or a hole that shrinks to nothing is refused, though nobody lives there" {
   flat = "in the first set, zone B has a ring that crosses itself or has no area"
   for second in [
-    "[[1,1],[1.2,1],[1,1.2]]",
-    "[[1,1],[9,1],[9,1.2],[1,1.2]]",
-    "[[1,1],[9,1],[9,9],[1,9]],[[4,4],[4.2,4],[4,4.2]]",
+    "[1,1],[1.2,1],[1,1.2]",
+    "[1,1],[9,1],[9,1.2],[1,1.2]",
+    "[1,1],[9,1],[9,9],[1,9] less [4,4],[4.2,4],[4,4.2]",
   ] {
-    expect outcome(["[[-9,0],[-1,0],[-1,9]]", second]) == [flat]
+    expect outcome(["[-9,0],[-1,0],[-1,9]", second]) == [flat]
   }
 
-  expect outcome(["[[0,0],[9,0],[9,9],[0,9]],[[0.1,0.1],[8.9,0.1],[8.9,8.9],[0.1,8.9]]"])
+  expect outcome(["[0,0],[9,0],[9,9],[0,9] less [0.1,0.1],[8.9,0.1],[8.9,8.9],[0.1,8.9]"])
     == ["in the first set, zone A has no area"]
 }
 
 test "a lake between two zones isn't closed up, but a strait may be" {
-  east = "[[5,0],[9,0],[9,9],[5,9]]"
-  expect outcome(["[[0,0],[5,0],[4.8,4],[5,9],[0,9]]", east])
+  east = "[5,0],[9,0],[9,9],[5,9]"
+  expect outcome(["[0,0],[5,0],[4.8,4],[5,9],[0,9]", east])
     == ["in the first set, zone A would lose a lake"]
-  expect outcome(["[[0,0],[5,0],[4.8,9],[0,9]]", east]).size == 2
+  expect outcome(["[0,0],[5,0],[4.8,9],[0,9]", east]).size == 2
 }
 
 // Each ring keeps an area, and no two rings of one polygon come together.
 test "a thin lake isn't filled up by an islet that's rounded onto it" {
-  coast = "[[0,0],[9,1],[9,9],[0,9]],[[0.1,0.1],[8.9,1.1],[5,SHORE]]"
-  islet = "[[0,-0.3],[9,0.9],[5,0.52]]"
+  coast = "[0,0],[9,1],[9,9],[0,9] less [0.1,0.1],[8.9,1.1],[5,SHORE]"
+  islet = "[0,-0.3],[9,0.9],[5,0.52]"
   expect outcome([coast.replace("SHORE", "0.9"), islet])
     == ["in the first set, zone A would lose a lake"]
   expect outcome([coast.replace("SHORE", "1.9"), islet]).size == 2
 }
 
 test "zones that would overlap or cross themselves are refused" {
-  expect outcome(["[[0,0],[9,3],[0,3]]", "[[4.4,0],[9,0],[4.8,1.55]]"])
+  expect outcome(["[0,0],[9,3],[0,3]", "[4.4,0],[9,0],[4.8,1.55]"])
     == ["in the first set, zones A and B overlap, near (4.8, 1.6)"]
-  expect outcome(["[[0,0],[9,0],[9,3]],[[4,1],[7,1],[4.8,1.55]]"]) == [
+  expect outcome(["[0,0],[9,0],[9,3] less [4,1],[7,1],[4.8,1.55]"]) == [
     "in the first set, zone A crosses itself, covers itself or has a stray hole, near (4.5, 1.5)",
   ]
 }
 
-const halves: List<Text> = [
-  "[[0,0],[4.6,0],[4.6,9.4],[0,9.4]]", "[[4.6,0],[9,0],[9,9.4],[4.6,9.4]]",
-]
+const halves: List<Text> = ["[0,0],[4.6,0],[4.6,9.4],[0,9.4]", "[4.6,0],[9,0],[9,9.4],[4.6,9.4]"]
 
 test "nobody may change zones, or be left outside" {
   expect outcome(halves, "1,1,20\n" + each("4.8,1,1", "4.6,1,1", "8,9.2,1"))
@@ -110,13 +99,13 @@ test "a border may pass over empty points, and come to rest on people who stay i
 }
 
 test "people may not trade places, though the counts would stay the same" {
-  slanted: List<Text> = ["[[0,0],[4.6,0],[4.4,9],[0,9]]", "[[4.6,0],[9,0],[9,9],[4.4,9]]"]
+  slanted: List<Text> = ["[0,0],[4.6,0],[4.4,9],[0,9]", "[4.6,0],[9,0],[9,9],[4.4,9]"]
   expect outcome(slanted, "4.8,0.1,5\n4.2,8.9,5")
     == ["in the first set, zone A would lose the people on line 3 of the counts"]
 }
 
 test "a corner may round up to 38 digits only if the counts don't need its places" {
-  wide: List<Text> = ["[[1e-35,0],[99.5,0],[0,9]]"]
+  wide: List<Text> = ["[1e-35,0],[99.5,0],[0,9]"]
   expect outcome(wide, "1,1,5") == ["[[[0,0],[100,0],[0,9],[0,0]]]"]
   expect outcome(wide, "1,1e-35,5") == [
     "in the first set, 100 needs more than 37 digits beside another coordinate's 35 decimal places",
@@ -134,14 +123,14 @@ fn star(edit rng: random.Rng) -> Text {
     }
   }
 
-  "[{corners.join(",")}]"
+  corners.join(",")
 }
 
 test "whatever is written is read back with the same people in each zone" (seed: u64) {
   var rng = random.new(seed)
   isle = star(edit rng)
   points = counts.read_counts("x,y,count\n{rng.below(40) - 20}e-1,{rng.below(40) - 20}e-1,1")
-  exact = Maps.new(zones([isle, "{county},{isle}"]), zones([county]), 1)
+  exact = Maps.new(zones([isle, "{county} less {isle}"]), zones([county]), 1)
   maps = rounded(exact, 0, points) catch BadRounding(_) { return }
 
   var features = List<Text>()
@@ -191,24 +180,15 @@ fn Patchwork.new(seed: u64) -> Patchwork {
 
 // Each zone also has a large square far away, so that it's never left with no area at all.
 fn Patchwork.collection(self) -> Collection {
-  features = List.filled_by(2, zone => {
-    var boxes: List<(Int, Int, Int, Int)> = [(200, 100 * zone, 250, 100 * zone + 50)]
+  zones(List.filled_by(2, zone => {
+    var land = "20 {10 * zone} 25 {10 * zone + 5}"
     for (x, y), owner in @owners {
-      if owner == zone { boxes.push((@xs[x], @ys[y], @xs[x + 1], @ys[y + 1])) }
+      if owner != zone { continue }
+      land.add(" and {@xs[x]}e-1 {@ys[y]}e-1 {@xs[x + 1]}e-1 {@ys[y + 1]}e-1")
     }
 
-    Feature {
-      name: "AB"[zone..zone + 1],
-      outlines: boxes.map(((west, south, east, north)) => Outline {
-        corners: [(west, south), (east, south), (east, north), (west, north)].map(((x, y)) => {
-          Position { x: Numeral { units: x, places: 1 }, y: Numeral { units: y, places: 1 } }
-        }),
-        is_hole: false,
-      }),
-    }
-  })
-
-  Collection { features, crs: none }
+    land
+  }))
 }
 
 fn is_wide(lines: [Int], at: Int) -> Bool { (lines[at] + 5) / 10 != (lines[at + 1] + 5) / 10 }
@@ -238,7 +218,7 @@ test "rounding is refused just if a whole islet or lake would be gone, whatever 
   }
 
   (patches, plain) = (land.collection(), zones([county]))
-  exact = if each(true, false) { Maps.new(patches, plain, 0) } else { Maps.new(plain, patches, 0) }
+  exact = if each(true, false) { Maps.new(patches, plain, 1) } else { Maps.new(plain, patches, 1) }
   _ = rounded(exact, 0, []) catch BadRounding(_) {
     expect not is_all_kept
     return

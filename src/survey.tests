@@ -1,18 +1,14 @@
 import random
+import ./drawings { drawing }
 
 // These are small whole numbers, which floats hold exactly.
 type Place = (F64, F64)
 
 fn collection_of(rings: [List<Place>]) -> Collection {
-  features = rings.map(ring => {
-    corners = ring.map(((x, y)) => "[{x},{y}]").join(",")
-    `{"geometry":{"type":"Polygon","coordinates":[[` + corners + "]]}}"
-  })
+  zones =
+    List.filled_by(rings.size, at => { "{at}: {rings[at].map(((x, y)) => "[{x},{y}]").join(",")}" })
 
-  geojson.read_collection(
-    `{"type":"FeatureCollection","features":[` + features.join(",") + "]}",
-    none,
-  )
+  geojson.read_collection(drawing(zones), none)
 }
 
 // The place that these zones are refused at, if they're refused at any.

@@ -5,25 +5,37 @@ import random
 import server/scenarios { CommandResult, main_host, read_file, run_command, write_file }
 import ./drawings { drawing }
 
-// Ash and Birch nearly fill West, and leave a sliver of Cedar in it, from x = 0.9 to x = 1.
-fn with_town(scene: fn()) {
+fn write_counts(rows: [Text]) { write_file("counts", "x,y,count\n" + rows.join("\n")) }
+
+// Plays a scene on a machine that has just the files first, second and counts.
+fn with_inputs(first: Str, second: Str, rows: [Text], scene: fn()) {
   scenarios.run(main, autostart: false, () => {
-    write_file("wards", drawing(["West: 0 0 1 1", "East: 1 0 2 1"]))
-    write_file("districts", drawing([
-      "Ash: 0 0 0.5 1",
-      "Birch: 0.5 0 0.9 1",
-      "Cedar: 0.9 0 2 1",
-    ]))
-    write_file("counts", "x,y,count\n0.25,0.5,30\n0.75,0.5,20\n0.95,0.5,3\n1.5,0.5,40\n9,9,0\n")
+    write_file("first", first)
+    write_file("second", second)
+    write_counts(rows)
     scene()
   })
 }
 
+fn expect_check(first: Str, second: Str, rows: [Text], options: Str, expected: CommandResult) {
+  with_inputs(first, second, rows, () => {
+    expect run_command("check first second counts {options}") == expected
+  })
+}
+
+// Ash and Birch nearly fill West, and leave a sliver of Cedar in it, from x = 0.9 to x = 1.
+fn with_town(scene: fn()) {
+  first = drawing(["West: 0 0 1 1", "East: 1 0 2 1"])
+  second = drawing(["Ash: 0 0 0.5 1", "Birch: 0.5 0 0.9 1", "Cedar: 0.9 0 2 1"])
+  with_inputs(first, second, town_rows, scene)
+}
+
+const town_rows: List<Text> = ["0.25,0.5,30", "0.75,0.5,20", "0.95,0.5,3", "1.5,0.5,40", "9,9,0"]
 const town_summary = "2 zones in the first set and 3 in the second, 93 people at 5 points"
 
 test "a sliver is flagged from both sides, and merged away" with scenarios {
   with_town(() => {
-    expect run_command("check wards districts counts -t 4") == CommandResult {
+    expect run_command("check first second counts -t 4") == CommandResult {
       exit_code: 1,
       stdout: """
         {town_summary}, threshold 4
@@ -44,14 +56,14 @@ test "a sliver is flagged from both sides, and merged away" with scenarios {
 
 test "--keep leaves a set as it is" with scenarios {
   with_town(() => {
-    expect run_command("check wards districts counts -t 4 --keep second").stdout
+    expect run_command("check first second counts -t 4 --keep second").stdout
       .contains("Suggested merges (1):\n  [first: West + East], with 93 people\n")
   })
 }
 
 test "nothing is merged if both sets are kept" with scenarios {
   with_town(() => {
-    result = run_command("check wards districts counts -t 4 --keep first --keep second")
+    result = run_command("check first second counts -t 4 --keep first --keep second")
     expect not result.stdout.contains("Suggested merges")
     expect result.stdout.contains("Still flagged, as no merge of neighbors was found to help (2)")
     expect result.exit_code == 3
@@ -61,7 +73,7 @@ test "nothing is merged if both sets are kept" with scenarios {
 test "no set that --keep names is merged, and any other may be" (kept: List<Side>) with scenarios {
   with_town(() => {
     options = kept.map(side => " --keep {side}").join("")
-    result = run_command("check wards districts counts -t 4{options}")
+    result = run_command("check first second counts -t 4{options}")
     merges = result.stdout.lines().filter(line => line.starts_with("  ["))
     for side in kept {
       expect not merges.any(line => line.starts_with("  [{side}:"))
@@ -72,57 +84,53 @@ test "no set that --keep names is merged, and any other may be" (kept: List<Side
 }
 
 test "what merging can't mend is reported, with its own exit code" with scenarios {
-  with_town(() => {
-    write_file("isles", drawing(["Ness: 0 0 1 1", "Holm: 1 0 2 1", "Main: 3 0 4 1"]))
-    write_file("county", drawing(["County: 0 0 4 1"]))
-    write_file("counts", "x,y,count\n0.5,0.5,1\n1.5,0.5,2\n3.5,0.5,40\n")
-    expect run_command("check isles county counts -t 5") == CommandResult {
-      exit_code: 3,
-      stdout: """
-        3 zones in the first set and 1 in the second, 43 people at 3 points, threshold 5
+  first = drawing(["Ness: 0 0 1 1", "Holm: 1 0 2 1", "Main: 3 0 4 1"])
+  second = drawing(["County: 0 0 4 1"])
+  rows: List<Text> = ["0.5,0.5,1", "1.5,0.5,2", "3.5,0.5,40"]
+  expect_check(first, second, rows, "-t 5", CommandResult {
+    exit_code: 3,
+    stdout: """
+      3 zones in the first set and 1 in the second, 43 people at 3 points, threshold 5
 
-        Flagged (2):
-          1 person in [first: Ness], with nothing subtracted
-          2 people in [first: Holm], with nothing subtracted
+      Flagged (2):
+        1 person in [first: Ness], with nothing subtracted
+        2 people in [first: Holm], with nothing subtracted
 
-        Suggested merges (1):
-          [first: Ness + Holm], with 3 people
+      Suggested merges (1):
+        [first: Ness + Holm], with 3 people
 
-        Still flagged, as no merge of neighbors was found to help (1):
-          3 people in [first: (Ness + Holm)], with nothing subtracted
+      Still flagged, as no merge of neighbors was found to help (1):
+        3 people in [first: (Ness + Holm)], with nothing subtracted
 
-        """,
-    }
+      """,
   })
 }
 
 test "zones that meet only at a corner aren't merged, and nothing is said to pass" with scenarios {
-  with_town(() => {
-    write_file("kitty", drawing(["Ness: [0,0],[1,0],[1,1],[0,1]", "Holm: [1,1],[2,1],[2,2],[1,2]"]))
-    write_file("county", drawing(["County: [0,0],[2,0],[2,2],[0,2]"]))
-    write_file("counts", "x,y,count\n0.5,0.5,2\n1.5,1.5,40\n")
-    expect run_command("check kitty county counts -t 5") == CommandResult {
-      exit_code: 3,
-      stdout: """
-        2 zones in the first set and 1 in the second, 42 people at 2 points, threshold 5
+  first = drawing(["Ness: [0,0],[1,0],[1,1],[0,1]", "Holm: [1,1],[2,1],[2,2],[1,2]"])
+  second = drawing(["County: [0,0],[2,0],[2,2],[0,2]"])
+  rows: List<Text> = ["0.5,0.5,2", "1.5,1.5,40"]
+  expect_check(first, second, rows, "-t 5", CommandResult {
+    exit_code: 3,
+    stdout: """
+      2 zones in the first set and 1 in the second, 42 people at 2 points, threshold 5
 
-        Flagged (1):
-          2 people in [first: Ness], with nothing subtracted
+      Flagged (1):
+        2 people in [first: Ness], with nothing subtracted
 
-        Still flagged, as no merge of neighbors was found to help (1):
-          2 people in [first: Ness], with nothing subtracted
+      Still flagged, as no merge of neighbors was found to help (1):
+        2 people in [first: Ness], with nothing subtracted
 
-        """,
-    }
+      """,
   })
 }
 
 test "people where the sets only touch count in both, and can be left over" with scenarios {
-  with_town(() => {
-    write_file("wards", drawing(["West: 0 0 1 1"]))
-    write_file("districts", drawing(["Ash: 0 0 0.5 1", "Birch: 1 0 2 1"]))
-    write_file("counts", "x,y,count\n1,0.5,3\n0.25,0.5,30\n")
-    expect run_command("check wards districts counts -t 5").stdout.contains("""
+  first = drawing(["West: 0 0 1 1"])
+  second = drawing(["Ash: 0 0 0.5 1", "Birch: 1 0 2 1"])
+  rows: List<Text> = ["1,0.5,3", "0.25,0.5,30"]
+  with_inputs(first, second, rows, () => {
+    expect run_command("check first second counts -t 5").stdout.contains("""
       Flagged (2):
         3 people in [first: West] minus [second: Ash] (33 - 30)
         3 people in [second: Birch], with nothing subtracted
@@ -132,8 +140,8 @@ test "people where the sets only touch count in both, and can be left over" with
 
 test "the largest total is counted exactly, through a merge" with scenarios {
   with_town(() => {
-    write_file("counts", "x,y,count\n0.75,0.5,72057594037927933\n0.95,0.5,3\n")
-    result = run_command("check wards districts counts -t 5")
+    write_counts(["0.75,0.5,72057594037927933", "0.95,0.5,3"])
+    result = run_command("check first second counts -t 5")
     expect result.exit_code == 1
     expect result.stdout.contains("[second: Birch + Cedar], with 72,057,594,037,927,936 people\n")
   })
@@ -141,7 +149,7 @@ test "the largest total is counted exactly, through a merge" with scenarios {
 
 test "a remainder at the threshold passes, and --all lists it" with scenarios {
   with_town(() => {
-    expect run_command("check wards districts counts --threshold 3 --all") == CommandResult {
+    expect run_command("check first second counts --threshold 3 --all") == CommandResult {
       stdout: """
         {town_summary}, threshold 3
 
@@ -161,8 +169,8 @@ test "a remainder at the threshold passes, and --all lists it" with scenarios {
 test "points on borders and corners count once in each set" with scenarios {
   with_town(() => {
     // Nothing is north of (1, 1), so turning counterclockwise from east, it comes to West first.
-    write_file("counts", "x,y,count\n0,0,1000\n0.5,1,200\n0.9,0.5,30\n1,1,4\n2,1,50000\n")
-    listing = run_command("check wards districts counts -t 1 --all").stdout
+    write_counts(["0,0,1000", "0.5,1,200", "0.9,0.5,30", "1,1,4", "2,1,50000"])
+    listing = run_command("check first second counts -t 1 --all").stdout
     expect listing.contains(
       "34 people in [first: West] minus [second: Ash + Birch] (1,234 - 1,200)"
     )
@@ -172,18 +180,9 @@ test "points on borders and corners count once in each set" with scenarios {
 
 test "a zone that sticks out by less than a float can tell isn't inside" with scenarios {
   with_town(() => {
-    write_file("districts", drawing(["Ash: -1e-30 0 0.9 1", "Cedar: 0.9 0 2 1"]))
-    expect not run_command("check wards districts counts -t 1 --all").stdout
+    write_file("second", drawing(["Ash: -1e-30 0 0.9 1", "Cedar: 0.9 0 2 1"]))
+    expect not run_command("check first second counts -t 1 --all").stdout
       .contains("minus [second: Ash")
-  })
-}
-
-fn expect_check(first: Str, second: Str, rows: [Text], options: Str, expected: CommandResult) {
-  scenarios.run(main, autostart: false, () => {
-    write_file("first", first)
-    write_file("second", second)
-    write_file("counts", "x,y,count\n" + rows.join("\n"))
-    expect run_command("check first second counts {options}") == expected
   })
 }
 
@@ -392,14 +391,12 @@ fn with_properties(zones: Str, name: Str, properties: Str) -> Text {
 
 test "a second --name is for the second set, even if that has the first property too"
     with scenarios {
-  with_town(() => {
-    var tracts = drawing(["a: 0 0 2 1"]), blocks = drawing(["a: 0 0 0.9 1", "b: 0.9 0 2 1"])
-    tracts = with_properties(tracts, "a", `"TRACT":"T1"`)
-    blocks = with_properties(blocks, "a", `"TRACT":"T1","BLOCK":"B1"`)
-    blocks = with_properties(blocks, "b", `"TRACT":"T1","BLOCK":"B2"`)
-    write_file("tracts", tracts)
-    write_file("blocks", blocks)
-    expect run_command("check tracts blocks counts -t 45 --name TRACT --name BLOCK").stdout
+  tracts = with_properties(drawing(["a: 0 0 2 1"]), "a", `"TRACT":"T1"`)
+  var blocks = drawing(["a: 0 0 0.9 1", "b: 0.9 0 2 1"])
+  blocks = with_properties(blocks, "a", `"TRACT":"T1","BLOCK":"B1"`)
+  blocks = with_properties(blocks, "b", `"TRACT":"T1","BLOCK":"B2"`)
+  with_inputs(tracts, blocks, town_rows, () => {
+    expect run_command("check first second counts -t 45 --name TRACT --name BLOCK").stdout
       .contains("[second: B1 + B2], with 93 people")
   })
 }
@@ -415,13 +412,11 @@ test "each set is named by the property that was chosen for it, or is refused" w
   (first, second) = (chosen[0], chosen[chosen.size - 1])
   of_county: List<Text> = each(["code"], ["title"], ["code", "title"])
   of_birch: List<Text> = each(["code"], ["title"], ["code", "title"])
-  with_town(() => {
-    write_file("county", labeled(drawing(["County: 0 0 2 1"]), "County", of_county))
-    parishes = labeled(drawing(["Ash: 0 0 1 1", "Birch: 1 0 2 1"]), "Ash", ["code", "title"])
-    write_file("parishes", labeled(parishes, "Birch", of_birch))
-
+  county = labeled(drawing(["County: 0 0 2 1"]), "County", of_county)
+  parishes = labeled(drawing(["Ash: 0 0 1 1", "Birch: 1 0 2 1"]), "Ash", ["code", "title"])
+  with_inputs(county, labeled(parishes, "Birch", of_birch), town_rows, () => {
     options = chosen.map(property => " --name {property}").join("")
-    result = run_command("check county parishes counts -t 1 --all{options}")
+    result = run_command("check first second counts -t 1 --all{options}")
     if of_county.has(first) and of_birch.has(second) {
       expect result.stdout.contains(
         "[first: County {first}] minus [second: Ash {second} + Birch {second}]"
@@ -439,18 +434,18 @@ fn refused(message: Str) -> CommandResult {
 test "input that can't be counted once in each set is refused" with scenarios {
   with_town(() => {
     write_file("narrow", drawing(["Ash: 0 0 1 1"]))
-    expect run_command("check wards narrow counts -t 5") == refused(
+    expect run_command("check first narrow counts -t 5") == refused(
       "in the counts: line 5: (1.5, 0.5) has people, but is in no zone of the second set"
     )
-    expect run_command("check narrow wards counts -t 5")
+    expect run_command("check narrow first counts -t 5")
       == refused("in the counts: line 5: (1.5, 0.5) has people, but is in no zone of the first set")
 
     write_file("overlapping", drawing(["Ash: 0 0 1.01 1", "Birch: 1 0 2 1"]))
-    expect run_command("check wards overlapping counts -t 5")
+    expect run_command("check first overlapping counts -t 5")
       == refused("in the second set: zones Ash and Birch overlap, near (1, 0)")
 
     write_file("twice", "x,y,count\n1,0.5,3\n1.0,0.50,3\n")
-    expect run_command("check wards districts twice -t 5")
+    expect run_command("check first second twice -t 5")
       == refused("in the counts: line 3: (1, 0.5) is already on line 2")
   })
 }
@@ -458,45 +453,41 @@ test "input that can't be counted once in each set is refused" with scenarios {
 test "a zone that makes no sense is refused by name" with scenarios {
   with_town(() => {
     write_file("bow", drawing(["Bow: [0,0],[6,6],[6,0],[0,2]"]))
-    expect run_command("check bow districts counts -t 5") == refused(
+    expect run_command("check bow second counts -t 5") == refused(
       "in the first set: zone Bow crosses itself, covers itself or has a stray hole, near (1.5, 1.5)"
     )
 
     write_file("line", drawing(["Line: [0,0],[1,1],[2,2]"]))
-    expect run_command("check wards line counts -t 5")
+    expect run_command("check first line counts -t 5")
       == refused("in the second set: zone Line has a ring that crosses itself or has no area")
   })
 }
 
 test "files and options that can't be used are refused" with scenarios {
   with_town(() => {
-    expect run_command("check wards missing counts -t 5")
+    expect run_command("check first missing counts -t 5")
       == refused("missing: no such file or folder")
     write_file("short", "x,y\n")
-    expect run_command("check wards districts short -t 5")
+    expect run_command("check first second short -t 5")
       == refused("short: the header has no column count")
     write_file("fine", "x,y,count\n1e-37,0,1\n")
-    expect run_command("check wards districts fine -t 5") == refused(
+    expect run_command("check first second fine -t 5") == refused(
       "in the first set: 1 needs more than 37 digits beside another coordinate's 37 decimal places"
     )
-    expect run_command("check counts districts counts -t 5").exit_code == 2
-    expect run_command("check wards districts counts -t 0").exit_code == 2
-    expect run_command("check wards districts counts").exit_code == 2
-    expect run_command("check wards districts counts -t 5 --name a --name b --name c")
+    expect run_command("check counts second counts -t 5").exit_code == 2
+    expect run_command("check first second counts -t 0").exit_code == 2
+    expect run_command("check first second counts").exit_code == 2
+    expect run_command("check first second counts -t 5 --name a --name b --name c")
       == refused("--name: can only be given once for each set (see --help)")
   })
 }
 
 // Four squares, of which NW is small, under one zone.
 fn with_quarters(scene: fn()) {
-  scenarios.run(main, autostart: false, () => {
-    write_file("first", drawing(["All: 0 0 20 20"]))
-    write_file("second", drawing([
-      "NW: 0 10 10 20", "NE: 10 10 20 20", "SW: 0 0 10 10", "SE: 10 0 20 10",
-    ]))
-    write_file("counts", "x,y,count\n5,5,20\n15,5,20\n5,15,3\n15,15,20\n")
-    scene()
-  })
+  first = drawing(["All: 0 0 20 20"])
+  second = drawing(["NW: 0 10 10 20", "NE: 10 10 20 20", "SW: 0 0 10 10", "SE: 10 0 20 10"])
+  rows: List<Text> = ["5,5,20", "15,5,20", "5,15,3", "15,15,20"]
+  with_inputs(first, second, rows, scene)
 }
 
 fn write_merges(rows: [Text]) { write_file("ours", "set,zone,merged\n" + rows.join("\n")) }
@@ -522,7 +513,7 @@ test "a merges file with just its header changes nothing" with scenarios {
 
 test "the board may merge empty zones, in both sets, and reuse a part's name" with scenarios {
   with_town(() => {
-    write_file("counts", "x,y,count\n1.5,0.5,40\n")
+    write_counts(["1.5,0.5,40"])
     write_file(
       "ours",
       """
@@ -533,7 +524,7 @@ test "the board may merge empty zones, in both sets, and reuse a part's name" wi
         Ash,East,,first
         """,
     )
-    expect run_command("check wards districts counts -t 5 --all --merges ours").stdout
+    expect run_command("check first second counts -t 5 --all --merges ours").stdout
       .contains("0 people in [first: Ash] minus [second: Ash + Cedar] (40 - 40)")
   })
 }
@@ -577,13 +568,12 @@ test "a merges file is refused with the set or zone at fault" with scenarios {
 
 // Birch has a sliver of West, with 3 people in it.
 fn with_county(scene: fn()) {
-  scenarios.run(main, autostart: false, () => {
-    write_file("first", drawing(["West: 0 0 40 10", "Central: 40 0 70 10", "East: 70 0 100 10"]))
-    write_file("second", drawing(["Ash: 0 0 38 10", "Birch: 38 0 70 10", "Cedar: 70 0 100 10"]))
-    write_file("counts", "x,y,count\n20,5,40\n39,5,3\n50,5,50\n85,5,30\n")
-    scene()
-  })
+  first = drawing(["West: 0 0 40 10", "Central: 40 0 70 10", "East: 70 0 100 10"])
+  second = drawing(["Ash: 0 0 38 10", "Birch: 38 0 70 10", "Cedar: 70 0 100 10"])
+  with_inputs(first, second, county_rows, scene)
 }
+
+const county_rows: List<Text> = ["20,5,40", "39,5,3", "50,5,50", "85,5,30"]
 
 const county_flags = """
   3 zones in the first set and 3 in the second, 123 people at 4 points, threshold 10
@@ -664,18 +654,18 @@ test "a release has the merged zones, passes, and is made again from its merges"
 
 test "a suggestion merges the board's zone further, and its hole stays a hole" with scenarios {
   far = "50.000000000000000002"
-  scenarios.run(main, autostart: false, () => {
-    write_file("first", drawing(["West: 0 0 29.25 30", "Far: 29.25 0 {far} 30"]))
-    write_file("second", drawing([
-      "North: [0,15],[10,15],[10,20],[20,20],[20,15],[30,15],[30,30],[0,30],[0,15]",
-      "Town: [10,10],[20,10],[20,20],[10,20],[10,10]",
-      "South: [0,0],[30,0],[30,15],[20,15],[20,10],[10,10],[10,15],[0,15],[0,0]",
-      "Shore: [30,0],[{far},0],[{far},30],[30,30],[30,0]",
-    ]))
-    write_file(
-      "counts",
-      "x,y,count\n5,15,20\n10,15,11\n15,15,12\n20,15,14\n15,5,2\n29.5,5,4\n50.000000000000000001,15,50\n",
-    )
+  first = drawing(["West: 0 0 29.25 30", "Far: 29.25 0 {far} 30"])
+  second = drawing([
+    "North: [0,15],[10,15],[10,20],[20,20],[20,15],[30,15],[30,30],[0,30],[0,15]",
+    "Town: [10,10],[20,10],[20,20],[10,20],[10,10]",
+    "South: [0,0],[30,0],[30,15],[20,15],[20,10],[10,10],[10,15],[0,15],[0,0]",
+    "Shore: [30,0],[{far},0],[{far},30],[30,30],[30,0]",
+  ])
+  rows: List<Text> = [
+    "5,15,20", "10,15,11", "15,15,12", "20,15,14", "15,5,2", "29.5,5,4",
+    "50.000000000000000001,15,50",
+  ]
+  with_inputs(first, second, rows, () => {
     write_merges([`second,South,"Ring, outer"`, `second,North,"Ring, outer"`])
     expect run_command("release first second counts -t 10 --keep first --merges ours --out out")
       == CommandResult {
@@ -781,15 +771,12 @@ test "a suggested name is refused if another released zone has it" with scenario
 }
 
 test "each set keeps its crs, its odd names and its empty zones, and nothing else" with scenarios {
-  with_county(() => {
-    write_file(
-      "first",
-      drawing(["All: 0 0 100 10"]).replace(`"features"`, `"crs":[1],"pop":3,"features"`),
-    )
-    var zones =
-      drawing(["Ash: 0 0 38 10", "Birch: 38 0 40 10", "Cedar: 40 0 100 10", "Sea: 0 10 9 20"])
-    zones = with_properties(zones, "Ash", `"pop":40,"name":" \"A\",\n"`)
-    write_file("second", with_properties(zones, "Birch", `"pop":3`))
+  first = drawing(["All: 0 0 100 10"]).replace(`"features"`, `"crs":[1],"pop":3,"features"`)
+  var second =
+    drawing(["Ash: 0 0 38 10", "Birch: 38 0 40 10", "Cedar: 40 0 100 10", "Sea: 0 10 9 20"])
+  second = with_properties(second, "Ash", `"pop":40,"name":" \"A\",\n"`)
+  second = with_properties(second, "Birch", `"pop":3`)
+  with_inputs(first, second, county_rows, () => {
     expect run_command("release first second counts -t 10 --out out").stdout
       .ends_with("\n\nReleased 1 zone in the first set and 3 in the second.\n")
     expect read_file("out/second.csv") == "name,count\n\" \"\"A\"\",\n + #2\",43\nCedar,80\nSea,0\n"
@@ -806,19 +793,17 @@ test "each set keeps its crs, its odd names and its empty zones, and nothing els
 
 // The same county, as a mapping program would export it.
 fn with_exported_county(scene: fn()) {
-  with_county(() => {
-    write_file("first", drawing([
-      "West: 0.001234567 0 40.126789012 10",
-      "Central: 40.126789012 0 69.994999999 10",
-      "East: 69.994999999 0 100.004 10",
-    ]))
-    write_file("second", drawing([
-      "Ash: 0.001234567 0 38.333333333 10",
-      "Birch: 38.333333333 0 69.994999999 10",
-      "Cedar: 69.994999999 0 100.004 10",
-    ]))
-    scene()
-  })
+  first = drawing([
+    "West: 0.001234567 0 40.126789012 10",
+    "Central: 40.126789012 0 69.994999999 10",
+    "East: 69.994999999 0 100.004 10",
+  ])
+  second = drawing([
+    "Ash: 0.001234567 0 38.333333333 10",
+    "Birch: 38.333333333 0 69.994999999 10",
+    "Cedar: 69.994999999 0 100.004 10",
+  ])
+  with_inputs(first, second, county_rows, scene)
 }
 
 // Checks that a released set has just the land of the file "rounded", whose zones these are.
@@ -888,13 +873,13 @@ test "--decimals rounds the outlines, and changes nothing else" with scenarios {
 }
 
 test "halves are rounded away from zero, and no -0 or repeated corner is written" with scenarios {
-  scenarios.run(main, autostart: false, () => {
-    write_file("first", drawing(["South: -30 -5 30 4.49", "North: -30 4.49 30 15"]))
-    write_file("second", drawing([
-      "Left: [-20.5,-0.4],[-10.5,-0.4],[-10.5,10.5],[-20.5,10.5],[-20.8,10.6],[-20.5,-0.4]",
-      "Right: [-10.5,-0.4],[12.5,-0.4],[12.5,10.5],[-10.5,10.5],[-10.5,-0.4]",
-    ]))
-    write_file("counts", "x,y,count\n-15,2,11\n-15,8,12\n5,2,13\n5,8,14\n")
+  first = drawing(["South: -30 -5 30 4.49", "North: -30 4.49 30 15"])
+  second = drawing([
+    "Left: [-20.5,-0.4],[-10.5,-0.4],[-10.5,10.5],[-20.5,10.5],[-20.8,10.6],[-20.5,-0.4]",
+    "Right: [-10.5,-0.4],[12.5,-0.4],[12.5,10.5],[-10.5,10.5],[-10.5,-0.4]",
+  ])
+  rows: List<Text> = ["-15,2,11", "-15,8,12", "5,2,13", "5,8,14"]
+  with_inputs(first, second, rows, () => {
     summary = "2 zones in the first set and 2 in the second, 50 people at 4 points, threshold 10\n"
     expect run_command("release first second counts -t 10 --decimals 0 --out out")
       == CommandResult {
@@ -910,15 +895,15 @@ test "halves are rounded away from zero, and no -0 or repeated corner is written
 
 test "a merged zone's hole is rounded with the zone that fills it" with scenarios {
   (low, high) = ("10.005", "20.675")
-  scenarios.run(main, autostart: false, () => {
-    write_file("first", drawing(["West: 0 0 30 30", "Far: 30 0 50.5 30"]))
-    write_file("second", drawing([
-      "North: [0,15],[{low},15],[{low},{high}],[{high},{high}],[{high},15],[30,15],[30,30],[0,30]",
-      "Town: [{low},{low}],[{high},{low}],[{high},{high}],[{low},{high}]",
-      "South: [0,0],[30,0],[30,15],[{high},15],[{high},{low}],[{low},{low}],[{low},15],[0,15]",
-      "Shore: [30,0],[50.5,0],[50.5,30],[30,30]",
-    ]))
-    write_file("counts", "x,y,count\n5,25,20\n15,14,12\n15,5,2\n40,15,50\n")
+  first = drawing(["West: 0 0 30 30", "Far: 30 0 50.5 30"])
+  second = drawing([
+    "North: [0,15],[{low},15],[{low},{high}],[{high},{high}],[{high},15],[30,15],[30,30],[0,30]",
+    "Town: [{low},{low}],[{high},{low}],[{high},{high}],[{low},{high}]",
+    "South: [0,0],[30,0],[30,15],[{high},15],[{high},{low}],[{low},{low}],[{low},15],[0,15]",
+    "Shore: [30,0],[50.5,0],[50.5,30],[30,30]",
+  ])
+  rows: List<Text> = ["5,25,20", "15,14,12", "15,5,2", "40,15,50"]
+  with_inputs(first, second, rows, () => {
     write_merges(["second,North,Ring", "second,South,Ring"])
     totals = "3 in the second, 84 people at 4 points, threshold 10\n"
     expect run_command("release first second counts -t 10 --merges ours --decimals 2 --out out")
@@ -978,7 +963,7 @@ test "with --decimals too, nothing is released while something is flagged" with 
 
 test "rounding may move people across a border only if it was merged away" with scenarios {
   with_exported_county(() => {
-    write_file("counts", "x,y,count\n20,5,40\n38.2,5,1\n39,5,3\n40.1,5,2\n50,5,50\n85,5,30\n")
+    write_counts(["20,5,40", "38.2,5,1", "39,5,3", "40.1,5,2", "50,5,50", "85,5,30"])
     release = "release first second counts -t 10 --decimals 0 --out out"
     expect run_command("{release} --keep first") == refused(
       "can't round to --decimals 0: in the first set, zone West would lose the people on line 5 of the counts"
@@ -1028,40 +1013,36 @@ test "of two releases to one folder, just one is made" with scenarios {
 }
 
 test "invent covers the land that both sets cover, and nothing else" with scenarios {
-  with_town(() => {
-    write_file("isles", drawing(["Ness: -0.9 0 0.1 1", "Holm: 1.4 0 3 1"]))
-    write_file("county", drawing(["County: -0.8 0 2 1"]))
-    expect run_command("invent isles county --spacing 0.75 --most 0") == CommandResult {
+  isles = drawing(["Ness: -0.9 0 0.1 1", "Holm: 1.4 0 3 1"])
+  with_inputs(isles, drawing(["County: -0.8 0 2 1"]), [], () => {
+    expect run_command("invent first second --spacing 0.75 --most 0") == CommandResult {
       stdout: "x,y,count\n-0.75,0,0\n-0.75,0.75,0\n0,0,0\n0,0.75,0\n1.5,0,0\n1.5,0.75,0\n",
     }
 
-    expect run_command("invent wards districts --spacing 0") == refused("--spacing must be above 0")
-    expect run_command("invent wards districts --spacing 1km")
-      == refused("--spacing isn't a number")
+    expect run_command("invent first second --spacing 0") == refused("--spacing must be above 0")
+    expect run_command("invent first second --spacing 1km") == refused("--spacing isn't a number")
   })
 }
 
 test "invented counts repeat for a seed, and can be checked" with scenarios {
   with_town(() => {
-    invented = run_command("invent wards districts --spacing 0.1 --most 2").stdout
+    invented = run_command("invent first second --spacing 0.1 --most 2").stdout
     expect Set.of(invented.lines()[1..].map(row => row.last_bytes(2)))
       == Set.of([",0"[..], ",1", ",2"])
-    expect run_command("invent wards districts --spacing 0.1 --most 2 --seed 1").stdout == invented
-    expect run_command("invent wards districts --spacing 0.1 --most 2 --seed 2").stdout != invented
+    expect run_command("invent first second --spacing 0.1 --most 2 --seed 1").stdout == invented
+    expect run_command("invent first second --spacing 0.1 --most 2 --seed 2").stdout != invented
 
     write_file("counts", invented)
-    expect run_command("check wards districts counts -t 1").stdout.contains("at 231 points")
+    expect run_command("check first second counts -t 1").stdout.contains("at 231 points")
   })
 }
 
 // Two sets that agree, so that every check passes.
 fn with_three_wards(scene: fn()) {
-  scenarios.run(main, autostart: false, () => {
-    write_file("first", drawing(["West: 0 0 10 10", "Central: 10 0 20 10", "East: 20 0 30 10"]))
-    write_file("second", drawing(["Ash: 0 0 10 10", "Birch: 10 0 20 10", "Cedar: 20 0 30 10"]))
-    write_file("counts", "x,y,count\n5,5,20\n15,5,30\n25,5,40\n")
-    scene()
-  })
+  first = drawing(["West: 0 0 10 10", "Central: 10 0 20 10", "East: 20 0 30 10"])
+  second = drawing(["Ash: 0 0 10 10", "Birch: 10 0 20 10", "Cedar: 20 0 30 10"])
+  rows: List<Text> = ["5,5,20", "15,5,30", "25,5,40"]
+  with_inputs(first, second, rows, scene)
 }
 
 test "a second merges file or threshold is refused" with scenarios {
@@ -1117,8 +1098,8 @@ test "any option that takes a value is refused a second, unless the help says th
 
 test "--all and --keep may be repeated, which changes nothing" with scenarios {
   with_town(() => {
-    expect run_command("check wards districts counts -t 4 --all --all --keep first --keep first")
-      == run_command("check wards districts counts -t 4 --all --keep first")
+    expect run_command("check first second counts -t 4 --all --all --keep first --keep first")
+      == run_command("check first second counts -t 4 --all --keep first")
   })
 }
 
@@ -1233,15 +1214,14 @@ fn released_features(name: Str) -> List<Text> {
 
 test "every name is released as it was given, and is never printed raw" (seed: u64) with scenarios {
   [a, b, c, d, e, ours] = odd_names(6, seed) else panic("there are too few names")
-  scenarios.run(main, autostart: false, () => {
-    for (path, names) in [("first", [a, b, c, d, e]), ("second", [e, d, c, b, a])] {
-      write_file(path, drawing(List.filled_by(names.size, at => {
-        quoted = json.encode(names[at])
-        "{quoted[1..quoted.size - 1]}: {10 * at} 0 {10 * at + 10} 10"
-      })))
-    }
+  sets = [[a, b, c, d, e], [e, d, c, b, a]].map(names => {
+    drawing(List.filled_by(names.size, at => {
+      quoted = json.encode(names[at])
+      "{quoted[1..quoted.size - 1]}: {10 * at} 0 {10 * at + 10} 10"
+    }))
+  })
 
-    write_file("counts", "x,y,count\n5,5,20\n15,5,20\n25,5,20\n35,5,50\n45,5,3\n")
+  with_inputs(sets[0], sets[1], ["5,5,20", "15,5,20", "25,5,20", "35,5,50", "45,5,3"], () => {
     write_odd_merges([(a, ours), (b, ours)])
     release = "release first second counts -t 10 --all"
     result = run_command("{release} --merges ours --out out")
@@ -1286,13 +1266,10 @@ test "every kind of message shows a name as the report does" with scenarios {
 }
 
 test "an atoll or a moat isn't rounded away, but may be broken" with scenarios {
-  scenarios.run(main, autostart: false, () => {
-    write_file("second", drawing(["Ash: 0 0 10 10"]))
-    write_file("counts", "x,y,count\n1,1,30\n")
+  atoll = drawing(["Reef: 0 0 10 10 and 30 0 40 10 less 30.1 0.1 39.9 9.9"])
+  with_inputs(atoll, drawing(["Ash: 0 0 10 10"]), ["1,1,30"], () => {
     release = "release first second counts -t 10 --decimals 0 --out out"
     refusal = "can't round to --decimals 0: in the first set, zone"
-
-    write_file("first", drawing(["Reef: 0 0 10 10 and 30 0 40 10 less 30.1 0.1 39.9 9.9"]))
     expect run_command(release) == refused("{refusal} Reef would lose an islet")
 
     write_file("first", drawing(["Castle: 0 0 10 10 less 4 4 6 6 and 4.1 4.1 5.9 5.9"]))
@@ -1316,13 +1293,11 @@ test "an atoll or a moat isn't rounded away, but may be broken" with scenarios {
 }
 
 test "a long overlap or crossing is reported where it is" with scenarios {
-  scenarios.run(main, autostart: false, () => {
-    write_file("second", drawing(["Ash: 0 0 995 20"]))
-    write_file("counts", "x,y,count\n500,15,30\n")
-    write_file("first", drawing([
-      "South: [0,0],[995,0],[995,11],[0,0]",
-      "North: [0,10],[995,10],[995,20],[0,20],[0,10]",
-    ]))
+  first = drawing([
+    "South: [0,0],[995,0],[995,11],[0,0]",
+    "North: [0,10],[995,10],[995,20],[0,20],[0,10]",
+  ])
+  with_inputs(first, drawing(["Ash: 0 0 995 20"]), ["500,15,30"], () => {
     expect run_command("check first second counts -t 10")
       == refused("in the first set: zones South and North overlap, near (905, 10)")
 

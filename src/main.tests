@@ -5,10 +5,10 @@ import random
 import server/scenarios { CommandResult, main_host, read_file, run_command, write_file }
 import ./drawings { drawing }
 
-fn write_counts(rows: [Text]) { write_file("counts", "x,y,count\n" + rows.join("\n")) }
+pub fn write_counts(rows: [Text]) { write_file("counts", "x,y,count\n" + rows.join("\n")) }
 
 // Plays a scene on a machine that has just the files first, second and counts.
-fn with_inputs(first: Str, second: Str, rows: [Text], scene: fn()) {
+pub fn with_inputs(first: Str, second: Str, rows: [Text], scene: fn()) {
   scenarios.run(main, autostart: false, () => {
     write_file("first", first)
     write_file("second", second)
@@ -17,372 +17,20 @@ fn with_inputs(first: Str, second: Str, rows: [Text], scene: fn()) {
   })
 }
 
-fn expect_check(first: Str, second: Str, rows: [Text], options: Str, expected: CommandResult) {
+pub fn expect_check(first: Str, second: Str, rows: [Text], options: Str, expected: CommandResult) {
   with_inputs(first, second, rows, () => {
     expect run_command("check first second counts {options}") == expected
   })
 }
 
 // Ash and Birch nearly fill West, and leave a sliver of Cedar in it, from x = 0.9 to x = 1.
-fn with_town(scene: fn()) {
+pub fn with_town(scene: fn()) {
   first = drawing(["West: 0 0 1 1", "East: 1 0 2 1"])
   second = drawing(["Ash: 0 0 0.5 1", "Birch: 0.5 0 0.9 1", "Cedar: 0.9 0 2 1"])
   with_inputs(first, second, town_rows, scene)
 }
 
 const town_rows: List<Text> = ["0.25,0.5,30", "0.75,0.5,20", "0.95,0.5,3", "1.5,0.5,40", "9,9,0"]
-const town_summary = "2 zones in the first set and 3 in the second, 93 people at 5 points"
-
-test "a sliver is flagged from both sides, and merged away" with scenarios {
-  with_town(() => {
-    expect run_command("check first second counts -t 4") == CommandResult {
-      exit_code: 1,
-      stdout: """
-        {town_summary}, threshold 4
-
-        Flagged (2):
-          3 people in [first: West] minus [second: Ash + Birch] (53 - 50)
-          3 people in [second: Cedar] minus [first: East] (43 - 40)
-
-        Suggested merges (1):
-          [second: Birch + Cedar], with 63 people
-
-        With these merges, every check passes.
-
-        """,
-    }
-  })
-}
-
-test "--keep leaves a set as it is" with scenarios {
-  with_town(() => {
-    expect run_command("check first second counts -t 4 --keep second").stdout
-      .contains("Suggested merges (1):\n  [first: West + East], with 93 people\n")
-  })
-}
-
-test "nothing is merged if both sets are kept" with scenarios {
-  with_town(() => {
-    result = run_command("check first second counts -t 4 --keep first --keep second")
-    expect not result.stdout.contains("Suggested merges")
-    expect result.stdout.contains("Still flagged, as no merge of neighbors was found to help (2)")
-    expect result.exit_code == 3
-  })
-}
-
-test "no set that --keep names is merged, and any other may be" (kept: List<Side>) with scenarios {
-  with_town(() => {
-    options = kept.map(side => " --keep {side}").join("")
-    result = run_command("check first second counts -t 4{options}")
-    merges = result.stdout.lines().filter(line => line.starts_with("  ["))
-    for side in kept {
-      expect not merges.any(line => line.starts_with("  [{side}:"))
-    }
-
-    expect result.exit_code == if Side.all.all(side => kept.has(side)) { 3 } else { 1 }
-  })
-}
-
-test "what merging can't mend is reported, with its own exit code" with scenarios {
-  first = drawing(["Ness: 0 0 1 1", "Holm: 1 0 2 1", "Main: 3 0 4 1"])
-  second = drawing(["County: 0 0 4 1"])
-  rows: List<Text> = ["0.5,0.5,1", "1.5,0.5,2", "3.5,0.5,40"]
-  expect_check(first, second, rows, "-t 5", CommandResult {
-    exit_code: 3,
-    stdout: """
-      3 zones in the first set and 1 in the second, 43 people at 3 points, threshold 5
-
-      Flagged (2):
-        1 person in [first: Ness], with nothing subtracted
-        2 people in [first: Holm], with nothing subtracted
-
-      Suggested merges (1):
-        [first: Ness + Holm], with 3 people
-
-      Still flagged, as no merge of neighbors was found to help (1):
-        3 people in [first: (Ness + Holm)], with nothing subtracted
-
-      """,
-  })
-}
-
-test "zones that meet only at a corner aren't merged, and nothing is said to pass" with scenarios {
-  first = drawing(["Ness: [0,0],[1,0],[1,1],[0,1]", "Holm: [1,1],[2,1],[2,2],[1,2]"])
-  second = drawing(["County: [0,0],[2,0],[2,2],[0,2]"])
-  rows: List<Text> = ["0.5,0.5,2", "1.5,1.5,40"]
-  expect_check(first, second, rows, "-t 5", CommandResult {
-    exit_code: 3,
-    stdout: """
-      2 zones in the first set and 1 in the second, 42 people at 2 points, threshold 5
-
-      Flagged (1):
-        2 people in [first: Ness], with nothing subtracted
-
-      Still flagged, as no merge of neighbors was found to help (1):
-        2 people in [first: Ness], with nothing subtracted
-
-      """,
-  })
-}
-
-test "people where the sets only touch count in both, and can be left over" with scenarios {
-  first = drawing(["West: 0 0 1 1"])
-  second = drawing(["Ash: 0 0 0.5 1", "Birch: 1 0 2 1"])
-  rows: List<Text> = ["1,0.5,3", "0.25,0.5,30"]
-  with_inputs(first, second, rows, () => {
-    expect run_command("check first second counts -t 5").stdout.contains("""
-      Flagged (2):
-        3 people in [first: West] minus [second: Ash] (33 - 30)
-        3 people in [second: Birch], with nothing subtracted
-      """)
-  })
-}
-
-test "the largest total is counted exactly, through a merge" with scenarios {
-  with_town(() => {
-    write_counts(["0.75,0.5,72057594037927933", "0.95,0.5,3"])
-    result = run_command("check first second counts -t 5")
-    expect result.exit_code == 1
-    expect result.stdout.contains("[second: Birch + Cedar], with 72,057,594,037,927,936 people\n")
-  })
-}
-
-test "a remainder at the threshold passes, and --all lists it" with scenarios {
-  with_town(() => {
-    expect run_command("check first second counts --threshold 3 --all") == CommandResult {
-      stdout: """
-        {town_summary}, threshold 3
-
-        Subtractions (4):
-          3 people in [first: West] minus [second: Ash + Birch] (53 - 50)
-          0 people in [first: West + East] minus [second: Ash + Birch + Cedar] (93 - 93)
-          0 people in [second: Ash + Birch + Cedar] minus [first: West + East] (93 - 93)
-          3 people in [second: Cedar] minus [first: East] (43 - 40)
-
-        Every check passes.
-
-        """,
-    }
-  })
-}
-
-test "points on borders and corners count once in each set" with scenarios {
-  with_town(() => {
-    // Nothing is north of (1, 1), so turning counterclockwise from east, it comes to West first.
-    write_counts(["0,0,1000", "0.5,1,200", "0.9,0.5,30", "1,1,4", "2,1,50000"])
-    listing = run_command("check first second counts -t 1 --all").stdout
-    expect listing.contains(
-      "34 people in [first: West] minus [second: Ash + Birch] (1,234 - 1,200)"
-    )
-    expect listing.contains("[second: Ash + Birch + Cedar] (51,234 - 51,234)")
-  })
-}
-
-test "a zone that sticks out by less than a float can tell isn't inside" with scenarios {
-  with_town(() => {
-    write_file("second", drawing(["Ash: -1e-30 0 0.9 1", "Cedar: 0.9 0 2 1"]))
-    expect not run_command("check first second counts -t 1 --all").stdout
-      .contains("minus [second: Ash")
-  })
-}
-
-test "three zones minus three others is flagged, and merged away" with scenarios {
-  first = drawing([
-    "A: 0 0 20 10", "B: 20 0 40 10", "C: 40 0 60 10", "D: 60 0 80 10", "E: 80 0 100 10",
-    "F: 100 0 120 10",
-  ])
-  second = drawing([
-    "P: 0 0 10 10", "Q: 10 0 30 10", "R: 30 0 58 10", "S: 58 0 90 10", "T: 90 0 110 10",
-    "U: 110 0 120 10",
-  ])
-  rows: List<Text> = [
-    "5,5,20", "15,5,20", "25,5,20", "35,5,20", "50,5,20", "59,5,3", "70,5,20", "85,5,20", "95,5,20",
-    "105,5,20", "115,5,20",
-  ]
-  expect_check(first, second, rows, "-t 10 --keep first", CommandResult {
-    exit_code: 1,
-    stdout: """
-      6 zones in the first set and 6 in the second, 203 people at 11 points, threshold 10
-
-      Flagged (1):
-        3 people in [first: A + B + C] minus [second: P + Q + R] (103 - 100)
-
-      Suggested merges (1):
-        [second: R + S], with 83 people
-
-      With these merges, every check passes.
-
-      """,
-  })
-}
-
-test "a sliver of two pieces gets one line, from the side with fewer zones" with scenarios {
-  first = drawing([
-    "A: 0 0 20 20", "B: 20 0 40 20", "C: 40 0 60 10", "G: 40 10 60 20", "D: 60 0 80 20",
-    "E: 80 0 100 20", "F: 100 0 120 20",
-  ])
-  second = drawing([
-    "P: 0 0 10 20", "Q: 10 0 30 20", "R: 30 0 58 20", "S: 58 0 90 20", "T: 90 0 110 20",
-    "U: 110 0 120 20",
-  ])
-  rows: List<Text> = [
-    "5,5,20", "15,5,20", "25,5,20", "35,5,20", "50,5,20", "59,5,4", "70,5,20", "85,5,20", "95,5,20",
-    "105,5,20", "115,5,20", "50,15,20", "59,15,5",
-  ]
-  expect_check(first, second, rows, "-t 10 --keep first --keep second", CommandResult {
-    exit_code: 3,
-    stdout: """
-      7 zones in the first set and 6 in the second, 229 people at 13 points, threshold 10
-
-      Flagged (1):
-        9 people in [second: S + T + U] minus [first: D + E + F] (109 - 100)
-
-      Still flagged, as no merge of neighbors was found to help (1):
-        9 people in [second: S + T + U] minus [first: D + E + F] (109 - 100)
-
-      """,
-  })
-}
-
-test "small pieces pass if every remainder that holds them reaches the threshold" with scenarios {
-  first = drawing([
-    "A: 0 0 20 20", "B: 20 0 40 20", "C: 40 0 60 10", "G: 40 10 60 20", "D: 60 0 80 20",
-    "E: 80 0 100 20", "F: 100 0 120 20",
-  ])
-  second = drawing([
-    "P: 0 0 10 20", "Q: 10 0 30 20", "R: 30 0 58 20", "S: 58 0 90 20", "T: 90 0 110 20",
-    "U: 110 0 120 20",
-  ])
-  rows: List<Text> = [
-    "5,5,20", "15,5,20", "25,5,20", "35,5,20", "50,5,20", "59,5,4", "70,5,20", "85,5,20", "95,5,20",
-    "105,5,20", "115,5,20", "50,15,20", "59,15,6",
-  ]
-  expect_check(first, second, rows, "-t 10", CommandResult {
-    stdout: """
-      7 zones in the first set and 6 in the second, 230 people at 13 points, threshold 10
-
-      Every check passes.
-
-      """,
-  })
-}
-
-test "larger groups are listed last, each with the fewest people that hold its piece"
-    with scenarios {
-  first = drawing([
-    "A: 0 0 20 10", "B: 20 0 40 10", "C: 40 0 60 10", "D: 60 0 80 10", "E: 80 0 100 10",
-    "F: 100 0 120 10", "G: 120 0 140 10", "H: 140 0 160 10",
-  ])
-  second = drawing([
-    "P: 0 0 10 10", "Q: 10 0 30 10", "R: 30 0 50 10", "S: 50 0 70 10", "T: 70 0 90 10",
-    "U: 90 0 110 10", "V: 110 0 130 10", "W: 130 0 160 10",
-  ])
-  rows: List<Text> = [
-    "5,5,20", "15,5,20", "25,5,20", "35,5,20", "45,5,20", "55,5,7", "65,5,20", "75,5,20", "85,5,20",
-    "95,5,2", "105,5,20", "115,5,20", "125,5,20", "135,5,20", "150,5,4",
-  ]
-  expect_check(first, second, rows, "-t 10 --keep first --keep second", CommandResult {
-    exit_code: 3,
-    stdout: """
-      8 zones in the first set and 8 in the second, 253 people at 15 points, threshold 10
-
-      Flagged (3):
-        4 people in [first: H], with nothing subtracted
-        7 people in [first: A + B + C] minus [second: P + Q + R] (107 - 100)
-        2 people in [second: U + V + W] minus [first: F + G + H] (86 - 84)
-
-      Still flagged, as no merge of neighbors was found to help (3):
-        4 people in [first: H], with nothing subtracted
-        7 people in [first: A + B + C] minus [second: P + Q + R] (107 - 100)
-        2 people in [second: U + V + W] minus [first: F + G + H] (86 - 84)
-
-      """,
-  })
-}
-
-test "a zone that sticks out only where nobody lives is subtracted" with scenarios {
-  first = drawing(["West: 0 0 40 10", "East: 40 0 80.000001 10"])
-  second = drawing(["Ash: -0.000001 0 38 10", "Birch: 38 0 80 10"])
-  rows: List<Text> = ["20,5,40", "39,5,3", "60,5,50"]
-  expect_check(first, second, rows, "-t 10 --keep first", CommandResult {
-    exit_code: 1,
-    stdout: """
-      2 zones in the first set and 2 in the second, 93 people at 3 points, threshold 10
-
-      Flagged (1):
-        3 people in [first: West] minus [second: Ash] (43 - 40), ignoring empty land
-
-      Suggested merges (1):
-        [second: Ash + Birch], with 93 people
-
-      With these merges, every check passes.
-
-      """,
-  })
-}
-
-test "an empty zone isn't named in such a line, but may link the parts of a merge" with scenarios {
-  first = drawing(["West: 0 0 40 10", "East: 40 0 81 10"])
-  second = drawing(["Ash: -1 0 30 10", "Park: 30 0 38 10", "Birch: 38 0 80 10"])
-  rows: List<Text> = ["20,5,40", "35,5,0", "39,5,3", "60,5,50"]
-  expect_check(first, second, rows, "-t 10 --keep first", CommandResult {
-    exit_code: 1,
-    stdout: """
-      2 zones in the first set and 3 in the second, 93 people at 4 points, threshold 10
-
-      Flagged (1):
-        3 people in [first: West] minus [second: Ash] (43 - 40), ignoring empty land
-
-      Suggested merges (1):
-        [second: Ash + Park + Birch], with 93 people
-
-      With these merges, every check passes.
-
-      """,
-  })
-}
-
-test "a piece that's in one line doesn't get another, though it's in other remainders"
-    with scenarios {
-  first =
-    drawing(["North: 0 10 30 21", "Harbor: 0 -1 10 10", "South: 10 -1 30 10", "East: 30 -1 61 21"])
-  second = drawing(["Ash: -1 11 20 20", "Birch: -1 0 20 11", "Cedar: 20 0 60 20"])
-  rows: List<Text> = ["10,15,40", "10,10.5,5", "5,5,12", "15,5,18", "25,15,2", "45,10,50"]
-  expect_check(first, second, rows, "-t 10 --keep first --keep second", CommandResult {
-    exit_code: 3,
-    stdout: """
-      4 zones in the first set and 3 in the second, 127 people at 6 points, threshold 10
-
-      Flagged (2):
-        5 people in [second: Birch] minus [first: Harbor + South] (35 - 30), ignoring empty land
-        2 people in [second: Cedar] minus [first: East] (52 - 50), ignoring empty land
-
-      Still flagged, as no merge of neighbors was found to help (2):
-        5 people in [second: Birch] minus [first: Harbor + South] (35 - 30), ignoring empty land
-        2 people in [second: Cedar] minus [first: East] (52 - 50), ignoring empty land
-
-      """,
-  })
-}
-
-test "a sliver that a gap cuts off stays flagged, and isn't merged with empty land" with scenarios {
-  first = drawing(["West: 0 0 40 10", "East: 40 0 81 10"])
-  second = drawing(["Park: -10 0 0 10", "Ash: 0 0 30 10", "Birch: 38 0 80 10"])
-  rows: List<Text> = ["20,5,40", "39,5,3", "60,5,50"]
-  expect_check(first, second, rows, "-t 10 --keep first", CommandResult {
-    exit_code: 3,
-    stdout: """
-      2 zones in the first set and 3 in the second, 93 people at 3 points, threshold 10
-
-      Flagged (1):
-        3 people in [first: West] minus [second: Ash] (43 - 40)
-
-      Still flagged, as no merge of neighbors was found to help (1):
-        3 people in [first: West] minus [second: Ash] (43 - 40)
-
-      """,
-  })
-}
 
 // Gives a zone of a drawing other properties in place of its name.
 fn with_properties(zones: Str, name: Str, properties: Str) -> Text {

@@ -75,144 +75,11 @@ test "each set is named by the property that was chosen for it, or is refused" w
   })
 }
 
-fn refused(message: Str) -> CommandResult {
+pub fn refused(message: Str) -> CommandResult {
   CommandResult { exit_code: 2, stderr: "sliver: {message}\n" }
 }
 
-test "input that can't be counted once in each set is refused" with scenarios {
-  with_town(() => {
-    write_file("narrow", drawing(["Ash: 0 0 1 1"]))
-    expect run_command("check first narrow counts -t 5") == refused(
-      "in the counts: line 5: (1.5, 0.5) has people, but is in no zone of the second set"
-    )
-    expect run_command("check narrow first counts -t 5")
-      == refused("in the counts: line 5: (1.5, 0.5) has people, but is in no zone of the first set")
-
-    write_file("overlapping", drawing(["Ash: 0 0 1.01 1", "Birch: 1 0 2 1"]))
-    expect run_command("check first overlapping counts -t 5")
-      == refused("in the second set: zones Ash and Birch overlap, near (1, 0)")
-
-    write_file("twice", "x,y,count\n1,0.5,3\n1.0,0.50,3\n")
-    expect run_command("check first second twice -t 5")
-      == refused("in the counts: line 3: (1, 0.5) is already on line 2")
-  })
-}
-
-test "a zone that makes no sense is refused by name" with scenarios {
-  with_town(() => {
-    write_file("bow", drawing(["Bow: [0,0],[6,6],[6,0],[0,2]"]))
-    expect run_command("check bow second counts -t 5") == refused(
-      "in the first set: zone Bow crosses itself, covers itself or has a stray hole, near (1.5, 1.5)"
-    )
-
-    write_file("line", drawing(["Line: [0,0],[1,1],[2,2]"]))
-    expect run_command("check first line counts -t 5")
-      == refused("in the second set: zone Line has a ring that crosses itself or has no area")
-  })
-}
-
-test "files and options that can't be used are refused" with scenarios {
-  with_town(() => {
-    expect run_command("check first missing counts -t 5")
-      == refused("missing: no such file or folder")
-    write_file("short", "x,y\n")
-    expect run_command("check first second short -t 5")
-      == refused("short: the header has no column count")
-    write_file("fine", "x,y,count\n1e-37,0,1\n")
-    expect run_command("check first second fine -t 5") == refused(
-      "in the first set: 1 needs more than 37 digits beside another coordinate's 37 decimal places"
-    )
-    expect run_command("check counts second counts -t 5").exit_code == 2
-    expect run_command("check first second counts -t 0").exit_code == 2
-    expect run_command("check first second counts").exit_code == 2
-    expect run_command("check first second counts -t 5 --name a --name b --name c")
-      == refused("--name: can only be given once for each set (see --help)")
-  })
-}
-
-// Four squares, of which NW is small, under one zone.
-fn with_quarters(scene: fn()) {
-  first = drawing(["All: 0 0 20 20"])
-  second = drawing(["NW: 0 10 10 20", "NE: 10 10 20 20", "SW: 0 0 10 10", "SE: 10 0 20 10"])
-  rows: List<Text> = ["5,5,20", "15,5,20", "5,15,3", "15,15,20"]
-  with_inputs(first, second, rows, scene)
-}
-
-fn write_merges(rows: [Text]) { write_file("ours", "set,zone,merged\n" + rows.join("\n")) }
-
-test "the board's merges give the report of a file that held the merged zones" with scenarios {
-  options = each("-t 10", "-t 30 --all", "-t 30 --keep first", "-t 100")
-  with_quarters(() => {
-    write_merges(["second,SW,West", "second,NW,West"])
-    write_file("redrawn", drawing(["West: 0 0 10 20", "NE: 10 10 20 20", "SE: 10 0 20 10"]))
-    result = run_command("check first second counts {options} --merges ours")
-    expect result.stdout.starts_with("1 zone in the first set and 3 in the second")
-    expect result == run_command("check first redrawn counts {options}")
-  })
-}
-
-test "a merges file with just its header changes nothing" with scenarios {
-  with_quarters(() => {
-    write_merges([])
-    expect run_command("check first second counts -t 10 --keep second --merges ours")
-      == run_command("check first second counts -t 10 --keep second")
-  })
-}
-
-test "the board may merge empty zones, in both sets, and reuse a part's name" with scenarios {
-  with_town(() => {
-    write_counts(["1.5,0.5,40"])
-    write_file(
-      "ours",
-      """
-        Merged, Zone ,note,set
-        Ash,Ash,,second
-        Ash,West,,first
-        Ash,Birch,both are empty,second
-        Ash,East,,first
-        """,
-    )
-    expect run_command("check first second counts -t 5 --all --merges ours").stdout
-      .contains("0 people in [first: Ash] minus [second: Ash + Cedar] (40 - 40)")
-  })
-}
-
-test "a merges file is refused with the set or zone at fault" with scenarios {
-  cases: List<(List<Text>, Text)> = [
-    (["third,NW,N"], `line 2: the set must be first or second, not "third"`),
-    (["second,NW,N", "second,All,N"], `line 3: the second set has no zone "All"`),
-    (["second,NW,N", "second, NE,N"], `line 3: the second set has no zone " NE"`),
-    (["second,NW,N", "second,NE,N", "second,NW,N"], "line 4: zone NW is already on line 2"),
-    (["second,NW,N", "second,NE,N", "second,NW,W"], "line 4: zone NW is already on line 2"),
-    (["second,NW,", "second,NE,"], "line 2: merged is blank for zone NW"),
-    (["second,NW,\t ", "second,NE,\t "], "line 2: merged is blank for zone NW"),
-    (["second,NW,N", "first,All,N"], "line 3: merged zone N has only one part, All"),
-    (
-      ["second,NW,Diagonal", "second,SE,Diagonal"],
-      "line 3: in merged zone Diagonal, no lengths of border connect SE to NW",
-    ),
-    (
-      ["second,NW,A", "second,NE,B", "second,SW,B", "second,SE,A"],
-      "line 5: in merged zone A, no lengths of border connect SE to NW",
-    ),
-    (["second,NW,SE", "second,NE,SE"], "two zones of the second set would be named SE"),
-  ]
-  with_quarters(() => {
-    for (rows, message) in cases {
-      write_merges(rows)
-      expect run_command("check first second counts -t 10 --merges ours")
-        == refused("ours: {message}")
-    }
-
-    write_merges(["second,NW,North", "second,NE,North"])
-    expect run_command("check first second counts -t 10 --merges ours --keep second")
-      == refused("ours: line 2: merged zone North is in the second set, which is kept")
-
-    write_file("ours", each("", "zone,merged\n"))
-    expect run_command("check first second counts -t 10 --merges ours")
-      == refused("ours: the header has no column set")
-  })
-}
+pub fn write_merges(rows: [Text]) { write_file("ours", "set,zone,merged\n" + rows.join("\n")) }
 
 // Birch has a sliver of West, with 3 people in it.
 fn with_county(scene: fn()) {
@@ -232,7 +99,7 @@ const county_flags = """
 
   """
 
-fn files_on_disk() -> List<Text> { main_host().edit_disk(disk => disk.files.keys().sorted()) }
+pub fn files_on_disk() -> List<Text> { main_host().edit_disk(disk => disk.files.keys().sorted()) }
 
 const released_names: List<Text> = [
   "first.csv", "first.geojson", "merges.csv", "second.csv", "second.geojson",
@@ -686,69 +553,11 @@ test "invented counts repeat for a seed, and can be checked" with scenarios {
 }
 
 // Two sets that agree, so that every check passes.
-fn with_three_wards(scene: fn()) {
+pub fn with_three_wards(scene: fn()) {
   first = drawing(["West: 0 0 10 10", "Central: 10 0 20 10", "East: 20 0 30 10"])
   second = drawing(["Ash: 0 0 10 10", "Birch: 10 0 20 10", "Cedar: 20 0 30 10"])
   rows: List<Text> = ["5,5,20", "15,5,30", "25,5,40"]
   with_inputs(first, second, rows, scene)
-}
-
-test "a second merges file or threshold is refused" with scenarios {
-  with_three_wards(() => {
-    write_file("wards", "set,zone,merged\nfirst,West,Inner\nfirst,Central,Inner\n")
-    write_file("districts", "set,zone,merged\nsecond,Birch,Wood\nsecond,Cedar,Wood\n")
-    expect run_command(
-      "release first second counts -t 10 --merges wards --merges districts --out out"
-    ) == refused("--merges was given twice (see --help)")
-    expect files_on_disk() == ["counts", "districts", "first", "second", "wards"]
-
-    expect run_command("check first second counts -t 25 --threshold 10")
-      == refused("--threshold was given twice (see --help)")
-  })
-}
-
-// It goes by the help, so an option that's added later is tried too.
-test "any option that takes a value is refused a second, unless the help says that it repeats"
-    with scenarios {
-  (command, operands, required) = each(
-    ("check", "first second counts", ["--threshold"][..]),
-    ("release", "first second counts", ["--threshold", "--out"][..]),
-    ("invent", "first second", ["--spacing"][..]),
-  )
-  with_three_wards(() => {
-    write_file("1", "set,zone,merged\n")
-    write_file("2", "set,zone,merged\n")
-    var tried = 0
-    for line in run_command("{command} --help").stdout.lines() {
-      if not line.starts_with("  -") or line.contains("(can be repeated)") { continue }
-      usage = line.trim().cut_text("  ").0.words().map(word => word.trim_suffix(","))
-      names = usage.filter(word => word.starts_with("-"))
-      if names.size == usage.size { continue }
-
-      long = names[names.size - 1]
-      others = required.filter(other => other != long).map(other => " {other} 7").join("")
-      for first in names {
-        for second in names {
-          for twice in ["{first} 1 {second} 2", "{first} 1 {second} 1", "{first} 1 {long}=2"] {
-            expect run_command("{command} {twice} {operands}{others}")
-              == refused("{long} was given twice (see --help)")
-          }
-        }
-      }
-
-      tried += 1
-    }
-
-    expect tried >= 2
-    expect files_on_disk() == ["1", "2", "counts", "first", "second"]
-  })
-}
-
-test "--all and --keep may be repeated, which changes nothing" with scenarios {
-  with_town(() => {
-    expect run_command("check first second counts -t 4 --all --all --keep first --keep first")
-      == run_command("check first second counts -t 4 --all --keep first")
-  })
 }
 
 test "names with a direction mark, a tab or a line break are released as they are" with scenarios {
@@ -937,27 +746,5 @@ test "an atoll or a moat isn't rounded away, but may be broken" with scenarios {
     }
 
     expect released_in("out")[1].contains("[[[38,0],[40,0],[40,10],[38,10],[38,0]]]")
-  })
-}
-
-test "a long overlap or crossing is reported where it is" with scenarios {
-  first = drawing([
-    "South: [0,0],[995,0],[995,11],[0,0]",
-    "North: [0,10],[995,10],[995,20],[0,20],[0,10]",
-  ])
-  with_inputs(first, drawing(["Ash: 0 0 995 20"]), ["500,15,30"], () => {
-    expect run_command("check first second counts -t 10")
-      == refused("in the first set: zones South and North overlap, near (905, 10)")
-
-    // Its larger loop is in the west, or in the east, or it crosses at one of its corners.
-    (corners, place) = each(
-      ("[0,0],[995,11],[995,10],[0,10]", "(905, 10)"),
-      ("[995,0],[0,11],[0,10],[995,10]", "(90, 10)"),
-      ("[995,0],[90,10],[0,11],[0,10],[995,10]", "(90, 10)"),
-    )
-    write_file("first", drawing(["Bow: {corners}"]))
-    expect run_command("check first second counts -t 10") == refused(
-      "in the first set: zone Bow crosses itself, covers itself or has a stray hole, near {place}"
-    )
   })
 }

@@ -36,3 +36,8 @@ fn corners(ring: Str) -> Text {
   [west, south, east, north] = ring.words().list() else panic("{ring} isn't a box")
   "[{west},{south}],[{east},{south}],[{east},{north}],[{west},{north}]"
 }
+
+// Gives a zone of a drawing other properties in place of its name.
+pub fn with_properties(zones: Str, name: Str, properties: Str) -> Text {
+  zones.replace("\"name\":\"{name}\"", properties)
+}

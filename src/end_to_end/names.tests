@@ -4,10 +4,10 @@ import json
 import printf
 import random
 import server/scenarios { CommandResult, read_file, run_command, write_file }
-import ../drawings { drawing }
+import ../drawings { drawing, with_properties }
 import ../main {
-  files_on_disk, refused, released_in, town_rows, with_county, with_inputs, with_properties,
-  with_three_wards, write_merges,
+  files_on_disk, refused, released_in, town_rows, with_county, with_inputs, with_three_wards,
+  write_merges,
 }
 
 test "a second --name is for the second set, even if that has the first property too"

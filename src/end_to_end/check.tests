@@ -98,6 +98,29 @@ test "zones that meet only at a corner aren't merged, and nothing is said to pas
   })
 }
 
+test "a merge that only raises a count is suggested, if the rest is across a corner"
+    with scenarios {
+  first = drawing(["Ness: 0 0 10 10", "Holm: 10 0 20 10", "Main: 20 10 30 20"])
+  second = drawing(["County: 0 0 30 20"])
+  expect_check(first, second, ["5,5,4", "15,5,5", "25,15,40"], "-t 10", CommandResult {
+    exit_code: 3,
+    stdout: """
+      3 zones in the first set and 1 in the second, 49 people at 3 points, threshold 10
+
+      Flagged (2):
+        4 people in [first: Ness], with nothing subtracted
+        5 people in [first: Holm], with nothing subtracted
+
+      Suggested merges (1):
+        [first: Ness + Holm], with 9 people
+
+      Still flagged, as no merge of neighbors was found to help (1):
+        9 people in [first: (Ness + Holm)], with nothing subtracted
+
+      """,
+  })
+}
+
 test "people where the sets only touch count in both, and can be left over" with scenarios {
   first = drawing(["West: 0 0 1 1"])
   second = drawing(["Ash: 0 0 0.5 1", "Birch: 1 0 2 1"])

@@ -217,3 +217,26 @@ test "an atoll or a moat isn't rounded away, but may be broken" with scenarios {
     expect released_in("out")[1].contains("[[[38,0],[40,0],[40,10],[38,10],[38,0]]]")
   })
 }
+
+test "a gap that two zones surround is a lake, but an open strait may close" with scenarios {
+  east = "East: 5 0 10 10"
+  with_lake = drawing(["West: [0,0],[5,0],[4.8,4],[5,10],[0,10],[0,0]", east])
+  with_inputs(with_lake, drawing(["Ash: 0 0 10 10"]), ["2,5,20", "8,5,30"], () => {
+    release = "release first second counts -t 10 --decimals 0 --out out"
+    expect run_command(release)
+      == refused("can't round to --decimals 0: in the first set, zone West would lose a lake")
+    expect files_on_disk() == ["counts", "first", "second"]
+
+    write_file("first", drawing(["West: [0,0],[5,0],[4.8,10],[0,10],[0,0]", east]))
+    expect run_command(release) == CommandResult {
+      stdout: """
+        2 zones in the first set and 1 in the second, 50 people at 2 points, threshold 10
+
+        Every check passes.
+
+        Released 2 zones in the first set and 1 in the second.
+
+        """,
+    }
+  })
+}

@@ -15,6 +15,19 @@ test "invent covers the land that both sets cover, and nothing else" with scenar
   })
 }
 
+test "invent puts points on the rim too, at multiples of the spacing" with scenarios {
+  with_inputs(
+    drawing(["Town: 0 0 10 5"]),
+    drawing(["Ness: -1 1 3 9", "Holm: 7 1 12 9"]),
+    [],
+    () => {
+      expect run_command("invent first second --spacing 2.5 --most 0") == CommandResult {
+        stdout: "x,y,count\n0,2.5,0\n0,5,0\n2.5,2.5,0\n2.5,5,0\n7.5,2.5,0\n7.5,5,0\n10,2.5,0\n10,5,0\n",
+      }
+    },
+  )
+}
+
 test "invented counts repeat for a seed, and can be checked" with scenarios {
   with_town(() => {
     invented = run_command("invent first second --spacing 0.1 --most 2").stdout

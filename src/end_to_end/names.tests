@@ -6,8 +6,8 @@ import random
 import server/scenarios { CommandResult, read_file, run_command, write_file }
 import ../drawings { drawing, with_properties }
 import ../main {
-  files_on_disk, refused, released_in, town_rows, with_county, with_inputs, with_three_wards,
-  write_merges,
+  expect_check, files_on_disk, refused, released_in, town_rows, with_county, with_inputs,
+  with_three_wards, write_merges,
 }
 
 test "a second --name is for the second set, even if that has the first property too"
@@ -19,6 +19,63 @@ test "a second --name is for the second set, even if that has the first property
   with_inputs(tracts, blocks, town_rows, () => {
     expect run_command("check first second counts -t 45 --name TRACT --name BLOCK").stdout
       .contains("[second: B1 + B2], with 93 people")
+  })
+}
+
+test "the property that --name chooses comes before a zone's name, and may be a number"
+    with scenarios {
+  var tracts = drawing(["West: 0 0 20 10", "East: 20 0 40 10"])
+  tracts = with_properties(tracts, "West", `"name":"West","TRACT":"T1"`)
+  tracts = with_properties(tracts, "East", `"name":"East","TRACT":"T2"`)
+  var blocks = drawing(["a: 0 0 18 10", "b: 18 0 40 10"])
+  blocks = with_properties(blocks, "a", `"TRACT":"T1","BLOCK":101`)
+  blocks = with_properties(blocks, "b", `"TRACT":"T2","BLOCK":102`)
+  options = "-t 10 --keep first --name TRACT --name BLOCK"
+  expect_check(tracts, blocks, ["5,5,40", "19,5,1", "30,5,50"], options, CommandResult {
+    exit_code: 1,
+    stdout: """
+      2 zones in the first set and 2 in the second, 91 people at 3 points, threshold 10
+
+      Flagged (2):
+        1 person in [first: T1] minus [second: 101] (41 - 40)
+        1 person in [second: 102] minus [first: T2] (51 - 50)
+
+      Suggested merges (1):
+        [second: 101 + 102], with 91 people
+
+      With these merges, every check passes.
+
+      """,
+  })
+}
+
+test "without --name, a zone goes by its name, then by either id, then by its position"
+    with scenarios {
+  zones = drawing(["a: 0 0 10 10", "b: 10 0 20 10", "c: 0 10 10 20", "d: 10 10 20 20"])
+    .replace(`"properties":{"name":"a"}`, `"id":1,"properties":{"name":"Ash","id":2}`)
+    .replace(`"properties":{"name":"b"}`, `"id":3,"properties":{"name":" ","id":7}`)
+    .replace(`"properties":{"name":"c"}`, `"id":"E01","properties":null`)
+    .replace(`"properties":{"name":"d"}`, `"properties":{}`)
+  rows: List<Text> = [
+    "5,5,10", "10,5,20", "5,10,40", "10,10,80", "20,20,160", "20,10,320", "10,20,640",
+  ]
+  expect_check(zones, zones, rows, "-t 10 --all", CommandResult {
+    stdout: """
+      4 zones in the first set and 4 in the second, 1,270 people at 7 points, threshold 10
+
+      Subtractions (8):
+        0 people in [first: Ash] minus [second: Ash] (10 - 10)
+        0 people in [first: 7] minus [second: 7] (20 - 20)
+        0 people in [first: E01] minus [second: E01] (680 - 680)
+        0 people in [first: #4] minus [second: #4] (560 - 560)
+        0 people in [second: Ash] minus [first: Ash] (10 - 10)
+        0 people in [second: 7] minus [first: 7] (20 - 20)
+        0 people in [second: E01] minus [first: E01] (680 - 680)
+        0 people in [second: #4] minus [first: #4] (560 - 560)
+
+      Every check passes.
+
+      """,
   })
 }
 
@@ -63,6 +120,16 @@ test "a suggested name is refused if another released zone has it" with scenario
       "release first second counts -t 10 --keep first --merges ours --out out"
     ).exit_code == 0
     expect read_file("out/second.csv") == "name,count\nAsh + Birch,93\nRest,30\n"
+  })
+}
+
+test "the name that's suggested for a small zone's merge may be taken too" with scenarios {
+  second = drawing(["Ash: 0 0 10 10", "Birch: 10 0 20 10", "Ash + Birch: 20 0 30 10"])
+  with_inputs(drawing(["All: 0 0 30 10"]), second, ["5,5,3", "15,5,20", "25,5,40"], () => {
+    expect run_command("release first second counts -t 10 --keep first --out out") == refused(
+      "a suggested zone's name, Ash + Birch, is taken in the second set. Give it another with --merges"
+    )
+    expect files_on_disk() == ["counts", "first", "second"]
   })
 }
 

@@ -1,7 +1,7 @@
 // Files and options that can't be used.
 import server/scenarios { run_command, write_file }
 import ../drawings { drawing }
-import ../main { files_on_disk, refused, with_inputs, with_three_wards, with_town }
+import ../main { expect_check, files_on_disk, refused, with_inputs, with_three_wards, with_town }
 
 test "input that can't be counted once in each set is refused" with scenarios {
   with_town(() => {
@@ -20,6 +20,17 @@ test "input that can't be counted once in each set is refused" with scenarios {
     expect run_command("check first second twice -t 5")
       == refused("in the counts: line 3: (1, 0.5) is already on line 2")
   })
+}
+
+test "a point outside a set is refused only if it has people" with scenarios {
+  (first, second) = (drawing(["West: 0 0 30 10"]), drawing(["Ash: 0 0 10 10"]))
+  expect_check(
+    first,
+    second,
+    ["5,5,20", "15,5,0", "25,5,1"],
+    "-t 10",
+    refused("in the counts: line 4: (25, 5) has people, but is in no zone of the second set"),
+  )
 }
 
 test "a zone that makes no sense is refused by name" with scenarios {

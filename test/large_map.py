@@ -1,16 +1,18 @@
 #!/usr/bin/env python3
 """Runs each command on a large map of blocks, under tracts and under a shifted copy of itself."""
 import filecmp
-import json
+import functools
 import os
 import random
-import subprocess
-import time
+
+import harness
+from harness import write_counts, write_zones
 
 BLOCKS = int(os.environ.get("BLOCKS", 200))  # along each side
 TRACT = int(os.environ.get("TRACT", 5))  # blocks along a tract's side
 BLOCK_DEGREES = 0.001
 rng = random.Random(1)
+run = functools.partial(harness.run, timeout=60)
 
 
 def corner(i, j):
@@ -22,25 +24,14 @@ def is_inland(i, j):
 
 
 def write_squares(path, size, lattice):
-    features = []
+    zones, names = [], []
     for i in range(0, BLOCKS, size):
         for j in range(0, BLOCKS, size):
             ring = [(i + k, j) for k in range(size)] + [(i + size, j + k) for k in range(size)]
             ring += [(2 * i + size - x, 2 * j + size - y) for x, y in ring] + [(i, j)]
-            geometry = {"type": "Polygon", "coordinates": [[lattice[at] for at in ring]]}
-            features.append({"id": f"{i}/{j}", "geometry": geometry})
-    with open(path, "w") as file:
-        file.write(json.dumps({"type": "FeatureCollection", "features": features}))
-
-
-def run(arguments, output):
-    start = time.monotonic()
-    with open(output, "w") as file:
-        command = [os.environ["PROGRAM"], *arguments.split()]
-        code = subprocess.run(command, stdout=file, timeout=60).returncode
-    print(f"{arguments}: {time.monotonic() - start:.1f} s")
-    with open(output) as file:
-        return code, file.read()
+            zones.append([[[lattice[at] for at in ring]]])
+            names.append(f"{i}/{j}")
+    write_zones(path, zones, names)
 
 
 def jittered(at, point, chance):
@@ -54,17 +45,19 @@ blocks = {at: jittered(at, point, 1) for at, point in square.items()}
 write_squares("blocks", 1, blocks)
 write_squares("tracts", TRACT, {at: jittered(at, point, 0.05) for at, point in blocks.items()})
 
-code, counts = run(f"invent tracts blocks --spacing {BLOCK_DEGREES / 4} --most 2", "counts")
-rows = counts.splitlines()[1:]
-assert code == 0 and len(rows) == (4 * BLOCKS + 1) ** 2
-people = sum(int(row.split(",")[2]) for row in rows)
+invented = run(f"invent tracts blocks --spacing {BLOCK_DEGREES / 4} --most 2")
+rows = [row.split(",") for row in invented.stdout.splitlines()[1:]]
+assert invented.returncode == 0 and len(rows) == (4 * BLOCKS + 1) ** 2
+people = sum(int(count) for _, _, count in rows)
+with open("counts", "w") as file:
+    file.write(invented.stdout)
 
 for options in ["-t 10", "-t 5 --keep first", "-t 2000"]:
-    code, report = run(f"check tracts blocks counts {options}", "report")
-    assert code == 1, code
-    assert f"{people:,} people at {len(rows):,} points" in report
-    assert report.endswith("With these merges, every check passes.\n")
-    print(*(line for line in report.splitlines() if line.endswith("):")))
+    result = run(f"check tracts blocks counts {options}")
+    assert result.returncode == 1, result.returncode
+    assert f"{people:,} people at {len(rows):,} points" in result.stdout
+    assert result.stdout.endswith("With these merges, every check passes.\n")
+    print(*(line for line in result.stdout.splitlines() if line.endswith("):")))
 
 # The board pairs up all of the blocks, and the suggestions merge them further.
 with open("pairs", "w") as file:
@@ -75,27 +68,27 @@ with open("pairs", "w") as file:
 for at, (threshold, merges) in enumerate([(10, ""), (2000, "--merges pairs")]):
     release = f"release tracts blocks counts -t {threshold}"
     out, again = f"out{at}", f"again{at}"
-    assert run(f"{release} {merges} --out {out}", "report")[0] == 0
+    assert run(f"{release} {merges} --out {out}").returncode == 0
     released = f"{out}/first.geojson {out}/second.geojson"
-    code, report = run(f"check {released} counts -t {threshold}", "report")
-    assert code == 0 and f"{people:,} people" in report
-    assert run(f"{release} --merges {out}/merges.csv --out {again}", "report")[0] == 0
+    result = run(f"check {released} counts -t {threshold}")
+    assert result.returncode == 0 and f"{people:,} people" in result.stdout
+    assert run(f"{release} --merges {out}/merges.csv --out {again}").returncode == 0
     assert len(filecmp.cmpfiles(out, again, os.listdir(out), shallow=False)[0]) == 5
 
 # Rounding to 12 places moves nobody, and rounding to 4 moves many.
 release = "release tracts blocks counts -t 10 --out rounded --decimals"
-assert run(f"{release} 4", "report") == (2, "") and not os.path.exists("rounded")
-assert run(f"{release} 12", "report")[0] == 0
+result = run(f"{release} 4")
+assert result.returncode == 2 and result.stdout == "" and not os.path.exists("rounded")
+assert run(f"{release} 12").returncode == 0
 same, different, _ = filecmp.cmpfiles("out0", "rounded", os.listdir("out0"), shallow=False)
 assert len(same) == 3 and sorted(different) == ["first.geojson", "second.geojson"]
-assert run("check rounded/first.geojson rounded/second.geojson counts -t 10", "report")[0] == 0
+assert run("check rounded/first.geojson rounded/second.geojson counts -t 10").returncode == 0
 
 # No zone fits in any other here, so merging for a high threshold or a few people goes a long way.
 shift = 0.3 * BLOCK_DEGREES
 shifted = {at: [n + shift * is_inland(*at) for n in point] for at, point in square.items()}
 write_squares("shifted", 1, shifted)
-with open("sparse", "w") as file:
-    file.writelines(f"{row}\n" for row in ["x,y,count", *rng.sample(rows, 200)])
+write_counts("sparse", rng.sample(rows, 200))
 
 for options, expected in [("counts -t 50000", 1), ("sparse -t 10", 1), ("sparse -t 1000", 3)]:
-    assert run(f"check blocks shifted {options}", "report")[0] == expected
+    assert run(f"check blocks shifted {options}").returncode == expected

@@ -4,12 +4,11 @@
 No ward fits inside another, so only whole districts can be subtracted.
 """
 import itertools
-import json
 import os
 import random
 import re
-import resource
-import subprocess
+
+from harness import assert_within, run, write_boxes, write_counts
 
 DISTRICTS = 24  # along each side
 WARDS = int(os.environ.get("WARDS", 8))  # along a district's side, and each is 10 wide
@@ -19,13 +18,6 @@ rng = random.Random(1)
 districts = list(itertools.product(range(0, DISTRICTS * SIZE, SIZE), repeat=2))
 wards = list(itertools.product(range(0, DISTRICTS * SIZE, 10), repeat=2))
 quarters = list(itertools.product([2.5, 7.5], repeat=2))
-
-
-def write_boxes(path, boxes):
-    rings = [[[w, s], [e, s], [e, n], [w, n]] for w, s, e, n in boxes]
-    features = [{"geometry": {"type": "Polygon", "coordinates": [ring]}} for ring in rings]
-    with open(path, "w") as file:
-        file.write(json.dumps({"type": "FeatureCollection", "features": features}))
 
 
 def write_map(share, ways, threshold):
@@ -51,32 +43,21 @@ def write_map(share, ways, threshold):
 
     for (x, y), (dx, dy) in itertools.product(wards, quarters):
         rows.append((x + dx, y + dy, rng.randint(threshold, 3 * threshold)))
-    with open("counts", "w") as file:
-        file.write("x,y,count\n")
-        file.writelines(f"{x},{y},{people}\n" for x, y, people in rows)
+    write_counts("counts", rows)
     return slivers
-
-
-def run(options):
-    before = resource.getrusage(resource.RUSAGE_CHILDREN).ru_utime
-    command = [os.environ["PROGRAM"], "check", "old", "new", "counts", *options.split()]
-    result = subprocess.run(command, capture_output=True, text=True, timeout=120)
-    seconds = resource.getrusage(resource.RUSAGE_CHILDREN).ru_utime - before
-    print(f"{options}: {seconds:.1f} s", *re.findall(r"(?m)^\w.*:$", result.stdout), flush=True)
-    return result, seconds
 
 
 write_boxes("old", [(x, y, x + 10, y + 10) for x, y in wards])
 write_map(0, [], 10)
-result, plain_seconds = run("-t 10")
-assert result.returncode == 0
+plain = run("check old new counts -t 10")
+assert plain.returncode == 0
 
 # Where the slivers all go one way, each remainder is a staircase of them, right across the map.
 for share, ways, threshold in [(0.4, [1, -1], 10), (0.6, [1, -1], 1000), (1, [1], 1000)]:
     slivers = write_map(share, ways, threshold)
     for keep in ["", "--keep first"]:
-        result, seconds = run(f"-t {threshold} {keep}")
-        assert seconds <= SLACK * plain_seconds, f"{seconds / plain_seconds:.0f} times as long"
+        result = run(f"check old new counts -t {threshold} {keep}")
+        assert_within(SLACK * plain.seconds, result)
         assert result.returncode == 1
         assert len(re.findall(r"(?m)^  \d", result.stdout)) > 200
 

@@ -1,54 +1,24 @@
 #!/usr/bin/env python3
-"""A map whose zones differ greatly in size, or lie far apart, should take as long as an even one.
-
-Runs are compared by the processor time that they use, so a slow or busy machine doesn't matter.
-"""
+"""A map whose zones differ greatly in size, or lie far apart, should take as long as an even one."""
 import itertools
 import json
-import os
 import random
-import resource
-import subprocess
+
+from harness import assert_within, box, run, write_boxes, write_counts, write_zones
 
 BLOCKS = 240  # along each side, and each is 10 wide
 SLACK = 5  # how many times as long as the even map a run may take
 
 
-def box(west, south, east, north):
-    return [[west, south], [east, south], [east, north], [west, north]]
-
-
-def write_zones(path, zones):
-    features = [{"geometry": {"type": "MultiPolygon", "coordinates": parts}} for parts in zones]
-    with open(path, "w") as file:
-        file.write(json.dumps({"type": "FeatureCollection", "features": features}))
-
-
-def write_counts(path, rows):
-    with open(path, "w") as file:
-        file.write("x,y,count\n")
-        file.writelines(f"{x},{y},{people}\n" for x, y, people in rows)
-
-
-def run(arguments):
-    before = resource.getrusage(resource.RUSAGE_CHILDREN).ru_utime
-    command = [os.environ["PROGRAM"], *arguments.split()]
-    result = subprocess.run(command, capture_output=True, text=True, timeout=120)
-    seconds = resource.getrusage(resource.RUSAGE_CHILDREN).ru_utime - before
-    print(f"{arguments}: {seconds:.1f} s", flush=True)
-    return result, seconds
-
-
 def run_within(even_seconds, arguments):
-    result, seconds = run(arguments)
-    assert seconds <= SLACK * even_seconds, f"{seconds / even_seconds:.0f} times as long"
+    result = run(arguments)
+    assert_within(SLACK * even_seconds, result)
     return result
 
 
 size = 10 * BLOCKS
 blocks = [(x, y) for x in range(0, size, 10) for y in range(0, size, 10)]
-write_zones("blocks", [[[box(x, y, x + 10, y + 10)]] for x, y in blocks])
-
+write_boxes("blocks", [(x, y, x + 10, y + 10) for x, y in blocks])
 
 # Each town is four blocks, give or take a sliver. One zone has all of the land between them.
 towns = [(x, y) for x in range(10, size, 40) for y in range(10, size, 40)]
@@ -62,7 +32,7 @@ write_counts("full", [(x + 5, y + 5, 20) for x, y in blocks] + slivers)
 write_counts("patchy", [(x + 5, y + 5, rng.choice([0, 20])) for x, y in blocks] + slivers)
 write_counts("bare", [(x + 15, y + 5, 20) for x, y in towns] + slivers)
 
-_, even_check = run("check blocks blocks full -t 10")
+even_check = run("check blocks blocks full -t 10").seconds
 assert run_within(even_check, "check wide blocks full -t 2").returncode == 0
 result = run_within(even_check, "check wide blocks full -t 10")
 assert result.returncode == 1 and f"Flagged ({len(towns):,})" in result.stdout
@@ -99,9 +69,9 @@ spread_out = {
     "coast": ([[[[0, 0], [80, 0], [12580, 12500], [12500, 12500]]]], 81 * 12501),
     "atoll": ([[box(0, 0, 12500, 12500), box(20, 20, 12480, 12480)]], 12501**2 - 12459**2),
 }
-write_zones("square", [[[box(0, 0, 1000, 1000)]]])
-write_zones("box", [[[box(0, 0, 13000, 12500)]]])
-_, even_invent = run("invent square square --spacing 1")
+write_boxes("square", [(0, 0, 1000, 1000)])
+write_boxes("box", [(0, 0, 13000, 12500)])
+even_invent = run("invent square square --spacing 1").seconds
 for path, (parts, points) in spread_out.items():
     write_zones(path, [parts])
     for sets in [f"{path} {path}", f"{path} box", f"box {path}"]:

@@ -46,7 +46,7 @@ pub fn Clusters.new(proposer: Proposer, findings: [Subtraction]) -> Clusters {
   for side in Side.all {
     for zone in 0..counted.table_of(side).people.size {
       here = cluster_of[counted.node_of(side, zone)]
-      for neighbor in proposer.neighbors(side, zone) {
+      for neighbor in proposer.neighbors(side)[zone] {
         there = cluster_of[counted.node_of(side, neighbor)]
         if here == there { continue }
         links[here].get_or_insert(there, Link {}).borders.push(Border(side, zone, neighbor))

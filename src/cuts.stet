@@ -145,6 +145,9 @@ fn CutFinder.follow(edit self, take changed: List<Size>) {
 
 // Whether an edge leaves any cut that has fewer people than the threshold.
 pub fn CutFinder.is_exposed(edit self, id: Size) -> Bool {
+  // Most safe edges can be filled from close by, so that's tried first. It's given up once it has
+  // cost a fair part of the search below, which may visit every cluster. A quarter is a rule of
+  // thumb, and any other part would give the same answer.
   if not @guess.hides(id) { @join_full(@fill_up(id, most_links: @clusters_left / 4)) }
   if @guess.hides(id) { return false }
 

@@ -1,7 +1,7 @@
 // Proposes merges that would help with a small zone. Nothing here has to be right for the result to
 // be safe, since the planner checks the merged zones afresh.
 import ./census { Census, Side }
-import ./routes { steps_left }
+import ./routes
 import ./subdivision { Zone }
 
 // Two neighbors in one set.
@@ -40,14 +40,14 @@ pub data Proposer {
   second_neighbors: List<List<Zone>>,
 }
 
-pub fn Proposer.neighbors(self, side: Side, zone: Zone) -> [Zone] {
-  if side is :first { @first_neighbors[zone] } else { @second_neighbors[zone] }
+pub fn Proposer.neighbors(self, side: Side) -> [List<Zone>] {
+  if side is :first { @first_neighbors } else { @second_neighbors }
 }
 
 fn Proposer.people(self, side: Side, zone: Zone) -> Int { @census.table_of(side).people[zone] }
 
 pub fn Proposer.small_zone_fixes(self, side: Side, zone: Zone) -> List<Fix> {
-  populated = @neighbors(side, zone).filter(neighbor => @people(side, neighbor) > 0)
+  populated = @neighbors(side)[zone].filter(neighbor => @people(side, neighbor) > 0)
   if populated.is_empty() { return [@chain_to_people(side, zone) else return []] }
 
   enough = populated.filter(neighbor => @people(side, zone) + @people(side, neighbor) >= @threshold)
@@ -59,35 +59,9 @@ pub fn Proposer.small_zone_fixes(self, side: Side, zone: Zone) -> List<Fix> {
 
 // The fewest zones that lead from one to another that has people.
 fn Proposer.chain_to_people(self, side: Side, start: Zone) -> Fix? {
-  var came_from = Map<Zone, Zone?>(), waiting = Deque<Zone>()
-  came_from[start] = none
-  waiting.push_back(start)
-  while waiting.pop_front() is some(zone) {
-    decreases steps_left(came_from.size, waiting.size)
+  var chain = try routes.route_to_nearest(@neighbors(side), start, zone => @people(side, zone) > 0)
 
-    spec before = steps_left(came_from.size, waiting.size)
-    for neighbor in @neighbors(side, zone) {
-      invariant steps_left(came_from.size, waiting.size) == before
-
-      if came_from.has(neighbor) { continue }
-      came_from[neighbor] = zone
-      if @people(side, neighbor) > 0 { return Fix.chain(side, trace_back(came_from, neighbor)) }
-      waiting.push_back(neighbor)
-    }
-  }
-
-  none
-}
-
-fn trace_back(take came_from: Map<Zone, Zone?>, end: Zone) -> List<Zone> {
-  var chain: List<Zone> = [end], zone = end
-  while came_from.swap_remove(zone) is some(some(previous)) {
-    decreases came_from.size
-
-    chain.push(previous)
-    zone = previous
-  }
-
-  if zone < end { chain.reverse() }
-  chain
+  // It starts at its lower end, so that the zones at both ends propose the same fix.
+  if chain[chain.size - 1] < start { chain.reverse() }
+  Fix.chain(side, chain)
 }

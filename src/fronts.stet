@@ -1,8 +1,11 @@
 // Searches from both ends of an edge, for one route after another along which people can be moved
 // into it. A move blocks only a few links, so what was found before those is kept for the next.
-// Nearly all of a slow check is spent here.
+//
+// Nearly all of a slow check is spent here, which is why this doesn't use routes.stet. That builds
+// a hash map for each search. A front has lists with room for the whole graph, which are made once
+// and serve every search, and it can go back to an earlier step and carry on from there.
 import ./guess { Edge, Guess }
-import ./routes { Node }
+import ./routes { Node, turns_left }
 
 // An edge between two clusters, as it's seen from one of them.
 pub data Link { id: Size, is_incoming: Bool }
@@ -32,6 +35,12 @@ type Front {
 
 // How many links a front may try out of its turn, since turns have a cost too.
 const slack = 64
+
+// A front's clusters are scattered in memory, so their data is fetched some steps before their
+// turn. The links come first, and by half way they've arrived and can say which edges to fetch.
+// These distances affect only the speed.
+const links_ahead = 6
+const edges_ahead = links_ahead / 2
 
 fn Front.new(is_upstream: Bool, node_count: Size) -> Front {
   steps = List.filled(node_count + 1, Step {})
@@ -70,11 +79,13 @@ fn Front.advance(
   claim if result is none { @done > old @done or @size > most_steps }
 
   loop {
-    decreases Size.largest() - @done
+    decreases turns_left(@done)
 
-    if @done + 6 < @size {
-      links.prefetch(@steps[@done + 6].cluster)
-      soon = links[@steps[@done + 3].cluster]
+    if @done + links_ahead < @size {
+      links.prefetch(@steps[@done + links_ahead].cluster)
+      soon = links[@steps[@done + edges_ahead].cluster]
+
+      // Most clusters have few links, and fetching just these two edges needs no loop.
       edges.prefetch(soon.value_at(0).id)
       edges.prefetch(soon.value_at(soon.size - 1).id)
     }
@@ -97,8 +108,8 @@ fn Front.advance(
   }
 }
 
-// The edges from one of its clusters back to its start.
-fn Front.trace_back(edit self, end: Node) -> List<Size> {
+// The edges from one of its clusters back to its start. It keeps their trail, for `retreat`.
+fn Front.edges_back(edit self, end: Node) -> List<Size> {
   var at = @steps[..@size].find_last_where(step => step.cluster == end)
     else panic("the route ends outside its front")
   @trail.clear()
@@ -136,7 +147,7 @@ fn Front.fits_in(
 ) -> Bool {
   var nodes = @node_count(guess)
   while nodes <= limit and @size <= limit {
-    decreases if @size <= limit { (1 << 57) - @done } else { 0 }
+    decreases if @size <= limit { 1 + turns_left(@done) } else { 0 }
 
     if @is_whole() { return true }
     counted = @size
@@ -169,7 +180,7 @@ pub fn Search.next_route(edit self, links: Links, edges: [Edge]) -> List<Size>? 
   @upstream.retreat(edges, @goal)
   @downstream.retreat(edges, @goal)
   while not @upstream.is_whole() and not @downstream.is_whole() {
-    decreases (1 << 57) - @upstream.done - @downstream.done
+    decreases turns_left(@upstream.done) + turns_left(@downstream.done)
 
     // Whichever front will have done less work goes next, which keeps both out of a hub's links.
     (up, down) = (@upstream.next_work(links), @downstream.next_work(links))
@@ -186,7 +197,7 @@ pub fn Search.next_route(edit self, links: Links, edges: [Edge]) -> List<Size>? 
 }
 
 fn Search.route(edit self, from: Node, id: Size, to: Node) -> List<Size> {
-  @upstream.trace_back(from).reversed() + [id] + @downstream.trace_back(to)
+  @upstream.edges_back(from).reversed() + [id] + @downstream.edges_back(to)
 }
 
 // Once no route is left, one front is whole. These are the people on the links out of it.

@@ -1,23 +1,62 @@
-// Searches a graph in which one node may be linked to most of the others. Each search has to cost
-// little if its answer is small, so it avoids going through such a node's links.
+// Plain breadth-first searches, which the planner uses to find zones to merge. Each starts afresh
+// and keeps a map of just the nodes that it has found, so it costs little if its answer is near.
+// fronts.stet has the other kind of search, and says why the cuts need it.
 
 pub type Node = Size
 
-// Where a search has got to. Its nodes are in the order that they were found, and those before
-// `done` have had their links tried.
-type Front { came_from: Map<Node, Node?>, done: Size = 0, links_tried: Size = 0 }
+// The nodes that a search has found, in that order, each with the node that it was reached from.
+// Those before `done` have had their links tried.
+type Found { came_from: Map<Node, Node?>, done: Size = 0, links_tried: Size = 0 }
 
-fn Front.new(starts: [Node]) -> Front { Front { came_from: Map.of(starts, node => (node, none)) } }
+// Any search ends, since its count of the nodes that are done only rises, and is a Size.
+pub spec fn turns_left(done: Size) -> Int { Size.largest() - done }
 
-fn Front.next(self) -> Node? {
+fn Found.new(starts: [Node]) -> Found { Found { came_from: Map.of(starts, node => (node, none)) } }
+
+fn Found.next(self) -> Node? {
   if @done < @came_from.size { @came_from.key_at(@done) } else { none }
 }
 
-// Tries the next node's links, and stops at a node that the other front has found.
-fn Front.advance<L>(
+// The nodes from `end` back to a start.
+fn Found.trace_back(take self, end: Node) -> List<Node> {
+  var came_from = take @came_from, nodes: List<Node> = [end], node = end
+  while came_from.swap_remove(node) is some(some(previous)) {
+    decreases came_from.size
+
+    nodes.push(previous)
+    node = previous
+  }
+
+  nodes
+}
+
+// The nodes of a shortest route from the start to any other node that's a goal.
+pub fn route_to_nearest(
+  neighbors: [List<Node>],
+  start: Node,
+  is_goal: fn(Node) -> Bool,
+) -> List<Node>? {
+  var found = Found.new([start])
+  while found.next() is some(here) {
+    decreases turns_left(found.done)
+
+    for there in neighbors[here] {
+      if found.came_from.has(there) { continue }
+      found.came_from[there] = here
+      if is_goal(there) { return found.trace_back(there).reversed() }
+    }
+
+    found.done += 1
+  }
+
+  none
+}
+
+// Tries the next node's links, and stops at a node that the search from the other end has found.
+fn Found.try_links<L>(
   edit self,
   links: [Map<Node, L>],
-  other: Front,
+  other: Found,
   can_cross: fn(Node, Node, L) -> Bool,
 ) -> Node? {
   claim @done == old @done + 1
@@ -34,19 +73,6 @@ fn Front.advance<L>(
   none
 }
 
-// The nodes from `end` back to a start.
-fn Front.trace_back(take self, end: Node) -> List<Node> {
-  var came_from = take @came_from, nodes: List<Node> = [end], node = end
-  while came_from.swap_remove(node) is some(some(previous)) {
-    decreases came_from.size
-
-    nodes.push(previous)
-    node = previous
-  }
-
-  nodes
-}
-
 // The nodes of a short route from a start to a goal, where no node is both. A link is listed at
 // both of its ends, and `can_cross` is given the node nearer the starts first.
 pub fn find_route<L>(
@@ -55,17 +81,18 @@ pub fn find_route<L>(
   goals: [Node],
   can_cross: fn(Node, Node, L) -> Bool,
 ) -> List<Node>? {
-  var forward = Front.new(starts), backward = Front.new(goals)
+  var forward = Found.new(starts), backward = Found.new(goals)
   loop {
-    decreases (1 << 57) - forward.done - backward.done
+    decreases turns_left(forward.done) + turns_left(backward.done)
 
-    // Whichever front will have done less work goes next.
+    // One node may be linked to most of the others. Whichever end will have done less work goes
+    // next, which keeps both out of such a hub's links.
     forward_work = forward.links_tried + links[try forward.next()].size
     backward_work = backward.links_tried + links[try backward.next()].size
     meeting = if forward_work <= backward_work {
-      forward.advance(links, backward, can_cross)
+      forward.try_links(links, backward, can_cross)
     } else {
-      backward.advance(links, forward, (here, there, link) => can_cross(there, here, link))
+      backward.try_links(links, forward, (here, there, link) => can_cross(there, here, link))
     }
 
     if meeting is some(node) {
@@ -73,6 +100,3 @@ pub fn find_route<L>(
     }
   }
 }
-
-// A search ends because no node waits in it twice. A Size has room for them all.
-pub spec fn steps_left(reached: Int, waiting: Int) -> Int { (1 << 56) - reached + waiting }

@@ -42,3 +42,9 @@ test "the links of a hub aren't gone through, at an end of the route or in its m
 
   expect tried <= 2
 }
+
+test "the nearest goal is the fewest links away, and isn't the start" {
+  neighbors: List<List<Node>> = [[1, 4], [0, 2], [1, 3], [2], [0, 5], [4], []]
+  expect route_to_nearest(neighbors, 0, node => node is 0 | 3 | 5) == [0, 4, 5]
+  expect route_to_nearest(neighbors, 0, node => node == 6) is none
+}

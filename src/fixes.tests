@@ -1,4 +1,4 @@
-import ./clusters { Clusters }
+import ./bundles { Bundles }
 import ./grouping { Grouping }
 import ./strips { borders_of, cells_of, census_of }
 
@@ -21,7 +21,7 @@ fn fixes(first: Str, second: Str, people: [Size]) -> List<Fix> {
   if findings[0].inner.is_empty() {
     proposer.small_zone_fixes(findings[0].side, findings[0].outer[0])
   } else {
-    Clusters.new(proposer, findings).fixes_for(findings[0])
+    Bundles.new(proposer, findings).fixes_for(findings[0])
   }
 }
 

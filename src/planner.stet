@@ -1,6 +1,6 @@
 // Merges neighboring zones, a round at a time, until the checks pass or no merge would help.
+import ./bundles { Bundles }
 import ./census { Census, Side, Subtraction, living_in }
-import ./clusters { Clusters }
 import ./fixes { Fix, Proposer }
 import ./grouping { Grouping, lists_group }
 import ./subdivision { Zone }
@@ -174,10 +174,10 @@ fn fixes_for_remainders(proposer: Proposer, findings: [Subtraction]) -> List<Fix
   })
 
   if slivers.is_empty() { return [] }
-  clusters = Clusters.new(proposer, findings)
-  ranked = candidates(counted, slivers, finding => clusters.fixes_for(finding))
+  bundles = Bundles.new(proposer, findings)
+  ranked = candidates(counted, slivers, finding => bundles.fixes_for(finding))
   chosen = choose_fixes(counted, slivers, ranked)
-  chosen + clusters.still_needed(chosen, ranked.map(candidate => candidate.fix))
+  chosen + bundles.still_needed(chosen, ranked.map(candidate => candidate.fix))
 }
 
 // A finding changes only if a zone that it names is merged with one that it doesn't. So once one

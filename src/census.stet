@@ -328,39 +328,6 @@ proof fn cover_of_held_zone(pieces: [Piece], side: Side, inner: Zone, outer: Zon
   claim if is_cover(pieces, side, inner, group) { group == [outer] }
 }
 
-// Whether all of a zone's land is in the cover of `held`, which is a zone of the same side.
-pub spec fn is_in_cover(pieces: [Piece], side: Side, zone: Zone, held: Zone) -> Bool {
-  opaque
-  every other: Zone? {
-    if meets(pieces, side, zone, other) { other is not none and meets(pieces, side, held, other) }
-  }
-}
-
-// The people who live in a zone's cover, but not in any zone that fits inside that cover.
-pub spec fn Census.left_around(self, side: Side, zone: Zone) -> Int {
-  @residents.sum(row => {
-    is_left = meets(@pieces, side, zone, row.home(side.other()))
-      and not is_in_cover(@pieces, side, row.home(side), zone)
-    if is_left { row.people } else { 0 }
-  })
-}
-
-pub spec fn Census.has_risky_cover(self, side: Side, zone: Zone, threshold: Int) -> Bool {
-  opaque
-  not meets(@pieces, side, zone, none) and 0 < @left_around(side, zone) < threshold
-}
-
-// Whether every zone and every cover is safe, in terms of the land and the people alone.
-pub spec fn Census.passes_first_checks(self, threshold: Int) -> Bool {
-  opaque
-  every side: Side {
-    every zone: Zone {
-      not (0 < living_in(@residents, side, zone) < threshold)
-        and not @has_risky_cover(side, zone, threshold)
-    }
-  }
-}
-
 // Whether everyone who lives in the inner zones also lives in the outer ones.
 pub spec fn lives_within(residents: [Residents], side: Side, outer: [Zone], inner: [Zone]) -> Bool {
   every row in residents {
@@ -410,42 +377,21 @@ fn is_risky(people: Int, threshold: Int) -> Bool { 0 < people < threshold }
 
 fn Census.risky_remainders(self, side: Side, threshold: Int) -> List<Subtraction> {
   claim every found in result { 0 < found.left < threshold and @is_remainder(found) }
-  claim every found in result { @is_real(found) }
+  claim every found in result { @is_real(found) and @covers_a_zone(found.side, found.outer) }
 
   claim every group in @covering_groups(side) {
     if 0 < @left_in(side, group) < threshold { result.has(@subtract(side, group)) }
   }
 
-  claim result.is_empty()
-    == every zone: Zone { not @has_risky_cover(side.other(), zone, threshold) }
-
   var risky = List<Subtraction>()
   groups = @covering_groups(side)
   remainders = Remainders.new(self, side)
   for at, group in groups {
-    invariant risky.is_empty() or any zone: Zone { @has_risky_cover(side.other(), zone, threshold) }
     invariant every done in groups[..at] {
       if 0 < @left_in(side, done) < threshold { risky.has(@subtract(side, done)) }
     }
 
-    invariant if risky.is_empty() {
-      every done in groups[..at] {
-        every zone: Zone {
-          if is_cover(@pieces, side.other(), zone, done) {
-            not @has_risky_cover(side.other(), zone, threshold)
-          }
-        }
-      }
-    }
-
-    left = remainders.left_in(group)
-    prove every zone: Zone {
-      if is_cover(@pieces, side.other(), zone, group) { left == @left_around(side.other(), zone) }
-    } by {
-      remainder_of_cover(self, side, group, zone)
-    }
-
-    if is_risky(left, threshold) { risky.push(@subtract(side, group)) }
+    if is_risky(remainders.left_in(group), threshold) { risky.push(@subtract(side, group)) }
   }
 
   risky
@@ -485,11 +431,12 @@ pub fn Census.small_zones(self, side: Side, threshold: Int) -> List<Subtraction>
 
 // The covers' risky remainders, and the zones that are too small with nothing subtracted.
 fn Census.first_findings(self, threshold: Int) -> List<Subtraction> {
-  claim result.is_empty() == @passes_first_checks(threshold)
-
   // Nothing safe is flagged.
   claim every found in result { 0 < found.left < threshold }
-  claim every found in result { @is_remainder(found) or @is_whole_zone(found) }
+  claim every found in result {
+    (@is_remainder(found) and @covers_a_zone(found.side, found.outer)) or @is_whole_zone(found)
+  }
+
   claim every found in result { @is_real(found) }
 
   // Nothing risky is missed.

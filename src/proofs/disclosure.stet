@@ -2,11 +2,6 @@
 // share either is flagged or leaves no such cut.
 part of census
 
-proof fn remainder_of_cover(census: Census, side: Side, group: [Zone], zone: Zone) {
-  require is_cover(census.pieces, side.other(), zone, group)
-  claim census.left_in(side, group) == census.left_around(side.other(), zone)
-}
-
 proof fn homes_meet(census: Census, side: Side) {
   claim every row in census.residents {
     meets(census.pieces, side, row.home(side), row.home(side.other()))

@@ -13,44 +13,21 @@ pub spec fn Census.left_in(self, side: Side, group: [Zone]) -> Int {
 }
 
 // The zones of the other side that fit inside a group only with the help of those added to it.
-fn Census.newly_inside(self, side: Side, group: Set<Zone>, added: [Zone]) -> List<Zone> {
-  claim is_increasing(result) and lists_newly_inside(@pieces, side, group.keys(), added, result)
+fn Census.newly_inside(self, side: Side, group: [Zone], added: [Zone]) -> List<Zone> {
+  claim is_increasing(result) and lists_newly_inside(@pieces, side, group, added, result)
 
-  additions = Set.of(added)
+  grown = Members.of(group + added)
   near = @zones_overlapping(side, added)
-  inner =
-    near.keys().filter(other => @stays_within_both(side.other(), other, group, additions)).sorted()
-  prove every zone: Zone {
-    additions.has(zone) == added.has(zone) and group.keys().has(zone) == group.has(zone)
-  }
-
-  prove every zone: Zone {
-    inner.has(zone)
-      == (near.has(zone) and every other: Zone? {
-        if meets(@pieces, side.other(), zone, other) {
-          other is some(outer) and (group.has(outer) or additions.has(outer))
-        }
-      })
-  }
-
-  inner
-}
-
-fn Census.stays_within_both(self, side: Side, zone: Zone, a: Set<Zone>, b: Set<Zone>) -> Bool {
-  claim result == every other: Zone? {
-    if meets(@pieces, side, zone, other) { other is some(outer) and (a.has(outer) or b.has(outer)) }
-  }
-
-  overlaps = @table_of(side).overlaps[zone]
-  overlaps.all(other => other is some(outer) and (a.has(outer) or b.has(outer)))
+  prove every zone: Zone { grown.has(zone) == (group.has(zone) or added.has(zone)) }
+  near.keys().filter(other => @stays_within(side.other(), other, grown)).sorted()
 }
 
 // How many more people are left in a group, once zones that it doesn't have are added to it.
-fn Census.gain(self, side: Side, group: Set<Zone>, added: [Zone]) -> Int {
+fn Census.gain(self, side: Side, group: [Zone], added: [Zone]) -> Int {
   claim if is_increasing(added) and every zone in added { not group.has(zone) } {
-    result == @left_in(side, group.keys() + added) - @left_in(side, group.keys())
+    result == @left_in(side, group + added) - @left_in(side, group)
   } by {
-    left_in_grown(self, side, group.keys(), added, @newly_inside(side, group, added))
+    left_in_grown(self, side, group, added, @newly_inside(side, group, added))
   }
 
   inner = @newly_inside(side, group, added)
@@ -107,9 +84,9 @@ fn Remainders.left_in(self, group: [Zone]) -> Int {
 
   overlaps = @census.table_of(@side).overlaps
   largest = group.max_by(zone => overlaps[zone].size) else return 0
-  start = Set.of([largest])
+  start = [largest]
   rest = group.filter(zone => zone != largest)
   proof still_increasing(group, largest)
-  proof left_in_same_zones(@census, @side, start.keys() + rest, group)
+  proof left_in_same_zones(@census, @side, start + rest, group)
   @alone[largest] + @census.gain(@side, start, rest)
 }

@@ -1,5 +1,7 @@
-// The two tables that would be published, and what can be learned by subtracting them.
-part remainders, shares, proofs/census, proofs/disclosure, proofs/remainders, proofs/shares
+// The two tables that would be published. The parts say what can be learned by subtracting them.
+// Start with census/exposure.stet, where `Census.passes` defines what it means to be safe.
+part census/exposure, census/findings, census/remainders, census/shares
+part proofs/census, proofs/disclosure, proofs/remainders, proofs/shares
 
 import ./cuts { CutFinder }
 import ./fronts { Cut }
@@ -217,21 +219,6 @@ pub spec fn Census.is_remainder(self, found: Subtraction) -> Bool {
     }
 }
 
-// The people who live in the outer zones and not in the inner ones, without looking at the tables.
-pub spec fn left_over(residents: [Residents], side: Side, outer: [Zone], inner: [Zone]) -> Int {
-  residents.sum(row => if outer.has(row.home(side)) and not inner.has(row.home(side.other())) {
-    row.people
-  } else {
-    0
-  })
-}
-
-// Whether the difference of the counts is the people who really live in what's left.
-pub spec fn Census.is_real(self, found: Subtraction) -> Bool {
-  opaque
-  found.left == left_over(@residents, found.side, found.outer, found.inner)
-}
-
 // The zones of the other side that are wholly inside a group of this side's zones.
 fn Census.zones_inside(self, side: Side, group: [Zone]) -> List<Zone> {
   claim is_increasing(result)
@@ -326,164 +313,6 @@ pub proof fn holder_is_checked(census: Census, side: Side, outer: Zone, inner: Z
 proof fn cover_of_held_zone(pieces: [Piece], side: Side, inner: Zone, outer: Zone, group: [Zone]) {
   require fits_inside(pieces, side, inner, [outer])
   claim if is_cover(pieces, side, inner, group) { group == [outer] }
-}
-
-// Whether everyone who lives in the inner zones also lives in the outer ones.
-pub spec fn lives_within(residents: [Residents], side: Side, outer: [Zone], inner: [Zone]) -> Bool {
-  every row in residents {
-    if row.people > 0 and inner.has(row.home(side.other())) { outer.has(row.home(side)) }
-  }
-}
-
-// The harm itself: subtracting some zones from some others singles out a few people.
-pub spec fn Census.exposes(self, side: Side, outer: [Zone], inner: [Zone], threshold: Int) -> Bool {
-  opaque
-  lives_within(@residents, side, outer, inner)
-    and 0 < left_over(@residents, side, outer, inner) < threshold
-}
-
-// What it means that every check passes. It's about groups of any size, whichever of the zones that
-// fit are taken away, so it covers a small zone too.
-pub spec fn Census.passes(self, threshold: Int) -> Bool {
-  opaque
-  every side: Side {
-    every outer: List<Zone> {
-      every inner: List<Zone> { not @exposes(side, outer, inner, threshold) }
-    }
-  }
-}
-
-pub spec fn Residents.is_left(self, side: Side, outer: [Zone], inner: [Zone]) -> Bool {
-  @people > 0 and outer.has(@home(side)) and not inner.has(@home(side.other()))
-}
-
-// Whether some subtraction singles out a few people, among whom are this row's.
-pub spec fn Census.exposes_row(self, row: Residents, threshold: Int) -> Bool {
-  opaque
-  any side: Side {
-    any outer: List<Zone> {
-      any inner: List<Zone> {
-        @exposes(side, outer, inner, threshold) and row.is_left(side, outer, inner)
-      }
-    }
-  }
-}
-
-pub spec fn is_flagged(row: Residents, findings: [Subtraction]) -> Bool {
-  any found in findings { row.is_left(found.side, found.outer, found.inner) }
-}
-
-fn is_risky(people: Int, threshold: Int) -> Bool { 0 < people < threshold }
-
-fn Census.risky_remainders(self, side: Side, threshold: Int) -> List<Subtraction> {
-  claim every found in result { 0 < found.left < threshold and @is_remainder(found) }
-  claim every found in result { @is_real(found) and @covers_a_zone(found.side, found.outer) }
-
-  claim every group in @covering_groups(side) {
-    if 0 < @left_in(side, group) < threshold { result.has(@subtract(side, group)) }
-  }
-
-  var risky = List<Subtraction>()
-  groups = @covering_groups(side)
-  remainders = Remainders.new(self, side)
-  for at, group in groups {
-    invariant every done in groups[..at] {
-      if 0 < @left_in(side, done) < threshold { risky.has(@subtract(side, done)) }
-    }
-
-    if is_risky(remainders.left_in(group), threshold) { risky.push(@subtract(side, group)) }
-  }
-
-  risky
-}
-
-// Nothing has been subtracted from one zone.
-pub spec fn Census.is_whole_zone(self, found: Subtraction) -> Bool {
-  found.outer.size == 1
-    and found.inner.is_empty()
-    and @table_of(found.side).people.get(found.outer[0]) == found.left
-}
-
-pub fn Census.small_zones(self, side: Side, threshold: Int) -> List<Subtraction> {
-  claim every found in result { 0 < found.left < threshold and @is_whole_zone(found) }
-  claim every found in result { @is_real(found) } by { whole_zone_is_real(self, found) }
-
-  claim every zone, people in @table_of(side).people {
-    if 0 < people < threshold {
-      any found in result {
-        @is_whole_zone(found) and found.side == side and found.outer[0] == zone
-      }
-    }
-  }
-
-  claim result.is_empty()
-    == every zone: Zone { not (0 < living_in(@residents, side, zone) < threshold) }
-
-  var small = List<Subtraction>()
-  for zone, people in @table_of(side).people {
-    if is_risky(people, threshold) {
-      small.push(Subtraction { side, outer: [zone], inner: [], left: people })
-    }
-  }
-
-  small
-}
-
-// The covers' risky remainders, and the zones that are too small with nothing subtracted.
-fn Census.first_findings(self, threshold: Int) -> List<Subtraction> {
-  // Nothing safe is flagged.
-  claim every found in result { 0 < found.left < threshold }
-  claim every found in result {
-    (@is_remainder(found) and @covers_a_zone(found.side, found.outer)) or @is_whole_zone(found)
-  }
-
-  claim every found in result { @is_real(found) }
-
-  // Nothing risky is missed.
-  claim every side: Side {
-    every group in @covering_groups(side) {
-      if 0 < @left_in(side, group) < threshold { result.has(@subtract(side, group)) }
-    }
-  }
-
-  claim every side: Side {
-    every zone, people in @table_of(side).people {
-      if 0 < people < threshold {
-        any found in result {
-          @is_whole_zone(found) and found.side == side and found.outer[0] == zone
-        }
-      }
-    }
-  }
-
-  @risky_remainders(:first, threshold)
-    + @small_zones(:first, threshold)
-    + @risky_remainders(:second, threshold)
-    + @small_zones(:second, threshold)
-}
-
-// What's flagged, in the order that it's listed.
-pub fn Census.findings(self, threshold: Int) -> List<Subtraction> {
-  claim result.is_empty() == @passes(threshold) by { passes_just_if_empty(self, result, threshold) }
-
-  // Each count is small, and is just the people who live in what's left.
-  claim every found in result { 0 < found.left < threshold and @is_real(found) }
-  claim every found in result {
-    @is_remainder(found) or @is_whole_zone(found) or @is_remainder_of_people(found)
-  }
-
-  // Everyone who is exposed is in a flagged remainder.
-  claim every row in @residents {
-    if @exposes_row(row, threshold) { is_flagged(row, result) }
-  } by {
-    share_stands_for_row(self, result, row, threshold)
-  }
-
-  // The covers and the small zones are all there, and come first.
-  claim every at, found in @first_findings(threshold) { result.get(at) == found }
-
-  first = @first_findings(threshold)
-  first + @further_findings(first, threshold)
 }
 
 // The same people, each in the group that their zone has joined.

@@ -1,7 +1,7 @@
 import graph { UnionFind }
 import random
+import ./plane { Ring }
 import ./shapes { box, hole, ring }
-import ./subdivision { Ring }
 import ./tilings { Tiling }
 
 // A ring may start at any corner, so this starts it at its first.

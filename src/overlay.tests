@@ -1,6 +1,6 @@
 import random
+import ./plane { Ring }
 import ./shapes { box, hole, point, ring }
-import ./subdivision { Ring }
 import ./tilings { Tiling }
 
 fn piece(first: Zone?, second: Zone?) -> Piece { Piece { first, second } }

@@ -101,6 +101,9 @@ pub fn Spot.rounded(self, places: Size) -> (i128, i128) {
   (nearest[0], nearest[1])
 }
 
+// The last corner joins the first, and the ring may run either way.
+pub data Ring { corners: List<Point>, is_hole: Bool = false }
+
 // Which way a closed ring runs, by the sign of its area: left is counterclockwise.
 pub fn winding_of(ring: [Point]) -> Turn {
   var twice_area = Integer.from_int(0)

@@ -6,8 +6,8 @@ import ./counts { Count }
 import ./geojson { Collection, Feature, Outline }
 import ./numerals { Position, Scale }
 import ./outlines { Polygon, Stretch }
-import ./plane { Point }
-import ./subdivision { Ring }
+import ./plane { Point, Ring }
+import ./subdivision
 import ./survey { Home, Maps, ZoneSet }
 
 pub type Decimals = Int where 0 <= it <= 15, "must be a whole number from 0 to 15"
@@ -62,8 +62,8 @@ fn first_lost(stretches: [Stretch], scale: Scale, decimals: Decimals) -> Size? {
     })
   )
 
-  divides = subdivision.layers_of(rings) catch flaw {
-    :flat_ring(at) = flaw else panic("edges cross that the survey found not to")
+  divides = subdivision.layers_of(rings) catch snag {
+    :flat_ring(at) = snag else panic("edges cross that the survey found not to")
     return at
   }
 

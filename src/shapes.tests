@@ -1,6 +1,5 @@
 // Shapes for the tests of several modules.
-import ./plane { Point }
-import ./subdivision { Ring }
+import ./plane { Point, Ring }
 
 pub fn point(x: Int, y: Int) -> Point { Point { x, y } }
 

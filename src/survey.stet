@@ -5,8 +5,8 @@ import ./geojson { Collection, Feature }
 import ./grouping { Grouping }
 import ./numerals { Places, Position, Scale, TooWide }
 import ./overlay { Locator, Piece }
-import ./plane { Point }
-import ./subdivision { Flaw, Ring, Subdivision, Zone }
+import ./plane { Point, Ring }
+import ./subdivision { Flaw, Subdivision, Zone }
 
 pub table Input | title: Str {
   first         | "the first set"

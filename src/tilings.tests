@@ -1,7 +1,8 @@
 // Generated maps for the tests of several modules.
 import random
+import ./plane { Ring }
 import ./shapes { box }
-import ./subdivision { Ring, Subdivision, Zone }
+import ./subdivision { Subdivision, Zone }
 
 pub const cell_size = 8
 

@@ -4,10 +4,10 @@
 import ./census { Side }
 import ./counts { Count }
 import ./geojson { Collection, Feature, Outline }
+import ./layers
 import ./numerals { Position, Scale }
 import ./outlines { Polygon, Stretch }
 import ./plane { Point, Ring }
-import ./subdivision
 import ./survey { Home, Maps, ZoneSet }
 
 pub type Decimals = Int where 0 <= it <= 15, "must be a whole number from 0 to 15"
@@ -62,21 +62,21 @@ fn first_lost(stretches: [Stretch], scale: Scale, decimals: Decimals) -> Size? {
     })
   )
 
-  divides = subdivision.layers_of(rings) catch snag {
+  divides = layers.layers_of(rings) catch snag {
     :flat_ring(at) = snag else panic("edges cross that the survey found not to")
     return at
   }
 
   var is_kept = List.filled(stretches.size, false)
   for divide in divides {
-    land = divide.above.filter(layer => not stretches[layer.zone].is_lake)
+    land = divide.above.filter(layer => not stretches[layer.shape].is_lake)
     for layer in divide.above {
-      stretch = stretches[layer.zone]
+      stretch = stretches[layer.shape]
       depth = land.sum(other => {
-        if stretch.is_lake or stretches[other.zone].zone == stretch.zone { other.depth } else { 0 }
+        if stretch.is_lake or stretches[other.shape].zone == stretch.zone { other.depth } else { 0 }
       })
 
-      if layer.depth > 0 and (depth == 0) == stretch.is_lake { is_kept[layer.zone] = true }
+      if layer.depth > 0 and (depth == 0) == stretch.is_lake { is_kept[layer.shape] = true }
     }
   }
 

@@ -2,6 +2,7 @@
 // overlap.
 import ./census { joins }
 import ./grouping
+import ./knots { knot_in }
 import ./plane { Point, Ring, Spot }
 import ./sweep { Divide, Edge, Snag }
 
@@ -41,42 +42,6 @@ fn zone_above(below: Zone?, edges: [Edge], corner: Point) -> Zone? {
 
 fn overlap_of(a: Zone, b: Zone, near: Spot) -> Flaw {
   if a == b { :tangled(a, near) } else { :overlap(min(a, b), max(a, b), near) }
-}
-
-// How many times a zone covers a place. It's below 0 in a stray hole, or a ring that's inside out.
-pub data Layer { zone: Zone, depth: Int }
-
-fn layers_above(below: List<Layer>, edges: [Edge], _corner: Point) -> List<Layer> {
-  var depths = Map.of(below, layer => (layer.zone, layer.depth))
-  for edge in edges { depths.get_or_insert(edge.shape, 0) += edge.rise }
-  depths.filter_map((zone, depth) => if depth == 0 { none } else { Layer { zone, depth } })
-}
-
-// What covers each place, where zones may cover each other or themselves, but edges mustn't cross.
-pub fn layers_of(zones: [List<Ring>]) -> List<Divide<List<Layer>>> {
-  sweep.divides_of(zones, sweep.corners_of(zones), List<Layer>(), layers_above)
-}
-
-// Where a ring crosses itself. If that's at a corner, then more than two divides meet there, beside
-// a loop that's inside out or covered twice. A spike can do that too, but with less change of
-// depth.
-fn knot_in(ring: Ring) -> Spot? {
-  divides = layers_of([[Ring { corners: ring.corners }]]) catch snag {
-    :crossing(_, _, at) = snag else panic("a ring was swept before, but is flat now")
-    return at
-  }
-
-  var depths_at = Map<Point, List<Int>>()
-  for divide in divides {
-    depths = [divide.below, divide.above].map(layers => layers.sum(layer => layer.depth))
-    for end in [divide.line.from, divide.line.to] {
-      depths_at.get_or_insert(end, []).extend(depths)
-    }
-  }
-
-  knots =
-    depths_at.filter((_, depths) => depths.size > 4 and depths.any(depth => depth is not 0..=1))
-  knots.keys().max_by(corner => Set.of(knots[corner]).size).map(corner => Spot.corner(corner))
 }
 
 pub fn Subdivision.of(zones: [List<Ring>]) -> Subdivision {

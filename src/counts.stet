@@ -1,6 +1,6 @@
 // Reads the people at each grid point, from CSV with the columns x, y and count.
 import csv
-import ./numerals { Numeral, Position }
+import ./numerals { Numeral, Places, Position }
 
 pub data Count { line: Size, position: Position, people: Size }
 
@@ -29,6 +29,11 @@ pub fn read_counts(text: Str) -> List<Count> {
   // An export that came out empty would otherwise pass every check.
   if counts.is_empty() { fail BadCounts { message: "there are no points" } }
   counts
+}
+
+// The decimal places that a scale needs for all of these points.
+pub fn most_places(counts: [Count]) -> Places {
+  counts.map(count => count.position.places()).max() else 0
 }
 
 fn column(rows: csv.Reader, name: Str) -> Size {

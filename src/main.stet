@@ -117,7 +117,7 @@ data Checked { maps: Maps, points: List<Count>, counted: Census, review: Review,
 fn check_files(options: Check) -> Checked {
   // Each set is read from its own file, so neither is checked against itself, or kept for the
   // other.
-  claim before Maps.new(first_zones, second_zones, _, _) {
+  claim before Maps.new(first_zones, second_zones, _) {
     (any read_zones(file, _) returned zones {
       identical(file, options.first) and zones == first_zones
     })
@@ -151,7 +151,7 @@ fn check_files(options: Check) -> Checked {
   first = read_zones(options.first, options.name.first())
   second = read_zones(options.second, options.name.last())
   points = read_counts(options.counts)
-  var maps = Maps.new(first, second, points.map(count => count.position.places()).max() else 0)
+  var maps = Maps.new(first, second, counts.most_places(points))
   if options.merges is some(file) { maps = with_merges(maps, file, options.keep) }
   counted = maps.take_census(points)
   named = Named.new(counted, maps)

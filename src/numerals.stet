@@ -85,6 +85,16 @@ pub fn Scale.point(self, position: Position) -> Point {
   Point { x: @coordinate(position.x), y: @coordinate(position.y) }
 }
 
+pub fn Scale.position(self, point: Point) -> Position {
+  Position {
+    x: Numeral { units: point.x, places: @places },
+    y: Numeral { units: point.y, places: @places },
+  }
+}
+
+// The scale that this one's coordinates are on, once they're rounded to this many places.
+pub fn Scale.cut_to(self, places: Places) -> Scale { Scale { places: min(@places, places) } }
+
 // Whether a number is the nearest to a coordinate, of those that have at most this many places. An
 // exact half goes away from zero.
 pub spec fn Scale.rounds_to(self, coordinate: Coordinate, places: Places, number: Numeral) -> Bool {
@@ -117,7 +127,7 @@ pub fn Scale.show(self, coordinate: i128) -> Text {
 pub fn Scale.show_point(self, point: Point) -> Text { "({@show(point.x)}, {@show(point.y)})" }
 
 // It's given to the scale's own places, or to `finest` if that's more.
-pub fn Scale.show_spot(self, spot: Spot, finest: Places) -> Text {
+pub fn Scale.show_spot(self, spot: Spot, finest: Places = 0) -> Text {
   fine = Scale { places: max(@places, finest) }
   (x, y) = spot.rounded(fine.places - @places)
   "({fine.show(x)}, {fine.show(y)})"

@@ -1,6 +1,7 @@
 import random
 import ./counts
 import ./drawings { drawing }
+import ./geojson { Collection }
 
 // Each zone is its land in a drawing, and is named A, B and so on.
 fn zones(lands: [Text]) -> Collection {
@@ -14,7 +15,7 @@ const county = "[-50,-50],[50,-50],[50,50],[-50,50]"
 // that it can't be.
 fn outcome(first: [Text], rows: Str = "0,0,0", second: Str = county) -> List<Text> {
   points = counts.read_counts("x,y,count\n{rows}")
-  places = points.map(count => count.position.places()).max() else 0
+  places = counts.most_places(points)
   maps = rounded(Maps.new(zones(first), zones([second]), places), 0, points) catch BadRounding(e) {
     return [e.message]
   }

@@ -24,6 +24,16 @@ pub type Flaw =
   | flat_ring(Zone)
   | no_area(Zone)
 
+pub fn Flaw.describe(self, names: [Text], show: fn(Spot) -> Text) -> Text {
+  match self {
+    :overlap(a, b, near) => "zones {names[a]} and {names[b]} overlap, near {show(near)}"
+    :tangled(zone, near) =>
+      "zone {names[zone]} crosses itself, covers itself or has a stray hole, near {show(near)}"
+    :flat_ring(zone) => "zone {names[zone]} has a ring that crosses itself or has no area"
+    :no_area(zone) => "zone {names[zone]} has no area"
+  }
+}
+
 // The zone that's reached from `below` by going over edges that leave a corner along one line.
 fn zone_above(below: Zone?, edges: [Edge], corner: Point) -> Zone? {
   near: Spot = :corner(corner)

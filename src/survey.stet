@@ -6,7 +6,7 @@ import ./grouping { Grouping }
 import ./numerals { Places, Position, Scale, TooWide }
 import ./overlay { Locator, Piece }
 import ./plane { Point, Ring }
-import ./subdivision { Flaw, Subdivision, Zone }
+import ./subdivision { Subdivision, Zone }
 
 pub table Input | title: Str {
   first         | "the first set"
@@ -65,18 +65,13 @@ pub fn Maps.set_of(self, side: Side) -> read ZoneSet {
   if side is :first { @first } else { @second }
 }
 
-// The scale has room for every corner, and for other numbers that have up to `places` places. If
-// the corners have been rounded, `finest` is the places that they had, which a refusal goes by.
-pub fn Maps.new(first: Collection, second: Collection, places: Places, finest: Places = 0) -> Maps {
+// The scale has room for every corner, and for other numbers that have up to `places` places.
+pub fn Maps.new(first: Collection, second: Collection, places: Places) -> Maps {
   scale = Scale {
     places: max(places, max(most_places(first.features), most_places(second.features))),
   }
 
-  Maps {
-    scale,
-    first: zone_set(:first, first, scale, finest),
-    second: zone_set(:second, second, scale, finest),
-  }
+  Maps { scale, first: zone_set(:first, first, scale), second: zone_set(:second, second, scale) }
 }
 
 fn most_places(features: [Feature]) -> Places {
@@ -96,7 +91,7 @@ fn point_of(input: Input, position: Position, scale: Scale) -> Point {
   scale.point(position) catch e { fail Refusal { input, message: e.message() } }
 }
 
-fn zone_set(input: Input, source: Collection, scale: Scale, finest: Places) -> ZoneSet {
+fn zone_set(input: Input, source: Collection, scale: Scale) -> ZoneSet {
   names = source.features.map(feature => feature.name)
   zones = source.features.map(feature => feature.outlines.map(outline => Ring {
     corners: outline.corners.map(corner => point_of(input, corner, scale)),
@@ -104,23 +99,11 @@ fn zone_set(input: Input, source: Collection, scale: Scale, finest: Places) -> Z
   }))
 
   subdivision = Subdivision.of(zones) catch flaw {
-    fail Refusal { input, message: describe(flaw, names, scale, finest) }
+    fail Refusal { input, message: flaw.describe(names, spot => scale.show_spot(spot)) }
   }
 
   originals = List.filled_by(names.size, zone => Original { name: names[zone], zone })
   ZoneSet { names, subdivision, originals, crs: source.crs }
-}
-
-fn describe(flaw: Flaw, names: [Text], scale: Scale, finest: Places) -> Text {
-  match flaw {
-    :overlap(a, b, near) =>
-      "zones {names[a]} and {names[b]} overlap, near {scale.show_spot(near, finest)}"
-    :tangled(zone, near) =>
-      "zone {names[zone]} crosses itself, covers itself or has a stray hole, near "
-        + scale.show_spot(near, finest)
-    :flat_ring(zone) => "zone {names[zone]} has a ring that crosses itself or has no area"
-    :no_area(zone) => "zone {names[zone]} has no area"
-  }
 }
 
 data GridPoint { point: Point, line: Size, people: Size }

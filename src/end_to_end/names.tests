@@ -294,3 +294,21 @@ test "every kind of message shows a name as the report does" with scenarios {
     }
   })
 }
+
+test "a path, or a place in the JSON, has its direction marks escaped and not replaced"
+    with scenarios {
+  with_three_wards(() => {
+    (odd, shown) = ("a\u{200f}", `a\xe2\x80\x8f`)
+    write_file(odd, "x,y\n")
+    expect run_command("check first second {odd} -t 1")
+      == refused("{shown}: the header has no column count")
+    expect run_command("check first second counts -t 1 --merges {odd}")
+      == refused("{shown}: the header has no column set")
+    expect run_command("release first second counts -t 1 --out {odd}")
+      == refused("{shown}: already exists")
+
+    write_file("first", with_properties(drawing(["A: 0 0 1 1"]), "A", "\"{odd}\":\"\\ud800\""))
+    expect run_command("check first second counts -t 1 --name {odd}")
+      == refused("first: \"features[0].properties.{shown}\": has half of a surrogate pair")
+  })
+}

@@ -87,6 +87,14 @@ test "files and options that can't be used are refused" with scenarios {
   })
 }
 
+test "a malformed CSV file is refused by its path" with scenarios {
+  with_town(() => {
+    write_file("twins", "x,X\n")
+    expect run_command("check first second {each("twins", "counts --merges twins")} -t 5")
+      == refused("twins: two columns have the same name, on line 1")
+  })
+}
+
 test "a second merges file or threshold is refused" with scenarios {
   with_three_wards(() => {
     write_file("wards", "set,zone,merged\nfirst,West,Inner\nfirst,Central,Inner\n")

@@ -1,14 +1,12 @@
 // Reads the people at each grid point, from CSV with the columns x, y and count.
 import csv
 import ./numerals { Numeral, Places, Position }
+import ./sheets { BadSheet, bad_line, column }
 
 pub data Count { line: Size, position: Position, people: Size }
 
-pub data BadCounts { message: Text }
-
 pub fn read_counts(text: Str) -> List<Count> {
-  var rows = csv.named_reader(text, ',')
-  rows.rename_columns(name => name.trim().lower_ascii())
+  var rows = sheets.reader(text)
   x = column(rows, "x")
   y = column(rows, "y")
   count = column(rows, "count")
@@ -27,7 +25,7 @@ pub fn read_counts(text: Str) -> List<Count> {
   }
 
   // An export that came out empty would otherwise pass every check.
-  if counts.is_empty() { fail BadCounts { message: "there are no points" } }
+  if counts.is_empty() { fail BadSheet { message: "there are no points" } }
   counts
 }
 
@@ -36,15 +34,10 @@ pub fn most_places(counts: [Count]) -> Places {
   counts.map(count => count.position.places()).max() else 0
 }
 
-fn column(rows: csv.Reader, name: Str) -> Size {
-  rows.names.find_where(heading => heading == name)
-    else fail BadCounts { message: "the header has no column {name}" }
-}
-
 fn numeral(rows: csv.Reader, at: Size) -> Numeral {
   Numeral.parse(rows.row[at].trim()) catch e { fail bad_cell(rows, at, e.message) }
 }
 
-fn bad_cell(rows: csv.Reader, at: Size, reason: Str) -> BadCounts {
-  BadCounts { message: "line {rows.line}: {rows.names[at]} {reason}" }
+fn bad_cell(rows: csv.Reader, at: Size, reason: Str) -> BadSheet {
+  bad_line(rows.line, "{rows.names[at]} {reason}")
 }

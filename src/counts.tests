@@ -15,7 +15,7 @@ table Mistake | text: Str                       | message: Str {
 
 test "a mistake is refused, and says where it is" {
   mistake = each(Mistake.all)
-  _ = read_counts(mistake.text) catch BadCounts(bad) {
+  _ = read_counts(mistake.text) catch BadSheet(bad) {
     expect bad.message == mistake.message
     return
   }

@@ -3,15 +3,16 @@ import csv
 import io
 import system
 import ./census { Census, Side }
-import ./counts { BadCounts, Count }
+import ./counts { Count }
 import ./geojson { Collection }
 import ./invention
-import ./merges { BadMerges }
+import ./merges
 import ./numerals { Numeral }
 import ./release { Release }
 import ./report { Named, printable }
 import ./review { Review }
 import ./rounding { Decimals }
+import ./sheets { BadSheet }
 import ./survey { Maps, Refusal }
 
 // Finds small populations that could be exposed by subtracting counts published for two sets of
@@ -79,37 +80,42 @@ table Outcome   | exit_code: u8 {
   still_flagged | 3
 }
 
-data BadInput { message: Text }
+// Why a command can't go on. `reason` is in this program's words, and may name zones. `source` is a
+// path, with anything that a library said about it, and never names a zone.
+data BadInput { source: Text? = none, reason: Text? = none }
+
+// Every message is printed by way of this, so a name looks just as it does in the report. The odd
+// characters of a path are escaped instead, so that the file can be found.
+BadInput is Shown {
+  fn text(self) -> LogLine {
+    parts = [@source, @reason.map(reason => printable(reason))].filter_map(part => part)
+    system.unquoted_line(parts.join(": "))
+  }
+}
 
 fn read_zones(file: cli.File, name_property: Str?) -> Collection {
   source = io.read(file.path())
   geojson.read_collection(source, name_property) catch e {
-    fail BadInput { message: "{file.path()}: {e}" }
+    fail BadInput { source: "{file.path()}: {e}" }
   }
 }
 
-fn read_counts(file: cli.File) -> List<Count> {
+fn read_sheet<T: Owned>(file: cli.File, parse: fn(Str) -> T fails BadSheet | csv.ParseError) -> T {
   text = io.read_text(file.path())
-  counts.read_counts(text) catch e {
+  parse(text) catch e {
     reason = match e {
-      BadCounts(bad) => bad.message
+      BadSheet(bad) => bad.message
       csv.ParseError(malformed) => "{malformed}"
     }
 
-    fail BadInput { message: "{file.path()}: {reason}" }
+    fail BadInput { source: "{file.path()}", reason }
   }
 }
+
+fn read_counts(file: cli.File) -> List<Count> { read_sheet(file, text => counts.read_counts(text)) }
 
 fn with_merges(maps: Maps, file: cli.File, kept: [Side]) -> Maps {
-  text = io.read_text(file.path())
-  merges.apply(maps, merges.read_rows(text), kept) catch e {
-    reason = match e {
-      BadMerges(bad) => printable(bad.message)
-      csv.ParseError(malformed) => "{malformed}"
-    }
-
-    fail BadInput { message: "{file.path()}: {reason}" }
-  }
+  read_sheet(file, text => merges.apply(maps, merges.read_rows(text), kept))
 }
 
 data Checked { maps: Maps, points: List<Count>, counted: Census, review: Review, report: Text }
@@ -220,7 +226,9 @@ fn run_release(options: Check, out: cli.File, decimals: Decimals?) -> Outcome {
     }
   }
 
-  if io.exists(out.path()) { fail BadInput { message: "{out.path()}: already exists" } }
+  if io.exists(out.path()) {
+    fail BadInput { source: "{out.path()}", reason: "already exists" }
+  }
 
   Checked { maps, points, counted, review, report: text } = check_files(options)
   var ready = Release.of(maps, counted, review) else {
@@ -230,14 +238,12 @@ fn run_release(options: Check, out: cli.File, decimals: Decimals?) -> Outcome {
 
   if decimals is some(places) {
     ready.round(places, points) catch rounding.BadRounding(bad) {
-      fail BadInput { message: "can't round to --decimals {places}: {printable(bad.message)}" }
+      fail BadInput { reason: "can't round to --decimals {places}: {bad.message}" }
     }
   }
 
   io.write_stdout(text)
-  ready.save(out.path()) catch e {
-    fail BadInput { message: "couldn't write {out.path()}: {e}" }
-  }
+  ready.save(out.path()) catch e { fail BadInput { source: "couldn't write {out.path()}: {e}" } }
 
   zones = report.zone_counts(ready.maps.first.names, ready.maps.second.names)
   io.write_stdout("\nReleased {zones}.\n")
@@ -246,10 +252,10 @@ fn run_release(options: Check, out: cli.File, decimals: Decimals?) -> Outcome {
 
 fn run_invent(options: Invent) -> Outcome {
   step = Numeral.parse(options.spacing) catch e {
-    fail BadInput { message: "--spacing {e.message}" }
+    fail BadInput { reason: "--spacing {e.message}" }
   }
 
-  if step.units <= 0 { fail BadInput { message: "--spacing must be above 0" } }
+  if step.units <= 0 { fail BadInput { reason: "--spacing must be above 0" } }
 
   maps = Maps.new(
     read_zones(options.first, options.name.first()),
@@ -257,7 +263,7 @@ fn run_invent(options: Invent) -> Outcome {
     step.places,
   )
   spacing = maps.scale.coordinate(step) catch e {
-    fail BadInput { message: "--spacing {e.message()}" }
+    fail BadInput { reason: "--spacing {e.message()}" }
   }
 
   io.with_stdout(add => invention.write_counts(maps, spacing, options.most, options.seed, add))
@@ -298,14 +304,14 @@ fn main() -> u8 {
     :release(check, destination) => run_release(check, destination.out, destination.decimals)
     :invent(invent) => run_invent(invent)
   } catch e {
-    message = match e {
-      BadInput(bad) => bad.message
-      release.BadName(bad) => printable(bad.message)
-      Refusal(refusal) => "in {refusal.input.title}: {printable(refusal.message)}"
-      io.Error(error) => "{error.unquoted()}"
+    problem = match e {
+      BadInput(bad) => bad
+      release.BadName(bad) => BadInput { reason: bad.message }
+      Refusal(refusal) => BadInput { reason: "in {refusal.input.title}: {refusal.message}" }
+      io.Error(error) => BadInput { source: error.unquoted() }
     }
 
-    return io.report(Outcome.failed.exit_code, "sliver: {system.unquoted_line(message)}")
+    return io.report(Outcome.failed.exit_code, "sliver: {problem}")
   }
 
   outcome.exit_code

@@ -1,19 +1,15 @@
 // Merges as CSV with the columns set, zone and merged: the board's own, and those of a release.
 import csv
 import ./census { Side }
+import ./sheets { BadSheet, bad_line, column }
 import ./subdivision { Zone }
 import ./survey { Maps, ZoneSet }
 
 // A zone of the input, and the name of the merged zone that it's a part of.
 pub data Row { line: Size, side: Side, zone: Text, merged: Text }
 
-pub data BadMerges { message: Text }
-
-fn refusal(line: Size, reason: Str) -> BadMerges { BadMerges { message: "line {line}: {reason}" } }
-
 pub fn read_rows(text: Str) -> List<Row> {
-  var reader = csv.named_reader(text, ',')
-  reader.rename_columns(name => name.trim().lower_ascii())
+  var reader = sheets.reader(text)
   set_at = column(reader, "set")
   zone_at = column(reader, "zone")
   merged_at = column(reader, "merged")
@@ -23,19 +19,17 @@ pub fn read_rows(text: Str) -> List<Row> {
   while reader.next() {
     set = reader.row[set_at].trim()
     side = Side.from_name(set)
-      else fail refusal(reader.line, "the set must be first or second, not \"{set}\"")
+      else fail bad_line(reader.line, "the set must be first or second, not \"{set}\"")
     zone = reader.row[zone_at]
     merged = reader.row[merged_at]
-    if merged.is_blank() { fail refusal(reader.line, "merged is blank for zone {zone}") }
+    if merged.is_blank() {
+      fail bad_line(reader.line, "merged is blank for zone {zone}")
+    }
+
     rows.push(Row { line: reader.line, side, zone, merged })
   }
 
   rows
-}
-
-fn column(reader: csv.Reader, name: Str) -> Size {
-  reader.names.find_where(heading => heading == name)
-    else fail BadMerges { message: "the header has no column {name}" }
 }
 
 // The maps as if the boundary files had held the merged zones.
@@ -45,7 +39,7 @@ pub fn apply(maps: Maps, rows: [Row], kept: [Side]) -> Maps {
   }
 
   if rows.first_where(row => kept.has(row.side)) is some(row) {
-    fail refusal(row.line, "merged zone {row.merged} is in the {row.side} set, which is kept")
+    fail bad_line(row.line, "merged zone {row.merged} is in the {row.side} set, which is kept")
   }
 
   Maps {
@@ -62,9 +56,9 @@ fn rows_by_zone(set: ZoneSet, side: Side, rows: [Row]) -> Map<Zone, Row> {
   for row in rows {
     if row.side != side { continue }
     zone = zone_named.get(row.zone)
-      else fail refusal(row.line, "the {side} set has no zone \"{row.zone}\"")
+      else fail bad_line(row.line, "the {side} set has no zone \"{row.zone}\"")
     if listed.get(zone) is some(earlier) {
-      fail refusal(row.line, "zone {row.zone} is already on line {earlier.line}")
+      fail bad_line(row.line, "zone {row.zone} is already on line {earlier.line}")
     }
 
     listed[zone] = row
@@ -88,11 +82,11 @@ fn apply_to_set(set: ZoneSet, side: Side, rows: [Row]) -> ZoneSet {
   for name, parts in listed.keys().group_by(zone => copy listed[zone].merged) {
     first = listed[parts[0]]
     if parts.size == 1 {
-      fail refusal(first.line, "merged zone {name} has only one part, {first.zone}")
+      fail bad_line(first.line, "merged zone {name} has only one part, {first.zone}")
     }
 
     if parts.first_where(part => groups.group_of[part] != groups.group_of[parts[0]]) is some(part) {
-      fail refusal(
+      fail bad_line(
         listed[part].line,
         "in merged zone {name}, no lengths of border connect {listed[part].zone} to {first.zone}",
       )
@@ -100,7 +94,7 @@ fn apply_to_set(set: ZoneSet, side: Side, rows: [Row]) -> ZoneSet {
   }
 
   set.merged(groups, parts => copy listed[parts[0]].merged) catch taken {
-    fail BadMerges { message: "two zones of the {side} set would be named {taken.name}" }
+    fail BadSheet { message: "two zones of the {side} set would be named {taken.name}" }
   }
 }
 

@@ -1,13 +1,21 @@
 # sliver
 
-Two harmless census tables can expose a few households when a zone of one nearly matches a group of
-zones in the other. `sliver` works out exactly which zones fit inside which, subtracts their counts,
-flags the small remainders, and suggests neighboring zones to merge until none is left. It can then
-write the merged zones and their tables for the public.
+`sliver` is a command for a review board that plans to publish census counts for two sets of zones on the
+same land, such as wards and school districts. Each table may be harmless by itself, and the two together
+may still expose a few households.
 
-## Running it
+Suppose that the ward West has 113 people, and the districts Ash and Birch, which lie inside it, have 110
+between them. Anyone can subtract, and learn that 3 people live in the sliver of West that's left. What's
+left after such a subtraction is called a **remainder**. The board chooses a **threshold**, and a remainder
+is **risky** if its count is above 0 and below that threshold. A zone is **small** if its own count is.
 
-`stet build` writes the program to tmp/main.
+`sliver check` finds the risky remainders and the small zones, and suggests neighboring zones to merge until
+none is left. `sliver release` makes those merges, and writes the zones and their tables for the public.
+
+## Checking two sets of zones
+
+Run `stet build` in this folder, which writes the program to tmp/main. Then give it the two boundary files,
+the counts and a threshold. The files in example/ hold the case above.
 
     $ tmp/main check example/wards.geojson example/districts.geojson example/counts.csv -t 10
     3 zones in the first set and 5 in the second, 307 people at 40 points, threshold 10
@@ -21,27 +29,40 @@ write the merged zones and their tables for the public.
 
     With these merges, every check passes.
 
-The report gives the very counts that are at risk, so it's as confidential as the input.
+The report finds the same 3 people from both sides, and one merge of two districts hides them. It gives
+the very counts that are at risk, so it's as confidential as the input.
 
-| Option | |
+| Option | What it does |
 |-|-|
 | `-t N`, `--threshold N` | Flag counts that are above 0 and below N. It's required. |
 | `--keep first`, `--keep second` | Merge no zones of that set. Use it if the set's table is already published. With both, nothing is merged. |
 | `--merges FILE` | Make the board's own merges first. The report is as if the boundary files had held those zones. |
-| `--all` | List the subtraction of every cover, safe or not, to show which zones fit inside which. |
+| `--all` | Show which zones fit inside which, by listing the subtraction for the smallest group around each zone, safe or not. |
 | `--name PROPERTY` | Name zones by this property. If it's given twice, the second is for the second set. |
 
 Only `--keep`, `--name` and `--all` may be repeated. In any command, another option is refused if it's
 given twice, even with the same value.
 
-It exits with 0 if every check passes, 1 if they pass only with the merges, 3 if something is still
+`check` exits with 0 if every check passes, 1 if they pass only with the merges, 3 if something is still
 flagged after them, and 2 if the input can't be used.
+
+## Releasing the tables
 
 `release` takes the same options and prints the same report. It makes the board's merges and then the
 suggested ones, which are named by their parts, as in `Ash + Cedar`.
 
     $ tmp/main release example/wards.geojson example/districts.geojson example/counts.csv -t 10 --out tmp/public
-    ...
+    3 zones in the first set and 5 in the second, 307 people at 40 points, threshold 10
+
+    Flagged (2):
+      3 people in [first: West] minus [second: Ash + Birch] (113 - 110)
+      3 people in [second: Cedar] minus [first: Central] (120 - 117)
+
+    Suggested merges (1):
+      [second: Ash + Cedar], with 167 people
+
+    With these merges, every check passes.
+
     Released 3 zones in the first set and 4 in the second.
 
 If every check then passes, it creates the folder and exits with 0. If something is still flagged, it
@@ -49,11 +70,11 @@ says `Nothing was released.` and exits with 3. It exits with 2 if the folder exi
 is taken, the input can't be used or rounded as asked, or writing fails. A suggested name is taken only
 if two released zones of one set would have it.
 
-| File | |
+| File | What it holds |
 |-|-|
-| first.csv, second.csv | The `name` and `count` of every zone, in order. |
-| first.geojson, second.geojson | The outline of each zone, with only those two properties, and the input's `crs`. |
-| merges.csv | Each original zone that was merged. Given as `--merges`, it makes the same five files. |
+| first.csv, second.csv | These give the `name` and `count` of every zone, in order. |
+| first.geojson, second.geojson | These give the outline of each zone, with only those two properties, and the input's `crs`. |
+| merges.csv | This lists each original zone that was merged. Given as `--merges`, it makes the same five files. |
 
 Names go into all five files unchanged, even one that starts with `=`, which a spreadsheet may run. Names
 that differ in any character are different names. Reports and messages show a tab, a line break, another
@@ -72,14 +93,28 @@ refused, with exit 2 and no report, if:
 
 The message names the zone at fault. More places will usually do.
 
-The folder appears whole or not at all. Only `kill -9`, a crash or a disk that refuses the cleanup can
-leave unfinished files, in a private folder `.partial-tree-of-NAME` beside it, which the next try removes.
+The folder appears whole or not at all. Unfinished files are removed if the program is stopped by Ctrl-C,
+SIGTERM or SIGHUP. Any other signal that ends it, such as `kill -9`, SIGQUIT (`Ctrl-\`) or SIGXCPU, can leave
+them behind, and so can a crash or a disk that refuses the cleanup. They're then in a private folder
+`.partial-tree-of-NAME` beside the release, which the next try removes.
 
-With no real counts to hand, `invent` makes some up, from 0 to `--most` at each grid point that's in
-both sets. The same `--seed` gives the same counts.
+## Trying it without real counts
+
+`invent` makes up counts, from 0 to `--most` at each grid point that's in both sets. The same `--seed` gives
+the same counts.
 
     $ tmp/main invent example/wards.geojson example/districts.geojson --spacing 4 --most 2 > tmp/made-up.csv
     $ tmp/main check example/wards.geojson example/districts.geojson tmp/made-up.csv -t 20 --keep second
+    3 zones in the first set and 5 in the second, 279 people at 286 points, threshold 20
+
+    Flagged (2):
+      2 people in [first: West] minus [second: Ash + Birch] (119 - 117)
+      2 people in [second: Cedar] minus [first: Central] (81 - 79)
+
+    Suggested merges (1):
+      [first: West + Central], with 198 people
+
+    With these merges, every check passes.
 
 ## The input
 
@@ -99,11 +134,11 @@ both sets. The same `--seed` gives the same counts.
 
 Take any group of one set's zones, of any size, touching or not, and subtract the other set's zones
 whose people all live in it. What's left is a remainder. It's risky if it's above 0 and below the
-threshold. The flagged lines are, in this order:
+threshold. The flagged lines come in this order:
 
-1. For each set, the covers and then the small zones. A cover is the smallest group around a zone of
+1. Each set's covers are listed, and then its small zones. A cover is the smallest group around a zone of
    the other set, and all the zones whose land fits inside it are subtracted.
-2. A further line for each piece that's in a risky remainder, but in no line so far. A piece is the land
+2. Each piece that's in a risky remainder, but in no line so far, gets a further line. A piece is the land
    that two zones share, one of each set, and they're taken in file order. The line is the remainder with
    the fewest people that holds the piece, then with the fewest zones, and then with its group in the
    first set. It names no zone where nobody lives. It ends `, ignoring empty land` if a subtracted
@@ -112,18 +147,58 @@ threshold. The flagged lines are, in this order:
 **A pass, with or without merges, rules out** a small zone, and a risky remainder of any group, even
 for someone who knows just which land is empty.
 
-**It doesn't rule out:**
+**A pass doesn't rule out** these other ways to learn about people:
 
-- Using a third table, or knowing how many live somewhere from another source.
-- Estimates. If people live on both sides of a mismatch, subtracting gives the difference between two
-  counts, or a bound on one, and that isn't flagged however small it is.
-- Learning that nobody lives somewhere, since a count of 0 isn't flagged.
-- Guessing from a release's merges that a part, or a sliver beside it, has few people.
-- Anything about other counts than those given, such as real ones after a check of invented ones.
+- Someone may use a third table, or know from another source how many live somewhere.
+- Someone may estimate. If people live on both sides of a mismatch, subtracting gives the difference
+  between two counts, or a bound on one, and that isn't flagged however small it is.
+- Someone may learn that nobody lives somewhere, since a count of 0 isn't flagged.
+- Someone may guess from a release's merges that a part, or a sliver beside it, has few people.
+- Other counts may fail where the given ones passed, such as real ones after a check of invented ones.
 
 Merges are suggested until nothing is flagged or no merge helps. Each suggestion has at least two
 parts with people, which empty zones may link. A sliver that gaps cut off stays flagged. The merges are
 chosen greedily, and needn't be the fewest.
+
+## Limits
+
+- **Two releases of the same counts can be subtracted from each other,** so publish only one. The example's
+  release has West at 113, and with `--keep second` it has Ash at 47 and Birch at 63. Each passes, and
+  together they give the 3 people away.
+- **Two different `crs` members are accepted without a warning.** The coordinates are compared as if they
+  were in one system.
+- **With households as points, `--decimals 6` is often refused,** because some household would change zones.
+  More places are then needed.
+- **A report can be huge.** One sliver in a zone around thousands of towns can give a report of over a gigabyte.
+- **So can merges.csv,** if a merge has thousands of parts, since each part's row repeats the whole name.
+
+### Time and memory
+
+A check of 250,000 zones and 4 million points took 7 to 9 seconds and 700 MB, and a release took 1 or 2 seconds
+more. With `--decimals`, it took 10 to 15 seconds and 900 MB. A map of 230,000 wards with hundreds of slivers
+between its districts took 6 seconds, or 9 where each line names tens of thousands of zones.
+
+If both sets have towns in open country, the time grows with the square of the number of towns. A map of
+40,000 towns took 32 seconds.
+
+Sets that are slightly out of line are the slowest ordinary maps. With a few people in a sliver beside nearly
+every zone, there's a line for most slivers, and at a high threshold each names thousands of zones. These times
+are for a grid of squares against a copy that's moved by a tenth of a square each way, with 1 to 3 people in 70%
+of the slivers.
+
+| Zones in a set | `-t` | Time | Memory | Report |
+|-|-|-|-|-|
+| 10,000 | 100 | 4 s | 300 MB | 63 MB |
+| 40,000 | 10 | 1 s | 140 MB | 2 MB |
+| 40,000 | 50 | 6 s | 460 MB | 90 MB |
+| 40,000 | 100 | 60 s | 3.7 GB | 1.1 GB |
+| 40,000 | 1,000 | 50 s | 4 GB | 1.2 GB |
+| 250,000 | 10 | 9 s | 760 MB | 13 MB |
+| 250,000 | 50 | 60 s | 1.3 GB | 165 MB |
+
+So such a check takes seconds while its report is under about 100 MB, and a minute or more beyond a gigabyte.
+At a high threshold, twice the zones give about four times the report, and it's all held in memory. With the
+zones in no order in their files, the first row took 12 seconds.
 
 ## What's proved
 
@@ -194,52 +269,29 @@ below may be one that the board merged.
 
 ## What's only tested
 
-- The geometry: which zones overlap, which share a length of border, and which zone a point is in.
-  It's compared with plain models on generated maps, and test/against_model.py compares the whole
+- The geometry, which says which zones overlap, which share a length of border and which zone a point is
+  in, is compared with plain models on generated maps. test/against_model.py also compares the whole
   program with one that clips triangles in exact fractions.
-- Which further lines are listed, in what order, and which end `, ignoring empty land`. They're
-  compared with models that try every group.
-- That the merging succeeds on connected maps of the same land, unless their total or a zone of the
-  kept set is too small. It's tried on generated rows and grids of cells. So are the rules that each
-  suggestion has two parts with people, and that whoever stays flagged would after any merges.
-- That the board's merges are the ones in its file, and give the report that redrawn files would.
-- The five files: tracing the outlines, pairing each with its name and count, that nothing else is in
-  them, that `check` passes them, and that merges.csv makes them again. test/against_model.py compares
-  them with its own merged triangles.
-- That `--decimals` writes only the input's coordinates, rounded, and isn't refused without cause. The
-  same model rounds its triangles, and works out who would move.
-- That rounding drops no islet or lake. It's compared with a flood fill on generated grids of cells.
-- That a release is whole or missing after a kill, a power loss, a failing disk or a second run at the
-  same time, on a simulated machine.
-- Reading the options and the files, handing each set's polygons to the geometry, and that good input
-  is accepted and bad input refused. That includes refusing each option in the help a second value, and
-  the place that's given for an overlap or a crossing.
-- That names reach the five files unchanged. It's tried on generated names full of odd characters.
-- Wording the report, with its names, numbers and closing sentence, and `invent`.
-- Size and speed: test/large_map.py runs 40,000 zones and 640,000 points. A check of 250,000 zones
-  and 4 million points took 7 to 9 seconds and 700 MB, and a release 1 or 2 seconds more.
-  With `--decimals`, it took 10 to 15 seconds and 900 MB.
-  test/uneven_maps.py times one zone around thousands of towns, and islands that are far apart.
-  test/redrawn_wards.py times hundreds of slivers between districts, at thresholds of 10 and 1,000.
-  With 230,000 wards those took 6 seconds, or 9 where each line names tens of thousands of zones.
-  test/shifted_zones.py times sets that are slightly out of line, as below.
-
-## Sets that are slightly out of line
-
-These are the slowest ordinary maps. With a few people in a sliver beside nearly every zone, there's a
-line for most slivers, and at a high threshold each names thousands of zones. The times are for a grid of
-squares against a copy that's moved by a tenth of a square each way, with 1 to 3 people in 70% of the slivers.
-
-| Zones in a set | `-t` | Time | Memory | Report |
-|-|-|-|-|-|
-| 10,000 | 100 | 4 s | 300 MB | 63 MB |
-| 40,000 | 10 | 1 s | 140 MB | 2 MB |
-| 40,000 | 50 | 6 s | 460 MB | 90 MB |
-| 40,000 | 100 | 60 s | 3.7 GB | 1.1 GB |
-| 40,000 | 1,000 | 50 s | 4 GB | 1.2 GB |
-| 250,000 | 10 | 9 s | 760 MB | 13 MB |
-| 250,000 | 50 | 60 s | 1.3 GB | 165 MB |
-
-So a check takes seconds while its report is under about 100 MB, and a minute or more beyond a gigabyte.
-That's the limit: at a high threshold, twice the zones give about four times the report, and it's all held
-in memory. With the zones in no order in their files, the first row took 12 seconds.
+- The choice of further lines, their order and their `, ignoring empty land` are compared with models that
+  try every group.
+- Generated rows and grids of cells show that the merging succeeds on connected maps of the same land,
+  unless their total or a zone of the kept set is too small. They also show that each suggestion has two
+  parts with people, and that whoever stays flagged would after any merges.
+- Tests check that the board's merges are the ones in its file, and give the report that redrawn files would.
+- The five files are compared with test/against_model.py's own merged triangles. That covers tracing the
+  outlines, pairing each with its name and count, that nothing else is in them, that `check` passes them,
+  and that merges.csv makes them again.
+- The same model rounds its triangles and works out who would move. That tests that `--decimals` writes only
+  the input's coordinates, rounded, and isn't refused without cause.
+- A flood fill on generated grids of cells tests that rounding drops no islet or lake.
+- A simulated machine tests that a release is whole or missing after a kill, a power loss, a failing disk
+  or a second run at the same time.
+- Tests cover reading the options and the files, handing each set's polygons to the geometry, and that good
+  input is accepted and bad input refused. That includes refusing each option in the help a second value,
+  and the place that's given for an overlap or a crossing.
+- Generated names that are full of odd characters test that names reach the five files unchanged.
+- Examples test `invent`, and the wording of the report, with its names, numbers and closing sentence.
+  test/readme.sh runs the commands on this page.
+- Four scripts in test/ check the speed. large_map.py runs 40,000 zones and 640,000 points, uneven_maps.py
+  has one zone around thousands of towns and islands that are far apart, redrawn_wards.py has hundreds of
+  slivers between districts, and shifted_zones.py has sets that are slightly out of line.

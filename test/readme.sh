@@ -1,23 +1,26 @@
 #!/bin/sh
-# Runs the README's examples, and checks that the first prints what the README shows.
+# Runs the README's commands just as they're shown, and checks that they print what it shows.
 set -eu
 
 project=$(dirname "$0")/..
-wards=$project/example/wards.geojson
-districts=$project/example/districts.geojson
+mkdir example tmp
+cp "$project"/example/* example
+ln -s "$PROGRAM" tmp/main
 
-code=0
-"$PROGRAM" check "$wards" "$districts" "$project/example/counts.csv" -t 10 > report || code=$?
-[ "$code" = 1 ]
-sed -n '/^    3 zones/,/every check passes/s/^    //p' "$project/README.md" > shown
-grep . report | diff shown -
+sed -n 's/^    //p' "$project/README.md" > shown
+sed -n 's/^\$ //p' shown | while read -r command; do
+  echo "\$ $command"
+  code=0
+  sh -c "$command" || code=$?
+  echo "$code" >> codes
+done > printed
+grep . printed | diff shown -
+[ "$(tr -d '\n' < codes)" = 1001 ]
 
-"$PROGRAM" release "$wards" "$districts" "$project/example/counts.csv" -t 10 --out public > report
-grep -qxF "    $(tail -n 1 report)" "$project/README.md"
-"$PROGRAM" check public/first.geojson public/second.geojson "$project/example/counts.csv" -t 10
+tmp/main check tmp/public/first.geojson tmp/public/second.geojson example/counts.csv -t 10
 
-"$PROGRAM" invent "$wards" "$districts" --spacing 4 --most 2 > made-up.csv
-code=0
-"$PROGRAM" check "$wards" "$districts" made-up.csv -t 20 --keep second > report || code=$?
-[ "$code" = 1 ]
-grep -qF '[first: West + Central]' report
+# The README warns that these two releases give the sliver away.
+tmp/main release example/wards.geojson example/districts.geojson example/counts.csv -t 10 --keep second --out kept
+grep -qx West,113 tmp/public/first.csv
+grep -qx Ash,47 kept/second.csv
+grep -qx Birch,63 kept/second.csv

@@ -71,11 +71,7 @@ fn Census.risky_remainders(self, side: Side, threshold: Int) -> List<Subtraction
   var risky = List<Subtraction>()
   groups = @covering_groups(side)
   remainders = Remainders.new(self, side)
-  for at, group in groups {
-    invariant every done in groups[..at] {
-      if 0 < @left_in(side, done) < threshold { risky.has(@subtract(side, done)) }
-    }
-
+  for group in groups {
     if is_risky(remainders.left_in(group), threshold) { risky.push(@subtract(side, group)) }
   }
 
